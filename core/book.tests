@@ -1,0 +1,41 @@
+import ./samples { at, sample }
+
+test "a record is given out once, even if the feed repeats it" {
+  var book = Book.new()
+  expect book.admit(sample("a", 0)) == :added
+  expect book.admit(sample("a", 0)) == :repeat
+  expect book.release("a") == sample("a", 0)
+  expect book.admit(sample("a", 0)) == :repeat
+  expect book.release("a") is none
+}
+
+test "the first record with an id stands" {
+  var book = Book.new()
+  _ = book.admit(sample("a", 0, 500))
+  expect book.admit(sample("a", 0, 900)) == :conflict(sample("a", 0, 500))
+  expect book.release("a") == sample("a", 0, 500)
+}
+
+test "waiting records come out oldest first" {
+  var book = Book.new()
+  for record in [sample("c", 9), sample("b", 5), sample("a", 7)] { _ = book.admit(record) }
+
+  expect book.release_oldest(at(9))?.id == "b"
+  expect book.release_oldest(at(9))?.id == "a"
+  expect book.release_oldest(at(9)) is none
+  expect book.waiting_count() == 1
+}
+
+test "a record is only forgotten once its repeat would be late" {
+  var book = Book.new()
+  _ = book.admit(sample("a", 0))
+  _ = book.release("a")
+  book.forget_before(at(1))
+  expect book.admit(sample("a", 0)) == :repeat
+
+  book.close_before(at(1))
+  book.forget_before(at(1))
+  expect book.entries.is_empty()
+  expect book.admit(sample("a", 0)) == :late
+  expect book.admit(sample("b", 1)) == :added
+}
