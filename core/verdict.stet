@@ -1,0 +1,59 @@
+// What can become of a record, and the rule that decides it for a payment.
+
+import ./record { Record }
+
+pub type Outcome =
+  | matched
+  | short           // A disagreement: by the deadline, only part of the payment was accounted for.
+  | over            // A disagreement: the confirmations come to more than was paid.
+  | wrong_terminal  // A disagreement: a confirmation names another terminal.
+  | ambiguous
+  | unconfirmed  // A payment that nothing confirms.
+  | orphan       // A confirmation that belongs to no payment.
+
+pub data Verdict {
+  outcome: Outcome,
+  payment: Record? = none,
+  confirmations: List<Record> = [],
+  rival: Text? = none,  // The id of another payment that has as good a claim to a confirmation.
+}
+
+// True if the confirmations, with their fees, come to exactly the payment's amount.
+pub spec fn adds_up(payment: Record, confirmations: [Record]) -> Bool {
+  confirmations.size > 0 and confirmations.sum(part => part.amount + part.fee) == payment.amount
+}
+
+// Decides a payment's outcome from all of its candidates. It's contested if another payment has a
+// claim to one of them. The candidates are taken together or not at all, since picking some that
+// happen to add up would be a guess.
+pub fn judge(payment: Record, candidates: [Record], is_contested: Bool) -> Outcome {
+  spec is_tie = candidates.count(part => part.amount + part.fee == payment.amount) > 1
+  spec is_elsewhere = candidates.any(part => {
+    part.terminal is not none and payment.terminal is not none and part.terminal != payment.terminal
+  })
+
+  claim (result is :ambiguous) == (is_contested or is_tie)
+  claim (result is :unconfirmed) == (candidates.is_empty() and not is_contested)
+  claim (result is :matched)
+    == (adds_up(payment, candidates) and not is_contested and not is_tie and not is_elsewhere)
+
+  // Nobody is told that a payment is settled when a part of it is more than was ever paid.
+  claim if result is :matched {
+    every part in candidates { part.amount <= payment.amount }
+  }
+
+  if is_contested or candidates.count(part => part.gross() == payment.amount) > 1 {
+    return :ambiguous
+  }
+
+  if candidates.is_empty() { return :unconfirmed }
+  if candidates.any(part => names_another_terminal(payment, part)) { return :wrong_terminal }
+
+  var total: i128 = 0
+  for part in candidates { total += part.gross() }
+  if total < payment.amount { :short } else if total > payment.amount { :over } else { :matched }
+}
+
+fn names_another_terminal(payment: Record, confirmation: Record) -> Bool {
+  payment.terminal is some(ours) and confirmation.terminal is some(theirs) and ours != theirs
+}
