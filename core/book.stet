@@ -1,6 +1,7 @@
 // Keeps one feed's records, knows a repeat when it sees one, and gives each record out only once.
 
 import sorted { SortedSet }
+import ./index { Ids, Index }
 import ./record { Record }
 
 // This is before any time that a line can give.
@@ -15,6 +16,7 @@ pub type Book {
   closed_before: Moment = long_ago,
   waiting: SortedSet<(Moment, Text)> = SortedSet.new(),
   remembered: SortedSet<(Moment, Text)> = SortedSet.new(),
+  by_reference: Index = Index.new(),
   pub readonly released: ProofOnly<List<Record>> = proof_only([]),  // All that it ever gave out.
 }
   // No record is given out twice.
@@ -54,6 +56,7 @@ pub fn Book.admit(edit self, record: Record) -> Admission {
   if record.time < @closed_before { return :late }
   @entries[record.id] = Entry { record }
   _ = @waiting.add((record.time, record.id))
+  @by_reference.add(record.reference, record)
   :added
 }
 
@@ -92,9 +95,26 @@ pub fn Book.forget_before(edit self, time: Moment) {
 
   limit = min(time, @closed_before)
   while @remembered.first() is some((_, id)) and @entries[id].record.time < limit {
+    record = @entries[id].record
+    @by_reference.remove(record.reference, record)
     _ = @entries.swap_remove(id)
     _ = @remembered.pop_first()
   }
 }
 
 pub fn Book.waiting_count(self) -> Size { @waiting.size() }
+
+// The records that a search found, oldest first, whether they're waiting or released.
+pub type Found { book: read Book, ids: Ids }
+
+pub Found is Iterator {
+  fn next(edit self) -> read Record? { @book.entries[try @ids.next()].record }
+}
+
+// Finds the records that have the same reference as `other`, and are dated near enough to it.
+pub fn Book.with_reference_of(self, other: Record, before: Duration, after: Duration) -> Found {
+  from self
+
+  ids = @by_reference.find(other.reference, other.time - before, other.time + after)
+  Found { book: self, ids }
+}

@@ -28,14 +28,15 @@ test "waiting records come out oldest first" {
 
 test "a record is only forgotten once its repeat would be late" {
   var book = Book.new()
-  _ = book.admit(sample("a", 0))
+  record = sample("a", 0, reference: "R", terminal: "T")
+  _ = book.admit(record)
   _ = book.release("a")
   book.forget_before(at(1))
-  expect book.admit(sample("a", 0)) == :repeat
+  expect book.admit(record) == :repeat
 
   book.close_before(at(1))
   book.forget_before(at(1))
-  expect book.entries.is_empty()
-  expect book.admit(sample("a", 0)) == :late
+  expect book.entries.is_empty() and book.by_reference.is_empty()
+  expect book.admit(record) == :late
   expect book.admit(sample("b", 1)) == :added
 }
