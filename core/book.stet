@@ -74,12 +74,12 @@ pub fn Book.release(edit self, id: Str) -> Record? {
   record
 }
 
-// Gives out the oldest waiting record, if it's dated before `time`.
+// Gives out the oldest waiting record, if it's dated before the given time.
 pub fn Book.release_oldest(edit self, before: Moment) -> Record? {
   claim @released == if result is some(record) { old @released + [record] } else { old @released }
 
-  (time, id) = try @waiting.first()
-  if time < before { @release(id) } else { none }
+  (_, id) = try @waiting.first()
+  if @record(id).time < before { @release(id) } else { none }
 }
 
 // From now on, a new record that's dated before `time` is late.
@@ -94,7 +94,7 @@ pub fn Book.forget_before(edit self, time: Moment) {
   claim @released == old @released
 
   limit = min(time, @closed_before)
-  while @remembered.first() is some((_, id)) and @entries[id].record.time < limit {
+  while @remembered.first() is some((_, id)) and @record(id).time < limit {
     record = @entries[id].record
     @by_reference.remove(record.reference, record)
     _ = @entries.swap_remove(id)
@@ -102,13 +102,16 @@ pub fn Book.forget_before(edit self, time: Moment) {
   }
 }
 
+// Looks up a record that's waiting or remembered.
+pub fn Book.record(self, id: Str) -> read Record { @entries[id].record }
+
 pub fn Book.waiting_count(self) -> Size { @waiting.size() }
 
 // The records that a search found, oldest first, whether they're waiting or released.
 pub type Found { book: read Book, ids: Ids }
 
 pub Found is Iterator {
-  fn next(edit self) -> read Record? { @book.entries[try @ids.next()].record }
+  fn next(edit self) -> read Record? { @book.record(try @ids.next()) }
 }
 
 // Finds the records that have the same reference as `other`, and are dated near enough to it.

@@ -1,6 +1,7 @@
 // Short ways for tests to write records. Times are in seconds from `start`.
 
 import ./record { Kobo, Record }
+import ./verdict { Verdict }
 
 pub const start = Moment.from_seconds(1_799_226_000)
 
@@ -15,4 +16,13 @@ pub fn sample(
   fee: Kobo = 0,
 ) -> Record {
   Record { id, reference, terminal, amount, fee, time: at(seconds) }
+}
+
+// Writes a verdict as its outcome and ids, as in "matched p1 c1 c2".
+pub fn summary(verdict: Verdict) -> Text {
+  var text: Text = verdict.outcome.name
+  if verdict.payment is some(payment) { text.add(" {payment.id}") }
+  for confirmation in verdict.confirmations { text.add(" {confirmation.id}") }
+  if verdict.rival is some(rival) { text.add(" against {rival}") }
+  text
 }

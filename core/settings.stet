@@ -3,6 +3,22 @@
 pub type Span = Duration where it >= 0s
 
 pub data Settings {
-  window: Span = 5m,     // A payment's deadline is this long after its time.
-  tolerance: Span = 1m,  // How far apart the two sides may date the same event.
+  // A payment's deadline is this long after its time.
+  window: Span = 5m,
+  // How far apart the two sides may date the same event.
+  tolerance: Span = 1m,
+  // How far out of order a feed may be. It has moved past a time once it's this far beyond it.
+  lateness: Span = 30s,
+  // How much longer than matching needs a record is remembered, so that its repeats go unreported.
+  memory: Span = 1h,
 }
+
+// Everything that bears on a payment is dated within this long after it. The last is a rival for a
+// confirmation that came on the deadline.
+pub fn Settings.payment_wait(self) -> Duration { @window + @tolerance }
+
+// A confirmation waits until the last payment that could want it has been decided.
+pub fn Settings.confirmation_wait(self) -> Duration { @tolerance + @payment_wait() }
+
+// A payment is decided one wait after its time, and looks back no further than another.
+pub fn Settings.retention(self) -> Duration { @confirmation_wait() * 2 + @memory }

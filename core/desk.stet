@@ -1,0 +1,107 @@
+// Holds both feeds' records, and releases each in a verdict when the feeds have moved far enough.
+// Only the feeds' own times move it on, so a feed that stalls causes no verdict.
+
+import ./book { Book, long_ago }
+import ./candidates { Search }
+import ./record { Feed, Line, Record }
+import ./settings { Settings }
+import ./verdict { Verdict, judge }
+
+pub type Desk {
+  pub readonly settings: Settings,
+  pub readonly payments: Book = Book.new(),
+  pub readonly confirmations: Book = Book.new(),
+  ledger_latest: Moment = long_ago,
+  processor_latest: Moment = long_ago,
+  before_deadline: Heap<(Moment, Text)> = Heap(),  // Each such payment's time and id.
+}
+
+pub fn Desk.new(settings: Settings) -> Desk { Desk { settings } }
+
+// The latest time that the feed has given.
+pub fn Desk.latest(self, feed: Feed) -> Moment {
+  match feed {
+    :ledger => @ledger_latest
+    :processor => @processor_latest
+  }
+}
+
+// The feed has moved past every time before this.
+fn Desk.progress(self, feed: Feed) -> Moment { @latest(feed) - @settings.lateness }
+
+pub type Receipt = accepted | repeat | conflict(Record) | late | in_the_future
+
+// Takes in a line. `now` is only used to refuse a time that can't be right, which would otherwise
+// carry the feed past every deadline.
+pub fn Desk.receive(edit self, feed: Feed, line: Line, now: Moment) -> Receipt {
+  if line.time() > now + @settings.tolerance { return :in_the_future }
+
+  if line is :record(record) {
+    edit book = if feed is :ledger { @payments } else { @confirmations }
+    match book.admit(record) {
+      :added => {}
+      :repeat => return :repeat
+      :conflict(first) => return :conflict(first)
+      :late => return :late
+    }
+
+    if feed is :ledger { @before_deadline.push((record.time, record.id), is_earlier) }
+  }
+
+  edit latest = if feed is :ledger { @ledger_latest } else { @processor_latest }
+  latest = max(latest, line.time())
+  :accepted
+}
+
+// Returns every verdict that's now due.
+pub fn Desk.settle(edit self) -> List<Verdict> {
+  both = min(@progress(:ledger), @progress(:processor))
+  payments_due = both - @settings.payment_wait()
+  confirmations_due = both - @settings.confirmation_wait()
+
+  var verdicts = List<Verdict>()
+  while @next_unconfirmed() is some(verdict) { verdicts.push(verdict) }
+  while @payments.release_oldest(payments_due) is some(payment) { verdicts.push(@decide(payment)) }
+  while @confirmations.release_oldest(confirmations_due) is some(confirmation) {
+    verdicts.push(Verdict { outcome: :orphan, confirmations: [confirmation] })
+  }
+
+  @payments.close_before(payments_due)
+  @confirmations.close_before(confirmations_due)
+  @payments.forget_before(both - @settings.retention())
+  @confirmations.forget_before(both - @settings.retention())
+  verdicts
+}
+
+// A payment with no candidates can have no rivals, so the alarm needn't wait for the ledger.
+fn Desk.next_unconfirmed(edit self) -> Verdict? {
+  overdue = @progress(:processor) - @settings.window
+  while @before_deadline.peek() is some((_, id)) and @payments.record(id).time < overdue {
+    has_candidates = not @search().find(@payments.record(id)).ids.is_empty()
+    payment = if has_candidates { none } else { @payments.release(id) }
+    _ = @before_deadline.pop(is_earlier)
+    if payment is not none { return Verdict { outcome: :unconfirmed, payment } }
+  }
+
+  none
+}
+
+// Releases all of a payment's candidates with it, whatever the outcome.
+fn Desk.decide(edit self, payment: Record) -> Verdict {
+  findings = @search().find(payment)
+  var confirmations = List<Record>()
+  for id in findings.ids {
+    if @confirmations.release(id) is some(confirmation) { confirmations.push(confirmation) }
+  }
+
+  // A candidate that couldn't be released has gone to an earlier payment.
+  is_contested = findings.rival is not none or confirmations.size < findings.ids.size
+  outcome = judge(payment, confirmations, is_contested)
+  Verdict { outcome, payment, confirmations, rival: findings.rival }
+}
+
+fn Desk.search(self) -> Search {
+  Search { payments: @payments, confirmations: @confirmations, settings: @settings }
+}
+
+fn is_earlier(a: (Moment, Text), b: (Moment, Text)) -> Bool { a < b }

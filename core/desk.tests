@@ -1,0 +1,89 @@
+// With the default settings, the window is 300 seconds, the tolerance 60 and the lateness 30.
+
+import ./samples { at, sample, summary }
+
+const now = at(1_000_000)
+
+fn Desk.add(edit self, feed: Feed, record: Record) -> Receipt {
+  @receive(feed, :record(record), now)
+}
+
+// Moves the feeds on to a time, and returns the verdicts that follow.
+fn Desk.move(edit self, feeds: [Feed], seconds: Int) -> List<Text> {
+  for feed in feeds { _ = @receive(feed, :heartbeat(at(seconds)), now) }
+  @settle().map(summary)
+}
+
+fn desk_with(payments: [Record], confirmations: [Record]) -> Desk {
+  var desk = Desk.new(Settings {})
+  for payment in payments { _ = desk.add(:ledger, payment) }
+  for confirmation in confirmations { _ = desk.add(:processor, confirmation) }
+  desk
+}
+
+fn verdicts(payments: [Record], confirmations: [Record]) -> List<Text> {
+  var desk = desk_with(payments, confirmations)
+  desk.move(Feed.all, 2_000)
+}
+
+test "a split settlement is matched by reference, and the rest are left over" {
+  payments = [sample("p", 0, reference: "A"), sample("q", 0, reference: "B")]
+  confirmations = [
+    sample("c", 2, 590, reference: "A", fee: 10),
+    sample("d", 3, reference: "C"),
+    sample("e", 300, 400, reference: "A"),
+  ]
+  expect verdicts(payments, confirmations) == ["unconfirmed q", "matched p c e", "orphan d"]
+}
+
+test "a payment is unconfirmed when the processor has moved past its deadline, and no sooner" {
+  var desk = desk_with([sample("p", 0, reference: "A")], [])
+  expect desk.move([:processor], 330) == []
+  expect desk.move([:processor], 331) == ["unconfirmed p"]
+}
+
+test "a stalled processor causes no verdict, however far the ledger goes" {
+  var desk = desk_with([sample("p", 0, reference: "A")], [])
+  expect desk.move([:ledger], 900_000) == []
+  _ = desk.add(:processor, sample("c", 5, reference: "A"))
+  expect desk.move([:processor], 900_000) == ["matched p c"]
+}
+
+test "a confirmation waits for a stalled ledger" {
+  var desk = desk_with([], [sample("c", 5, reference: "A")])
+  expect desk.move([:processor], 900_000) == []
+  _ = desk.add(:ledger, sample("p", 0, reference: "A"))
+  expect desk.move([:ledger], 900_000) == ["matched p c"]
+}
+
+test "a line from the future doesn't move its feed" {
+  var desk = desk_with([sample("p", 0, reference: "A")], [])
+  line: Line = each(:heartbeat(at(1_000)), :record(sample("c", 1_000)))
+  expect desk.receive(:processor, line, at(939)) == :in_the_future
+  expect desk.settle() == []
+  expect desk.receive(:processor, line, at(940)) == :accepted
+}
+
+test "two payments that want one confirmation are both ambiguous" {
+  payments = [sample("p", 0, reference: "A"), sample("q", 9, reference: "A")]
+  expect verdicts(payments, [sample("c", 10, reference: "A")])
+    == ["ambiguous p c against q", "ambiguous q against p"]
+}
+
+test "a repeat is dropped while it's remembered, and is late after that" {
+  confirmation = sample("c", 5, reference: "A")
+  var desk = desk_with([sample("p", 0, reference: "A")], [confirmation, confirmation])
+  expect desk.move(Feed.all, 2_000) == ["matched p c"]
+  expect desk.add(:processor, confirmation) == :repeat
+  expect desk.move(Feed.all, 9_000) == []
+  expect desk.add(:processor, confirmation) == :late
+  expect desk.move(Feed.all, 20_000) == []
+}
+
+test "a record that's more out of order than it should be still counts until its turn has passed" {
+  var desk = desk_with([sample("p", 0, reference: "A")], [])
+  expect desk.move(Feed.all, 200) == []
+  expect desk.add(:processor, sample("c", 5, reference: "A")) == :accepted
+  expect desk.move(Feed.all, 2_000) == ["matched p c"]
+  expect desk.add(:ledger, sample("q", 0, reference: "B")) == :late
+}
