@@ -1,5 +1,87 @@
 // Pairs a startup's payments with its processor's confirmations as both stream in.
+//
+// The host pushes chunks of each feed, and gets back the verdicts that are due. The library has no
+// clock or connection of its own.
 
-import ./core/record
+import ./core/desk { Desk }
+import ./core/lines { Piece, Splitter }
+import ./core/record { Feed, Line, Record, parse_line }
+import ./core/settings { Settings }
+import ./core/verdict { Verdict }
 
-pub type Record = record.Record
+pub type Matcher { desk: Desk, ledger_lines: Splitter, processor_lines: Splitter }
+
+// Why a line was set aside.
+pub type Problem =
+  | malformed
+  | too_long
+  | in_the_future
+  | conflict  // An earlier record has the same id, and says something else.
+  | late      // Its time for a verdict has passed. It may be a repeat that's no longer remembered.
+
+// A line that was set aside, and so gets no verdict.
+pub data Notice { feed: Feed, problem: Problem, line: List<u8>, detail: Text }
+
+pub data Report { verdicts: List<Verdict>, notices: List<Notice> }
+
+export fn default_settings() -> Settings { Settings {} }
+
+export fn Matcher.new(settings: Settings) -> Matcher {
+  Matcher {
+    desk: Desk.new(settings),
+    ledger_lines: Splitter.new(settings.max_line_bytes),
+    processor_lines: Splitter.new(settings.max_line_bytes),
+  }
+}
+
+// Takes the next bytes of a feed, which may be cut anywhere. `now` is the host's clock.
+export fn Matcher.push(edit self, feed: Feed, chunk: [u8], now: Moment) -> Report {
+  var notices = List<Notice>()
+  for piece in @lines(feed).split(chunk) {
+    if receive_piece(edit @desk, feed, piece, now) is some(notice) { notices.push(notice) }
+  }
+
+  Report { verdicts: @desk.settle(), notices }
+}
+
+// Says that a feed has got as far as `time`, as a heartbeat line would. It's safe between any two
+// chunks, where pushing such a line could land in the middle of another.
+export fn Matcher.heartbeat(edit self, feed: Feed, time: Moment, now: Moment) -> Report {
+  var notices = List<Notice>()
+  if receive(edit @desk, feed, :heartbeat(time), "", now) is some(notice) { notices.push(notice) }
+  Report { verdicts: @desk.settle(), notices }
+}
+
+fn Matcher.lines(self, feed: Feed) -> edit Splitter {
+  if feed is :ledger { @ledger_lines } else { @processor_lines }
+}
+
+fn receive_piece(edit desk: Desk, feed: Feed, piece: Piece, now: Moment) -> Notice? {
+  :line(bytes) = piece else {
+    detail = "it's longer than the limit of {desk.settings.max_line_bytes} bytes in the settings"
+    return Notice { feed, problem: :too_long, line: [], detail }
+  }
+
+  if bytes.trim().is_empty() { return none }
+  line = parse_line(feed, bytes) catch e {
+    return Notice { feed, problem: :malformed, line: bytes, detail: "{e}" }
+  }
+
+  receive(edit desk, feed, line, bytes, now)
+}
+
+fn receive(edit desk: Desk, feed: Feed, line: Line, bytes: [u8], now: Moment) -> Notice? {
+  (problem, detail): (Problem, Text) = match desk.receive(feed, line, now) {
+    :accepted | :repeat => return none
+    :in_the_future => (:in_the_future, "it's dated {line.time()}, and it's now {now}")
+    :late => (:late, "the verdicts for {line.time()} have been given")
+    :conflict(first) => (:conflict, "its id was first used for {describe(first)}")
+  }
+
+  Notice { feed, problem, line: bytes, detail }
+}
+
+fn describe(record: Record) -> Text {
+  "amount {record.amount}, fee {record.fee}, reference {record.reference else "none"}, "
+    + "terminal {record.terminal else "none"}, time {record.time}"
+}

@@ -11,6 +11,8 @@ pub data Settings {
   lateness: Span = 30s,
   // How much longer than matching needs a record is remembered, so that its repeats go unreported.
   memory: Span = 1h,
+  // A longer line is skipped, with a notice.
+  max_line_bytes: Size = 65_536,
 }
 
 // Everything that bears on a payment is dated within this long after it. The last is a rival for a

@@ -1,0 +1,50 @@
+import ./core/samples { at, summary }
+
+const now = at(10_000)
+
+fn line(id: Str, seconds: Int, amount: Int = 1_000) -> Text {
+  "\{\"id\":\"{id}\",\"reference\":\"R\",\"amount\":{amount},\"time\":\"{at(seconds)}\"}\n"
+}
+
+fn heartbeat_line(seconds: Int) -> Text { "\{\"heartbeat\":\"{at(seconds)}\"}\n" }
+
+fn Report.problems(self) -> List<Problem> { @notices.map(notice => notice.problem) }
+
+test "records are matched from chunks that are cut anywhere" {
+  ledger = line("p", 0) + heartbeat_line(1_000)
+  processor = line("c", 1, 600) + "\r\n" + line("d", 2, 400).replace("\n", "\r\n")
+  cut = each(0..ledger.size)
+  var matcher = Matcher.new(Settings {})
+  for (feed, chunk) in [(Feed.ledger, ledger[..cut]), (Feed.processor, processor[..cut])] {
+    expect matcher.push(feed, chunk, now) == Report { verdicts: [], notices: [] }
+  }
+
+  _ = matcher.push(:ledger, ledger[cut..], now)
+  expect matcher.push(:processor, processor[cut..], now).notices == []
+  expect matcher.heartbeat(:processor, at(1_000), now).verdicts.map(summary) == ["matched p c d"]
+}
+
+test "each line that's set aside gets a notice, and the lines after it still count" {
+  var matcher = Matcher.new(Settings { max_line_bytes: 100 })
+  chunk = "oops\n"
+    + "x".repeat(101)
+    + "\n"
+    + line("far", 99_000)
+    + line("p", 0)
+    + line("p", 0)
+    + line("p", 0, 7)
+  report = matcher.push(:ledger, chunk, now)
+  expect report.problems() == [:malformed, :too_long, :in_the_future, :conflict]
+  expect report.notices[0].line == "oops".bytes
+  expect report.notices[3].detail.contains("amount 1000")
+  expect matcher.push(:processor, heartbeat_line(1_000), now).verdicts.map(summary)
+    == ["unconfirmed p"]
+
+  _ = matcher.heartbeat(:ledger, at(1_000), now)
+  expect matcher.push(:processor, line("c", 1), now).problems() == [:late]
+}
+
+test "a heartbeat from the future gets a notice" {
+  var matcher = Matcher.new(Settings {})
+  expect matcher.heartbeat(:processor, now + 1h, now).problems() == [:in_the_future]
+}
