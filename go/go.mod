@@ -1,0 +1,3 @@
+module paymatch
+
+go 1.22

@@ -1,0 +1,2 @@
+#include "lib/matcher_rt.c"
+#include "lib/matcher_try.c"

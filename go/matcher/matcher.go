@@ -1,0 +1,171 @@
+// Package matcher pairs payments with a processor's confirmations as both stream in.
+//
+// It's a thin layer over the library in lib/, which makes every decision.
+package matcher
+
+// #cgo LDFLAGS: ${SRCDIR}/lib/libmatcher.a
+// #include <stdlib.h>
+// #include "lib/matcher.h"
+import "C"
+
+import (
+	_ "embed"
+	"errors"
+	"fmt"
+	"runtime"
+	"sync"
+	"time"
+	"unsafe"
+)
+
+// Go's build cache doesn't look at an archive in LDFLAGS. Embedding it makes a new one count.
+//
+//go:embed lib/libmatcher.a
+var _ string
+
+// ErrClosed is returned by a Matcher that has been closed.
+var ErrClosed = errors.New("matcher: closed")
+
+// Settings are best started from DefaultSettings. None may be negative.
+type Settings struct {
+	Window       time.Duration // A payment's deadline is this long after its time.
+	Tolerance    time.Duration // How far apart the two sides may date the same event.
+	Lateness     time.Duration // How far out of order a feed may be.
+	Memory       time.Duration // How long a decided record's repeats are dropped without a notice.
+	MaxLineBytes int           // A longer line is skipped, with a notice.
+
+	// Now is only used to refuse lines from the future. If it's nil, time.Now is used.
+	Now func() time.Time
+}
+
+// DefaultSettings returns the library's defaults, which README.md lists.
+func DefaultSettings() Settings {
+	defaults := C.matcher_default_settings()
+	return Settings{
+		Window:       goDuration(defaults.window),
+		Tolerance:    goDuration(defaults.tolerance),
+		Lateness:     goDuration(defaults.lateness),
+		Memory:       goDuration(defaults.memory),
+		MaxLineBytes: int(defaults.max_line_bytes),
+	}
+}
+
+// A Matcher may be used by several goroutines at once. Close it to free its memory.
+type Matcher struct {
+	now func() time.Time
+
+	mutex  sync.Mutex
+	heap   *C.matcher_Heap // The library keeps pointers to this, so it's in C's memory.
+	handle *C.matcher_Matcher
+	err    error // Once this is set, the heap and the handle are gone.
+}
+
+// New returns a Matcher that holds no records.
+func New(settings Settings) (*Matcher, error) {
+	if min(settings.Window, settings.Tolerance, settings.Lateness, settings.Memory) < 0 {
+		return nil, errors.New("matcher: a duration in the settings is negative")
+	}
+
+	m := &Matcher{
+		now:    settings.Now,
+		heap:   (*C.matcher_Heap)(C.calloc(1, C.sizeof_matcher_Heap)),
+		handle: (*C.matcher_Matcher)(C.calloc(1, C.sizeof_matcher_Matcher)),
+	}
+	if m.now == nil {
+		m.now = time.Now
+	}
+
+	converted := C.matcher_Settings{
+		window:         cDuration(settings.Window),
+		tolerance:      cDuration(settings.Tolerance),
+		lateness:       cDuration(settings.Lateness),
+		memory:         cDuration(settings.Memory),
+		max_line_bytes: C.int64_t(settings.MaxLineBytes),
+	}
+	err := m.call(func() C.matcher_TryStatus {
+		return C.matcher_try_Matcher_new(m.heap, &converted, m.handle)
+	})
+	if err != nil {
+		return nil, err
+	}
+	return m, nil
+}
+
+// Push takes the next bytes of a feed, which may be cut anywhere, and returns what's now due. It
+// doesn't keep the chunk. A bad line is a Notice in the Report, and not an error.
+func (m *Matcher) Push(feed Feed, chunk []byte) (Report, error) {
+	which, feedErr := cFeed(feed)
+	now, nowErr := cMoment(m.now())
+	if err := errors.Join(feedErr, nowErr); err != nil {
+		return Report{}, err
+	}
+
+	bytes := C.matcher_Bytes{data: (*C.uint8_t)(unsafe.SliceData(chunk)), size: C.size_t(len(chunk))}
+	return m.report(func(result *C.matcher_Report) C.matcher_TryStatus {
+		return C.matcher_try_Matcher_push(m.heap, m.handle, which, bytes, now, result)
+	})
+}
+
+// Heartbeat says that a quiet feed has got as far as the given time. Only call it when everything
+// up to then has been pushed: to call it for a stalled feed is to ask for false alarms.
+func (m *Matcher) Heartbeat(feed Feed, at time.Time) (Report, error) {
+	which, feedErr := cFeed(feed)
+	moment, atErr := cMoment(at)
+	now, nowErr := cMoment(m.now())
+	if err := errors.Join(feedErr, atErr, nowErr); err != nil {
+		return Report{}, err
+	}
+
+	return m.report(func(result *C.matcher_Report) C.matcher_TryStatus {
+		return C.matcher_try_Matcher_heartbeat(m.heap, m.handle, which, moment, now, result)
+	})
+}
+
+// Close frees the Matcher, with any records that are still waiting. It may be called twice.
+func (m *Matcher) Close() {
+	m.mutex.Lock()
+	defer m.mutex.Unlock()
+	m.free(ErrClosed)
+}
+
+// report makes a call that gives a report, and moves that to Go's memory.
+func (m *Matcher) report(export func(*C.matcher_Report) C.matcher_TryStatus) (Report, error) {
+	var report Report
+	err := m.call(func() C.matcher_TryStatus {
+		var result C.matcher_Report
+		if status := export(&result); status != C.matcher_RETURNED {
+			return status
+		}
+		report = goReport(&result)
+		return C.matcher_try_drop_Report(m.heap, &result)
+	})
+	return report, err
+}
+
+// call runs one call at a time. If the library stops, as it does when memory runs out, it loses its
+// state, and every later call returns the same error.
+func (m *Matcher) call(export func() C.matcher_TryStatus) error {
+	m.mutex.Lock()
+	defer m.mutex.Unlock()
+	if m.err != nil {
+		return m.err
+	}
+
+	// The reason for a stop is kept by the thread.
+	runtime.LockOSThread()
+	defer runtime.UnlockOSThread()
+	if export() != C.matcher_RETURNED {
+		m.free(fmt.Errorf("matcher: %s", C.GoString(C.matcher_stopped())))
+	}
+	return m.err
+}
+
+func (m *Matcher) free(reason error) {
+	if m.err != nil {
+		return
+	}
+	C.matcher_free_heap(m.heap)
+	C.free(unsafe.Pointer(m.heap))
+	C.free(unsafe.Pointer(m.handle))
+	m.heap, m.handle, m.err = nil, nil, reason
+}

@@ -1,0 +1,149 @@
+package matcher
+
+import (
+	"errors"
+	"fmt"
+	"reflect"
+	"strings"
+	"sync"
+	"testing"
+	"time"
+)
+
+var start = time.Date(2027, 1, 6, 9, 0, 0, 0, time.UTC)
+
+func at(seconds int) time.Time { return start.Add(time.Duration(seconds) * time.Second) }
+
+func line(id, reference, terminal string, amount, fee, seconds int) string {
+	return fmt.Sprintf(`{"id":%q,"reference":%q,"terminal":%q,"amount":%d,"fee":%d,"time":%q}`+"\n",
+		id, reference, terminal, amount, fee, at(seconds).Format(time.RFC3339))
+}
+
+func must[T any](value T, err error) T {
+	if err != nil {
+		panic(err)
+	}
+	return value
+}
+
+func open(t *testing.T, settings Settings) *Matcher {
+	settings.Now = func() time.Time { return at(100_000) }
+	m := must(New(settings))
+	t.Cleanup(m.Close)
+	return m
+}
+
+func push(m *Matcher, feed Feed, lines ...string) Report {
+	return must(m.Push(feed, []byte(strings.Join(lines, ""))))
+}
+
+// settle moves both feeds on to a time, and returns the verdicts that follow.
+func settle(m *Matcher, seconds int) []Verdict {
+	first := must(m.Heartbeat(Ledger, at(seconds))).Verdicts
+	return append(first, must(m.Heartbeat(Processor, at(seconds))).Verdicts...)
+}
+
+func expect[T any](t *testing.T, got, want T) {
+	t.Helper()
+	if !reflect.DeepEqual(got, want) {
+		t.Errorf("got %+v, want %+v", got, want)
+	}
+}
+
+func TestASplitSettlementComesBackWhole(t *testing.T) {
+	m := open(t, DefaultSettings())
+	push(m, Ledger, line("p", "Ọ̀yọ́", "T", 1000, 0, 0))
+	push(m, Processor, line("c", "Ọ̀yọ́", "T", 590, 10, 1), line("d", "Ọ̀yọ́", "", 400, 0, 2))
+	expect(t, settle(m, 1000), []Verdict{{
+		Outcome:       Matched,
+		Payment:       &Record{"p", "Ọ̀yọ́", "T", 1000, 0, at(0)},
+		Confirmations: []Record{{"c", "Ọ̀yọ́", "T", 590, 10, at(1)}, {"d", "Ọ̀yọ́", "", 400, 0, at(2)}},
+	}})
+}
+
+func TestEachOutcome(t *testing.T) {
+	m := open(t, DefaultSettings())
+	for i, reference := range []string{"A", "B", "C", "D", "E", "E"} {
+		push(m, Ledger, line(fmt.Sprint("p", i), reference, "T", 1000, 0, i))
+	}
+	push(m, Processor, line("b", "B", "T", 999, 0, 9), line("c", "C", "T", 1000, 1, 9),
+		line("d", "D", "U", 1000, 0, 9), line("e", "E", "T", 1000, 0, 9), line("f", "F", "T", 1, 0, 9))
+
+	var got []string
+	for _, verdict := range settle(m, 1000) {
+		got = append(got, strings.TrimSpace(string(verdict.Outcome)+" "+verdict.Rival))
+	}
+	expect(t, got, []string{
+		"unconfirmed", "short", "over", "wrong_terminal", "ambiguous p5", "ambiguous p4", "orphan",
+	})
+}
+
+func TestEachProblem(t *testing.T) {
+	m := open(t, DefaultSettings())
+	settle(m, 1000)
+	report := push(m, Processor, "\xff\x00\n", strings.Repeat("x", 70_000)+"\n",
+		line("a", "", "", 1, 0, 200_000), line("b", "", "", 1, 0, 999), line("b", "", "", 2, 0, 999),
+		line("c", "", "", 1, 0, 0))
+
+	var got []Problem
+	for _, notice := range report.Notices {
+		expect(t, notice.Feed, Processor)
+		got = append(got, notice.Problem)
+	}
+	expect(t, got, []Problem{Malformed, TooLong, InTheFuture, Conflict, Late})
+	expect(t, report.Notices[0].Line, "\xff\x00")
+}
+
+func TestMistakesAreErrors(t *testing.T) {
+	if _, err := New(Settings{Window: -time.Second}); err == nil {
+		t.Error("a negative window was accepted")
+	}
+
+	m := open(t, DefaultSettings())
+	if _, err := m.Push("bank", nil); err == nil {
+		t.Error("an unknown feed was accepted")
+	}
+	if _, err := m.Heartbeat(Ledger, start.AddDate(50_000, 0, 0)); err == nil {
+		t.Error("an impossible time was accepted")
+	}
+	expect(t, must(m.Push(Ledger, nil)), Report{})
+
+	m.Close()
+	if _, err := m.Push(Ledger, nil); !errors.Is(err, ErrClosed) {
+		t.Errorf("after Close, got %v", err)
+	}
+}
+
+// Each feed has two goroutines that both send all of it, as a feed that repeats itself would.
+func TestGoroutinesShareAMatcher(t *testing.T) {
+	const count = 3000
+	m := open(t, DefaultSettings())
+	verdicts := make(chan Verdict, 4*count)
+	var group sync.WaitGroup
+	for _, feed := range []Feed{Ledger, Processor, Ledger, Processor} {
+		group.Add(1)
+		go func() {
+			defer group.Done()
+			for i := range count {
+				id := fmt.Sprint(i)
+				for _, verdict := range push(m, feed, line(id, id, "T", 1000, 0, i)).Verdicts {
+					verdicts <- verdict
+				}
+			}
+		}()
+	}
+	group.Wait()
+	for _, verdict := range settle(m, count+1000) {
+		verdicts <- verdict
+	}
+	close(verdicts)
+
+	seen := map[string]bool{}
+	for verdict := range verdicts {
+		if verdict.Outcome != Matched || seen[verdict.Payment.ID] {
+			t.Fatalf("unexpected verdict %+v", verdict)
+		}
+		seen[verdict.Payment.ID] = true
+	}
+	expect(t, len(seen), count)
+}

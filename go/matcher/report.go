@@ -1,0 +1,67 @@
+package matcher
+
+import "time"
+
+// A Feed is one of the two streams.
+type Feed string
+
+const (
+	Ledger    Feed = "ledger"    // The startup's own log of payments.
+	Processor Feed = "processor" // The processor's confirmations.
+)
+
+// A Record is a payment or a confirmation. Amounts are in kobo, and a missing label is "".
+type Record struct {
+	ID        string    `json:"id"`
+	Reference string    `json:"reference,omitempty"`
+	Terminal  string    `json:"terminal,omitempty"`
+	Amount    int64     `json:"amount"`
+	Fee       int64     `json:"fee,omitempty"`
+	Time      time.Time `json:"time"`
+}
+
+// An Outcome is what became of a record.
+type Outcome string
+
+const (
+	Matched       Outcome = "matched"
+	Short         Outcome = "short"          // A disagreement: only part of it was accounted for.
+	Over          Outcome = "over"           // A disagreement: more was confirmed than was paid.
+	WrongTerminal Outcome = "wrong_terminal" // A disagreement: the terminals differ.
+	Ambiguous     Outcome = "ambiguous"      // There are equally good candidates.
+	Unconfirmed   Outcome = "unconfirmed"    // A payment that nothing confirms.
+	Orphan        Outcome = "orphan"         // A confirmation that belongs to no payment.
+)
+
+// A Verdict is final, and no record is in two of them.
+type Verdict struct {
+	Outcome       Outcome  `json:"outcome"`
+	Payment       *Record  `json:"payment,omitempty"`
+	Confirmations []Record `json:"confirmations,omitempty"`
+	Rival         string   `json:"rival,omitempty"` // The ID of a payment with as good a claim.
+}
+
+// A Problem is why a line was set aside.
+type Problem string
+
+const (
+	Malformed   Problem = "malformed"
+	TooLong     Problem = "too_long"
+	InTheFuture Problem = "in_the_future"
+	Conflict    Problem = "conflict" // An earlier record has the same ID, and says something else.
+	Late        Problem = "late"     // Its time for a verdict has passed.
+)
+
+// A Notice is about a line that was set aside, and so gets no verdict.
+type Notice struct {
+	Problem Problem `json:"problem"`
+	Feed    Feed    `json:"feed"`
+	Detail  string  `json:"detail"`
+	Line    string  `json:"line,omitempty"`
+}
+
+// A Report is what one call found.
+type Report struct {
+	Verdicts []Verdict
+	Notices  []Notice
+}
