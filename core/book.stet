@@ -17,6 +17,7 @@ pub type Book {
   waiting: SortedSet<(Moment, Text)> = SortedSet.new(),
   remembered: SortedSet<(Moment, Text)> = SortedSet.new(),
   by_reference: Index = Index.new(),
+  by_likeness: Index = Index.new(),
   pub readonly released: ProofOnly<List<Record>> = proof_only([]),  // All that it ever gave out.
 }
   // No record is given out twice.
@@ -57,6 +58,7 @@ pub fn Book.admit(edit self, record: Record) -> Admission {
   @entries[record.id] = Entry { record }
   _ = @waiting.add((record.time, record.id))
   @by_reference.add(record.reference, record)
+  @by_likeness.add(likeness(record), record)
   :added
 }
 
@@ -97,6 +99,7 @@ pub fn Book.forget_before(edit self, time: Moment) {
   while @remembered.first() is some((_, id)) and @record(id).time < limit {
     record = @entries[id].record
     @by_reference.remove(record.reference, record)
+    @by_likeness.remove(likeness(record), record)
     _ = @entries.swap_remove(id)
     _ = @remembered.pop_first()
   }
@@ -121,3 +124,13 @@ pub fn Book.with_reference_of(self, other: Record, before: Duration, after: Dura
   ids = @by_reference.find(other.reference, other.time - before, other.time + after)
   Found { book: self, ids }
 }
+
+// Finds the records that have the same terminal and gross amount as `other`, at about its time.
+pub fn Book.like(self, other: Record, tolerance: Duration) -> Found {
+  from self
+
+  ids = @by_likeness.find(likeness(other), other.time - tolerance, other.time + tolerance)
+  Found { book: self, ids }
+}
+
+fn likeness(record: Record) -> Text? { "{record.gross()} {try record.terminal}" }

@@ -36,7 +36,7 @@ test "a record is only forgotten once its repeat would be late" {
 
   book.close_before(at(1))
   book.forget_before(at(1))
-  expect book.entries.is_empty() and book.by_reference.is_empty()
+  expect book.entries.is_empty() and book.by_reference.is_empty() and book.by_likeness.is_empty()
   expect book.admit(record) == :late
   expect book.admit(sample("b", 1)) == :added
 }

@@ -14,7 +14,13 @@ pub data Findings {
   rival: Text?,     // Another payment that one of them could belong to.
 }
 
+// Goes by the reference, and falls back on amount, terminal and time only if that finds nothing.
 pub fn Search.find(self, payment: Record) -> Findings {
+  findings = @find_by_reference(payment)
+  if findings.ids.is_empty() { @find_by_likeness(payment) } else { findings }
+}
+
+fn Search.find_by_reference(self, payment: Record) -> Findings {
   var findings = Findings { ids: [], rival: none }
   for confirmation in @confirmations_by_reference(payment) {
     findings.ids.push(confirmation.id)
@@ -25,6 +31,35 @@ pub fn Search.find(self, payment: Record) -> Findings {
   }
 
   findings
+}
+
+// A record that its reference pairs with something takes no part here, as a candidate or a rival.
+fn Search.find_by_likeness(self, payment: Record) -> Findings {
+  var findings = Findings { ids: [], rival: none }
+  for confirmation in @confirmations.like(payment, @settings.tolerance) {
+    if not may_fall_back(payment, confirmation) { continue }
+    if @payments_by_reference(confirmation).first() is not none { continue }
+
+    findings.ids.push(confirmation.id)
+    if findings.rival is none { findings.rival = @rival_by_likeness(payment, confirmation) }
+  }
+
+  findings
+}
+
+fn Search.rival_by_likeness(self, payment: Record, confirmation: Record) -> Text? {
+  @payments.like(confirmation, @settings.tolerance)
+    .first_where(other => {
+      other.id != payment.id
+        and may_fall_back(other, confirmation)
+        and @confirmations_by_reference(other).first() is none
+    })?.id
+}
+
+// Two records that both have references are only ever paired by those. Otherwise someone else's
+// confirmation could hide a missing one.
+fn may_fall_back(payment: Record, confirmation: Record) -> Bool {
+  payment.reference is none or confirmation.reference is none
 }
 
 // A confirmation is in time from a little before its payment, since clocks differ, to the deadline.

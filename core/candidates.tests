@@ -30,3 +30,39 @@ test "a payment with the same reference is a rival if the confirmation is in tim
 test "records with no reference don't share one" {
   expect find_first([sample("p", 0)], [sample("c", 0)]).ids == []
 }
+
+// A record of 1,000 at terminal T.
+fn alike(id: Str, seconds: Int, reference: Str? = none) -> Record {
+  sample(id, seconds, reference: reference, terminal: "T")
+}
+
+test "the fallback needs the same terminal, the same amount with the fee, and about the same time" {
+  confirmations = [
+    alike("too early", -61),
+    alike("early", -60),
+    sample("with a fee", 0, 985, terminal: "T", fee: 15),
+    sample("other amount", 0, 985, terminal: "T"),
+    sample("other terminal", 0, terminal: "U"),
+    sample("no terminal", 0),
+    alike("late", 60),
+    alike("too late", 61),
+  ]
+  expect find_first([alike("p", 0)], confirmations).ids == ["early", "with a fee", "late"]
+}
+
+test "the fallback needs a reference to be missing" {
+  expect find_first([alike("p", 0, "A")], [alike("c", 0)]).ids == ["c"]
+  expect find_first([alike("p", 0)], [alike("c", 0, "B")]).ids == ["c"]
+  expect find_first([alike("p", 0, "A")], [alike("c", 0, "B")]).ids == []
+}
+
+test "a reference beats a likeness" {
+  expect find_first([alike("p", 0, "A")], [alike("c", 0), alike("d", 200, "A")]).ids == ["d"]
+  expect find_first([alike("p", 0), alike("q", -200, "A")], [alike("c", 0, "A")]).ids == []
+}
+
+test "a look-alike payment is a rival, unless it has a confirmation of its own" {
+  payments = [alike("p", 0), alike("q", 120, "A")]
+  expect find_first(payments, [alike("c", 60)]).rival == "q"
+  expect find_first(payments, [alike("c", 60), alike("d", 420, "A")]).rival is none
+}

@@ -87,3 +87,18 @@ test "a record that's more out of order than it should be still counts until its
   expect desk.move(Feed.all, 2_000) == ["matched p c"]
   expect desk.add(:ledger, sample("q", 0, reference: "B")) == :late
 }
+
+test "a lone look-alike is matched, and two are ambiguous even if one is nearer" {
+  payment = sample("p", 0, terminal: "T")
+  near = sample("c", 1, terminal: "T")
+  expect verdicts([payment], [near]) == ["matched p c"]
+  expect verdicts([payment], [near, sample("d", 50, terminal: "T")]) == ["ambiguous p c d"]
+}
+
+test "a late payment can't take a confirmation that has been matched" {
+  confirmation = sample("c", 10, reference: "A", terminal: "T")
+  var desk = desk_with([sample("p", 0, terminal: "T")], [confirmation])
+  expect desk.move(Feed.all, 451) == ["matched p c"]
+  expect desk.add(:ledger, sample("q", 10, reference: "A")) == :accepted
+  expect desk.move(Feed.all, 2_000) == ["ambiguous q"]
+}

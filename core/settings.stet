@@ -15,9 +15,9 @@ pub data Settings {
   max_line_bytes: Size = 65_536,
 }
 
-// Everything that bears on a payment is dated within this long after it. The last is a rival for a
-// confirmation that came on the deadline.
-pub fn Settings.payment_wait(self) -> Duration { @window + @tolerance }
+// Everything that bears on a payment is dated within this long after it. A look-alike may be one
+// tolerance later, a rival for that another, and the rival's own confirmation a window after that.
+pub fn Settings.payment_wait(self) -> Duration { @window + @tolerance * 2 }
 
 // A confirmation waits until the last payment that could want it has been decided.
 pub fn Settings.confirmation_wait(self) -> Duration { @tolerance + @payment_wait() }
