@@ -125,11 +125,11 @@ pub fn Book.with_reference_of(self, other: Record, before: Duration, after: Dura
   Found { book: self, ids }
 }
 
-// Finds the records that have the same terminal and gross amount as `other`, at about its time.
-pub fn Book.like(self, other: Record, tolerance: Duration) -> Found {
+// Finds the records that have the same terminal and gross amount as `other`, near enough in time.
+pub fn Book.like(self, other: Record, before: Duration, after: Duration) -> Found {
   from self
 
-  ids = @by_likeness.find(likeness(other), other.time - tolerance, other.time + tolerance)
+  ids = @by_likeness.find(likeness(other), other.time - before, other.time + after)
   Found { book: self, ids }
 }
 

@@ -36,7 +36,7 @@ fn Search.find_by_reference(self, payment: Record) -> Findings {
 // A record that its reference pairs with something takes no part here, as a candidate or a rival.
 fn Search.find_by_likeness(self, payment: Record) -> Findings {
   var findings = Findings { ids: [], rival: none }
-  for confirmation in @confirmations.like(payment, @settings.tolerance) {
+  for confirmation in @confirmations_like(payment) {
     if not may_fall_back(payment, confirmation) { continue }
     if @payments_by_reference(confirmation).first() is not none { continue }
 
@@ -48,7 +48,7 @@ fn Search.find_by_likeness(self, payment: Record) -> Findings {
 }
 
 fn Search.rival_by_likeness(self, payment: Record, confirmation: Record) -> Text? {
-  @payments.like(confirmation, @settings.tolerance)
+  @payments_like(confirmation)
     .first_where(other => {
       other.id != payment.id
         and may_fall_back(other, confirmation)
@@ -69,4 +69,12 @@ fn Search.confirmations_by_reference(self, payment: Record) -> Found {
 
 fn Search.payments_by_reference(self, confirmation: Record) -> Found {
   @payments.with_reference_of(confirmation, before: @settings.window, after: @settings.tolerance)
+}
+
+fn Search.confirmations_like(self, payment: Record) -> Found {
+  @confirmations.like(payment, before: @settings.tolerance, after: @settings.fallback_window())
+}
+
+fn Search.payments_like(self, confirmation: Record) -> Found {
+  @payments.like(confirmation, before: @settings.fallback_window(), after: @settings.tolerance)
 }

@@ -102,3 +102,10 @@ test "a late payment can't take a confirmation that has been matched" {
   expect desk.add(:ledger, sample("q", 10, reference: "A")) == :accepted
   expect desk.move(Feed.all, 2_000) == ["ambiguous q"]
 }
+
+test "a look-alike that's past the deadline doesn't count, even if it's within the tolerance" {
+  var desk = Desk.new(Settings { window: 10s })
+  _ = desk.add(:ledger, sample("p", 0, terminal: "T"))
+  _ = desk.add(:processor, sample("c", 11, terminal: "T"))
+  expect desk.move(Feed.all, 2_000) == ["unconfirmed p", "orphan c"]
+}

@@ -15,6 +15,9 @@ pub data Settings {
   max_line_bytes: Size = 65_536,
 }
 
+// How long after a payment its look-alike may be dated. That's never past the deadline.
+pub fn Settings.fallback_window(self) -> Duration { min(@tolerance, @window) }
+
 // Everything that bears on a payment is dated within this long after it. A look-alike may be one
 // tolerance later, a rival for that another, and the rival's own confirmation a window after that.
 pub fn Settings.payment_wait(self) -> Duration { @window + @tolerance * 2 }
