@@ -3,6 +3,7 @@
 // The host pushes chunks of each feed, and gets back the verdicts that are due. The library has no
 // clock or connection of its own.
 
+import ./core/book { long_ago }
 import ./core/desk { Desk }
 import ./core/lines { Piece, Splitter }
 import ./core/record { Feed, Line, Record, parse_line }
@@ -22,7 +23,19 @@ pub type Problem =
 // A line that was set aside, and so gets no verdict.
 pub data Notice { feed: Feed, problem: Problem, line: List<u8>, detail: Text }
 
-pub data Report { verdicts: List<Verdict>, notices: List<Notice> }
+pub data Report {
+  verdicts: List<Verdict>,
+  notices: List<Notice>,
+  // The host should stop reading this feed until a report no longer names it. What it pushes
+  // meanwhile is still taken, so nothing is lost.
+  pause: Feed?,
+}
+
+pub data FeedStatus {
+  latest: Moment?,  // The latest time that it has given.
+  waiting: Size,    // How many of its records have no verdict yet.
+  is_behind: Bool,  // It's more than a window behind the clock, and hasn't been asked to pause.
+}
 
 export fn default_settings() -> Settings { Settings {} }
 
@@ -41,7 +54,7 @@ export fn Matcher.push(edit self, feed: Feed, chunk: [u8], now: Moment) -> Repor
     if receive_piece(edit @desk, feed, piece, now) is some(notice) { notices.push(notice) }
   }
 
-  Report { verdicts: @desk.settle(), notices }
+  @report(notices)
 }
 
 // Says that a feed has got as far as `time`, as a heartbeat line would. It's safe between any two
@@ -49,7 +62,22 @@ export fn Matcher.push(edit self, feed: Feed, chunk: [u8], now: Moment) -> Repor
 export fn Matcher.heartbeat(edit self, feed: Feed, time: Moment, now: Moment) -> Report {
   var notices = List<Notice>()
   if receive(edit @desk, feed, :heartbeat(time), "", now) is some(notice) { notices.push(notice) }
-  Report { verdicts: @desk.settle(), notices }
+  @report(notices)
+}
+
+// A stalled feed holds back the verdicts, so this is how the host can hear of one.
+export fn Matcher.status(self, feed: Feed, now: Moment) -> FeedStatus {
+  latest = @desk.latest(feed)
+  FeedStatus {
+    latest: if latest == long_ago { none } else { latest },
+    waiting: @desk.waiting_count(feed),
+    is_behind: latest < now - @desk.settings.window and @desk.feed_to_pause() != feed,
+  }
+}
+
+fn Matcher.report(edit self, take notices: List<Notice>) -> Report {
+  verdicts = @desk.settle()
+  Report { verdicts, notices, pause: @desk.feed_to_pause() }
 }
 
 fn Matcher.lines(self, feed: Feed) -> edit Splitter {

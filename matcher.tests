@@ -16,7 +16,7 @@ test "records are matched from chunks that are cut anywhere" {
   cut = each(0..ledger.size)
   var matcher = Matcher.new(Settings {})
   for (feed, chunk) in [(Feed.ledger, ledger[..cut]), (Feed.processor, processor[..cut])] {
-    expect matcher.push(feed, chunk, now) == Report { verdicts: [], notices: [] }
+    expect matcher.push(feed, chunk, now) == Report { verdicts: [], notices: [], pause: none }
   }
 
   _ = matcher.push(:ledger, ledger[cut..], now)
@@ -47,4 +47,26 @@ test "each line that's set aside gets a notice, and the lines after it still cou
 test "a heartbeat from the future gets a notice" {
   var matcher = Matcher.new(Settings {})
   expect matcher.heartbeat(:processor, now + 1h, now).problems() == [:in_the_future]
+}
+
+test "a feed is asked to pause when it's both piling up and far ahead, until the other catches up" {
+  faster = each(Feed.all)
+  var matcher = Matcher.new(Settings { pause_at: 2 })
+  _ = matcher.heartbeat(faster.other(), at(0), now)
+  expect matcher.push(faster, line("a", 511), now).pause is none
+  expect matcher.push(faster, line("b", 511), now).pause == faster
+  expect matcher.heartbeat(faster.other(), at(1), now).pause is none
+  expect matcher.push(faster, line("c", 512), now).pause == faster
+}
+
+test "the status tells a stalled feed from one that was asked to pause" {
+  var matcher = Matcher.new(Settings { pause_at: 2 })
+  _ = matcher.push(:ledger, line("p", 0), now)
+  expect matcher.status(:processor, at(0))
+    == FeedStatus { latest: none, waiting: 0, is_behind: true }
+  expect matcher.status(:ledger, at(300))
+    == FeedStatus { latest: at(0), waiting: 1, is_behind: false }
+  expect matcher.status(:ledger, at(301)).is_behind
+  expect matcher.push(:ledger, line("q", 0), now).pause == :ledger
+  expect not matcher.status(:ledger, at(301)).is_behind
 }

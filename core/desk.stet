@@ -29,6 +29,24 @@ pub fn Desk.latest(self, feed: Feed) -> Moment {
 // The feed has moved past every time before this.
 fn Desk.progress(self, feed: Feed) -> Moment { @latest(feed) - @settings.lateness }
 
+pub fn Desk.waiting_count(self, feed: Feed) -> Size {
+  if feed is :ledger { @payments.waiting_count() } else { @confirmations.waiting_count() }
+}
+
+// A feed should pause when its records are piling up, and it's so far ahead that no verdict waits
+// for it. A count alone could stop the very feed that has to move before anything is released.
+pub fn Desk.feed_to_pause(self) -> Feed? {
+  // The feed has already moved past the deadline of everything that the other has sent.
+  claim if result is some(feed) {
+    @latest(feed).micros() - @settings.lateness.micros()
+      > @latest(feed.other()).micros() + @settings.window.micros()
+  }
+
+  faster: Feed = if @ledger_latest > @processor_latest { :ledger } else { :processor }
+  is_far_ahead = @progress(faster) - @settings.confirmation_wait() > @latest(faster.other())
+  if is_far_ahead and @waiting_count(faster) >= @settings.pause_at { faster } else { none }
+}
+
 pub type Receipt = accepted | repeat | conflict(Record) | late | in_the_future
 
 // Takes in a line. `now` is only used to refuse a time that can't be right, which would otherwise

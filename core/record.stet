@@ -6,6 +6,10 @@ import time
 // The ledger is the startup's own log of payments. The processor sends confirmations.
 pub type Feed = ledger | processor
 
+pub fn Feed.other(self) -> Feed {
+  if self is :ledger { :processor } else { :ledger }
+}
+
 pub type Kobo = Int where it >= 0
 
 // A payment or a confirmation.

@@ -11,6 +11,8 @@ pub data Settings {
   lateness: Span = 30s,
   // How much longer than matching needs a record is remembered, so that its repeats go unreported.
   memory: Span = 1h,
+  // A feed that's too far ahead is asked to pause once this many of its records are waiting.
+  pause_at: Size = 10_000,
   // A longer line is skipped, with a notice.
   max_line_bytes: Size = 65_536,
 }

@@ -31,6 +31,7 @@ fn draw_world(edit rng: Rng) -> World {
     tolerance: rng.below(4) * 1s,
     lateness: rng.below(4) * 1s,
     memory: rng.below(2) * 100s,
+    pause_at: rng.below(5),
   }
 
   seconds = 5 + rng.below(50)
@@ -68,7 +69,12 @@ fn line_of(record: Record) -> Text {
     + "\n"
 }
 
-data Run { verdicts: List<Verdict> = [], notices: List<Notice> = [] }
+data Run {
+  verdicts: List<Verdict> = [],
+  notices: List<Notice> = [],
+  pause: Feed? = none,
+  held_up: Int = 0,  // How many verdicts came from reading a feed that was asked to pause.
+}
 
 // Pushes both feeds in chunks of any size. One feed may be much faster than the other.
 fn stream(edit rng: Rng, world: World, disorder: Duration) -> Run {
@@ -84,6 +90,8 @@ fn stream(edit rng: Rng, world: World, disorder: Duration) -> Run {
     size = min(rng.below(200), text.size)
     report = matcher.push(feed, text[..size], end)
     text = copy text[size..]
+    if run.pause == feed { run.held_up += report.verdicts.size }
+    run.pause = report.pause
     run.verdicts += report.verdicts
     run.notices += report.notices
   }
@@ -102,6 +110,8 @@ fn check_against_model(seed: Int) -> List<Verdict> {
     rivals = world.rivals(verdict.payment else continue)
     expect if verdict.rival is some(rival) { rivals.has(rival) } else { rivals.is_empty() }
   }
+
+  expect run.held_up == 0
 
   // Only a repeat that has been forgotten gets a notice.
   expect run.notices.all(notice => notice.problem is :late and world.settings.memory == 0s)

@@ -111,8 +111,20 @@ func goNotice(notice *C.matcher_Notice) Notice {
 }
 
 func goReport(report *C.matcher_Report) Report {
-	return Report{
+	result := Report{
 		Verdicts: goList(report.verdicts.data, report.verdicts.size, goVerdict),
 		Notices:  goList(report.notices.data, report.notices.size, goNotice),
 	}
+	if report.pause.is_some {
+		result.Pause = feeds[report.pause.value]
+	}
+	return result
+}
+
+func goStatus(status *C.matcher_FeedStatus) FeedStatus {
+	result := FeedStatus{Waiting: int(status.waiting), Behind: bool(status.is_behind)}
+	if status.latest.is_some {
+		result.Latest = goTime(status.latest.value)
+	}
+	return result
 }

@@ -32,9 +32,10 @@ type Settings struct {
 	Tolerance    time.Duration // How far apart the two sides may date the same event.
 	Lateness     time.Duration // How far out of order a feed may be.
 	Memory       time.Duration // How long a decided record's repeats are dropped without a notice.
+	PauseAt      int           // A feed that's far ahead is paused with this many records waiting.
 	MaxLineBytes int           // A longer line is skipped, with a notice.
 
-	// Now is only used to refuse lines from the future. If it's nil, time.Now is used.
+	// Now is only used to refuse lines from the future, and for Status. If it's nil, time.Now is used.
 	Now func() time.Time
 }
 
@@ -46,6 +47,7 @@ func DefaultSettings() Settings {
 		Tolerance:    goDuration(defaults.tolerance),
 		Lateness:     goDuration(defaults.lateness),
 		Memory:       goDuration(defaults.memory),
+		PauseAt:      int(defaults.pause_at),
 		MaxLineBytes: int(defaults.max_line_bytes),
 	}
 }
@@ -80,6 +82,7 @@ func New(settings Settings) (*Matcher, error) {
 		tolerance:      cDuration(settings.Tolerance),
 		lateness:       cDuration(settings.Lateness),
 		memory:         cDuration(settings.Memory),
+		pause_at:       C.int64_t(settings.PauseAt),
 		max_line_bytes: C.int64_t(settings.MaxLineBytes),
 	}
 	err := m.call(func() C.matcher_TryStatus {
@@ -119,6 +122,22 @@ func (m *Matcher) Heartbeat(feed Feed, at time.Time) (Report, error) {
 	return m.report(func(result *C.matcher_Report) C.matcher_TryStatus {
 		return C.matcher_try_Matcher_heartbeat(m.heap, m.handle, which, moment, now, result)
 	})
+}
+
+// Status says how far a feed has got. A stalled feed holds back the verdicts, so call this from a
+// timer, and raise an alarm if the feed is Behind.
+func (m *Matcher) Status(feed Feed) (FeedStatus, error) {
+	which, feedErr := cFeed(feed)
+	now, nowErr := cMoment(m.now())
+	if err := errors.Join(feedErr, nowErr); err != nil {
+		return FeedStatus{}, err
+	}
+
+	var status C.matcher_FeedStatus
+	err := m.call(func() C.matcher_TryStatus {
+		return C.matcher_try_Matcher_status(m.heap, m.handle, which, now, &status)
+	})
+	return goStatus(&status), err
 }
 
 // Close frees the Matcher, with any records that are still waiting. It may be called twice.

@@ -94,6 +94,17 @@ func TestEachProblem(t *testing.T) {
 	expect(t, report.Notices[0].Line, "\xff\x00")
 }
 
+func TestTheFasterFeedIsAskedToPause(t *testing.T) {
+	settings := DefaultSettings()
+	settings.PauseAt = 2
+	m := open(t, settings)
+	expect(t, push(m, Processor, line("c", "A", "", 1, 0, 0)).Pause, "")
+	expect(t, push(m, Processor, line("d", "B", "", 1, 0, 9)).Pause, Processor)
+	expect(t, must(m.Status(Processor)), FeedStatus{Latest: at(9), Waiting: 2})
+	expect(t, must(m.Status(Ledger)), FeedStatus{Behind: true})
+	expect(t, push(m, Ledger, line("p", "A", "", 1, 0, 0)).Pause, "")
+}
+
 func TestMistakesAreErrors(t *testing.T) {
 	if _, err := New(Settings{Window: -time.Second}); err == nil {
 		t.Error("a negative window was accepted")

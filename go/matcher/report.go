@@ -64,4 +64,15 @@ type Notice struct {
 type Report struct {
 	Verdicts []Verdict
 	Notices  []Notice
+
+	// Pause names a feed that shouldn't be read until a later Report no longer names it, or is "".
+	// What's pushed meanwhile is still taken.
+	Pause Feed
+}
+
+// A FeedStatus says how far one feed has got.
+type FeedStatus struct {
+	Latest  time.Time // The latest time that it has given, or zero.
+	Waiting int       // How many of its records have no verdict yet.
+	Behind  bool      // It's more than a Window behind the clock, and hasn't been asked to pause.
 }
