@@ -10,12 +10,13 @@ import ./core/record { Feed, Line, Record, parse_line }
 import ./core/settings { Settings }
 import ./core/verdict { Verdict }
 
-pub type Matcher { desk: Desk, ledger_lines: Splitter, processor_lines: Splitter }
+pub unique type Matcher { desk: Desk, ledger_lines: Splitter, processor_lines: Splitter }
 
 // Why a line was set aside.
 pub type Problem =
   | malformed
   | too_long
+  | cut_short  // The feed broke off before the line's newline.
   | in_the_future
   | conflict  // An earlier record has the same id, and says something else.
   | late      // Its time for a verdict has passed. It may be a repeat that's no longer remembered.
@@ -65,6 +66,19 @@ export fn Matcher.heartbeat(edit self, feed: Feed, time: Moment, now: Moment) ->
   @report(notices)
 }
 
+// Says that a feed has a new connection. The line that the old one broke off is dropped, since it
+// would spoil the first line of the new one.
+export fn Matcher.reconnected(edit self, feed: Feed) -> Report {
+  notices = @abandon_line(feed)
+  @report(notices)
+}
+
+// Ends the matcher, and returns every record that's still waiting as undecided.
+export fn Matcher.finish(take self) -> Report {
+  notices = @abandon_line(:ledger) + @abandon_line(:processor)
+  Report { verdicts: (take @desk).finish(), notices, pause: none }
+}
+
 // A stalled feed holds back the verdicts, so this is how the host can hear of one.
 export fn Matcher.status(self, feed: Feed, now: Moment) -> FeedStatus {
   latest = @desk.latest(feed)
@@ -82,6 +96,12 @@ fn Matcher.report(edit self, take notices: List<Notice>) -> Report {
 
 fn Matcher.lines(self, feed: Feed) -> edit Splitter {
   if feed is :ledger { @ledger_lines } else { @processor_lines }
+}
+
+fn Matcher.abandon_line(edit self, feed: Feed) -> List<Notice> {
+  line = @lines(feed).abandon_line()
+  if line.trim().is_empty() { return [] }
+  [Notice { feed, problem: :cut_short, line, detail: "the feed broke off before its newline" }]
 }
 
 fn receive_piece(edit desk: Desk, feed: Feed, piece: Piece, now: Moment) -> Notice? {

@@ -70,3 +70,23 @@ test "the status tells a stalled feed from one that was asked to pause" {
   expect matcher.push(:ledger, line("q", 0), now).pause == :ledger
   expect not matcher.status(:ledger, at(301)).is_behind
 }
+
+test "a feed that breaks off mid-line and repeats itself loses nothing" {
+  var matcher = Matcher.new(Settings {})
+  _ = matcher.push(:ledger, line("p", 0) + heartbeat_line(1_000), now)
+  _ = matcher.push(:processor, line("c", 1, 600) + line("d", 2, 400)[..20], now)
+  expect matcher.reconnected(:processor).problems() == [:cut_short]
+  expect matcher.reconnected(:processor).problems() == []
+
+  replay = line("d", 2, 400) + line("c", 1, 600) + heartbeat_line(1_000)
+  expect matcher.push(:processor, replay, now).verdicts.map(summary) == ["matched p c d"]
+}
+
+test "finishing hands back what's waiting, and calls nothing unconfirmed" {
+  var matcher = Matcher.new(Settings {})
+  _ = matcher.push(:ledger, line("p", 0) + line("q", 5_000) + "\{", now)
+  _ = matcher.push(:processor, line("c", 1) + line("d", 4_000), now)
+  report = matcher.finish()
+  expect report.verdicts.map(summary) == ["undecided q", "undecided d"]
+  expect report.problems() == [:cut_short]
+}

@@ -108,6 +108,10 @@ pub fn Book.forget_before(edit self, time: Moment) {
 // Looks up a record that's waiting or remembered.
 pub fn Book.record(self, id: Str) -> read Record { @entries[id].record }
 
+pub fn Book.waiting_records(self) -> List<Record> {
+  @waiting.iter().map(((_, id)) => copy @record(id))
+}
+
 pub fn Book.waiting_count(self) -> Size { @waiting.size() }
 
 // The records that a search found, oldest first, whether they're waiting or released.

@@ -91,6 +91,13 @@ pub fn Desk.settle(edit self) -> List<Verdict> {
   verdicts
 }
 
+// Hands back what's still waiting. Its time hasn't passed, so none of it is called missing.
+pub fn Desk.finish(take self) -> List<Verdict> {
+  payments = @payments.waiting_records().map(payment => Verdict { outcome: :undecided, payment })
+  payments + @confirmations.waiting_records()
+    .map(confirmation => Verdict { outcome: :undecided, confirmations: [confirmation] })
+}
+
 // A payment with no candidates can have no rivals, so the alarm needn't wait for the ledger.
 fn Desk.next_unconfirmed(edit self) -> Verdict? {
   overdue = @progress(:processor) - @settings.window

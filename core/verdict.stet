@@ -10,6 +10,7 @@ pub type Outcome =
   | ambiguous
   | unconfirmed  // A payment that nothing confirms.
   | orphan       // A confirmation that belongs to no payment.
+  | undecided    // It was still waiting when the host finished.
 
 pub data Verdict {
   outcome: Outcome,

@@ -21,11 +21,13 @@ var outcomes = [...]Outcome{
 	C.matcher_Outcome_ambiguous:      Ambiguous,
 	C.matcher_Outcome_unconfirmed:    Unconfirmed,
 	C.matcher_Outcome_orphan:         Orphan,
+	C.matcher_Outcome_undecided:      Undecided,
 }
 
 var problems = [...]Problem{
 	C.matcher_Problem_malformed:     Malformed,
 	C.matcher_Problem_too_long:      TooLong,
+	C.matcher_Problem_cut_short:     CutShort,
 	C.matcher_Problem_in_the_future: InTheFuture,
 	C.matcher_Problem_conflict:      Conflict,
 	C.matcher_Problem_late:          Late,

@@ -23,7 +23,7 @@ import (
 //go:embed lib/libmatcher.a
 var _ string
 
-// ErrClosed is returned by a Matcher that has been closed.
+// ErrClosed is returned by a Matcher that has been finished or closed.
 var ErrClosed = errors.New("matcher: closed")
 
 // Settings are best started from DefaultSettings. None may be negative.
@@ -124,6 +124,19 @@ func (m *Matcher) Heartbeat(feed Feed, at time.Time) (Report, error) {
 	})
 }
 
+// Reconnected says that a feed has a new connection. Call it before pushing from that, so that a
+// line which the old one broke off doesn't spoil the next.
+func (m *Matcher) Reconnected(feed Feed) (Report, error) {
+	which, err := cFeed(feed)
+	if err != nil {
+		return Report{}, err
+	}
+
+	return m.report(func(result *C.matcher_Report) C.matcher_TryStatus {
+		return C.matcher_try_Matcher_reconnected(m.heap, m.handle, which, result)
+	})
+}
+
 // Status says how far a feed has got. A stalled feed holds back the verdicts, so call this from a
 // timer, and raise an alarm if the feed is Behind.
 func (m *Matcher) Status(feed Feed) (FeedStatus, error) {
@@ -138,6 +151,21 @@ func (m *Matcher) Status(feed Feed) (FeedStatus, error) {
 		return C.matcher_try_Matcher_status(m.heap, m.handle, which, now, &status)
 	})
 	return goStatus(&status), err
+}
+
+// Finish returns every record that's still waiting as Undecided, and closes the Matcher.
+func (m *Matcher) Finish() (Report, error) {
+	var report Report
+	err := m.call(func() C.matcher_TryStatus {
+		var result C.matcher_Report
+		status := C.matcher_try_Matcher_finish(m.heap, C.matcher_MatcherTaken{value: m.handle}, &result)
+		if status == C.matcher_RETURNED {
+			report = goReport(&result)
+			m.free(ErrClosed) // The handle is used up, so this can't wait until the lock is released.
+		}
+		return status
+	})
+	return report, err
 }
 
 // Close frees the Matcher, with any records that are still waiting. It may be called twice.
@@ -175,8 +203,9 @@ func (m *Matcher) call(export func() C.matcher_TryStatus) error {
 	defer runtime.UnlockOSThread()
 	if export() != C.matcher_RETURNED {
 		m.free(fmt.Errorf("matcher: %s", C.GoString(C.matcher_stopped())))
+		return m.err
 	}
-	return m.err
+	return nil
 }
 
 func (m *Matcher) free(reason error) {

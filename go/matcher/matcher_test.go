@@ -105,6 +105,22 @@ func TestTheFasterFeedIsAskedToPause(t *testing.T) {
 	expect(t, push(m, Ledger, line("p", "A", "", 1, 0, 0)).Pause, "")
 }
 
+func TestReconnectingAndFinishing(t *testing.T) {
+	m := open(t, DefaultSettings())
+	payment := line("p", "A", "", 1000, 0, 0)
+	push(m, Ledger, payment[:9])
+	notices := must(m.Reconnected(Ledger)).Notices
+	expect(t, notices, []Notice{{CutShort, Ledger, "the feed broke off before its newline", payment[:9]}})
+
+	push(m, Ledger, payment)
+	expect(t, must(m.Finish()), Report{
+		Verdicts: []Verdict{{Outcome: Undecided, Payment: &Record{"p", "A", "", 1000, 0, at(0)}}},
+	})
+	if _, err := m.Finish(); !errors.Is(err, ErrClosed) {
+		t.Errorf("after Finish, got %v", err)
+	}
+}
+
 func TestMistakesAreErrors(t *testing.T) {
 	if _, err := New(Settings{Window: -time.Second}); err == nil {
 		t.Error("a negative window was accepted")

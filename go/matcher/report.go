@@ -31,6 +31,7 @@ const (
 	Ambiguous     Outcome = "ambiguous"      // There are equally good candidates.
 	Unconfirmed   Outcome = "unconfirmed"    // A payment that nothing confirms.
 	Orphan        Outcome = "orphan"         // A confirmation that belongs to no payment.
+	Undecided     Outcome = "undecided"      // It was still waiting at Finish.
 )
 
 // A Verdict is final, and no record is in two of them.
@@ -47,6 +48,7 @@ type Problem string
 const (
 	Malformed   Problem = "malformed"
 	TooLong     Problem = "too_long"
+	CutShort    Problem = "cut_short" // The feed broke off before the line's newline.
 	InTheFuture Problem = "in_the_future"
 	Conflict    Problem = "conflict" // An earlier record has the same ID, and says something else.
 	Late        Problem = "late"     // Its time for a verdict has passed.
