@@ -1,0 +1,161 @@
+// Matchfeeds reads a ledger and a processor's feed from two files or named pipes, and prints each
+// verdict and notice as a line of JSON. It shows how a service drives the matcher.
+package main
+
+import (
+	"bufio"
+	"encoding/json"
+	"fmt"
+	"io"
+	"os"
+	"time"
+
+	"paymatch/matcher"
+)
+
+func main() {
+	if len(os.Args) != 3 {
+		fmt.Fprintln(os.Stderr, "usage: matchfeeds LEDGER PROCESSOR")
+		os.Exit(2)
+	}
+	if err := matchFiles(os.Args[1], os.Args[2]); err != nil {
+		fmt.Fprintln(os.Stderr, "matchfeeds:", err)
+		os.Exit(1)
+	}
+}
+
+func matchFiles(ledgerPath, processorPath string) error {
+	ledger, err := os.Open(ledgerPath)
+	if err != nil {
+		return err
+	}
+	defer ledger.Close()
+	processor, err := os.Open(processorPath)
+	if err != nil {
+		return err
+	}
+	defer processor.Close()
+
+	checks := time.NewTicker(time.Minute)
+	defer checks.Stop()
+	return run(matcher.DefaultSettings(), ledger, processor, checks.C, os.Stdout)
+}
+
+// run matches until both feeds end. On each tick of checks, it reports any feed that's behind.
+func run(settings matcher.Settings, ledger, processor io.Reader, checks <-chan time.Time, output io.Writer) error {
+	m, err := matcher.New(settings)
+	if err != nil {
+		return err
+	}
+	defer m.Close()
+
+	done := make(chan struct{})
+	defer close(done)
+	open := map[matcher.Feed]<-chan chunk{
+		matcher.Ledger:    read(matcher.Ledger, ledger, done),
+		matcher.Processor: read(matcher.Processor, processor, done),
+	}
+
+	// A nil channel is never ready, which is all that a pause takes. Once one feed has ended it
+	// can't catch up, so the other is read to its end.
+	var paused matcher.Feed
+	unlessPaused := func(feed matcher.Feed) <-chan chunk {
+		if feed == paused && len(open) == 2 {
+			return nil
+		}
+		return open[feed]
+	}
+
+	for len(open) > 0 {
+		var next chunk
+		select {
+		case next = <-unlessPaused(matcher.Ledger):
+		case next = <-unlessPaused(matcher.Processor):
+		case <-checks:
+			if err := printStalls(m, output); err != nil {
+				return err
+			}
+			continue
+		}
+
+		if next.err == io.EOF {
+			delete(open, next.feed)
+			next.bytes = append(next.bytes, '\n') // A file's last line needn't have one.
+		} else if next.err != nil {
+			return fmt.Errorf("reading the %s: %w", next.feed, next.err)
+		}
+
+		report, err := m.Push(next.feed, next.bytes)
+		if err != nil {
+			return err
+		}
+		paused = report.Pause
+		if err := printReport(report, output); err != nil {
+			return err
+		}
+	}
+
+	report, err := m.Finish()
+	if err != nil {
+		return err
+	}
+	return printReport(report, output)
+}
+
+type chunk struct {
+	feed  matcher.Feed
+	bytes []byte
+	err   error
+}
+
+// read sends a feed's chunks, and reads no further until each has been received.
+func read(feed matcher.Feed, reader io.Reader, done <-chan struct{}) <-chan chunk {
+	chunks := make(chan chunk)
+	go func() {
+		for {
+			buffer := make([]byte, 32<<10)
+			size, err := reader.Read(buffer)
+			select {
+			case chunks <- chunk{feed, buffer[:size], err}:
+			case <-done:
+				return
+			}
+			if err != nil {
+				return
+			}
+		}
+	}()
+	return chunks
+}
+
+func printReport(report matcher.Report, output io.Writer) error {
+	buffered := bufio.NewWriter(output)
+	encoder := json.NewEncoder(buffered)
+	for _, notice := range report.Notices {
+		if err := encoder.Encode(notice); err != nil {
+			return err
+		}
+	}
+	for _, verdict := range report.Verdicts {
+		if err := encoder.Encode(verdict); err != nil {
+			return err
+		}
+	}
+	return buffered.Flush()
+}
+
+func printStalls(m *matcher.Matcher, output io.Writer) error {
+	for _, feed := range []matcher.Feed{matcher.Ledger, matcher.Processor} {
+		status, err := m.Status(feed)
+		if err != nil {
+			return err
+		}
+		if status.Behind {
+			alarm := map[string]any{"behind": feed, "latest": status.Latest}
+			if err := json.NewEncoder(output).Encode(alarm); err != nil {
+				return err
+			}
+		}
+	}
+	return nil
+}

@@ -1,0 +1,129 @@
+package main
+
+import (
+	"bufio"
+	"bytes"
+	"encoding/json"
+	"errors"
+	"fmt"
+	"io"
+	"os"
+	"slices"
+	"strings"
+	"testing"
+	"testing/iotest"
+	"time"
+
+	"paymatch/matcher"
+)
+
+func demoFeed(t *testing.T, name string) io.Reader {
+	contents, err := os.ReadFile("../../../demo/" + name + ".jsonl")
+	if err != nil {
+		t.Fatal(err)
+	}
+	return iotest.OneByteReader(bytes.NewReader(bytes.TrimSpace(contents)))
+}
+
+func TestTheDemo(t *testing.T) {
+	var output bytes.Buffer
+	err := run(matcher.DefaultSettings(), demoFeed(t, "ledger"), demoFeed(t, "processor"), nil, &output)
+	if err != nil {
+		t.Fatal(err)
+	}
+
+	var got []string
+	for decoder := json.NewDecoder(&output); decoder.More(); {
+		var verdict matcher.Verdict
+		if err := decoder.Decode(&verdict); err != nil {
+			t.Fatal(err)
+		}
+		summary := string(verdict.Outcome)
+		if verdict.Payment != nil {
+			summary += " " + verdict.Payment.ID
+		}
+		for _, confirmation := range verdict.Confirmations {
+			summary += " " + confirmation.ID
+		}
+		got = append(got, summary)
+	}
+
+	slices.Sort(got)
+	want := []string{
+		"ambiguous p6 c5", "ambiguous p7", "matched p1 c1", "matched p2 c2 c6", "matched p3 c3",
+		"orphan c7", "short p5 c4", "unconfirmed p4", "undecided p8",
+	}
+	if !slices.Equal(got, want) {
+		t.Errorf("got %q, want %q", got, want)
+	}
+}
+
+// oneLineEach gives one record in each read, a second apart, and counts the reads.
+type oneLineEach struct {
+	count, total int
+	reads        chan<- struct{}
+}
+
+func (r *oneLineEach) Read(buffer []byte) (int, error) {
+	if r.count == r.total {
+		return 0, io.EOF
+	}
+	r.count++
+	r.reads <- struct{}{}
+	return copy(buffer, fmt.Sprintf(`{"id":"%d","reference":"%[1]d","amount":5,"time":%q}`+"\n",
+		r.count, time.Unix(int64(r.count), 0).UTC().Format(time.RFC3339))), nil
+}
+
+func TestAStalledProcessorPausesTheLedgerAndIsReported(t *testing.T) {
+	const total = 2000
+	settings := matcher.DefaultSettings()
+	settings.PauseAt = 50
+	reads, checks := make(chan struct{}, 2*total), make(chan time.Time)
+	processor, processorInput := io.Pipe()
+	outputReader, output := io.Pipe()
+	go func() {
+		ledger := &oneLineEach{total: total, reads: reads}
+		output.CloseWithError(run(settings, ledger, processor, checks, output))
+	}()
+
+	// The reader is one chunk ahead of the matcher.
+	for range settings.PauseAt + 1 {
+		<-reads
+	}
+	lines := bufio.NewScanner(outputReader)
+	for range 20 {
+		checks <- time.Now()
+		if lines.Scan(); !strings.HasPrefix(lines.Text(), `{"behind":"processor"`) {
+			t.Fatalf("during the stall, got %s", lines.Text())
+		}
+	}
+	if len(reads) > 0 {
+		t.Errorf("the ledger was read %d more times while it was paused", len(reads))
+	}
+
+	go func() {
+		_, err := io.Copy(processorInput, &oneLineEach{total: total, reads: reads})
+		processorInput.CloseWithError(err)
+	}()
+	matched := 0
+	for lines.Scan() {
+		if strings.HasPrefix(lines.Text(), `{"outcome":"matched"`) {
+			matched++
+		} else if !strings.HasPrefix(lines.Text(), `{"outcome":"undecided"`) {
+			t.Fatalf("after the stall, got %s", lines.Text())
+		}
+	}
+
+	// The feeds end before they've moved past the last 451 seconds' payments.
+	if lines.Err() != nil || matched != total-451 {
+		t.Errorf("%d were matched, with the error %v", matched, lines.Err())
+	}
+}
+
+func TestAFailedReadIsAnError(t *testing.T) {
+	broken := errors.New("connection reset")
+	err := run(matcher.DefaultSettings(), demoFeed(t, "ledger"), iotest.ErrReader(broken), nil, io.Discard)
+	if !errors.Is(err, broken) {
+		t.Errorf("got %v", err)
+	}
+}
