@@ -20,6 +20,13 @@ pub fn Search.find(self, payment: Record) -> Findings {
   if findings.ids.is_empty() { @find_by_likeness(payment) } else { findings }
 }
 
+// True if `find` would find something. It stops at the first, which matters when thousands share a
+// reference or a price.
+pub fn Search.has_candidates(self, payment: Record) -> Bool {
+  @confirmations_by_reference(payment).first() is not none
+    or @confirmations_like(payment).any(confirmation => @is_open_to(payment, confirmation))
+}
+
 fn Search.find_by_reference(self, payment: Record) -> Findings {
   var findings = Findings { ids: [], rival: none }
   for confirmation in @confirmations_by_reference(payment) {
@@ -37,14 +44,16 @@ fn Search.find_by_reference(self, payment: Record) -> Findings {
 fn Search.find_by_likeness(self, payment: Record) -> Findings {
   var findings = Findings { ids: [], rival: none }
   for confirmation in @confirmations_like(payment) {
-    if not may_fall_back(payment, confirmation) { continue }
-    if @payments_by_reference(confirmation).first() is not none { continue }
-
+    if not @is_open_to(payment, confirmation) { continue }
     findings.ids.push(confirmation.id)
     if findings.rival is none { findings.rival = @rival_by_likeness(payment, confirmation) }
   }
 
   findings
+}
+
+fn Search.is_open_to(self, payment: Record, confirmation: Record) -> Bool {
+  may_fall_back(payment, confirmation) and @payments_by_reference(confirmation).first() is none
 }
 
 fn Search.rival_by_likeness(self, payment: Record, confirmation: Record) -> Text? {

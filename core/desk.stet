@@ -102,7 +102,7 @@ pub fn Desk.finish(take self) -> List<Verdict> {
 fn Desk.next_unconfirmed(edit self) -> Verdict? {
   overdue = @progress(:processor) - @settings.window
   while @before_deadline.peek() is some((_, id)) and @payments.record(id).time < overdue {
-    has_candidates = not @search().find(@payments.record(id)).ids.is_empty()
+    has_candidates = @search().has_candidates(@payments.record(id))
     payment = if has_candidates { none } else { @payments.release(id) }
     _ = @before_deadline.pop(is_earlier)
     if payment is not none { return Verdict { outcome: :unconfirmed, payment } }

@@ -1,0 +1,76 @@
+"""Runs large feeds through the built caller, and checks how many of each outcome it prints.
+
+usage: load.py MATCHFEEDS
+"""
+import collections
+import datetime
+import json
+import subprocess
+import sys
+import tempfile
+import time
+
+START = datetime.datetime(2025, 3, 3, tzinfo=datetime.timezone.utc)
+
+
+def stamp(ms):
+    return (START + datetime.timedelta(milliseconds=ms)).isoformat()
+
+
+def line(id, ms, amount, reference="", terminal="", fee=0):
+    return (f'{{"id":"{id}","reference":"{reference}","terminal":"{terminal}",'
+            f'"amount":{amount},"fee":{fee},"time":"{stamp(ms)}"}}\n')
+
+
+def busy_hours(n, ms):
+    """In each hundred, one is missing, one is split, one has no reference and one is repeated."""
+    reference, terminal, amount = f"ORD-{n:012}", f"POS-{n % 500:04}", 10_000 + n
+    whole = line(f"c{n}", ms + 900, amount - 50, reference, terminal, fee=50)
+    confirmations = {
+        0: "",
+        1: line(f"c{n}", ms + 900, 4_000, reference) + line(f"d{n}", ms + 950, amount - 4_000, reference),
+        2: line(f"c{n}", ms + 900, amount, "", terminal),
+        3: whole + whole,
+    }.get(n % 100, whole)
+    return line(f"p{n}", ms, amount, reference, terminal), confirmations
+
+
+def placeholder_reference(n, ms):
+    """A fault gives every record the same reference."""
+    return line(f"p{n}", ms, 500, "000000", "WEB"), line(f"c{n}", ms, 500, "000000", "WEB")
+
+
+def fixed_price(n, ms):
+    """One terminal sells at one price, and the processor has stopped giving references."""
+    return line(f"p{n}", ms, 500, f"R{n}", "WEB"), line(f"c{n}", ms, 500, "", "WEB")
+
+
+def fixed_price_with_gaps(n, ms):
+    """The same, but only every tenth confirmation lacks its reference."""
+    reference = f"R{n}" if n % 10 else ""
+    return line(f"p{n}", ms, 500, f"R{n}", "WEB"), line(f"c{n}", ms, 500, reference, "WEB")
+
+
+def check(records, count, per_second, expected):
+    with tempfile.NamedTemporaryFile("w") as ledger, tempfile.NamedTemporaryFile("w") as processor, \
+            tempfile.TemporaryFile("w+") as output:
+        for n in range(count):
+            payment, confirmations = records(n, n * 1000 // per_second)
+            ledger.write(payment)
+            processor.write(confirmations)
+        for feed in ledger, processor:
+            feed.write(json.dumps({"heartbeat": stamp((count // per_second + 600) * 1000)}) + "\n")
+            feed.flush()
+
+        began = time.monotonic()
+        subprocess.run([sys.argv[1], ledger.name, processor.name], stdout=output, check=True)
+        print(f"{records.__name__}: {count} payments in {time.monotonic() - began:.1f} s", flush=True)
+        output.seek(0)
+        outcomes = collections.Counter(json.loads(text)["outcome"] for text in output)
+        assert outcomes == expected, outcomes
+
+
+check(busy_hours, 500_000, 50, {"matched": 495_000, "unconfirmed": 5_000})
+check(placeholder_reference, 15_000, 50, {"ambiguous": 15_000})
+check(fixed_price, 15_000, 50, {"ambiguous": 15_000})
+check(fixed_price_with_gaps, 20_000, 50, {"matched": 18_000, "ambiguous": 2_000})
