@@ -8,9 +8,21 @@ import ./core/desk { Desk }
 import ./core/lines { Piece, Splitter }
 import ./core/record { Feed, Line, Record, parse_line }
 import ./core/settings { Settings }
-import ./core/verdict { Verdict }
+import ./core/verdict { Verdict, confirmations_in, payments_in }
 
-pub unique type Matcher { desk: Desk, ledger_lines: Splitter, processor_lines: Splitter }
+pub unique type Matcher {
+  desk: Desk,
+  ledger_lines: Splitter,
+  processor_lines: Splitter,
+  given: ProofOnly<List<Verdict>> = proof_only([]),  // Every verdict that the host has been given.
+}
+  // No record is in two verdicts, or twice in one.
+  claim every record in payments_in(@given) { payments_in(@given).count_of(record) == 1 }
+  claim every record in confirmations_in(@given) { confirmations_in(@given).count_of(record) == 1 }
+
+  // That's because they hold just what the books gave out.
+  claim payments_in(@given) == @desk.payments.released
+  claim confirmations_in(@given) == @desk.confirmations.released
 
 // Why a line was set aside.
 pub type Problem =
@@ -41,6 +53,8 @@ pub data FeedStatus {
 export fn default_settings() -> Settings { Settings {} }
 
 export fn Matcher.new(settings: Settings) -> Matcher {
+  claim result.desk.settings == settings
+
   Matcher {
     desk: Desk.new(settings),
     ledger_lines: Splitter.new(settings.max_line_bytes),
@@ -50,6 +64,10 @@ export fn Matcher.new(settings: Settings) -> Matcher {
 
 // Takes the next bytes of a feed, which may be cut anywhere. `now` is the host's clock.
 export fn Matcher.push(edit self, feed: Feed, chunk: [u8], now: Moment) -> Report {
+  claim @given == old @given + result.verdicts
+  claim every verdict in result.verdicts { @desk.is_sound(verdict) }
+  claim @desk.has_only_moved(old @desk, feed, now)
+
   var notices = List<Notice>()
   for piece in @lines(feed).split(chunk) {
     if receive_piece(edit @desk, feed, piece, now) is some(notice) { notices.push(notice) }
@@ -61,6 +79,10 @@ export fn Matcher.push(edit self, feed: Feed, chunk: [u8], now: Moment) -> Repor
 // Says that a feed has got as far as `time`, as a heartbeat line would. It's safe between any two
 // chunks, where pushing such a line could land in the middle of another.
 export fn Matcher.heartbeat(edit self, feed: Feed, time: Moment, now: Moment) -> Report {
+  claim @given == old @given + result.verdicts
+  claim every verdict in result.verdicts { @desk.is_sound(verdict) }
+  claim @desk.has_only_moved(old @desk, feed, now)
+
   var notices = List<Notice>()
   if receive(edit @desk, feed, :heartbeat(time), "", now) is some(notice) { notices.push(notice) }
   @report(notices)
@@ -69,12 +91,18 @@ export fn Matcher.heartbeat(edit self, feed: Feed, time: Moment, now: Moment) ->
 // Says that a feed has a new connection. The line that the old one broke off is dropped, since it
 // would spoil the first line of the new one.
 export fn Matcher.reconnected(edit self, feed: Feed) -> Report {
+  claim @given == old @given + result.verdicts
+  claim every verdict in result.verdicts { @desk.is_sound(verdict) }
+  claim @desk.has_same_times(old @desk)
+
   notices = @abandon_line(feed)
   @report(notices)
 }
 
 // Ends the matcher, and returns every record that's still waiting as undecided.
 export fn Matcher.finish(take self) -> Report {
+  claim every verdict in result.verdicts { verdict.outcome is :undecided }
+
   notices = @abandon_line(:ledger) + @abandon_line(:processor)
   Report { verdicts: (take @desk).finish(), notices, pause: none }
 }
@@ -91,6 +119,7 @@ export fn Matcher.status(self, feed: Feed, now: Moment) -> FeedStatus {
 
 fn Matcher.report(edit self, take notices: List<Notice>) -> Report {
   verdicts = @desk.settle()
+  @given = proof_only(@given + verdicts)
   Report { verdicts, notices, pause: @desk.feed_to_pause() }
 }
 

@@ -78,6 +78,7 @@ pub fn Book.release(edit self, id: Str) -> Record? {
 
 // Gives out the oldest waiting record, if it's dated before the given time.
 pub fn Book.release_oldest(edit self, before: Moment) -> Record? {
+  claim if result is some(record) { record.time < before }
   claim @released == if result is some(record) { old @released + [record] } else { old @released }
 
   (_, id) = try @waiting.first()

@@ -5,7 +5,7 @@ import ./book { Book, long_ago }
 import ./candidates { Search }
 import ./record { Feed, Line, Record }
 import ./settings { Settings }
-import ./verdict { Verdict, judge }
+import ./verdict { Verdict, adds_up, confirmations_in, judge, payments_in }
 
 pub type Desk {
   pub readonly settings: Settings,
@@ -16,7 +16,12 @@ pub type Desk {
   before_deadline: Heap<(Moment, Text)> = Heap(),  // Each such payment's time and id.
 }
 
-pub fn Desk.new(settings: Settings) -> Desk { Desk { settings } }
+pub fn Desk.new(settings: Settings) -> Desk {
+  claim result.settings == settings
+  claim result.payments.released.is_empty() and result.confirmations.released.is_empty()
+
+  Desk { settings }
+}
 
 // The latest time that the feed has given.
 pub fn Desk.latest(self, feed: Feed) -> Moment {
@@ -52,6 +57,9 @@ pub type Receipt = accepted | repeat | conflict(Record) | late | in_the_future
 // Takes in a line. `now` is only used to refuse a time that can't be right, which would otherwise
 // carry the feed past every deadline.
 pub fn Desk.receive(edit self, feed: Feed, line: Line, now: Moment) -> Receipt {
+  claim @has_released(old self, []) and @has_only_moved(old self, feed, now)
+  claim @latest(feed) == (old self).latest(feed) or @latest(feed) == line.time()
+
   if line.time() > now + @settings.tolerance { return :in_the_future }
 
   if line is :record(record) {
@@ -73,6 +81,9 @@ pub fn Desk.receive(edit self, feed: Feed, line: Line, now: Moment) -> Receipt {
 
 // Returns every verdict that's now due.
 pub fn Desk.settle(edit self) -> List<Verdict> {
+  claim @has_released(old self, result) and @has_same_times(old self)
+  claim every verdict in result { @is_sound(verdict) }
+
   both = min(@progress(:ledger), @progress(:processor))
   payments_due = both - @settings.payment_wait()
   confirmations_due = both - @settings.confirmation_wait()
@@ -100,6 +111,13 @@ pub fn Desk.finish(take self) -> List<Verdict> {
 
 // A payment with no candidates can have no rivals, so the alarm needn't wait for the ledger.
 fn Desk.next_unconfirmed(edit self) -> Verdict? {
+  claim @has_same_times(old self)
+  claim if result is some(verdict) {
+    @has_released(old self, [verdict]) and @is_sound(verdict)
+  } else {
+    @has_released(old self, [])
+  }
+
   overdue = @progress(:processor) - @settings.window
   while @before_deadline.peek() is some((_, id)) and @payments.record(id).time < overdue {
     has_candidates = @search().has_candidates(@payments.record(id))
@@ -113,6 +131,11 @@ fn Desk.next_unconfirmed(edit self) -> Verdict? {
 
 // Releases all of a payment's candidates with it, whatever the outcome.
 fn Desk.decide(edit self, payment: Record) -> Verdict {
+  claim @has_same_times(old self) and result.payment == payment
+  claim @payments.released == old @payments.released
+  claim @confirmations.released == old @confirmations.released + result.confirmations
+  claim if @is_past_deadline(payment) { @is_sound(result) }
+
   findings = @search().find(payment)
   var confirmations = List<Record>()
   for id in findings.ids {
@@ -130,3 +153,40 @@ fn Desk.search(self) -> Search {
 }
 
 fn is_earlier(a: (Moment, Text), b: (Moment, Text)) -> Bool { a < b }
+
+// What has to be true of any verdict when it's given.
+pub spec fn Desk.is_sound(self, verdict: Verdict) -> Bool {
+  match verdict.outcome {
+    :matched => verdict.payment is some(payment)
+      and adds_up(payment, verdict.confirmations)
+      and verdict.rival is none
+    :unconfirmed => verdict.payment is some(payment) and @is_past_deadline(payment)
+    else => true
+  }
+}
+
+spec fn Desk.is_past_deadline(self, payment: Record) -> Bool {
+  payment.time.micros() + @settings.window.micros() + @settings.lateness.micros()
+    < @processor_latest.micros()
+}
+
+// True if the books have given out just the records in these verdicts since they were `before`.
+pub spec fn Desk.has_released(self, before: Desk, verdicts: [Verdict]) -> Bool {
+  @payments.released == before.payments.released + payments_in(verdicts)
+    and @confirmations.released == before.confirmations.released + confirmations_in(verdicts)
+}
+
+// True if nothing has changed that `is_sound` depends on.
+pub spec fn Desk.has_same_times(self, other: Desk) -> Bool {
+  @settings == other.settings
+    and @ledger_latest == other.ledger_latest
+    and @processor_latest == other.processor_latest
+}
+
+// True if no feed has moved but this one, and it has gone neither backward nor into the future.
+pub spec fn Desk.has_only_moved(self, before: Desk, feed: Feed, now: Moment) -> Bool {
+  limit = max(before.latest(feed).micros(), now.micros() + @settings.tolerance.micros())
+  @settings == before.settings
+    and @latest(feed.other()) == before.latest(feed.other())
+    and before.latest(feed).micros() <= @latest(feed).micros() <= limit
+}

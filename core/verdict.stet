@@ -19,6 +19,14 @@ pub data Verdict {
   rival: Text? = none,  // The id of another payment that has as good a claim to a confirmation.
 }
 
+pub spec fn payments_in(verdicts: [Verdict]) -> [Record] {
+  verdicts.flat_map(verdict => if verdict.payment is some(payment) { [payment] } else { [] })
+}
+
+pub spec fn confirmations_in(verdicts: [Verdict]) -> [Record] {
+  verdicts.flat_map(verdict => verdict.confirmations)
+}
+
 // True if the confirmations, with their fees, come to exactly the payment's amount.
 pub spec fn adds_up(payment: Record, confirmations: [Record]) -> Bool {
   confirmations.size > 0 and confirmations.sum(part => part.amount + part.fee) == payment.amount
