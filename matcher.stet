@@ -66,6 +66,7 @@ export fn Matcher.new(settings: Settings) -> Matcher {
 export fn Matcher.push(edit self, feed: Feed, chunk: [u8], now: Moment) -> Report {
   claim @given == old @given + result.verdicts
   claim every verdict in result.verdicts { @desk.is_sound(verdict) }
+  claim result.pause == @desk.feed_to_pause()
   claim @desk.has_only_moved(old @desk, feed, now)
 
   var notices = List<Notice>()
@@ -81,6 +82,7 @@ export fn Matcher.push(edit self, feed: Feed, chunk: [u8], now: Moment) -> Repor
 export fn Matcher.heartbeat(edit self, feed: Feed, time: Moment, now: Moment) -> Report {
   claim @given == old @given + result.verdicts
   claim every verdict in result.verdicts { @desk.is_sound(verdict) }
+  claim result.pause == @desk.feed_to_pause()
   claim @desk.has_only_moved(old @desk, feed, now)
 
   var notices = List<Notice>()
@@ -93,6 +95,7 @@ export fn Matcher.heartbeat(edit self, feed: Feed, time: Moment, now: Moment) ->
 export fn Matcher.reconnected(edit self, feed: Feed) -> Report {
   claim @given == old @given + result.verdicts
   claim every verdict in result.verdicts { @desk.is_sound(verdict) }
+  claim result.pause == @desk.feed_to_pause()
   claim @desk.has_same_times(old @desk)
 
   notices = @abandon_line(feed)
