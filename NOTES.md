@@ -26,3 +26,20 @@ The spec is a brief, so each of these is a decision that the owner may want to c
 6. The verdicts don't depend on how the feeds are cut into chunks or on which is faster, as long as
    each is no more out of order than the settings allow.
 7. Only the faster feed is asked to pause, and a pause never holds up a verdict.
+
+## Other rules
+- A blank reference or terminal counts as a missing one. Otherwise labels are compared exactly.
+- Unknown fields and blank lines are skipped. A line with an id is a record, even with a heartbeat.
+- A confirmation with the right reference may be dated up to the tolerance before its payment.
+- A confirmation that's dated after the deadline is an orphan. A verdict is never taken back.
+- All of a payment's candidates go into its verdict. None are picked out to make the sum, so 600,
+  400 and 400 against 1,000 is `over`.
+- Two payments that share a reference and a candidate are ambiguous, even if their amounts differ.
+- A confirmation that several payments want is listed with the earliest, or the lowest id in a tie.
+- If an id comes again with other contents, the first stands. Once that one has been forgotten, the
+  id may be used for a new record.
+- A record that's more out of order than the settings allow still counts, until its time for a
+  verdict has passed. If it then wants a confirmation that's been given out, it's ambiguous.
+- A line that's dated more than the tolerance ahead of the host's clock is refused. No line that
+  gets a notice moves its feed on.
+- A pause is only a request, and `PauseAt` isn't a cap: feeds that are level are never paused.
