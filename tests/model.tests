@@ -1,7 +1,7 @@
 // The matching rules written the slow and obvious way, over two whole feeds at once. It's taken
 // from the rules' words, and calls none of the library's code.
 
-import /core/record { Record }
+import /core/record { Feed, Line, Record }
 import /core/settings { Settings }
 import /core/verdict { Outcome, Verdict }
 
@@ -37,7 +37,7 @@ pub fn World.rivals(self, payment: Record) -> List<Text> {
     .map(other => other.id)
 }
 
-fn World.outcome(self, payment: Record) -> Outcome {
+pub fn World.outcome(self, payment: Record) -> Outcome {
   candidates = @confirmations.filter(confirmation => @fits(payment, confirmation))
   amounts = candidates.map(candidate => candidate.amount + candidate.fee)
   terminals = Set.of(candidates.filter_map(candidate => candidate.terminal))
@@ -64,4 +64,65 @@ pub fn World.verdicts(self) -> List<Verdict> {
   }
 
   verdicts + left.map(orphan => Verdict { outcome: :orphan, confirmations: [orphan] })
+}
+
+// What has been read so far, and the latest time that each feed has given.
+pub data Progress { world: World, ledger: Moment, processor: Moment }
+
+pub fn Progress.of(settings: Settings, ledger: [Line], processor: [Line]) -> Progress {
+  Progress {
+    world: World { settings, payments: records_in(ledger), confirmations: records_in(processor) },
+    ledger: latest_in(ledger),
+    processor: latest_in(processor),
+  }
+}
+
+fn records_in(lines: [Line]) -> List<Record> {
+  var records = List<Record>()
+  for line in lines {
+    if line is :record(record) { _ = records.push_unique(record) }
+  }
+
+  records
+}
+
+fn latest_in(lines: [Line]) -> Moment {
+  times = lines.map(line => match line {
+    :record(record) => record.time
+    :heartbeat(at) => at
+  })
+
+  times.max() else Moment.epoch()
+}
+
+// The payments whose deadlines the processor has moved past.
+pub fn Progress.past_deadline(self) -> List<Record> {
+  settings = @world.settings
+  @world.payments.filter(payment => @processor - payment.time > settings.window + settings.lateness)
+}
+
+// True once both feeds are so far past a verdict's record that nothing can bear on it.
+pub fn Progress.is_final(self, verdict: Verdict) -> Bool {
+  settings = @world.settings
+  (time, tolerances) = match verdict.payment {
+    some(payment) => (payment.time, 2)
+    none => (verdict.confirmations[0].time, 3)
+  }
+
+  wait = settings.window + settings.tolerance * tolerances + settings.lateness
+  @ledger - time > wait and @processor - time > wait
+}
+
+// `to_come` is every verdict that hasn't been given yet.
+pub fn Progress.feed_to_pause(self, to_come: [Verdict]) -> Feed? {
+  settings = @world.settings
+  lead = settings.window + settings.tolerance * 3 + settings.lateness
+  payments = @world.payments.count(payment => to_come.any(verdict => verdict.payment == payment))
+  confirmations = @world.confirmations.count(
+    confirmation => to_come.any(verdict => verdict.confirmations.has(confirmation))
+  )
+
+  if @ledger - @processor > lead and payments >= settings.pause_at { return :ledger }
+  if @processor - @ledger > lead and confirmations >= settings.pause_at { return :processor }
+  none
 }

@@ -2,12 +2,12 @@
 
 import json
 import random { Rng }
-import /core/record { Feed, Record }
+import /core/record { Feed, Line, Record }
 import /core/samples { at, summary }
 import /core/settings { Settings }
 import /core/verdict { Outcome, Verdict }
-import /matcher { Matcher, Notice }
-import ./model { World }
+import /matcher { Matcher, Notice, Report }
+import ./model { Progress, World }
 
 const end = at(1_000)
 
@@ -42,19 +42,38 @@ fn draw_world(edit rng: Rng) -> World {
   }
 }
 
-// Writes a feed that's out of order by up to `disorder`, repeats itself and ends with a heartbeat.
-fn draw_feed(edit rng: Rng, records: [Record], disorder: Duration) -> Text {
+// Draws a feed that's out of order by up to `disorder`, repeats itself and ends with a heartbeat.
+fn draw_feed(edit rng: Rng, records: [Record], disorder: Duration) -> List<Line> {
   var sent = records.map(record => (record.time + rng.below(disorder.seconds() + 1) * 1s, record))
   rng.shuffle(edit sent)
   sent.sort_by(((sent_at, _)) => sent_at)
 
-  var text = ""
+  var lines = List<Line>()
   for number, (_, record) in sent {
-    text.add(line_of(record))
-    if rng.below(3) == 0 { text.add(line_of(sent[rng.below(number + 1)].1)) }
+    lines.push(:record(record))
+    if rng.below(3) == 0 { lines.push(:record(sent[rng.below(number + 1)].1)) }
   }
 
-  text + json.object().put("heartbeat", end).finish() + "\n"
+  lines + [:heartbeat(end)]
+}
+
+// The ledger's lines, and then the processor's.
+type Feeds = [List<Line>; 2]
+
+fn draw_feeds(edit rng: Rng, world: World, disorder: Duration) -> Feeds {
+  [
+    draw_feed(edit rng, world.payments, disorder),
+    draw_feed(edit rng, world.confirmations, disorder),
+  ]
+}
+
+fn text_of(lines: [Line]) -> Text {
+  lines
+    .map(line => match line {
+      :record(record) => line_of(record)
+      :heartbeat(time) => json.object().put("heartbeat", time).finish() + "\n"
+    })
+    .join("")
 }
 
 fn line_of(record: Record) -> Text {
@@ -69,40 +88,46 @@ fn line_of(record: Record) -> Text {
     + "\n"
 }
 
+// A call of `push`, and how many whole lines of each feed had been pushed by the end of it.
+data Call { lines_read: [Int; 2], report: Report }
+
 data Run {
+  calls: List<Call> = [],
   verdicts: List<Verdict> = [],
   notices: List<Notice> = [],
-  pause: Feed? = none,
   held_up: Int = 0,  // How many verdicts came from reading a feed that was asked to pause.
 }
 
 // Pushes both feeds in chunks of any size. One feed may be much faster than the other.
-fn stream(edit rng: Rng, world: World, disorder: Duration) -> Run {
-  var left = [
-    draw_feed(edit rng, world.payments, disorder),
-    draw_feed(edit rng, world.confirmations, disorder),
-  ]
-  var matcher = Matcher.new(world.settings), run = Run {}
+fn stream(edit rng: Rng, edit matcher: Matcher, feeds: Feeds) -> Run {
+  var left = [text_of(feeds[0]), text_of(feeds[1])], lines_read = [0, 0], run = Run {}
   ledger_share = 1 + rng.below(9)
   while left.any(text => not text.is_empty()) {
     feed: Feed = if rng.below(10) < ledger_share { :ledger } else { :processor }
     edit text = left[Int(feed)]
     size = min(rng.below(200), text.size)
     report = matcher.push(feed, text[..size], end)
+    lines_read[Int(feed)] += text[..size].count("\n")
     text = copy text[size..]
-    if run.pause == feed { run.held_up += report.verdicts.size }
-    run.pause = report.pause
+    if run.calls.last()?.report.pause == feed { run.held_up += report.verdicts.size }
     run.verdicts += report.verdicts
     run.notices += report.notices
+    run.calls.push(Call { lines_read, report })
   }
 
   run
 }
 
+fn stream_world(edit rng: Rng, world: World, disorder: Duration) -> Run {
+  var matcher = Matcher.new(world.settings)
+  feeds = draw_feeds(edit rng, world, disorder)
+  stream(edit rng, edit matcher, feeds)
+}
+
 fn check_against_model(seed: Int) -> List<Verdict> {
   var rng = random.new(seed)
   world = draw_world(edit rng)
-  run = stream(edit rng, world, world.settings.lateness)
+  run = stream_world(edit rng, world, world.settings.lateness)
 
   without_rivals = run.verdicts.map(verdict => Verdict { ..verdict, rival: none })
   expect without_rivals.sorted_by(summary) == world.verdicts().sorted_by(summary)
@@ -137,12 +162,67 @@ test "the worlds that are drawn reach every outcome, splits and the fallback" {
 test "even if the feeds are wildly out of order, no record is lost or used twice" (seed: Int) {
   var rng = random.new(seed)
   world = draw_world(edit rng)
-  run = stream(edit rng, world, 60s)
+  run = stream_world(edit rng, world, 60s)
 
   used = run.verdicts.filter_map(verdict => verdict.payment)
     + run.verdicts.flat_map(verdict => verdict.confirmations)
   for record in world.payments + world.confirmations {
     uses = used.count(other => other.id == record.id)
+    is_late = run.notices.any(notice => notice.line == line_of(record).trim().bytes)
+    expect uses == 1 or (uses == 0 and is_late)
+  }
+}
+
+// The id of the record that a verdict is about, which is its payment if it has one.
+fn subject(verdict: Verdict) -> Text { verdict.payment?.id else verdict.confirmations[0].id }
+
+test "each verdict and each pause comes at the very call that the model says" (seed: Int) {
+  var rng = random.new(seed)
+  world = draw_world(edit rng)
+  feeds = draw_feeds(edit rng, world, world.settings.lateness)
+  var matcher = Matcher.new(world.settings)
+  run = stream(edit rng, edit matcher, feeds)
+
+  var expected = world.verdicts(), past_deadline = Set<Text>()
+  for call in run.calls {
+    progress =
+      Progress.of(world.settings, feeds[0][..call.lines_read[0]], feeds[1][..call.lines_read[1]])
+
+    // A payment is looked at once for an early alarm, as soon as it's known to be past its
+    // deadline.
+    arrivals = progress.past_deadline().filter(payment => not past_deadline.has(payment.id))
+    past_deadline.extend(arrivals.map(payment => payment.id))
+    alarms = arrivals.filter(payment => progress.world.outcome(payment) is :unconfirmed)
+
+    due = expected.filter(verdict => {
+      progress.is_final(verdict) or alarms.any(payment => verdict.payment == payment)
+    })
+
+    expect call.report.verdicts.map(subject).sorted() == due.map(subject).sorted()
+    expected.retain(verdict => not due.has(verdict))
+    expect call.report.pause == progress.feed_to_pause(expected)
+  }
+
+  expect expected == []
+}
+
+test "wherever the host finishes, each record is in one verdict or has a notice" (seed: Int) {
+  var rng = random.new(seed)
+  world = draw_world(edit rng)
+  var feeds = draw_feeds(edit rng, world, each(world.settings.lateness, 60s))
+  for edit lines in feeds { lines.truncate(rng.below(lines.size + 1)) }
+  var matcher = Matcher.new(world.settings)
+  run = stream(edit rng, edit matcher, feeds)
+  last = matcher.finish()
+  expect last.verdicts.all(verdict => verdict.outcome is :undecided)
+
+  verdicts = run.verdicts + last.verdicts
+  used = verdicts.filter_map(verdict => verdict.payment)
+    + verdicts.flat_map(verdict => verdict.confirmations)
+  read = Progress.of(world.settings, feeds[0], feeds[1]).world
+  expect used.all(record => read.payments.has(record) or read.confirmations.has(record))
+  for record in read.payments + read.confirmations {
+    uses = used.count(other => other == record)
     is_late = run.notices.any(notice => notice.line == line_of(record).trim().bytes)
     expect uses == 1 or (uses == 0 and is_late)
   }
