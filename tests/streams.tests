@@ -3,7 +3,7 @@
 import json
 import random { Rng }
 import /core/record { Feed, Line, Record }
-import /core/samples { at, summary }
+import /core/samples { at, sample, summary }
 import /core/settings { Settings }
 import /core/verdict { Outcome, Verdict }
 import /matcher { Matcher, Notice, Report }
@@ -124,6 +124,11 @@ fn stream_world(edit rng: Rng, world: World, disorder: Duration) -> Run {
   stream(edit rng, edit matcher, feeds)
 }
 
+fn records_in(verdicts: [Verdict]) -> List<Record> {
+  verdicts.filter_map(verdict => verdict.payment)
+    + verdicts.flat_map(verdict => verdict.confirmations)
+}
+
 fn check_against_model(seed: Int) -> List<Verdict> {
   var rng = random.new(seed)
   world = draw_world(edit rng)
@@ -164,8 +169,7 @@ test "even if the feeds are wildly out of order, no record is lost or used twice
   world = draw_world(edit rng)
   run = stream_world(edit rng, world, 60s)
 
-  used = run.verdicts.filter_map(verdict => verdict.payment)
-    + run.verdicts.flat_map(verdict => verdict.confirmations)
+  used = records_in(run.verdicts)
   for record in world.payments + world.confirmations {
     uses = used.count(other => other.id == record.id)
     is_late = run.notices.any(notice => notice.line == line_of(record).trim().bytes)
@@ -173,8 +177,12 @@ test "even if the feeds are wildly out of order, no record is lost or used twice
   }
 }
 
-// The id of the record that a verdict is about, which is its payment if it has one.
-fn subject(verdict: Verdict) -> Text { verdict.payment?.id else verdict.confirmations[0].id }
+// The record that a verdict is about, which is its payment if it has one.
+fn subject(verdict: Verdict) -> Record { verdict.payment else verdict.confirmations[0] }
+
+fn subject_ids(verdicts: [Verdict]) -> List<Text> {
+  verdicts.map(verdict => subject(verdict).id).sorted()
+}
 
 test "each verdict and each pause comes at the very call that the model says" (seed: Int) {
   var rng = random.new(seed)
@@ -198,7 +206,7 @@ test "each verdict and each pause comes at the very call that the model says" (s
       progress.is_final(verdict) or alarms.any(payment => verdict.payment == payment)
     })
 
-    expect call.report.verdicts.map(subject).sorted() == due.map(subject).sorted()
+    expect subject_ids(call.report.verdicts) == subject_ids(due)
     expected.retain(verdict => not due.has(verdict))
     expect call.report.pause == progress.feed_to_pause(expected)
   }
@@ -217,8 +225,7 @@ test "wherever the host finishes, each record is in one verdict or has a notice"
   expect last.verdicts.all(verdict => verdict.outcome is :undecided)
 
   verdicts = run.verdicts + last.verdicts
-  used = verdicts.filter_map(verdict => verdict.payment)
-    + verdicts.flat_map(verdict => verdict.confirmations)
+  used = records_in(verdicts)
   read = Progress.of(world.settings, feeds[0], feeds[1]).world
   expect used.all(record => read.payments.has(record) or read.confirmations.has(record))
   for record in read.payments + read.confirmations {
@@ -226,4 +233,60 @@ test "wherever the host finishes, each record is in one verdict or has a notice"
     is_late = run.notices.any(notice => notice.line == line_of(record).trim().bytes)
     expect uses == 1 or (uses == 0 and is_late)
   }
+}
+
+// Stops a matcher after so many lines of each feed, and follows README.md's recipe for a restart.
+// Returns the verdicts that the host keeps from both matchers.
+fn restart(edit rng: Rng, settings: Settings, feeds: Feeds, lines_read: [Int; 2]) -> List<Verdict> {
+  var first = Matcher.new(settings)
+  read: Feeds = [feeds[0][..lines_read[0]], feeds[1][..lines_read[1]]]
+  had = stream(edit rng, edit first, read).verdicts
+
+  world = Progress.of(settings, read[0], read[1]).world
+  undecided =
+    (world.payments + world.confirmations).filter(record => not records_in(had).has(record))
+  passed =
+    Feed.all.map(feed => (first.status(feed, end).latest else Moment.epoch()) - settings.lateness)
+  point = (undecided.map(record => record.time) + passed).min() else panic("there are two feeds")
+
+  start = point - settings.window - settings.tolerance * 3
+  var replay = copy feeds, second = Matcher.new(settings)
+  for edit lines in replay {
+    lines.remove_range(0, lines.find_where(line => line.time() >= start) else lines.size)
+  }
+
+  had + stream(edit rng, edit second, replay).verdicts.filter(verdict => {
+    subject(verdict).time >= point and not had.any(other => subject(other) == subject(verdict))
+  })
+}
+
+test "after a restart by the README's recipe, the verdicts are still the model's" (seed: Int) {
+  var rng = random.new(seed)
+  world = draw_world(edit rng)
+  feeds = draw_feeds(edit rng, world, world.settings.lateness)
+  lines_read = [rng.below(feeds[0].size + 1), rng.below(feeds[1].size + 1)]
+  verdicts = restart(edit rng, world.settings, feeds, lines_read)
+
+  without_rivals = verdicts.map(verdict => Verdict { ..verdict, rival: none })
+  expect without_rivals.sorted_by(summary) == world.verdicts().sorted_by(summary)
+}
+
+test "a restart raises no false alarm for an old payment that the ledger repeats" {
+  var rng = random.new(0)
+  payment: Line = :record(sample("p", -9_000, reference: "A"))
+  feeds: Feeds = [
+    [payment, :record(sample("q", 0, reference: "B")), payment, :heartbeat(end)],
+    [:record(sample("c", -9_000, reference: "A")), :heartbeat(at(0)), :heartbeat(end)],
+  ]
+  expect restart(edit rng, Settings {}, feeds, [2, 2]).map(summary)
+    == ["matched p c", "unconfirmed q"]
+}
+
+test "a restart loses no payment that a stalled ledger hadn't sent yet" {
+  var rng = random.new(0)
+  feeds: Feeds = [
+    [:heartbeat(at(-9_000)), :record(sample("p", -8_000, reference: "A")), :heartbeat(end)],
+    [:record(sample("c", 0, reference: "B")), :heartbeat(end)],
+  ]
+  expect restart(edit rng, Settings {}, feeds, [1, 1]).map(summary) == ["unconfirmed p", "orphan c"]
 }
