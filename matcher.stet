@@ -104,10 +104,22 @@ export fn Matcher.reconnected(edit self, feed: Feed) -> Report {
 
 // Ends the matcher, and returns every record that's still waiting as undecided.
 export fn Matcher.finish(take self) -> Report {
+  spec all = old @given + result.verdicts
+
   claim every verdict in result.verdicts { verdict.outcome is :undecided }
 
+  // Every record that was ever taken in has now been in exactly one verdict, and no other has.
+  claim has_each_once(payments_in(all), old @desk.payments.taken)
+  claim has_each_once(confirmations_in(all), old @desk.confirmations.taken)
+
   notices = @abandon_line(:ledger) + @abandon_line(:processor)
-  Report { verdicts: (take @desk).finish(), notices, pause: none }
+  var desk = take @desk
+  Report { verdicts: desk.finish(), notices, pause: none }
+}
+
+spec fn has_each_once(used: [Record], taken: [Record]) -> Bool {
+  (every record in taken { used.count_of(record) == 1 })
+    and every record in used { taken.has(record) }
 }
 
 // A stalled feed holds back the verdicts, so this is how the host can hear of one.

@@ -1,6 +1,6 @@
 // Keeps one feed's records, knows a repeat when it sees one, and gives each record out only once.
 
-import sorted { SortedSet }
+import sorted { SortedMap }
 import ./index { Ids, Index }
 import ./record { Record }
 
@@ -13,15 +13,17 @@ type Entry { record: Record, is_released: Bool = false }
 // finally forgotten. By then the book is closed to its time, so a repeat still can't get in.
 pub type Book {
   entries: Map<Text, Entry> = Map(),
-  closed_before: Moment = long_ago,
-  waiting: SortedSet<(Moment, Text)> = SortedSet.new(),
-  remembered: SortedSet<(Moment, Text)> = SortedSet.new(),
+  pub readonly closed_before: Moment = long_ago,
+  waiting: SortedMap<(Moment, Text), ()> = SortedMap.new(),
+  remembered: SortedMap<(Moment, Text), ()> = SortedMap.new(),
   by_reference: Index = Index.new(),
   by_likeness: Index = Index.new(),
+  pub readonly taken: ProofOnly<List<Record>> = proof_only([]),     // All that it ever took in.
   pub readonly released: ProofOnly<List<Record>> = proof_only([]),  // All that it ever gave out.
 }
-  // No record is given out twice.
+  // No record is given out twice, and none is made up.
   claim every record in @released { @released.count_of(record) == 1 }
+  claim every record in @released { @taken.has(record) }
 
   // That's because one that was given out is either marked as such, or too old to come in again.
   claim every record in @released {
@@ -32,10 +34,46 @@ pub type Book {
     }
   }
 
-  claim every id, entry in @entries { entry.record.id == id }
+  // No record is lost. Until it's given out, it's in the queue, and the book is open to its time.
+  claim every record in @taken {
+    @released.has(record)
+      or (@holds(record)
+        and @waiting.has((record.time, record.id))
+        and record.time >= @closed_before)
+  }
+
+  claim every id, entry in @entries {
+    entry.record.id == id
+      and @taken.has(entry.record)
+      and entry.is_released == @released.has(entry.record)
+  }
+
+  claim @waiting.is_valid() and @remembered.is_valid()
+  claim @waiting.size == @taken.size - @released.size
+  claim every item in @waiting.entries() {
+    @entries.get(item.key.1) is some(entry)
+      and entry.record.time == item.key.0
+      and not entry.is_released
+  }
+
+  claim every item in @remembered.entries() {
+    @entries.get(item.key.1) is some(entry)
+      and entry.record.time == item.key.0
+      and entry.is_released
+  }
+
+// True if the record is waiting or remembered.
+pub spec fn Book.holds(self, record: Record) -> Bool {
+  @entries.get(record.id) is some(entry) and entry.record == record
+}
+
+// True if nothing has come in, and nothing has been shut out, since the book was `before`.
+pub spec fn Book.has_same_intake(self, before: Book) -> Bool {
+  @taken == before.taken and @closed_before == before.closed_before
+}
 
 pub fn Book.new() -> Book {
-  claim result.released.is_empty()
+  claim result.taken.is_empty() and result.released.is_empty() and result.closed_before == long_ago
 
   Book {}
 }
@@ -47,8 +85,14 @@ pub type Admission =
   | late
 
 pub fn Book.admit(edit self, record: Record) -> Admission {
-  claim @released == old @released
+  claim @released == old @released and @closed_before == old @closed_before
   claim if result is not :added { identical(self, old self) }
+  claim match result {
+    :added => @taken == old @taken + [record] and not (old @taken).has(record)
+    :repeat => @taken.has(record)
+    :conflict(first) => @taken.has(first) and first.id == record.id and first != record
+    :late => record.time < @closed_before
+  }
 
   if @entries.get(record.id) is some(known) {
     return if known.record == record { :repeat } else { :conflict(known.record) }
@@ -56,7 +100,8 @@ pub fn Book.admit(edit self, record: Record) -> Admission {
 
   if record.time < @closed_before { return :late }
   @entries[record.id] = Entry { record }
-  _ = @waiting.add((record.time, record.id))
+  @taken = proof_only(@taken + [record])
+  _ = @waiting.put((record.time, record.id), ())
   @by_reference.add(record.reference, record)
   @by_likeness.add(likeness(record), record)
   :added
@@ -64,7 +109,10 @@ pub fn Book.admit(edit self, record: Record) -> Admission {
 
 // Gives a record out, or returns none if it isn't waiting.
 pub fn Book.release(edit self, id: Str) -> Record? {
+  claim @has_same_intake(old self)
   claim @released == if result is some(record) { old @released + [record] } else { old @released }
+  claim if result is some(record) { record.id == id and (old self).holds(record) }
+  claim every record in @taken { record.id != id or @released.has(record) }
 
   edit entry = @entries.get(id) else return none
   if entry.is_released { return none }
@@ -72,48 +120,71 @@ pub fn Book.release(edit self, id: Str) -> Record? {
   record = copy entry.record
   @released = proof_only(@released + [record])
   _ = @waiting.remove((record.time, record.id))
-  _ = @remembered.add((record.time, record.id))
+  _ = @remembered.put((record.time, record.id), ())
   record
+}
+
+// Gives out the oldest waiting record, or returns none if there are no more.
+pub fn Book.release_next(edit self) -> Record? {
+  claim @has_same_intake(old self)
+  claim @released == if result is some(record) { old @released + [record] } else { old @released }
+  claim if result is none {
+    every record in @taken { @released.has(record) }
+  }
+
+  (_, id) = (try @waiting.first()).key
+  @release(id)
 }
 
 // Gives out the oldest waiting record, if it's dated before the given time.
 pub fn Book.release_oldest(edit self, before: Moment) -> Record? {
-  claim if result is some(record) { record.time < before }
+  claim @has_same_intake(old self)
   claim @released == if result is some(record) { old @released + [record] } else { old @released }
+  claim if result is some(record) {
+    @closed_before <= record.time < before
+  } else {
+    every record in @taken { @released.has(record) or record.time >= before }
+  }
 
-  (_, id) = try @waiting.first()
-  if @record(id).time < before { @release(id) } else { none }
+  (time, id) = (try @waiting.first()).key
+  if time < before { @release(id) } else { none }
 }
 
 // From now on, a new record that's dated before `time` is late.
 pub fn Book.close_before(edit self, time: Moment) {
-  claim @released == old @released
+  proved require every record in @taken { @released.has(record) or record.time >= time }
+  claim @taken == old @taken and @released == old @released
+  claim @closed_before == max(old @closed_before, time)
 
   @closed_before = max(@closed_before, time)
 }
 
 // Frees the released records that are dated before `time`, as far as the book is closed.
 pub fn Book.forget_before(edit self, time: Moment) {
-  claim @released == old @released
+  claim @has_same_intake(old self) and @released == old @released
 
   limit = min(time, @closed_before)
-  while @remembered.first() is some((_, id)) and @record(id).time < limit {
-    record = @entries[id].record
-    @by_reference.remove(record.reference, record)
-    @by_likeness.remove(likeness(record), record)
-    _ = @entries.swap_remove(id)
-    _ = @remembered.pop_first()
-  }
+  while @remembered.first() is some(oldest) and oldest.key.0 < limit { @forget_oldest() }
+}
+
+fn Book.forget_oldest(edit self) {
+  proved require @remembered.first() is some(oldest) and oldest.key.0 < @closed_before
+  claim @has_same_intake(old self) and @released == old @released
+
+  oldest = @remembered.pop_first() else panic("the caller has seen it")
+  entry = @entries.swap_remove(oldest.key.1) else panic("a remembered record has an entry")
+  @by_reference.remove(entry.record.reference, entry.record)
+  @by_likeness.remove(likeness(entry.record), entry.record)
 }
 
 // Looks up a record that's waiting or remembered.
 pub fn Book.record(self, id: Str) -> read Record { @entries[id].record }
 
-pub fn Book.waiting_records(self) -> List<Record> {
-  @waiting.iter().map(((_, id)) => copy @record(id))
-}
+pub fn Book.waiting_count(self) -> Size {
+  claim result == @taken.size - @released.size
 
-pub fn Book.waiting_count(self) -> Size { @waiting.size() }
+  @waiting.size
+}
 
 // The records that a search found, oldest first, whether they're waiting or released.
 pub type Found { book: read Book, ids: Ids }

@@ -103,10 +103,22 @@ pub fn Desk.settle(edit self) -> List<Verdict> {
 }
 
 // Hands back what's still waiting. Its time hasn't passed, so none of it is called missing.
-pub fn Desk.finish(take self) -> List<Verdict> {
-  payments = @payments.waiting_records().map(payment => Verdict { outcome: :undecided, payment })
-  payments + @confirmations.waiting_records()
-    .map(confirmation => Verdict { outcome: :undecided, confirmations: [confirmation] })
+pub fn Desk.finish(edit self) -> List<Verdict> {
+  claim @has_released(old self, result) and @has_same_intake(old self)
+  claim every verdict in result { verdict.outcome is :undecided }
+  claim every payment in @payments.taken { @payments.released.has(payment) }
+  claim every confirmation in @confirmations.taken { @confirmations.released.has(confirmation) }
+
+  var verdicts = List<Verdict>()
+  while @payments.release_next() is some(payment) {
+    verdicts.push(Verdict { outcome: :undecided, payment })
+  }
+
+  while @confirmations.release_next() is some(confirmation) {
+    verdicts.push(Verdict { outcome: :undecided, confirmations: [confirmation] })
+  }
+
+  verdicts
 }
 
 // A payment with no candidates can have no rivals, so the alarm needn't wait for the ledger.
@@ -174,6 +186,11 @@ spec fn Desk.is_past_deadline(self, payment: Record) -> Bool {
 pub spec fn Desk.has_released(self, before: Desk, verdicts: [Verdict]) -> Bool {
   @payments.released == before.payments.released + payments_in(verdicts)
     and @confirmations.released == before.confirmations.released + confirmations_in(verdicts)
+}
+
+// True if no record has come in since the desk was `before`.
+pub spec fn Desk.has_same_intake(self, before: Desk) -> Bool {
+  @payments.taken == before.payments.taken and @confirmations.taken == before.confirmations.taken
 }
 
 // True if nothing has changed that `is_sound` depends on.
