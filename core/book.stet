@@ -2,7 +2,8 @@
 
 import sorted { SortedMap }
 import ./index { Ids, Index }
-import ./record { Record }
+import ./record { Kobo, Record }
+import ./settings { Span }
 
 // This is before any time that a line can give.
 pub const long_ago = Moment.from_seconds(-100_000_000_000)
@@ -16,8 +17,8 @@ pub type Book {
   pub readonly closed_before: Moment = long_ago,
   waiting: SortedMap<(Moment, Text), ()> = SortedMap.new(),
   remembered: SortedMap<(Moment, Text), ()> = SortedMap.new(),
-  by_reference: Index = Index.new(),
-  by_likeness: Index = Index.new(),
+  by_reference: Index<Text> = Index.new(),
+  by_likeness: Index<Likeness> = Index.new(),
   pub readonly taken: ProofOnly<List<Record>> = proof_only([]),     // All that it ever took in.
   pub readonly released: ProofOnly<List<Record>> = proof_only([]),  // All that it ever gave out.
 }
@@ -60,6 +61,24 @@ pub type Book {
     @entries.get(item.key.1) is some(entry)
       and entry.record.time == item.key.0
       and entry.is_released
+  }
+
+  // The indexes list just the records that it holds.
+  claim every _, entry in @entries {
+    @by_reference.lists(entry.record.reference, entry.record)
+      and @by_likeness.lists(likeness(entry.record), entry.record)
+  }
+
+  claim every item in @by_reference.items() {
+    @entries.get(item.key.2) is some(entry)
+      and entry.record.reference == item.key.0
+      and entry.record.time.micros() == item.key.1
+  }
+
+  claim every item in @by_likeness.items() {
+    @entries.get(item.key.2) is some(entry)
+      and likeness(entry.record) == item.key.0
+      and entry.record.time.micros() == item.key.1
   }
 
 // True if the record is waiting or remembered.
@@ -187,26 +206,62 @@ pub fn Book.waiting_count(self) -> Size {
 }
 
 // The records that a search found, oldest first, whether they're waiting or released.
-pub type Found { book: read Book, ids: Ids }
+pub type Found<Label: Key + Ordered + Copy + Owned> { book: read Book, ids: Ids<Label> }
+  claim every id in @ids.remaining() { @book.entries.has(id) }
 
-pub Found is Iterator {
-  fn next(edit self) -> read Record? { @book.record(try @ids.next()) }
+pub spec fn Found.remaining(self) -> [Record] {
+  @ids.remaining().map(id => @book.entries[id].record)
+}
+
+pub Found<Label> is Iterator {
+  fn next(edit self) -> read Record? {
+    claim if result is some(record) {
+      (old self).remaining() == [record] + @remaining()
+    } else {
+      (old self).remaining().is_empty() and @remaining().is_empty()
+    }
+
+    @book.record(try @ids.next())
+  }
 }
 
 // Finds the records that have the same reference as `other`, and are dated near enough to it.
-pub fn Book.with_reference_of(self, other: Record, before: Duration, after: Duration) -> Found {
+pub fn Book.with_reference_of(self, other: Record, before: Span, after: Span) -> Found<Text> {
   from self
+
+  claim every record: Record {
+    result.remaining().has(record)
+      == (@holds(record)
+        and record.reference is not none
+        and record.reference == other.reference
+        and is_near(record, other, before, after))
+  }
 
   ids = @by_reference.find(other.reference, other.time - before, other.time + after)
   Found { book: self, ids }
 }
 
 // Finds the records that have the same terminal and gross amount as `other`, near enough in time.
-pub fn Book.like(self, other: Record, before: Duration, after: Duration) -> Found {
+pub fn Book.like(self, other: Record, before: Span, after: Span) -> Found<Likeness> {
   from self
+
+  claim every record: Record {
+    result.remaining().has(record)
+      == (@holds(record)
+        and record.terminal is not none
+        and record.terminal == other.terminal
+        and record.amount + record.fee == other.amount + other.fee
+        and is_near(record, other, before, after))
+  }
 
   ids = @by_likeness.find(likeness(other), other.time - before, other.time + after)
   Found { book: self, ids }
 }
 
-fn likeness(record: Record) -> Text? { "{record.gross()} {try record.terminal}" }
+spec fn is_near(record: Record, other: Record, before: Span, after: Span) -> Bool {
+  -before.micros() <= record.time.micros() - other.time.micros() <= after.micros()
+}
+
+pub type Likeness = (Kobo, Text)  // A gross amount and a terminal.
+
+fn likeness(record: Record) -> Likeness? { (record.gross(), try record.terminal) }

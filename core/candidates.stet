@@ -3,7 +3,7 @@
 // Every search goes by the records' own times, and includes records that were already released. So
 // it doesn't matter in which order the records came, or in which order the payments are decided.
 
-import ./book { Book, Found }
+import ./book { Book, Found, Likeness }
 import ./record { Record }
 import ./settings { Settings }
 
@@ -72,18 +72,18 @@ fn may_fall_back(payment: Record, confirmation: Record) -> Bool {
 }
 
 // A confirmation is in time from a little before its payment, since clocks differ, to the deadline.
-fn Search.confirmations_by_reference(self, payment: Record) -> Found {
+fn Search.confirmations_by_reference(self, payment: Record) -> Found<Text> {
   @confirmations.with_reference_of(payment, before: @settings.tolerance, after: @settings.window)
 }
 
-fn Search.payments_by_reference(self, confirmation: Record) -> Found {
+fn Search.payments_by_reference(self, confirmation: Record) -> Found<Text> {
   @payments.with_reference_of(confirmation, before: @settings.window, after: @settings.tolerance)
 }
 
-fn Search.confirmations_like(self, payment: Record) -> Found {
+fn Search.confirmations_like(self, payment: Record) -> Found<Likeness> {
   @confirmations.like(payment, before: @settings.tolerance, after: @settings.fallback_window())
 }
 
-fn Search.payments_like(self, confirmation: Record) -> Found {
+fn Search.payments_like(self, confirmation: Record) -> Found<Likeness> {
   @payments.like(confirmation, before: @settings.fallback_window(), after: @settings.tolerance)
 }

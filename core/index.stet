@@ -1,38 +1,72 @@
 // Finds records by a label, such as their reference, and a range of times.
 
-import sorted { Members, SortedSet }
+import sorted { Entry, Iter, SortedMap }
 import ./record { Record }
 
-type Key = (Text, Moment, Text)  // A label, and a record's time and id.
-
+// A key is a label, and a record's time and id. The time is in microseconds, so that even the last
+// Moment has one after it to end a search at.
 // A record that has no label is left out, and a search with none finds nothing.
-pub type Index { keys: SortedSet<Key> }
+pub type Index<Label: Key + Ordered + Copy + Owned> { keys: SortedMap<(Label, Int, Text), ()> }
+  claim @keys.is_valid()
 
-pub fn Index.new() -> Index { Index { keys: SortedSet.new() } }
+pub spec fn Index.items(self) -> [Entry<(Label, Int, Text), ()>] { @keys.entries() }
+
+pub spec fn Index.lists(self, label: Label?, record: Record) -> Bool {
+  if label is some(known) { @keys.has((known, record.time.micros(), record.id)) } else { true }
+}
+
+pub fn Index.new() -> Index<Label> { Index { keys: SortedMap.new() } }
 
 pub fn Index.is_empty(self) -> Bool { @keys.is_empty() }
 
-pub fn Index.add(edit self, label: Str?, record: Record) {
-  if label is some(text) { _ = @keys.add((text, record.time, record.id)) }
+pub fn Index.add(edit self, take label: Label?, record: Record) {
+  if label is some(known) { _ = @keys.put((known, record.time.micros(), record.id), ()) }
 }
 
-pub fn Index.remove(edit self, label: Str?, record: Record) {
-  if label is some(text) { _ = @keys.remove((text, record.time, record.id)) }
+pub fn Index.remove(edit self, take label: Label?, record: Record) {
+  if label is some(known) { _ = @keys.remove((known, record.time.micros(), record.id)) }
 }
 
 // Finds the records with this label that are dated from `first` to `last`, in order of time and id.
-pub fn Index.find(self, label: Str?, first: Moment, last: Moment) -> Ids {
+pub fn Index.find(self, label: Label?, first: Moment, last: Moment) -> Ids<Label> {
   from self
 
-  text = label else return Ids { keys: none }
-  Ids { keys: @keys.iter().at_least((text, first, "")).less_than((text, last + 1us, "")) }
+  claim every id in result.remaining() {
+    any item in @items() {
+      item.key.0 == label and first.micros() <= item.key.1 <= last.micros() and item.key.2 == id
+    }
+  }
+
+  claim every item in @items() {
+    if item.key.0 == label and first.micros() <= item.key.1 <= last.micros() {
+      result.remaining().has(item.key.2)
+    }
+  }
+
+  known = label else return Ids { keys: none }
+  Ids {
+    keys: @keys.iter()
+      .at_least((known, first.micros(), ""))
+      .less_than((known, last.micros() + 1, "")),
+  }
 }
 
-pub type Ids { keys: Members<Key>? }
+pub type Ids<Label: Key + Ordered + Copy + Owned> { keys: Iter<(Label, Int, Text), ()>? }
+  claim if @keys is some(keys) { keys.is_valid() and not keys.is_reversed() }
 
-pub Ids is Iterator {
+pub spec fn Ids.remaining(self) -> [Text] {
+  if @keys is some(keys) { keys.entries().map(item => item.key.2) } else { [] }
+}
+
+pub Ids<Label> is Iterator {
   fn next(edit self) -> Str? {
+    claim if result is some(id) {
+      (old self).remaining() == [id] + @remaining()
+    } else {
+      (old self).remaining().is_empty() and @remaining().is_empty()
+    }
+
     edit keys = @keys else return none
-    (try keys.next()).2
+    (try keys.next()).key.2
   }
 }

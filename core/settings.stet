@@ -18,7 +18,7 @@ pub data Settings {
 }
 
 // How long after a payment its look-alike may be dated. That's never past the deadline.
-pub fn Settings.fallback_window(self) -> Duration { min(@tolerance, @window) }
+pub fn Settings.fallback_window(self) -> Span { min(@tolerance, @window) }
 
 // Everything that bears on a payment is dated within this long after it. A look-alike may be one
 // tolerance later, a rival for that another, and the rival's own confirmation a window after that.
