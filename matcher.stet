@@ -163,6 +163,8 @@ fn receive_piece(edit desk: Desk, feed: Feed, piece: Piece, now: Moment) -> Noti
 }
 
 fn receive(edit desk: Desk, feed: Feed, line: Line, bytes: [u8], now: Moment) -> Notice? {
+  proved require feed is :processor or not line.has_fee()
+
   (problem, detail): (Problem, Text) = match desk.receive(feed, line, now) {
     :accepted | :repeat => return none
     :in_the_future => (:in_the_future, "it's dated {line.time()}, and it's now {now}")

@@ -21,6 +21,7 @@ pub type Book {
   by_likeness: Index<Likeness> = Index.new(),
   pub readonly taken: ProofOnly<List<Record>> = proof_only([]),     // All that it ever took in.
   pub readonly released: ProofOnly<List<Record>> = proof_only([]),  // All that it ever gave out.
+  pub readonly forgotten_before: ProofOnly<Moment> = proof_only(long_ago),
 }
   // No record is given out twice, and none is made up.
   claim every record in @released { @released.count_of(record) == 1 }
@@ -42,6 +43,12 @@ pub type Book {
         and @waiting.has((record.time, record.id))
         and record.time >= @closed_before)
   }
+
+  // Only old records are forgotten.
+  claim every record in @taken {
+    record.time >= long_ago and (@holds(record) or record.time < @forgotten_before)
+  }
+  claim @closed_before >= long_ago
 
   claim every id, entry in @entries {
     entry.record.id == id
@@ -86,13 +93,26 @@ pub spec fn Book.holds(self, record: Record) -> Bool {
   @entries.get(record.id) is some(entry) and entry.record == record
 }
 
-// True if nothing has come in, and nothing has been shut out, since the book was `before`.
+// True if no record that's dated before `time` is still waiting.
+pub spec fn Book.has_released_before(self, time: Moment) -> Bool {
+  every record in @taken { @released.has(record) or record.time >= time }
+}
+
+// True if it still holds every record that's dated from this many microseconds on.
+pub spec fn Book.remembers_from(self, micros: Int) -> Bool {
+  @forgotten_before == long_ago or @forgotten_before.micros() <= micros
+}
+
+// True if nothing has been taken in, shut out or forgotten since the book was `before`.
 pub spec fn Book.has_same_intake(self, before: Book) -> Bool {
-  @taken == before.taken and @closed_before == before.closed_before
+  @taken == before.taken
+    and @closed_before == before.closed_before
+    and @forgotten_before == before.forgotten_before
 }
 
 pub fn Book.new() -> Book {
-  claim result.taken.is_empty() and result.released.is_empty() and result.closed_before == long_ago
+  claim result.taken.is_empty() and result.released.is_empty()
+  claim result.closed_before == long_ago and result.forgotten_before == long_ago
 
   Book {}
 }
@@ -104,7 +124,8 @@ pub type Admission =
   | late
 
 pub fn Book.admit(edit self, record: Record) -> Admission {
-  claim @released == old @released and @closed_before == old @closed_before
+  claim @released == old @released
+  claim @closed_before == old @closed_before and @forgotten_before == old @forgotten_before
   claim if result is not :added { identical(self, old self) }
   claim match result {
     :added => @taken == old @taken + [record] and not (old @taken).has(record)
@@ -162,7 +183,7 @@ pub fn Book.release_oldest(edit self, before: Moment) -> Record? {
   claim if result is some(record) {
     @closed_before <= record.time < before
   } else {
-    every record in @taken { @released.has(record) or record.time >= before }
+    @has_released_before(before)
   }
 
   (time, id) = (try @waiting.first()).key
@@ -171,23 +192,27 @@ pub fn Book.release_oldest(edit self, before: Moment) -> Record? {
 
 // From now on, a new record that's dated before `time` is late.
 pub fn Book.close_before(edit self, time: Moment) {
-  proved require every record in @taken { @released.has(record) or record.time >= time }
+  proved require @has_released_before(time)
   claim @taken == old @taken and @released == old @released
   claim @closed_before == max(old @closed_before, time)
+    and @forgotten_before == old @forgotten_before
 
   @closed_before = max(@closed_before, time)
 }
 
 // Frees the released records that are dated before `time`, as far as the book is closed.
 pub fn Book.forget_before(edit self, time: Moment) {
-  claim @has_same_intake(old self) and @released == old @released
+  claim @taken == old @taken and @released == old @released and @closed_before == old @closed_before
+  claim @forgotten_before == max(old @forgotten_before, min(time, @closed_before))
 
   limit = min(time, @closed_before)
+  @forgotten_before = proof_only(max(@forgotten_before, limit))
   while @remembered.first() is some(oldest) and oldest.key.0 < limit { @forget_oldest() }
 }
 
 fn Book.forget_oldest(edit self) {
-  proved require @remembered.first() is some(oldest) and oldest.key.0 < @closed_before
+  proved require @remembered.first() is some(oldest)
+    and oldest.key.0 < min(@closed_before, @forgotten_before)
   claim @has_same_intake(old self) and @released == old @released
 
   oldest = @remembered.pop_first() else panic("the caller has seen it")
@@ -195,6 +220,8 @@ fn Book.forget_oldest(edit self) {
   @by_reference.remove(entry.record.reference, entry.record)
   @by_likeness.remove(likeness(entry.record), entry.record)
 }
+
+pub spec fn Book.held(self, id: Text) -> Record? { @entries.get(id)?.record }
 
 // Looks up a record that's waiting or remembered.
 pub fn Book.record(self, id: Str) -> read Record { @entries[id].record }

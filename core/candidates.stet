@@ -5,9 +5,38 @@
 
 import ./book { Book, Found, Likeness }
 import ./record { Record }
+import ./rules { Intake, looks_alike, shares_reference }
 import ./settings { Settings }
 
 pub type Search { pub payments: read Book, pub confirmations: read Book, pub settings: Settings }
+
+pub spec fn Search.intake(self) -> Intake {
+  Intake { settings: @settings, payments: @payments.taken, confirmations: @confirmations.taken }
+}
+
+// True if nothing has been forgotten that's dated from a window and so many tolerances before the
+// record. Each step of a search may look one tolerance further back.
+spec fn Search.sees_behind(self, record: Record, tolerances: Int) -> Bool {
+  first =
+    record.time.micros() - @settings.window.micros() - tolerances * @settings.tolerance.micros()
+  @payments.remembers_from(first)
+    and @confirmations.remembers_from(first)
+    and every payment in @payments.taken { payment.fee == 0 }
+}
+
+pub spec fn Search.can_judge(self, payment: Record) -> Bool {
+  @payments.holds(payment) and @sees_behind(payment, 3)
+}
+
+// True if these are the ids of all of the payment's candidates, and of nothing else.
+pub spec fn Search.are_candidates(self, payment: Record, ids: [Text]) -> Bool {
+  (every id in ids {
+    @confirmations.held(id) is some(confirmation) and @intake().fits(payment, confirmation)
+  })
+    and every confirmation in @confirmations.taken {
+      not @intake().fits(payment, confirmation) or ids.has(confirmation.id)
+    }
+}
 
 pub data Findings {
   ids: List<Text>,  // The confirmations that could belong to the payment, oldest first.
@@ -16,6 +45,10 @@ pub data Findings {
 
 // Goes by the reference, and falls back on amount, terminal and time only if that finds nothing.
 pub fn Search.find(self, payment: Record) -> Findings {
+  proved require @can_judge(payment)
+  claim @are_candidates(payment, result.ids)
+  claim @intake().is_right_rival(payment, result.rival)
+
   findings = @find_by_reference(payment)
   if findings.ids.is_empty() { @find_by_likeness(payment) } else { findings }
 }
@@ -23,18 +56,34 @@ pub fn Search.find(self, payment: Record) -> Findings {
 // True if `find` would find something. It stops at the first, which matters when thousands share a
 // reference or a price.
 pub fn Search.has_candidates(self, payment: Record) -> Bool {
-  @confirmations_by_reference(payment).first() is not none
+  proved require @can_judge(payment)
+  claim result == @intake().has_candidates(payment)
+
+  @has_own_confirmation(payment)
     or @confirmations_like(payment).any(confirmation => @is_open_to(payment, confirmation))
 }
 
 fn Search.find_by_reference(self, payment: Record) -> Findings {
+  proved require @can_judge(payment)
+  claim result.ids.is_empty() == not @intake().has_own_confirmation(payment)
+  claim if not result.ids.is_empty() { @are_candidates(payment, result.ids) }
+  claim if not result.ids.is_empty() { @intake().is_right_rival(payment, result.rival) }
+
   var findings = Findings { ids: [], rival: none }
   for confirmation in @confirmations_by_reference(payment) {
-    findings.ids.push(confirmation.id)
-    if findings.rival is none {
-      owners = @payments_by_reference(confirmation)
-      findings.rival = owners.first_where(other => other.id != payment.id)?.id
+    invariant every other in _rest.remaining() {
+      @confirmations.holds(other)
+        and @confirmations.taken.has(other)
+        and shares_reference(@settings, payment, other)
     }
+
+    invariant findings.ids.is_empty() or @intake().has_own_confirmation(payment)
+    invariant if @intake().has_own_confirmation(payment) {
+      @is_found_so_far(payment, findings, _rest.remaining())
+    }
+
+    findings.ids.push(confirmation.id)
+    if findings.rival is none { findings.rival = @rival_by_reference(payment, confirmation) }
   }
 
   findings
@@ -42,8 +91,20 @@ fn Search.find_by_reference(self, payment: Record) -> Findings {
 
 // A record that its reference pairs with something takes no part here, as a candidate or a rival.
 fn Search.find_by_likeness(self, payment: Record) -> Findings {
+  proved require @can_judge(payment) and not @intake().has_own_confirmation(payment)
+  claim @are_candidates(payment, result.ids)
+  claim @intake().is_right_rival(payment, result.rival)
+
   var findings = Findings { ids: [], rival: none }
   for confirmation in @confirmations_like(payment) {
+    invariant every other in _rest.remaining() {
+      @confirmations.holds(other)
+        and @confirmations.taken.has(other)
+        and looks_alike(@settings, payment, other)
+    }
+
+    invariant @is_found_so_far(payment, findings, _rest.remaining())
+
     if not @is_open_to(payment, confirmation) { continue }
     findings.ids.push(confirmation.id)
     if findings.rival is none { findings.rival = @rival_by_likeness(payment, confirmation) }
@@ -52,17 +113,65 @@ fn Search.find_by_likeness(self, payment: Record) -> Findings {
   findings
 }
 
+// True if the findings are right, but for the confirmations that are still to be looked at.
+spec fn Search.is_found_so_far(self, payment: Record, findings: Findings, rest: [Record]) -> Bool {
+  intake = @intake()
+  (every id in findings.ids {
+    @confirmations.held(id) is some(confirmation) and intake.fits(payment, confirmation)
+  })
+    and (findings.rival is none or intake.is_right_rival(payment, findings.rival))
+    and every confirmation in intake.confirmations {
+      if intake.fits(payment, confirmation) and not rest.has(confirmation) {
+        findings.ids.has(confirmation.id)
+          and (findings.rival is not none or intake.is_only_for(payment, confirmation))
+      }
+    }
+}
+
 fn Search.is_open_to(self, payment: Record, confirmation: Record) -> Bool {
+  proved require @sees_behind(confirmation, 0)
+  claim result
+    == ((payment.reference is none or confirmation.reference is none)
+      and not @intake().has_own_payment(confirmation))
+
   may_fall_back(payment, confirmation) and @payments_by_reference(confirmation).first() is none
 }
 
 fn Search.rival_by_likeness(self, payment: Record, confirmation: Record) -> Text? {
+  proved require @payments.holds(payment) and @sees_behind(confirmation, 2)
+  proved require not @intake().has_own_payment(confirmation)
+  claim if result is some(id) {
+    @intake().is_rival(id, payment, confirmation)
+  } else {
+    @intake().is_only_for(payment, confirmation)
+  }
+
   @payments_like(confirmation)
     .first_where(other => {
       other.id != payment.id
         and may_fall_back(other, confirmation)
-        and @confirmations_by_reference(other).first() is none
+        and not @has_own_confirmation(other)
     })?.id
+}
+
+fn Search.has_own_confirmation(self, payment: Record) -> Bool {
+  proved require @sees_behind(payment, 1)
+  claim result == @intake().has_own_confirmation(payment)
+
+  @confirmations_by_reference(payment).first() is not none
+}
+
+fn Search.rival_by_reference(self, payment: Record, confirmation: Record) -> Text? {
+  proved require @payments.holds(payment) and @sees_behind(confirmation, 0)
+  proved require shares_reference(@settings, payment, confirmation)
+  claim if result is some(id) {
+    @intake().is_rival(id, payment, confirmation)
+  } else {
+    @intake().is_only_for(payment, confirmation)
+  }
+
+  prove @intake().has_own_payment(confirmation)
+  @payments_by_reference(confirmation).first_where(other => other.id != payment.id)?.id
 }
 
 // Two records that both have references are only ever paired by those. Otherwise someone else's
@@ -73,17 +182,61 @@ fn may_fall_back(payment: Record, confirmation: Record) -> Bool {
 
 // A confirmation is in time from a little before its payment, since clocks differ, to the deadline.
 fn Search.confirmations_by_reference(self, payment: Record) -> Found<Text> {
+  proved require @sees_behind(payment, 1)
+  claim every confirmation in result.remaining() {
+    @confirmations.holds(confirmation)
+      and @confirmations.taken.has(confirmation)
+      and shares_reference(@settings, payment, confirmation)
+  }
+
+  claim every confirmation in @confirmations.taken {
+    not shares_reference(@settings, payment, confirmation) or result.remaining().has(confirmation)
+  }
+
   @confirmations.with_reference_of(payment, before: @settings.tolerance, after: @settings.window)
 }
 
 fn Search.payments_by_reference(self, confirmation: Record) -> Found<Text> {
+  proved require @sees_behind(confirmation, 0)
+  claim every payment in result.remaining() {
+    @payments.holds(payment)
+      and @payments.taken.has(payment)
+      and shares_reference(@settings, payment, confirmation)
+  }
+
+  claim every payment in @payments.taken {
+    not shares_reference(@settings, payment, confirmation) or result.remaining().has(payment)
+  }
+
   @payments.with_reference_of(confirmation, before: @settings.window, after: @settings.tolerance)
 }
 
 fn Search.confirmations_like(self, payment: Record) -> Found<Likeness> {
+  proved require @sees_behind(payment, 1) and payment.fee == 0
+  claim every confirmation in result.remaining() {
+    @confirmations.holds(confirmation)
+      and @confirmations.taken.has(confirmation)
+      and looks_alike(@settings, payment, confirmation)
+  }
+
+  claim every confirmation in @confirmations.taken {
+    not looks_alike(@settings, payment, confirmation) or result.remaining().has(confirmation)
+  }
+
   @confirmations.like(payment, before: @settings.tolerance, after: @settings.fallback_window())
 }
 
 fn Search.payments_like(self, confirmation: Record) -> Found<Likeness> {
+  proved require @sees_behind(confirmation, 0)
+  claim every payment in result.remaining() {
+    @payments.holds(payment)
+      and @payments.taken.has(payment)
+      and looks_alike(@settings, payment, confirmation)
+  }
+
+  claim every payment in @payments.taken {
+    not looks_alike(@settings, payment, confirmation) or result.remaining().has(payment)
+  }
+
   @payments.like(confirmation, before: @settings.fallback_window(), after: @settings.tolerance)
 }

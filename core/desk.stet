@@ -15,6 +15,21 @@ pub type Desk {
   processor_latest: Moment = long_ago,
   before_deadline: Heap<(Moment, Text)> = Heap(),  // Each such payment's time and id.
 }
+  claim every payment in @payments.taken { payment.fee == 0 }
+
+  // Nothing is forgotten while it could still bear on a payment that's waiting, or is yet to come.
+  claim @payments.remembers_from(@horizon()) and @confirmations.remembers_from(@horizon())
+
+  claim is_heap(@before_deadline.items(), is_earlier)
+  claim every item in @before_deadline.items() {
+    item.0 >= @payments.closed_before
+      and any payment in @payments.taken { item == (payment.time, payment.id) }
+  }
+
+// No search looks further back than this, in microseconds.
+spec fn Desk.horizon(self) -> Int {
+  @payments.closed_before.micros() - @settings.window.micros() - 3 * @settings.tolerance.micros()
+}
 
 pub fn Desk.new(settings: Settings) -> Desk {
   claim result.settings == settings
@@ -57,6 +72,7 @@ pub type Receipt = accepted | repeat | conflict(Record) | late | in_the_future
 // Takes in a line. `now` is only used to refuse a time that can't be right, which would otherwise
 // carry the feed past every deadline.
 pub fn Desk.receive(edit self, feed: Feed, line: Line, now: Moment) -> Receipt {
+  proved require feed is :processor or not line.has_fee()
   claim @has_released(old self, []) and @has_only_moved(old self, feed, now)
   claim @latest(feed) == (old self).latest(feed) or @latest(feed) == line.time()
 
@@ -84,22 +100,71 @@ pub fn Desk.settle(edit self) -> List<Verdict> {
   claim @has_released(old self, result) and @has_same_times(old self)
   claim every verdict in result { @is_sound(verdict) }
 
-  both = min(@progress(:ledger), @progress(:processor))
-  payments_due = both - @settings.payment_wait()
-  confirmations_due = both - @settings.confirmation_wait()
+  alarms = @raise_alarms()
+  decided = @decide_payments()
+  orphans = @release_orphans()
+  @close_books()
+  alarms + decided + orphans
+}
+
+// Both feeds have moved past every time before this.
+fn Desk.common_progress(self) -> Moment { min(@progress(:ledger), @progress(:processor)) }
+
+fn Desk.payments_due(self) -> Moment { @common_progress() - @settings.payment_wait() }
+
+fn Desk.confirmations_due(self) -> Moment { @common_progress() - @settings.confirmation_wait() }
+
+fn Desk.raise_alarms(edit self) -> List<Verdict> {
+  claim @has_released(old self, result) and @has_same_times(old self) and @has_same_books(old self)
+  claim every verdict in result { @is_sound(verdict) }
+  claim @has_checked_deadlines()
 
   var verdicts = List<Verdict>()
   while @next_unconfirmed() is some(verdict) { verdicts.push(verdict) }
-  while @payments.release_oldest(payments_due) is some(payment) { verdicts.push(@decide(payment)) }
-  while @confirmations.release_oldest(confirmations_due) is some(confirmation) {
+  verdicts
+}
+
+fn Desk.decide_payments(edit self) -> List<Verdict> {
+  claim @has_released(old self, result) and @has_same_times(old self) and @has_same_books(old self)
+  claim identical(@before_deadline, old @before_deadline)
+  claim every verdict in result { @is_sound(verdict) }
+  claim @payments.has_released_before(@payments_due())
+
+  due = @payments_due()
+  var verdicts = List<Verdict>()
+  while @payments.release_oldest(due) is some(payment) { verdicts.push(@decide(payment)) }
+  verdicts
+}
+
+fn Desk.release_orphans(edit self) -> List<Verdict> {
+  claim @has_released(old self, result) and @has_same_times(old self) and @has_same_books(old self)
+  claim identical(@before_deadline, old @before_deadline) and identical(@payments, old @payments)
+  claim every verdict in result { @is_sound(verdict) }
+  claim @confirmations.has_released_before(@confirmations_due())
+
+  due = @confirmations_due()
+  var verdicts = List<Verdict>()
+  while @confirmations.release_oldest(due) is some(confirmation) {
     verdicts.push(Verdict { outcome: :orphan, confirmations: [confirmation] })
   }
 
+  verdicts
+}
+
+// Closes the books to the times that have had their verdicts, and forgets what's no longer needed.
+fn Desk.close_books(edit self) {
+  proved require @has_checked_deadlines()
+  proved require @payments.has_released_before(@payments_due())
+  proved require @confirmations.has_released_before(@confirmations_due())
+  claim @has_released(old self, []) and @has_same_times(old self) and @has_same_intake(old self)
+
+  payments_due = @payments_due()
+  confirmations_due = @confirmations_due()
+  expired = @common_progress() - @settings.retention()
   @payments.close_before(payments_due)
   @confirmations.close_before(confirmations_due)
-  @payments.forget_before(both - @settings.retention())
-  @confirmations.forget_before(both - @settings.retention())
-  verdicts
+  @payments.forget_before(expired)
+  @confirmations.forget_before(expired)
 }
 
 // Hands back what's still waiting. Its time hasn't passed, so none of it is called missing.
@@ -123,11 +188,11 @@ pub fn Desk.finish(edit self) -> List<Verdict> {
 
 // A payment with no candidates can have no rivals, so the alarm needn't wait for the ledger.
 fn Desk.next_unconfirmed(edit self) -> Verdict? {
-  claim @has_same_times(old self)
+  claim @has_same_times(old self) and @has_same_books(old self)
   claim if result is some(verdict) {
     @has_released(old self, [verdict]) and @is_sound(verdict)
   } else {
-    @has_released(old self, [])
+    @has_released(old self, []) and @has_checked_deadlines()
   }
 
   overdue = @progress(:processor) - @settings.window
@@ -143,10 +208,12 @@ fn Desk.next_unconfirmed(edit self) -> Verdict? {
 
 // Releases all of a payment's candidates with it, whatever the outcome.
 fn Desk.decide(edit self, payment: Record) -> Verdict {
-  claim @has_same_times(old self) and result.payment == payment
+  proved require @payments.taken.has(payment) and payment.time >= @payments.closed_before
+  claim @has_same_times(old self) and @has_same_books(old self) and result.payment == payment
+  claim identical(@before_deadline, old @before_deadline)
   claim @payments.released == old @payments.released
   claim @confirmations.released == old @confirmations.released + result.confirmations
-  claim if @is_past_deadline(payment) { @is_sound(result) }
+  claim if @is_past_deadline(payment.time) { @is_sound(result) }
 
   findings = @search().find(payment)
   var confirmations = List<Record>()
@@ -172,13 +239,17 @@ pub spec fn Desk.is_sound(self, verdict: Verdict) -> Bool {
     :matched => verdict.payment is some(payment)
       and adds_up(payment, verdict.confirmations)
       and verdict.rival is none
-    :unconfirmed => verdict.payment is some(payment) and @is_past_deadline(payment)
+    :unconfirmed => verdict.payment is some(payment) and @is_past_deadline(payment.time)
     else => true
   }
 }
 
-spec fn Desk.is_past_deadline(self, payment: Record) -> Bool {
-  payment.time.micros() + @settings.window.micros() + @settings.lateness.micros()
+spec fn Desk.has_checked_deadlines(self) -> Bool {
+  every item in @before_deadline.items() { not @is_past_deadline(item.0) }
+}
+
+spec fn Desk.is_past_deadline(self, time: Moment) -> Bool {
+  time.micros() + @settings.window.micros() + @settings.lateness.micros()
     < @processor_latest.micros()
 }
 
@@ -191,6 +262,11 @@ pub spec fn Desk.has_released(self, before: Desk, verdicts: [Verdict]) -> Bool {
 // True if no record has come in since the desk was `before`.
 pub spec fn Desk.has_same_intake(self, before: Desk) -> Bool {
   @payments.taken == before.payments.taken and @confirmations.taken == before.confirmations.taken
+}
+
+spec fn Desk.has_same_books(self, before: Desk) -> Bool {
+  @payments.has_same_intake(before.payments)
+    and @confirmations.has_same_intake(before.confirmations)
 }
 
 // True if nothing has changed that `is_sound` depends on.

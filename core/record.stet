@@ -39,8 +39,12 @@ pub fn Line.time(self) -> Moment {
   }
 }
 
+pub spec fn Line.has_fee(self) -> Bool { self is :record(record) and record.fee > 0 }
+
 // Reads one line of a feed. Fields that it doesn't know are skipped.
 pub fn parse_line(feed: Feed, bytes: [u8]) -> Line fails json.Error {
+  claim if succeeds { feed is :processor or not result.has_fee() }
+
   doc = json.parse(bytes)
 
   // A line with an id is a record whatever else it has, so that no record is taken for a heartbeat.
