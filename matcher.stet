@@ -65,7 +65,10 @@ export fn Matcher.new(settings: Settings) -> Matcher {
 // Takes the next bytes of a feed, which may be cut anywhere. `now` is the host's clock.
 export fn Matcher.push(edit self, feed: Feed, chunk: [u8], now: Moment) -> Report {
   claim @given == old @given + result.verdicts
-  claim every verdict in result.verdicts { @desk.is_sound(verdict) }
+  claim every verdict in result.verdicts {
+    @desk.is_sound(verdict) and @desk.leaves_no_partner(verdict)
+  }
+
   claim result.pause == @desk.feed_to_pause()
   claim @desk.has_only_moved(old @desk, feed, now)
 
@@ -81,7 +84,10 @@ export fn Matcher.push(edit self, feed: Feed, chunk: [u8], now: Moment) -> Repor
 // chunks, where pushing such a line could land in the middle of another.
 export fn Matcher.heartbeat(edit self, feed: Feed, time: Moment, now: Moment) -> Report {
   claim @given == old @given + result.verdicts
-  claim every verdict in result.verdicts { @desk.is_sound(verdict) }
+  claim every verdict in result.verdicts {
+    @desk.is_sound(verdict) and @desk.leaves_no_partner(verdict)
+  }
+
   claim result.pause == @desk.feed_to_pause()
   claim @desk.has_only_moved(old @desk, feed, now)
 
@@ -94,7 +100,10 @@ export fn Matcher.heartbeat(edit self, feed: Feed, time: Moment, now: Moment) ->
 // would spoil the first line of the new one.
 export fn Matcher.reconnected(edit self, feed: Feed) -> Report {
   claim @given == old @given + result.verdicts
-  claim every verdict in result.verdicts { @desk.is_sound(verdict) }
+  claim every verdict in result.verdicts {
+    @desk.is_sound(verdict) and @desk.leaves_no_partner(verdict)
+  }
+
   claim result.pause == @desk.feed_to_pause()
   claim @desk.has_same_times(old @desk)
 

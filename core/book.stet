@@ -164,6 +164,23 @@ pub fn Book.release(edit self, id: Str) -> Record? {
   record
 }
 
+// Gives out those of the records that are waiting.
+pub fn Book.release_all(edit self, ids: [Text]) -> List<Record> {
+  claim @has_same_intake(old self) and @released == old @released + result
+  claim every record in result {
+    ids.has(record.id) and (old self).holds(record) and not (old @released).has(record)
+  }
+
+  claim every record in @taken { not ids.has(record.id) or @released.has(record) }
+
+  var records = List<Record>()
+  for id in ids {
+    if @release(id) is some(record) { records.push(record) }
+  }
+
+  records
+}
+
 // Gives out the oldest waiting record, or returns none if there are no more.
 pub fn Book.release_next(edit self) -> Record? {
   claim @has_same_intake(old self)
@@ -221,10 +238,16 @@ fn Book.forget_oldest(edit self) {
   @by_likeness.remove(likeness(entry.record), entry.record)
 }
 
-pub spec fn Book.held(self, id: Text) -> Record? { @entries.get(id)?.record }
+pub spec fn Book.held(self, id: Str) -> Record? { @entries.get(id)?.record }
 
 // Looks up a record that's waiting or remembered.
 pub fn Book.record(self, id: Str) -> read Record { @entries[id].record }
+
+pub fn Book.is_released(self, id: Str) -> Bool {
+  claim if @held(id) is some(record) { result == @released.has(record) }
+
+  @entries[id].is_released
+}
 
 pub fn Book.waiting_count(self) -> Size {
   claim result == @taken.size - @released.size

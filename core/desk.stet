@@ -4,8 +4,9 @@
 import ./book { Book, long_ago }
 import ./candidates { Search }
 import ./record { Feed, Line, Record }
+import ./rules { Intake }
 import ./settings { Settings }
-import ./verdict { Verdict, adds_up, confirmations_in, judge, payments_in }
+import ./verdict { Verdict, confirmations_in, judge, payments_in }
 
 pub type Desk {
   pub readonly settings: Settings,
@@ -97,8 +98,9 @@ pub fn Desk.receive(edit self, feed: Feed, line: Line, now: Moment) -> Receipt {
 
 // Returns every verdict that's now due.
 pub fn Desk.settle(edit self) -> List<Verdict> {
-  claim @has_released(old self, result) and @has_same_times(old self)
+  claim @has_released(old self, result) and @has_same_times(old self) and @has_same_intake(old self)
   claim every verdict in result { @is_sound(verdict) }
+  claim every verdict in result { @leaves_no_partner(verdict) }
 
   alarms = @raise_alarms()
   decided = @decide_payments()
@@ -117,6 +119,7 @@ fn Desk.confirmations_due(self) -> Moment { @common_progress() - @settings.confi
 fn Desk.raise_alarms(edit self) -> List<Verdict> {
   claim @has_released(old self, result) and @has_same_times(old self) and @has_same_books(old self)
   claim every verdict in result { @is_sound(verdict) }
+  claim every verdict in result { @leaves_no_partner(verdict) }
   claim @has_checked_deadlines()
 
   var verdicts = List<Verdict>()
@@ -128,6 +131,7 @@ fn Desk.decide_payments(edit self) -> List<Verdict> {
   claim @has_released(old self, result) and @has_same_times(old self) and @has_same_books(old self)
   claim identical(@before_deadline, old @before_deadline)
   claim every verdict in result { @is_sound(verdict) }
+  claim every verdict in result { @leaves_no_partner(verdict) }
   claim @payments.has_released_before(@payments_due())
 
   due = @payments_due()
@@ -137,9 +141,11 @@ fn Desk.decide_payments(edit self) -> List<Verdict> {
 }
 
 fn Desk.release_orphans(edit self) -> List<Verdict> {
+  proved require @payments.has_released_before(@payments_due())
   claim @has_released(old self, result) and @has_same_times(old self) and @has_same_books(old self)
   claim identical(@before_deadline, old @before_deadline) and identical(@payments, old @payments)
   claim every verdict in result { @is_sound(verdict) }
+  claim every verdict in result { @leaves_no_partner(verdict) }
   claim @confirmations.has_released_before(@confirmations_due())
 
   due = @confirmations_due()
@@ -190,7 +196,7 @@ pub fn Desk.finish(edit self) -> List<Verdict> {
 fn Desk.next_unconfirmed(edit self) -> Verdict? {
   claim @has_same_times(old self) and @has_same_books(old self)
   claim if result is some(verdict) {
-    @has_released(old self, [verdict]) and @is_sound(verdict)
+    @has_released(old self, [verdict]) and @is_sound(verdict) and @leaves_no_partner(verdict)
   } else {
     @has_released(old self, []) and @has_checked_deadlines()
   }
@@ -213,16 +219,14 @@ fn Desk.decide(edit self, payment: Record) -> Verdict {
   claim identical(@before_deadline, old @before_deadline)
   claim @payments.released == old @payments.released
   claim @confirmations.released == old @confirmations.released + result.confirmations
-  claim if @is_past_deadline(payment.time) { @is_sound(result) }
+  claim @intake().is_right(result) and @leaves_no_partner(result)
 
   findings = @search().find(payment)
-  var confirmations = List<Record>()
-  for id in findings.ids {
-    if @confirmations.release(id) is some(confirmation) { confirmations.push(confirmation) }
-  }
 
-  // A candidate that couldn't be released has gone to an earlier payment.
-  is_contested = findings.rival is not none or confirmations.size < findings.ids.size
+  // A candidate that isn't waiting has gone to an earlier payment.
+  is_contested =
+    findings.rival is not none or findings.ids.any(id => @confirmations.is_released(id))
+  confirmations = @confirmations.release_all(findings.ids)
   outcome = judge(payment, confirmations, is_contested)
   Verdict { outcome, payment, confirmations, rival: findings.rival }
 }
@@ -235,13 +239,32 @@ fn is_earlier(a: (Moment, Text), b: (Moment, Text)) -> Bool { a < b }
 
 // What has to be true of any verdict when it's given.
 pub spec fn Desk.is_sound(self, verdict: Verdict) -> Bool {
-  match verdict.outcome {
-    :matched => verdict.payment is some(payment)
-      and adds_up(payment, verdict.confirmations)
-      and verdict.rival is none
-    :unconfirmed => verdict.payment is some(payment) and @is_past_deadline(payment.time)
-    else => true
+  @intake().is_right(verdict)
+    and if verdict.outcome is :unconfirmed {
+      verdict.payment is some(payment) and @is_past_deadline(payment.time)
+    } else {
+      true
+    }
+}
+
+// True if nothing is left waiting that the verdict's record could have been paired with. So a
+// candidate that a payment's verdict leaves out is in another, and no waiting payment wants an
+// orphan.
+pub spec fn Desk.leaves_no_partner(self, verdict: Verdict) -> Bool {
+  if verdict.payment is some(payment) {
+    every confirmation in @confirmations.taken {
+      not @intake().fits(payment, confirmation) or @confirmations.released.has(confirmation)
+    }
+  } else {
+    every payment in @payments.taken {
+      @payments.released.has(payment)
+        or every orphan in verdict.confirmations { not @intake().fits(payment, orphan) }
+    }
   }
+}
+
+pub spec fn Desk.intake(self) -> Intake {
+  Intake { settings: @settings, payments: @payments.taken, confirmations: @confirmations.taken }
 }
 
 spec fn Desk.has_checked_deadlines(self) -> Bool {

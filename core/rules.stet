@@ -3,6 +3,7 @@
 
 import ./record { Record }
 import ./settings { Settings }
+import ./verdict { Verdict, accounted_for, adds_up, is_elsewhere, is_tie }
 
 pub spec data Intake { settings: Settings, payments: [Record], confirmations: [Record] }
 
@@ -68,4 +69,67 @@ pub spec fn Intake.is_right_rival(self, payment: Record, rival: Text?) -> Bool {
       not @fits(payment, confirmation) or @is_only_for(payment, confirmation)
     }
   }
+}
+
+// What a verdict has to say, given all that had been taken in when it was given.
+pub spec fn Intake.is_right(self, verdict: Verdict) -> Bool {
+  opaque
+
+  parts = verdict.confirmations
+  payment = verdict.payment
+    else return verdict.outcome is :orphan and parts.size == 1 and verdict.rival is none
+
+  is_whole = every confirmation in @confirmations {
+    not @fits(payment, confirmation) or parts.has(confirmation)
+  }
+
+  is_clear = is_whole and verdict.rival is none and not is_tie(payment, parts)
+  is_comparable = is_clear and not parts.is_empty() and not is_elsewhere(payment, parts)
+
+  (every part in parts { @confirmations.has(part) and @fits(payment, part) })
+    and @is_right_rival(payment, verdict.rival)
+    and match verdict.outcome {
+      :matched => is_comparable and adds_up(payment, parts)
+      :short => is_comparable and accounted_for(parts) < payment.amount
+      :over => is_comparable and accounted_for(parts) > payment.amount
+      :wrong_terminal => is_clear and is_elsewhere(payment, parts)
+      :ambiguous => not is_clear
+      :unconfirmed => not @has_candidates(payment)
+      :orphan | :undecided => false
+    }
+}
+
+// Someone else's money never settles a payment.
+pub proof fn a_match_is_the_payers_own(intake: Intake, verdict: Verdict, payment: Record) {
+  require intake.is_right(verdict), verdict.outcome is :matched, verdict.payment == payment
+
+  claim every part in verdict.confirmations {
+    (payment.reference is not none and part.reference == payment.reference)
+      or (payment.terminal is not none and part.terminal == payment.terminal)
+  }
+
+  claim every part in verdict.confirmations {
+    part.reference is none or payment.reference is none or part.reference == payment.reference
+  }
+
+  claim every part in verdict.confirmations {
+    every other in intake.payments {
+      other == payment or not shares_reference(intake.settings, other, part)
+    }
+  }
+}
+
+// A match never hides that the customer was charged twice.
+pub proof fn a_match_hides_no_double(
+  intake: Intake,
+  verdict: Verdict,
+  payment: Record,
+  first: Record,
+  second: Record,
+) {
+  require intake.is_right(verdict), verdict.payment == payment, first != second
+  require intake.confirmations.has(first), intake.fits(payment, first), adds_up(payment, [first])
+  require intake.confirmations.has(second), intake.fits(payment, second), adds_up(payment, [second])
+
+  claim verdict.outcome is :ambiguous
 }

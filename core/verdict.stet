@@ -29,22 +29,39 @@ pub spec fn confirmations_in(verdicts: [Verdict]) -> [Record] {
 
 // True if the confirmations, with their fees, come to exactly the payment's amount.
 pub spec fn adds_up(payment: Record, confirmations: [Record]) -> Bool {
-  confirmations.size > 0 and confirmations.sum(part => part.amount + part.fee) == payment.amount
+  confirmations.size > 0 and accounted_for(confirmations) == payment.amount
+}
+
+pub spec fn accounted_for(confirmations: [Record]) -> Int {
+  confirmations.sum(part => part.amount + part.fee)
+}
+
+// True if two of the confirmations would each settle the payment.
+pub spec fn is_tie(payment: Record, confirmations: [Record]) -> Bool {
+  confirmations.count(part => part.amount + part.fee == payment.amount) > 1
+}
+
+pub spec fn is_elsewhere(payment: Record, confirmations: [Record]) -> Bool {
+  confirmations.any(part => {
+    part.terminal is not none and payment.terminal is not none and part.terminal != payment.terminal
+  })
 }
 
 // Decides a payment's outcome from all of its candidates. It's contested if another payment has a
 // claim to one of them. The candidates are taken together or not at all, since picking some that
 // happen to add up would be a guess.
 pub fn judge(payment: Record, candidates: [Record], is_contested: Bool) -> Outcome {
-  spec is_tie = candidates.count(part => part.amount + part.fee == payment.amount) > 1
-  spec is_elsewhere = candidates.any(part => {
-    part.terminal is not none and payment.terminal is not none and part.terminal != payment.terminal
-  })
+  spec is_clear = not is_contested and not is_tie(payment, candidates)
+  spec is_comparable =
+    is_clear and not candidates.is_empty() and not is_elsewhere(payment, candidates)
 
-  claim (result is :ambiguous) == (is_contested or is_tie)
+  claim (result is :ambiguous) == not is_clear
   claim (result is :unconfirmed) == (candidates.is_empty() and not is_contested)
-  claim (result is :matched)
-    == (adds_up(payment, candidates) and not is_contested and not is_tie and not is_elsewhere)
+  claim (result is :wrong_terminal) == (is_clear and is_elsewhere(payment, candidates))
+  claim (result is :matched) == (is_comparable and adds_up(payment, candidates))
+  claim (result is :short) == (is_comparable and accounted_for(candidates) < payment.amount)
+  claim (result is :over) == (is_comparable and accounted_for(candidates) > payment.amount)
+  claim result is not :orphan and result is not :undecided
 
   // Nobody is told that a payment is settled when a part of it is more than was ever paid.
   claim if result is :matched {
