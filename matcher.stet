@@ -64,31 +64,18 @@ export fn Matcher.new(settings: Settings) -> Matcher {
 
 // Takes the next bytes of a feed, which may be cut anywhere. `now` is the host's clock.
 export fn Matcher.push(edit self, feed: Feed, chunk: [u8], now: Moment) -> Report {
-  claim @given == old @given + result.verdicts
-  claim every verdict in result.verdicts {
-    @desk.is_sound(verdict) and @desk.leaves_no_partner(verdict)
-  }
-
-  claim result.pause == @desk.feed_to_pause()
+  claim @is_right_report(old self, result)
   claim @desk.has_only_moved(old @desk, feed, now)
 
-  var notices = List<Notice>()
-  for piece in @lines(feed).split(chunk) {
-    if receive_piece(edit @desk, feed, piece, now) is some(notice) { notices.push(notice) }
-  }
-
+  pieces = @lines(feed).split(chunk)
+  notices = receive_pieces(edit @desk, feed, pieces, now)
   @report(notices)
 }
 
 // Says that a feed has got as far as `time`, as a heartbeat line would. It's safe between any two
 // chunks, where pushing such a line could land in the middle of another.
 export fn Matcher.heartbeat(edit self, feed: Feed, time: Moment, now: Moment) -> Report {
-  claim @given == old @given + result.verdicts
-  claim every verdict in result.verdicts {
-    @desk.is_sound(verdict) and @desk.leaves_no_partner(verdict)
-  }
-
-  claim result.pause == @desk.feed_to_pause()
+  claim @is_right_report(old self, result)
   claim @desk.has_only_moved(old @desk, feed, now)
 
   var notices = List<Notice>()
@@ -99,12 +86,7 @@ export fn Matcher.heartbeat(edit self, feed: Feed, time: Moment, now: Moment) ->
 // Says that a feed has a new connection. The line that the old one broke off is dropped, since it
 // would spoil the first line of the new one.
 export fn Matcher.reconnected(edit self, feed: Feed) -> Report {
-  claim @given == old @given + result.verdicts
-  claim every verdict in result.verdicts {
-    @desk.is_sound(verdict) and @desk.leaves_no_partner(verdict)
-  }
-
-  claim result.pause == @desk.feed_to_pause()
+  claim @is_right_report(old self, result)
   claim @desk.has_same_times(old @desk)
 
   notices = @abandon_line(feed)
@@ -133,6 +115,13 @@ spec fn has_each_once(used: [Record], taken: [Record]) -> Bool {
 
 // A stalled feed holds back the verdicts, so this is how the host can hear of one.
 export fn Matcher.status(self, feed: Feed, now: Moment) -> FeedStatus {
+  spec book = @desk.book(feed)
+  spec lag = now.micros() - @desk.latest(feed).micros()
+
+  claim (result.latest else long_ago) == @desk.latest(feed)
+  claim result.waiting == book.taken.size - book.released.size
+  claim result.is_behind == (lag > @desk.settings.window.micros() and not @desk.should_pause(feed))
+
   latest = @desk.latest(feed)
   FeedStatus {
     latest: if latest == long_ago { none } else { latest },
@@ -141,7 +130,31 @@ export fn Matcher.status(self, feed: Feed, now: Moment) -> FeedStatus {
   }
 }
 
+// What has to be true of the report from any call that began with the matcher as it was `before`.
+spec fn Matcher.is_right_report(self, before: Matcher, report: Report) -> Bool {
+  @given == before.given + report.verdicts
+    and (every verdict in report.verdicts {
+      @desk.is_sound(verdict) and @desk.leaves_no_partner(verdict)
+    })
+    and @desk.has_nothing_overdue()
+    and @desk.has_raised_alarms(before.desk)
+    and (report.pause == :ledger) == @desk.should_pause(:ledger)
+    and (report.pause == :processor) == @desk.should_pause(:processor)
+    and report.pause == @desk.feed_to_pause()
+}
+
 fn Matcher.report(edit self, take notices: List<Notice>) -> Report {
+  claim @given == old @given + result.verdicts and result.notices == old notices
+  claim every verdict in result.verdicts {
+    @desk.is_sound(verdict) and @desk.leaves_no_partner(verdict)
+  }
+
+  claim @desk.has_same_times(old @desk) and @desk.has_same_intake(old @desk)
+  claim @desk.has_nothing_overdue()
+    and @desk.has_checked_deadlines()
+    and @desk.has_checked_queue(old @desk)
+  claim result.pause == @desk.feed_to_pause()
+
   verdicts = @desk.settle()
   @given = proof_only(@given + verdicts)
   Report { verdicts, notices, pause: @desk.feed_to_pause() }
@@ -155,6 +168,18 @@ fn Matcher.abandon_line(edit self, feed: Feed) -> List<Notice> {
   line = @lines(feed).abandon_line()
   if line.trim().is_empty() { return [] }
   [Notice { feed, problem: :cut_short, line, detail: "the feed broke off before its newline" }]
+}
+
+fn receive_pieces(edit desk: Desk, feed: Feed, pieces: [Piece], now: Moment) -> List<Notice> {
+  claim desk.has_released(old desk, []) and desk.has_only_moved(old desk, feed, now)
+  claim desk.has_kept_queue(old desk)
+
+  var notices = List<Notice>()
+  for piece in pieces {
+    if receive_piece(edit desk, feed, piece, now) is some(notice) { notices.push(notice) }
+  }
+
+  notices
 }
 
 fn receive_piece(edit desk: Desk, feed: Feed, piece: Piece, now: Moment) -> Notice? {

@@ -21,6 +21,7 @@ pub type Desk {
   // Nothing is forgotten while it could still bear on a payment that's waiting, or is yet to come.
   claim @payments.remembers_from(@horizon()) and @confirmations.remembers_from(@horizon())
 
+  claim every payment in @payments.taken { @is_queued(payment) or @is_past_deadline(payment.time) }
   claim is_heap(@before_deadline.items(), is_earlier)
   claim every item in @before_deadline.items() {
     item.0 >= @payments.closed_before
@@ -57,6 +58,9 @@ pub fn Desk.waiting_count(self, feed: Feed) -> Size {
 // A feed should pause when its records are piling up, and it's so far ahead that no verdict waits
 // for it. A count alone could stop the very feed that has to move before anything is released.
 pub fn Desk.feed_to_pause(self) -> Feed? {
+  claim (result == :ledger) == @should_pause(:ledger)
+  claim (result == :processor) == @should_pause(:processor)
+
   // The feed has already moved past the deadline of everything that the other has sent.
   claim if result is some(feed) {
     @latest(feed).micros() - @settings.lateness.micros()
@@ -75,6 +79,7 @@ pub type Receipt = accepted | repeat | conflict(Record) | late | in_the_future
 pub fn Desk.receive(edit self, feed: Feed, line: Line, now: Moment) -> Receipt {
   proved require feed is :processor or not line.has_fee()
   claim @has_released(old self, []) and @has_only_moved(old self, feed, now)
+  claim @has_kept_queue(old self)
   claim @latest(feed) == (old self).latest(feed) or @latest(feed) == line.time()
 
   if line.time() > now + @settings.tolerance { return :in_the_future }
@@ -101,6 +106,7 @@ pub fn Desk.settle(edit self) -> List<Verdict> {
   claim @has_released(old self, result) and @has_same_times(old self) and @has_same_intake(old self)
   claim every verdict in result { @is_sound(verdict) }
   claim every verdict in result { @leaves_no_partner(verdict) }
+  claim @has_nothing_overdue() and @has_checked_deadlines() and @has_checked_queue(old self)
 
   alarms = @raise_alarms()
   decided = @decide_payments()
@@ -112,15 +118,23 @@ pub fn Desk.settle(edit self) -> List<Verdict> {
 // Both feeds have moved past every time before this.
 fn Desk.common_progress(self) -> Moment { min(@progress(:ledger), @progress(:processor)) }
 
-fn Desk.payments_due(self) -> Moment { @common_progress() - @settings.payment_wait() }
+fn Desk.payments_due(self) -> Moment {
+  claim every time: Moment { (time < result) == @is_payment_due(time) }
 
-fn Desk.confirmations_due(self) -> Moment { @common_progress() - @settings.confirmation_wait() }
+  @common_progress() - @settings.payment_wait()
+}
+
+fn Desk.confirmations_due(self) -> Moment {
+  claim every time: Moment { (time < result) == @is_confirmation_due(time) }
+
+  @common_progress() - @settings.confirmation_wait()
+}
 
 fn Desk.raise_alarms(edit self) -> List<Verdict> {
   claim @has_released(old self, result) and @has_same_times(old self) and @has_same_books(old self)
   claim every verdict in result { @is_sound(verdict) }
   claim every verdict in result { @leaves_no_partner(verdict) }
-  claim @has_checked_deadlines()
+  claim @has_checked_deadlines() and @has_checked_queue(old self)
 
   var verdicts = List<Verdict>()
   while @next_unconfirmed() is some(verdict) { verdicts.push(verdict) }
@@ -163,6 +177,7 @@ fn Desk.close_books(edit self) {
   proved require @payments.has_released_before(@payments_due())
   proved require @confirmations.has_released_before(@confirmations_due())
   claim @has_released(old self, []) and @has_same_times(old self) and @has_same_intake(old self)
+  claim identical(@before_deadline, old @before_deadline)
 
   payments_due = @payments_due()
   confirmations_due = @confirmations_due()
@@ -194,6 +209,7 @@ pub fn Desk.finish(edit self) -> List<Verdict> {
 
 // A payment with no candidates can have no rivals, so the alarm needn't wait for the ledger.
 fn Desk.next_unconfirmed(edit self) -> Verdict? {
+  claim @has_checked_queue(old self)
   claim @has_same_times(old self) and @has_same_books(old self)
   claim if result is some(verdict) {
     @has_released(old self, [verdict]) and @is_sound(verdict) and @leaves_no_partner(verdict)
@@ -203,6 +219,11 @@ fn Desk.next_unconfirmed(edit self) -> Verdict? {
 
   overdue = @progress(:processor) - @settings.window
   while @before_deadline.peek() is some((_, id)) and @payments.record(id).time < overdue {
+    invariant @has_same_times(old self)
+      and @has_same_books(old self)
+      and @has_released(old self, [])
+    invariant @has_checked_queue(old self)
+
     has_candidates = @search().has_candidates(@payments.record(id))
     payment = if has_candidates { none } else { @payments.release(id) }
     _ = @before_deadline.pop(is_earlier)
@@ -239,12 +260,67 @@ fn is_earlier(a: (Moment, Text), b: (Moment, Text)) -> Bool { a < b }
 
 // What has to be true of any verdict when it's given.
 pub spec fn Desk.is_sound(self, verdict: Verdict) -> Bool {
-  @intake().is_right(verdict)
-    and if verdict.outcome is :unconfirmed {
-      verdict.payment is some(payment) and @is_past_deadline(payment.time)
-    } else {
-      true
+  @intake().is_right(verdict) and match verdict.payment {
+    some(payment) if verdict.outcome is :unconfirmed => @is_past_deadline(payment.time)
+    some(payment) => @is_payment_due(payment.time)
+    none => every orphan in verdict.confirmations { @is_confirmation_due(orphan.time) }
+  }
+}
+
+// True if every record that both feeds have moved far enough past has had its verdict.
+pub spec fn Desk.has_nothing_overdue(self) -> Bool {
+  (every payment in @payments.taken {
+    @payments.released.has(payment) or not @is_payment_due(payment.time)
+  })
+    and every confirmation in @confirmations.taken {
+      @confirmations.released.has(confirmation) or not @is_confirmation_due(confirmation.time)
     }
+}
+
+// True if each payment that has gone past its deadline since the desk was `before`, or was past it
+// when it came, has either a verdict or a candidate. So an alarm never waits for the ledger.
+pub spec fn Desk.has_raised_alarms(self, before: Desk) -> Bool {
+  every payment in @payments.taken {
+    @is_checked(payment)
+      or (before.payments.taken.has(payment) and before.is_past_deadline(payment.time))
+  }
+}
+
+// True if no alarm is owed for the payment.
+spec fn Desk.is_checked(self, payment: Record) -> Bool {
+  not @is_past_deadline(payment.time)
+    or @payments.released.has(payment)
+    or @intake().has_candidates(payment)
+}
+
+// True if the payment has yet to be looked at for an alarm.
+spec fn Desk.is_queued(self, payment: Record) -> Bool {
+  @before_deadline.items().has((payment.time, payment.id))
+}
+
+// True if each payment that was queued `before`, or has come since, is queued.
+pub spec fn Desk.has_kept_queue(self, before: Desk) -> Bool {
+  every payment in @payments.taken {
+    @is_queued(payment) or (before.payments.taken.has(payment) and not before.is_queued(payment))
+  }
+}
+
+// True if each payment that has left the queue since the desk was `before` has been looked at.
+pub spec fn Desk.has_checked_queue(self, before: Desk) -> Bool {
+  every payment in @payments.taken {
+    @is_queued(payment) or not before.is_queued(payment) or @is_checked(payment)
+  }
+}
+
+// True if the feed is far ahead of the other, and its records are piling up.
+pub spec fn Desk.should_pause(self, feed: Feed) -> Bool {
+  book = @book(feed)
+  @is_past(feed, @latest(feed.other()), 3)
+    and book.taken.size - book.released.size >= @settings.pause_at
+}
+
+pub spec fn Desk.book(self, feed: Feed) -> Book {
+  if feed is :ledger { @payments } else { @confirmations }
 }
 
 // True if nothing is left waiting that the verdict's record could have been paired with. So a
@@ -267,13 +343,25 @@ pub spec fn Desk.intake(self) -> Intake {
   Intake { settings: @settings, payments: @payments.taken, confirmations: @confirmations.taken }
 }
 
-spec fn Desk.has_checked_deadlines(self) -> Bool {
+// True if no payment that's past its deadline is still queued.
+pub spec fn Desk.has_checked_deadlines(self) -> Bool {
   every item in @before_deadline.items() { not @is_past_deadline(item.0) }
 }
 
-spec fn Desk.is_past_deadline(self, time: Moment) -> Bool {
-  time.micros() + @settings.window.micros() + @settings.lateness.micros()
-    < @processor_latest.micros()
+// True if the feed has moved past the time that's a window and so many tolerances after `time`.
+spec fn Desk.is_past(self, feed: Feed, time: Moment, tolerances: Int) -> Bool {
+  time.micros() + @settings.window.micros() + tolerances * @settings.tolerance.micros()
+    < @latest(feed).micros() - @settings.lateness.micros()
+}
+
+spec fn Desk.is_past_deadline(self, time: Moment) -> Bool { @is_past(:processor, time, 0) }
+
+spec fn Desk.is_payment_due(self, time: Moment) -> Bool {
+  @is_past(:ledger, time, 2) and @is_past(:processor, time, 2)
+}
+
+spec fn Desk.is_confirmation_due(self, time: Moment) -> Bool {
+  @is_past(:ledger, time, 3) and @is_past(:processor, time, 3)
 }
 
 // True if the books have given out just the records in these verdicts since they were `before`.
