@@ -67,6 +67,13 @@ export fn Matcher.push(edit self, feed: Feed, chunk: [u8], now: Moment) -> Repor
   claim @is_right_report(old self, result)
   claim @desk.has_only_moved(old @desk, feed, now)
 
+  spec lines = (old self).lines(feed).peek(chunk)
+  claim has_only_read(@desk, old @desk, feed, lines)
+  claim every piece in lines { is_accounted_for(@desk, feed, piece, result.notices) }
+  claim every notice in result.notices {
+    is_deserved(@desk, notice, now) and is_about(notice, feed, lines)
+  }
+
   pieces = @lines(feed).split(chunk)
   notices = receive_pieces(edit @desk, feed, pieces, now)
   @report(notices)
@@ -76,7 +83,12 @@ export fn Matcher.push(edit self, feed: Feed, chunk: [u8], now: Moment) -> Repor
 // chunks, where pushing such a line could land in the middle of another.
 export fn Matcher.heartbeat(edit self, feed: Feed, time: Moment, now: Moment) -> Report {
   claim @is_right_report(old self, result)
-  claim @desk.has_only_moved(old @desk, feed, now)
+  claim @desk.has_only_moved(old @desk, feed, now) and @desk.has_same_intake(old @desk)
+  claim if @desk.is_in_the_future(:heartbeat(time), now) {
+    @desk.has_same_times(old @desk) and result.notices.size == 1
+  } else {
+    @desk.latest(feed) == max((old @desk).latest(feed), time) and result.notices.is_empty()
+  }
 
   var notices = List<Notice>()
   if receive(edit @desk, feed, :heartbeat(time), "", now) is some(notice) { notices.push(notice) }
@@ -87,7 +99,7 @@ export fn Matcher.heartbeat(edit self, feed: Feed, time: Moment, now: Moment) ->
 // would spoil the first line of the new one.
 export fn Matcher.reconnected(edit self, feed: Feed) -> Report {
   claim @is_right_report(old self, result)
-  claim @desk.has_same_times(old @desk)
+  claim @desk.has_same_times(old @desk) and @desk.has_same_intake(old @desk)
 
   notices = @abandon_line(feed)
   @report(notices)
@@ -173,6 +185,11 @@ fn Matcher.abandon_line(edit self, feed: Feed) -> List<Notice> {
 fn receive_pieces(edit desk: Desk, feed: Feed, pieces: [Piece], now: Moment) -> List<Notice> {
   claim desk.has_released(old desk, []) and desk.has_only_moved(old desk, feed, now)
   claim desk.has_kept_queue(old desk)
+  claim has_only_read(desk, old desk, feed, pieces)
+  claim every piece in pieces { is_accounted_for(desk, feed, piece, result) }
+  claim every notice in result {
+    is_deserved(desk, notice, now) and is_about(notice, feed, pieces)
+  }
 
   var notices = List<Notice>()
   for piece in pieces {
@@ -183,6 +200,19 @@ fn receive_pieces(edit desk: Desk, feed: Feed, pieces: [Piece], now: Moment) -> 
 }
 
 fn receive_piece(edit desk: Desk, feed: Feed, piece: Piece, now: Moment) -> Notice? {
+  claim desk.has_released(old desk, []) and desk.has_only_moved(old desk, feed, now)
+  claim desk.has_kept_queue(old desk)
+  claim has_only_read(desk, old desk, feed, [piece])
+  claim if result is some(notice) {
+    is_deserved(desk, notice, now)
+      and notice.feed == feed
+      and notice.is_for(piece)
+      and desk.has_same_times(old desk)
+      and desk.has_same_intake(old desk)
+  } else {
+    is_used(desk, feed, piece)
+  }
+
   :line(bytes) = piece else {
     detail = "it's longer than the limit of {desk.settings.max_line_bytes} bytes in the settings"
     return Notice { feed, problem: :too_long, line: [], detail }
@@ -212,4 +242,65 @@ fn receive(edit desk: Desk, feed: Feed, line: Line, bytes: [u8], now: Moment) ->
 fn describe(record: Record) -> Text {
   "amount {record.amount}, fee {record.fee}, reference {record.reference else "none"}, "
     + "terminal {record.terminal else "none"}, time {record.time}"
+}
+
+// The record or heartbeat in a line, or none if it's malformed.
+fn line_in(feed: Feed, bytes: [u8]) -> Line? {
+  parse_line(feed, bytes) catch _ { none }
+}
+
+spec fn carries(piece: Piece, feed: Feed, line: Line) -> Bool {
+  piece is :line(bytes) and line_in(feed, bytes) == line
+}
+
+// True if, since it was `before`, the desk has lost no record, has only taken in records from these
+// lines, and has only moved to the time of a heartbeat or a new record among them.
+spec fn has_only_read(desk: Desk, before: Desk, feed: Feed, pieces: [Piece]) -> Bool {
+  taken = desk.book(feed).taken
+  had = before.book(feed).taken
+  latest = desk.latest(feed)
+
+  desk.book(feed.other()).taken == before.book(feed.other()).taken
+    and (every record in had { taken.has(record) })
+    and (every record in taken {
+      had.has(record) or any piece in pieces { carries(piece, feed, :record(record)) }
+    })
+    and (latest == before.latest(feed)
+      or (any piece in pieces { carries(piece, feed, :heartbeat(latest)) })
+      or any record in taken { record.time == latest and not had.has(record) })
+}
+
+// True if the line is blank, or has been taken in, or has a notice.
+spec fn is_accounted_for(desk: Desk, feed: Feed, piece: Piece, notices: [Notice]) -> Bool {
+  is_used(desk, feed, piece) or any notice in notices { notice.is_for(piece) }
+}
+
+spec fn is_used(desk: Desk, feed: Feed, piece: Piece) -> Bool {
+  piece is :line(bytes)
+    and (bytes.trim().is_empty()
+      or (line_in(feed, bytes) is some(line) and desk.has_taken(feed, line)))
+}
+
+spec fn Notice.is_for(self, piece: Piece) -> Bool {
+  match piece {
+    :line(bytes) => @problem is not :too_long and @line == bytes
+    :too_long => @problem is :too_long
+  }
+}
+
+spec fn is_about(notice: Notice, feed: Feed, pieces: [Piece]) -> Bool {
+  notice.feed == feed and any piece in pieces { notice.is_for(piece) }
+}
+
+// True if the line really has the problem that its notice names, so a good line is never refused.
+spec fn is_deserved(desk: Desk, notice: Notice, now: Moment) -> Bool {
+  read = line_in(notice.feed, notice.line)
+  match notice.problem {
+    :too_long => true
+    :cut_short => false
+    :malformed => read is none
+    :in_the_future => read is some(line) and desk.is_in_the_future(line, now)
+    :conflict => read is some(line) and desk.is_conflict(notice.feed, line)
+    :late => read is some(line) and desk.is_late(notice.feed, line)
+  }
 }

@@ -44,6 +44,22 @@ test "each line that's set aside gets a notice, and the lines after it still cou
   expect matcher.push(:processor, line("c", 1), now).problems() == [:late]
 }
 
+test "a line that's refused or repeated doesn't move its feed, however late it's dated" {
+  feed = each(Feed.all)
+  var matcher = Matcher.new(Settings { max_line_bytes: 100 })
+  _ = matcher.push(feed, line("a", 0), now)
+  chunk = each(
+    line("a", 0),
+    line("a", 5_000),
+    line("b", 5_000, -1),
+    line("b", 99_000),
+    line("b".repeat(50), 5_000),
+    line("b", 5_000).trim(),
+  )
+  _ = matcher.push(feed, chunk, now)
+  expect matcher.status(feed, now) == FeedStatus { latest: at(0), waiting: 1, is_behind: true }
+}
+
 test "a heartbeat from the future gets a notice" {
   var matcher = Matcher.new(Settings {})
   expect matcher.heartbeat(:processor, now + 1h, now).problems() == [:in_the_future]

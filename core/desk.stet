@@ -18,6 +18,15 @@ pub type Desk {
 }
   claim every payment in @payments.taken { payment.fee == 0 }
 
+  // A feed has got as far as each of its records.
+  claim every payment in @payments.taken { payment.time <= @ledger_latest }
+  claim every confirmation in @confirmations.taken { confirmation.time <= @processor_latest }
+
+  // A book is only closed to the times whose verdicts are due.
+  claim @payments.closed_before == long_ago or @is_payment_due(@payments.closed_before - 1us)
+  claim @confirmations.closed_before == long_ago
+    or @is_confirmation_due(@confirmations.closed_before - 1us)
+
   // Nothing is forgotten while it could still bear on a payment that's waiting, or is yet to come.
   claim @payments.remembers_from(@horizon()) and @confirmations.remembers_from(@horizon())
 
@@ -80,7 +89,27 @@ pub fn Desk.receive(edit self, feed: Feed, line: Line, now: Moment) -> Receipt {
   proved require feed is :processor or not line.has_fee()
   claim @has_released(old self, []) and @has_only_moved(old self, feed, now)
   claim @has_kept_queue(old self)
-  claim @latest(feed) == (old self).latest(feed) or @latest(feed) == line.time()
+  claim @latest(feed)
+    == if result is :accepted {
+      max((old self).latest(feed), line.time())
+    } else {
+      (old self).latest(feed)
+    }
+
+  claim @book(feed.other()).taken == (old self).book(feed.other()).taken
+  claim if result is :accepted and line is :record(record) {
+    @book(feed).taken == (old self).book(feed).taken + [record]
+      and not (old self).book(feed).taken.has(record)
+  } else {
+    @book(feed).taken == (old self).book(feed).taken
+  }
+
+  claim match result {
+    :accepted | :repeat => @has_taken(feed, line)
+    :conflict(_) => @is_conflict(feed, line)
+    :late => @is_late(feed, line)
+    :in_the_future => @is_in_the_future(line, now)
+  }
 
   if line.time() > now + @settings.tolerance { return :in_the_future }
 
@@ -257,6 +286,31 @@ fn Desk.search(self) -> Search {
 }
 
 fn is_earlier(a: (Moment, Text), b: (Moment, Text)) -> Bool { a < b }
+
+// True if the feed has got as far as the line, and its record, if it has one, has been taken in.
+pub spec fn Desk.has_taken(self, feed: Feed, line: Line) -> Bool {
+  @latest(feed) >= line.time()
+    and if line is :record(record) { @book(feed).taken.has(record) } else { true }
+}
+
+pub spec fn Desk.is_conflict(self, feed: Feed, line: Line) -> Bool {
+  line is :record(record)
+    and any first in @book(feed).taken { first.id == record.id and first != record }
+}
+
+pub spec fn Desk.is_late(self, feed: Feed, line: Line) -> Bool {
+  is_due = if feed is :ledger {
+    @is_payment_due(line.time())
+  } else {
+    @is_confirmation_due(line.time())
+  }
+
+  line is :record(_) and (is_due or line.time() < long_ago)
+}
+
+pub spec fn Desk.is_in_the_future(self, line: Line, now: Moment) -> Bool {
+  line.time().micros() > now.micros() + @settings.tolerance.micros()
+}
 
 // What has to be true of any verdict when it's given.
 pub spec fn Desk.is_sound(self, verdict: Verdict) -> Bool {

@@ -34,6 +34,12 @@ pub fn Splitter.split(edit self, chunk: [u8]) -> List<Piece> {
   }
 }
 
+// What `split` would return. It's for claims, which can't make a call that edits.
+pub fn Splitter.peek(self, chunk: [u8]) -> List<Piece> {
+  var splitter = copy self
+  splitter.split(chunk)
+}
+
 // Drops the line that was being read, and returns as much of it as had come.
 pub fn Splitter.abandon_line(edit self) -> List<u8> {
   @is_skipping = false
