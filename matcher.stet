@@ -24,6 +24,9 @@ pub unique type Matcher {
   claim payments_in(@given) == @desk.payments.released
   claim confirmations_in(@given) == @desk.confirmations.released
 
+  claim @ledger_lines.max_line_bytes == @desk.settings.max_line_bytes
+  claim @processor_lines.max_line_bytes == @desk.settings.max_line_bytes
+
 // Why a line was set aside.
 pub type Problem =
   | malformed
@@ -68,6 +71,8 @@ export fn Matcher.push(edit self, feed: Feed, chunk: [u8], now: Moment) -> Repor
   claim @desk.has_only_moved(old @desk, feed, now)
 
   spec lines = (old self).lines(feed).peek(chunk)
+  claim @lines(feed).has_split((old self).lines(feed), chunk, lines)
+  claim identical(@lines(feed.other()), (old self).lines(feed.other()))
   claim has_only_read(@desk, old @desk, feed, lines)
   claim every piece in lines { is_accounted_for(@desk, feed, piece, result.notices) }
   claim every notice in result.notices {
@@ -84,6 +89,7 @@ export fn Matcher.push(edit self, feed: Feed, chunk: [u8], now: Moment) -> Repor
 export fn Matcher.heartbeat(edit self, feed: Feed, time: Moment, now: Moment) -> Report {
   claim @is_right_report(old self, result)
   claim @desk.has_only_moved(old @desk, feed, now) and @desk.has_same_intake(old @desk)
+  claim @has_same_lines(old self)
   claim if @desk.is_in_the_future(:heartbeat(time), now) {
     @desk.has_same_times(old @desk) and result.notices.size == 1
   } else {
@@ -100,6 +106,9 @@ export fn Matcher.heartbeat(edit self, feed: Feed, time: Moment, now: Moment) ->
 export fn Matcher.reconnected(edit self, feed: Feed) -> Report {
   claim @is_right_report(old self, result)
   claim @desk.has_same_times(old @desk) and @desk.has_same_intake(old @desk)
+  claim @lines(feed).partial.is_empty() and not @lines(feed).is_skipping
+  claim identical(@lines(feed.other()), (old self).lines(feed.other()))
+  claim (old self).is_cut_short_in(feed, result.notices)
 
   notices = @abandon_line(feed)
   @report(notices)
@@ -114,6 +123,8 @@ export fn Matcher.finish(take self) -> Report {
   // Every record that was ever taken in has now been in exactly one verdict, and no other has.
   claim has_each_once(payments_in(all), old @desk.payments.taken)
   claim has_each_once(confirmations_in(all), old @desk.confirmations.taken)
+  claim (old self).is_cut_short_in(:ledger, result.notices)
+  claim (old self).is_cut_short_in(:processor, result.notices)
 
   notices = @abandon_line(:ledger) + @abandon_line(:processor)
   var desk = take @desk
@@ -155,6 +166,19 @@ spec fn Matcher.is_right_report(self, before: Matcher, report: Report) -> Bool {
     and report.pause == @desk.feed_to_pause()
 }
 
+spec fn Matcher.has_same_lines(self, before: Matcher) -> Bool {
+  identical(@ledger_lines, before.ledger_lines)
+    and identical(@processor_lines, before.processor_lines)
+}
+
+// True if the line that the feed is in the middle of, unless it's blank, has a notice.
+spec fn Matcher.is_cut_short_in(self, feed: Feed, notices: [Notice]) -> Bool {
+  line = @lines(feed).partial
+  line.trim().is_empty() or any notice in notices {
+    notice.feed == feed and notice.problem is :cut_short and notice.line == line
+  }
+}
+
 fn Matcher.report(edit self, take notices: List<Notice>) -> Report {
   claim @given == old @given + result.verdicts and result.notices == old notices
   claim every verdict in result.verdicts {
@@ -166,6 +190,7 @@ fn Matcher.report(edit self, take notices: List<Notice>) -> Report {
     and @desk.has_checked_deadlines()
     and @desk.has_checked_queue(old @desk)
   claim result.pause == @desk.feed_to_pause()
+  claim @has_same_lines(old self)
 
   verdicts = @desk.settle()
   @given = proof_only(@given + verdicts)
