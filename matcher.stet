@@ -3,6 +3,9 @@
 // The host pushes chunks of each feed, and gets back the verdicts that are due. The library has no
 // clock or connection of its own.
 
+// A panic would cost the host every record that's waiting, so each lookup and sum has to be proved.
+must only panic explicitly
+
 import ./core/book { long_ago }
 import ./core/desk { Desk }
 import ./core/lines { Piece, Splitter }
@@ -56,7 +59,7 @@ pub data FeedStatus {
 export fn default_settings() -> Settings { Settings {} }
 
 export fn Matcher.new(settings: Settings) -> Matcher {
-  claim result.desk.settings == settings
+  claim result.desk.settings == settings and result.given.is_empty() and result.desk.is_new()
 
   Matcher {
     desk: Desk.new(settings),

@@ -230,6 +230,7 @@ pub fn Book.forget_before(edit self, time: Moment) {
 fn Book.forget_oldest(edit self) {
   proved require @remembered.first() is some(oldest)
     and oldest.key.0 < min(@closed_before, @forgotten_before)
+  claim never panics
   claim @has_same_intake(old self) and @released == old @released
 
   oldest = @remembered.pop_first() else panic("the caller has seen it")
@@ -241,9 +242,14 @@ fn Book.forget_oldest(edit self) {
 pub spec fn Book.held(self, id: Str) -> Record? { @entries.get(id)?.record }
 
 // Looks up a record that's waiting or remembered.
-pub fn Book.record(self, id: Str) -> read Record { @entries[id].record }
+pub fn Book.record(self, id: Str) -> read Record {
+  proved require @held(id) is not none
+
+  @entries[id].record
+}
 
 pub fn Book.is_released(self, id: Str) -> Bool {
+  proved require @held(id) is not none
   claim if @held(id) is some(record) { result == @released.has(record) }
 
   @entries[id].is_released

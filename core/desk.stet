@@ -43,7 +43,7 @@ spec fn Desk.horizon(self) -> Int {
 }
 
 pub fn Desk.new(settings: Settings) -> Desk {
-  claim result.settings == settings
+  claim result.settings == settings and result.is_new()
   claim result.payments.released.is_empty() and result.confirmations.released.is_empty()
 
   Desk { settings }
@@ -287,6 +287,11 @@ fn Desk.search(self) -> Search {
 
 fn is_earlier(a: (Moment, Text), b: (Moment, Text)) -> Bool { a < b }
 
+// True if neither feed has given anything yet.
+pub spec fn Desk.is_new(self) -> Bool {
+  every feed: Feed { @book(feed).taken.is_empty() and @latest(feed) == long_ago }
+}
+
 // True if the feed has got as far as the line, and its record, if it has one, has been taken in.
 pub spec fn Desk.has_taken(self, feed: Feed, line: Line) -> Bool {
   @latest(feed) >= line.time()
@@ -434,7 +439,7 @@ spec fn Desk.has_same_books(self, before: Desk) -> Bool {
     and @confirmations.has_same_intake(before.confirmations)
 }
 
-// True if nothing has changed that `is_sound` depends on.
+// True if the settings are the same, and neither feed has moved.
 pub spec fn Desk.has_same_times(self, other: Desk) -> Bool {
   @settings == other.settings
     and @ledger_latest == other.ledger_latest
