@@ -50,7 +50,6 @@ pub fn Splitter.split(edit self, chunk: [u8]) -> List<Piece> {
 
   var pieces = List<Piece>(), rest = chunk
   loop {
-    invariant @max_line_bytes == old @max_line_bytes
     invariant pieces.size <= lines.size and lines[pieces.size..] == @lines_with(rest)
     invariant every at, piece in pieces { is_piece_of(piece, lines[at], @max_line_bytes) }
     invariant not @is_skipping or pieces.is_empty()
