@@ -26,11 +26,16 @@ The spec is a brief, so each of these is a decision that the owner may want to c
 6. The verdicts don't depend on how the feeds are cut into chunks or on which is faster, as long as
    each is no more out of order than the settings allow.
 7. Only the faster feed is asked to pause, and a pause never holds up a verdict.
+8. A verdict is given by the very call that moves the feeds far enough past its record.
+9. Only a heartbeat or a new record moves a feed on.
 
 ## Other rules
 - A blank reference or terminal counts as a missing one. Otherwise labels are compared exactly.
 - Unknown fields and blank lines are skipped. A line with an id is a record, even with a heartbeat.
 - A confirmation with the right reference may be dated up to the tolerance before its payment.
+- A payment is looked at once for an early alarm, when its deadline passes. If it has a look-alike
+  then, which a reference later ties to another payment, it's only called unconfirmed when other
+  verdicts of its time are given.
 - A confirmation that's dated after the deadline is an orphan. A verdict is never taken back.
 - All of a payment's candidates go into its verdict. None are picked out to make the sum, so 600,
   400 and 400 against 1,000 is `over`.
