@@ -109,3 +109,23 @@ test "a look-alike that's past the deadline doesn't count, even if it's within t
   _ = desk.add(:processor, sample("c", 11, terminal: "T"))
   expect desk.move(Feed.all, 2_000) == ["unconfirmed p", "orphan c"]
 }
+
+test "a confirmation that misses its own payment's time doesn't settle a look-alike" {
+  seconds = each(-61, 301, 3_000)
+  payments = [
+    sample("p", 0, reference: "A", terminal: "T"),
+    sample("q", seconds + 5, terminal: "T"),
+  ]
+  var desk = desk_with(payments, [sample("c", seconds, reference: "A", terminal: "T")])
+  expect desk.move(Feed.all, 9_000).sorted() == ["orphan c", "unconfirmed p", "unconfirmed q"]
+}
+
+test "a second charge for a payment that's been matched doesn't settle a look-alike" {
+  first = sample("c", 5, reference: "A", terminal: "T")
+  var desk = desk_with([sample("p", 0, reference: "A", terminal: "T")], [first])
+  expect desk.move(Feed.all, 2_000) == ["matched p c"]
+
+  _ = desk.add(:ledger, sample("q", 2_000, terminal: "T"))
+  _ = desk.add(:processor, sample("d", 2_005, reference: "A", terminal: "T"))
+  expect desk.move(Feed.all, 3_000) == ["unconfirmed q", "orphan d"]
+}
