@@ -117,6 +117,18 @@ pub proof fn a_match_is_the_payers_own(intake: Intake, verdict: Verdict, payment
       other == payment or not shares_reference(intake.settings, other, part)
     }
   }
+
+  // A confirmation that names another payment is that one's, even if it has missed the deadline.
+  spec window = intake.settings.window.micros()
+  claim every part in verdict.confirmations {
+    every other in intake.payments {
+      delay = part.time.micros() - other.time.micros()
+      if part.reference is not none and part.reference == other.reference {
+        part.reference == payment.reference
+          or not (-window <= delay <= window + intake.settings.memory.micros())
+      }
+    }
+  }
 }
 
 // A match never hides that the customer was charged twice.
