@@ -36,7 +36,9 @@ The spec is a brief, so each of these is a decision that the owner may want to c
 - A payment is looked at once for an early alarm, when its deadline passes. If it has a look-alike
   then, which a reference later ties to another payment, it's only called unconfirmed when other
   verdicts of its time are given.
-- A confirmation that's dated after the deadline is an orphan. A verdict is never taken back.
+- A confirmation that's dated after its payment's deadline is an orphan, unless another payment has
+  that reference too. More than `Memory` after it, the reference counts as unknown, and the fallback
+  may use the confirmation. A verdict is never taken back.
 - All of a payment's candidates go into its verdict. None are picked out to make the sum, so 600,
   400 and 400 against 1,000 is `over`.
 - Two payments that share a reference and a candidate are ambiguous, even if their amounts differ.

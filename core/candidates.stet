@@ -5,7 +5,7 @@
 
 import ./book { Book, Found, Likeness }
 import ./record { Record }
-import ./rules { Intake, looks_alike, shares_reference }
+import ./rules { Intake, looks_alike, names, shares_reference }
 import ./settings { Settings }
 
 pub type Search { pub payments: read Book, pub confirmations: read Book, pub settings: Settings }
@@ -14,11 +14,13 @@ pub spec fn Search.intake(self) -> Intake {
   Intake { settings: @settings, payments: @payments.taken, confirmations: @confirmations.taken }
 }
 
-// True if nothing has been forgotten that's dated from a window and so many tolerances before the
-// record. Each step of a search may look one tolerance further back.
+// True if nothing has been forgotten that's dated from a window, the memory and so many tolerances
+// before the record. Each step of a search may look one tolerance further back.
 spec fn Search.sees_behind(self, record: Record, tolerances: Int) -> Bool {
-  first =
-    record.time.micros() - @settings.window.micros() - tolerances * @settings.tolerance.micros()
+  first = record.time.micros()
+    - @settings.window.micros()
+    - @settings.memory.micros()
+    - tolerances * @settings.tolerance.micros()
   @payments.remembers_from(first)
     and @confirmations.remembers_from(first)
     and every payment in @payments.taken { payment.fee == 0 }
@@ -134,7 +136,7 @@ fn Search.is_open_to(self, payment: Record, confirmation: Record) -> Bool {
     == ((payment.reference is none or confirmation.reference is none)
       and not @intake().has_own_payment(confirmation))
 
-  may_fall_back(payment, confirmation) and @payments_by_reference(confirmation).first() is none
+  may_fall_back(payment, confirmation) and @payments_named_by(confirmation).first() is none
 }
 
 fn Search.rival_by_likeness(self, payment: Record, confirmation: Record) -> Text? {
@@ -209,6 +211,25 @@ fn Search.payments_by_reference(self, confirmation: Record) -> Found<Text> {
   }
 
   @payments.with_reference_of(confirmation, before: @settings.window, after: @settings.tolerance)
+}
+
+// This looks much further than the deadline, or a late confirmation could settle someone else's
+// payment.
+fn Search.payments_named_by(self, confirmation: Record) -> Found<Text> {
+  proved require @sees_behind(confirmation, 0)
+  claim every payment in result.remaining() {
+    @payments.taken.has(payment) and names(@settings, payment, confirmation)
+  }
+
+  claim every payment in @payments.taken {
+    not names(@settings, payment, confirmation) or result.remaining().has(payment)
+  }
+
+  @payments.with_reference_of(
+    confirmation,
+    before: @settings.longest_delay(),
+    after: @settings.longest_lead(),
+  )
 }
 
 fn Search.confirmations_like(self, payment: Record) -> Found<Likeness> {

@@ -66,3 +66,9 @@ test "a look-alike payment is a rival, unless it has a confirmation of its own" 
   expect find_first(payments, [alike("c", 60)]).rival == "q"
   expect find_first(payments, [alike("c", 60), alike("d", 420, "A")]).rival is none
 }
+
+test "a reference ties a confirmation to a payment from 6 minutes before it to 65 after" {
+  (delay, is_tied) = each((-361, false), (-360, true), (3_900, true), (3_901, false))
+  findings = find_first([alike("p", 0), alike("q", -delay, "A")], [alike("c", 0, "A")])
+  expect findings.ids.is_empty() == is_tied
+}

@@ -39,7 +39,10 @@ pub type Desk {
 
 // No search looks further back than this, in microseconds.
 spec fn Desk.horizon(self) -> Int {
-  @payments.closed_before.micros() - @settings.window.micros() - 3 * @settings.tolerance.micros()
+  @payments.closed_before.micros()
+    - @settings.window.micros()
+    - @settings.memory.micros()
+    - 3 * @settings.tolerance.micros()
 }
 
 pub fn Desk.new(settings: Settings) -> Desk {

@@ -15,6 +15,16 @@ pub spec fn shares_reference(settings: Settings, payment: Record, confirmation: 
     and -settings.tolerance.micros() <= delay <= settings.window.micros()
 }
 
+// The confirmation has the payment's reference, and is near enough to be about that payment, even
+// if it isn't in time to settle it.
+pub spec fn names(settings: Settings, payment: Record, confirmation: Record) -> Bool {
+  delay = confirmation.time.micros() - payment.time.micros()
+  window = settings.window.micros()
+  payment.reference is not none
+    and payment.reference == confirmation.reference
+    and -window - settings.tolerance.micros() <= delay <= window + settings.memory.micros()
+}
+
 // The two have the same terminal and amount, and about the same time.
 pub spec fn looks_alike(settings: Settings, payment: Record, confirmation: Record) -> Bool {
   delay = confirmation.time.micros() - payment.time.micros()
@@ -39,7 +49,7 @@ pub spec fn Intake.has_own_confirmation(self, payment: Record) -> Bool {
 }
 
 pub spec fn Intake.has_own_payment(self, confirmation: Record) -> Bool {
-  any payment in @payments { shares_reference(@settings, payment, confirmation) }
+  any payment in @payments { names(@settings, payment, confirmation) }
 }
 
 pub spec fn Intake.has_candidates(self, payment: Record) -> Bool {

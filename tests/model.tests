@@ -14,6 +14,14 @@ fn World.shares_reference(self, payment: Record, confirmation: Record) -> Bool {
     and -@settings.tolerance <= delay <= @settings.window
 }
 
+fn World.names(self, payment: Record, confirmation: Record) -> Bool {
+  deadline = payment.time + @settings.window
+  payment.reference is not none
+    and payment.reference == confirmation.reference
+    and confirmation.time >= payment.time - @settings.window - @settings.tolerance
+    and confirmation.time <= deadline + @settings.memory
+}
+
 fn World.looks_alike(self, payment: Record, confirmation: Record) -> Bool {
   payment.terminal is not none
     and payment.terminal == confirmation.terminal
@@ -22,7 +30,7 @@ fn World.looks_alike(self, payment: Record, confirmation: Record) -> Bool {
     and confirmation.time <= payment.time + @settings.window
     and not (payment.reference is not none and confirmation.reference is not none)
     and not @confirmations.any(other => @shares_reference(payment, other))
-    and not @payments.any(other => @shares_reference(other, confirmation))
+    and not @payments.any(other => @names(other, confirmation))
 }
 
 fn World.fits(self, payment: Record, confirmation: Record) -> Bool {

@@ -30,7 +30,7 @@ fn draw_world(edit rng: Rng) -> World {
     window: rng.below(6) * 1s,
     tolerance: rng.below(4) * 1s,
     lateness: rng.below(4) * 1s,
-    memory: rng.below(2) * 100s,
+    memory: [0s, 4s, 100s][rng.below(3)],
     pause_at: rng.below(5),
   }
 
@@ -144,7 +144,7 @@ fn check_against_model(seed: Int) -> List<Verdict> {
   expect run.held_up == 0
 
   // Only a repeat that has been forgotten gets a notice.
-  expect run.notices.all(notice => notice.problem is :late and world.settings.memory == 0s)
+  expect run.notices.all(notice => notice.problem is :late and world.settings.memory < 100s)
   run.verdicts
 }
 
@@ -249,7 +249,7 @@ fn restart(edit rng: Rng, settings: Settings, feeds: Feeds, lines_read: [Int; 2]
     Feed.all.map(feed => (first.status(feed, end).latest else Moment.epoch()) - settings.lateness)
   point = (undecided.map(record => record.time) + passed).min() else panic("there are two feeds")
 
-  start = point - settings.window - settings.tolerance * 3
+  start = point - settings.window - settings.memory - settings.tolerance * 3
   var replay = copy feeds, second = Matcher.new(settings)
   for edit lines in replay {
     lines.remove_range(0, lines.find_where(line => line.time() >= start) else lines.size)
@@ -289,4 +289,18 @@ test "a restart loses no payment that a stalled ledger hadn't sent yet" {
     [:record(sample("c", 0, reference: "B")), :heartbeat(end)],
   ]
   expect restart(edit rng, Settings {}, feeds, [1, 1]).map(summary) == ["unconfirmed p", "orphan c"]
+}
+
+test "after a restart, a late confirmation still doesn't settle someone else's payment" {
+  var rng = random.new(0)
+  feeds: Feeds = [
+    [
+      :record(sample("p", -3_000, reference: "A")),
+      :record(sample("q", 0, terminal: "T")),
+      :heartbeat(end),
+    ],
+    [:record(sample("c", 0, reference: "A", terminal: "T")), :heartbeat(end)],
+  ]
+  expect restart(edit rng, Settings {}, feeds, [2, 1]).map(summary)
+    == ["unconfirmed p", "unconfirmed q", "orphan c"]
 }
