@@ -52,3 +52,16 @@ test "a bad field is refused by name" {
 test "no bytes make the reader panic" (feed: Feed, bytes: List<u8>) {
   _ = parse_line(feed, bytes) catch _ { return }
 }
+
+test "a label with half a character is refused, since different halves would be read alike" {
+  field = each("id", "reference", "terminal")
+  good = `{"id":"id","reference":"reference","terminal":"terminal","amount":5,`
+    + `"time":"2027-01-06T09:00:00Z"}`
+  line = good.replace(":\"{field}", each(`:"\ud83d`, `:"\ude00`))
+  expect parse_line(:ledger, line) fails json.Error { path, .. } and path == field
+}
+
+test "half a character in a field that isn't read does no harm, and nor does a whole one in a label" {
+  line = `{"id":"\ud83d\ude00\\ud83d","note":"\ud83d","amount":5,"time":"2027-01-06T09:00:00Z"}`
+  expect parse_line(:ledger, line) == :record(Record { id: `😀\ud83d`, amount: 5, time: morning })
+}
