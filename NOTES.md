@@ -31,6 +31,7 @@ The spec is a brief, so each of these is a decision that the owner may want to c
 
 ## Other rules
 - A blank reference or terminal counts as a missing one. Otherwise labels are compared exactly.
+- A line is malformed if its id, reference or terminal has half a surrogate pair, such as `\ud83d`.
 - Unknown fields and blank lines are skipped. A line with an id is a record, even with a heartbeat.
 - A confirmation with the right reference may be dated up to the tolerance before its payment.
 - A payment is looked at once for an early alarm, when its deadline passes. If it has a look-alike

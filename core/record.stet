@@ -72,6 +72,12 @@ pub fn parse_line(feed: Feed, bytes: [u8]) -> Line fails json.Error {
 // A blank label counts as a missing one. Otherwise all records with "" would share a reference.
 fn read_label(node: json.Node) -> Text? {
   label = try node.opt_text()
+
+  // Every half of a surrogate pair is read as U+FFFD, which would make different labels equal.
+  if label.contains("\u{FFFD}") and json.has_lone_surrogate(node.json()) {
+    fail node.error("has half of a surrogate pair")
+  }
+
   if label.is_blank() { none } else { label }
 }
 
