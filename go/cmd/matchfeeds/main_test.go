@@ -127,3 +127,14 @@ func TestAFailedReadIsAnError(t *testing.T) {
 		t.Errorf("got %v", err)
 	}
 }
+
+func TestAFailedReadHandsBackWhatWasWaiting(t *testing.T) {
+	broken := errors.New("connection reset")
+	payment := `{"id":"p","amount":5,"time":"2025-03-03T09:00:00Z"}`
+	ledger := io.MultiReader(strings.NewReader(payment+"\n"), iotest.ErrReader(broken))
+	var output bytes.Buffer
+	err := run(matcher.DefaultSettings(), ledger, strings.NewReader(""), nil, &output)
+	if want := `{"outcome":"undecided","payment":` + payment + "}\n"; !errors.Is(err, broken) || output.String() != want {
+		t.Errorf("got %q, with the error %v", output.String(), err)
+	}
+}
