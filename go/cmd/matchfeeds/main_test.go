@@ -138,3 +138,28 @@ func TestAFailedReadHandsBackWhatWasWaiting(t *testing.T) {
 		t.Errorf("got %q, with the error %v", output.String(), err)
 	}
 }
+
+func TestHoweverAFeedEndsEachLineThatCameIsReportedOnce(t *testing.T) {
+	feed := []byte(`{"id":"a","amount":5,"time":"2025-03-03T09:00:00Z"}
+{"id":"b","amount":5,"time":"2025-03-03T09:00:01Z"}
+`)
+	for _, ending := range []error{io.EOF, errors.New("connection reset")} {
+		for cut := range len(feed) + 1 {
+			// A reader may give its error by itself, or along with its last bytes.
+			for _, wrap := range []func(io.Reader) io.Reader{iotest.HalfReader, iotest.DataErrReader} {
+				for which := range 2 {
+					readers := []io.Reader{strings.NewReader(""), strings.NewReader("")}
+					readers[which] = wrap(io.MultiReader(bytes.NewReader(feed[:cut]), iotest.ErrReader(ending)))
+					var output bytes.Buffer
+					err := run(matcher.DefaultSettings(), readers[0], readers[1], nil, &output)
+
+					// Nothing is paired, so each line has a verdict or a notice to itself.
+					came, reported := len(bytes.Fields(feed[:cut])), strings.Count(output.String(), "\n")
+					if reported != came || (err == nil) != (ending == io.EOF) {
+						t.Fatalf("%q and then %v gave %q, with the error %v", feed[:cut], ending, &output, err)
+					}
+				}
+			}
+		}
+	}
+}
