@@ -5,6 +5,7 @@ package main
 import (
 	"bufio"
 	"encoding/json"
+	"errors"
 	"fmt"
 	"io"
 	"os"
@@ -41,7 +42,8 @@ func matchFiles(ledgerPath, processorPath string) error {
 	return run(matcher.DefaultSettings(), ledger, processor, checks.C, os.Stdout)
 }
 
-// run matches until both feeds end. On each tick of checks, it reports any feed that's behind.
+// run matches until both feeds end or one fails, and then prints what's still waiting. On each tick
+// of checks, it reports any feed that's behind.
 func run(settings matcher.Settings, ledger, processor io.Reader, checks <-chan time.Time, output io.Writer) error {
 	m, err := matcher.New(settings)
 	if err != nil {
@@ -66,7 +68,8 @@ func run(settings matcher.Settings, ledger, processor io.Reader, checks <-chan t
 		return open[feed]
 	}
 
-	for len(open) > 0 {
+	var readErr error
+	for len(open) > 0 && readErr == nil {
 		var next chunk
 		select {
 		case next = <-unlessPaused(matcher.Ledger):
@@ -82,7 +85,7 @@ func run(settings matcher.Settings, ledger, processor io.Reader, checks <-chan t
 			delete(open, next.feed)
 			next.bytes = append(next.bytes, '\n') // A file's last line needn't have one.
 		} else if next.err != nil {
-			return fmt.Errorf("reading the %s: %w", next.feed, next.err)
+			readErr = fmt.Errorf("reading the %s: %w", next.feed, next.err)
 		}
 
 		report, err := m.Push(next.feed, next.bytes)
@@ -96,10 +99,10 @@ func run(settings matcher.Settings, ledger, processor io.Reader, checks <-chan t
 	}
 
 	report, err := m.Finish()
-	if err != nil {
-		return err
+	if err == nil {
+		err = printReport(report, output)
 	}
-	return printReport(report, output)
+	return errors.Join(readErr, err)
 }
 
 type chunk struct {
