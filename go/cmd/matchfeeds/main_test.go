@@ -10,6 +10,7 @@ import (
 	"os"
 	"slices"
 	"strings"
+	"syscall"
 	"testing"
 	"testing/iotest"
 	"time"
@@ -162,4 +163,39 @@ func TestHoweverAFeedEndsEachLineThatCameIsReportedOnce(t *testing.T) {
 			}
 		}
 	}
+}
+
+func namedPipes(t *testing.T) map[matcher.Feed]string {
+	folder := t.TempDir()
+	paths := map[matcher.Feed]string{matcher.Ledger: folder + "/ledger", matcher.Processor: folder + "/processor"}
+	for _, path := range paths {
+		if err := syscall.Mkfifo(path, 0o600); err != nil {
+			t.Fatal(err)
+		}
+	}
+	return paths
+}
+
+// within fails the test if the work hangs.
+func within(t *testing.T, work func() error) {
+	t.Helper()
+	done := make(chan error, 1)
+	go func() { done <- work() }()
+	select {
+	case err := <-done:
+		if err != nil {
+			t.Fatal(err)
+		}
+	case <-time.After(20 * time.Second):
+		t.Fatal("it hung")
+	}
+}
+
+func TestTheProcessorMayConnectFirst(t *testing.T) {
+	paths := namedPipes(t)
+	go func() {
+		os.WriteFile(paths[matcher.Processor], nil, 0)
+		os.WriteFile(paths[matcher.Ledger], nil, 0)
+	}()
+	within(t, func() error { return matchFiles(paths[matcher.Ledger], paths[matcher.Processor]) })
 }
