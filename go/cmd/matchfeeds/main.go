@@ -19,13 +19,13 @@ func main() {
 		fmt.Fprintln(os.Stderr, "usage: matchfeeds LEDGER PROCESSOR")
 		os.Exit(2)
 	}
-	if err := matchFiles(os.Args[1], os.Args[2]); err != nil {
+	if err := matchFiles(os.Args[1], os.Args[2], time.Tick(time.Minute), os.Stdout); err != nil {
 		fmt.Fprintln(os.Stderr, "matchfeeds:", err)
 		os.Exit(1)
 	}
 }
 
-func matchFiles(ledgerPath, processorPath string) error {
+func matchFiles(ledgerPath, processorPath string, checks <-chan time.Time, output io.Writer) error {
 	ledger, err := os.Open(ledgerPath)
 	if err != nil {
 		return err
@@ -37,9 +37,7 @@ func matchFiles(ledgerPath, processorPath string) error {
 	}
 	defer processor.Close()
 
-	checks := time.NewTicker(time.Minute)
-	defer checks.Stop()
-	return run(matcher.DefaultSettings(), ledger, processor, checks.C, os.Stdout)
+	return run(matcher.DefaultSettings(), ledger, processor, checks, output)
 }
 
 // run matches until both feeds end or one fails, and then prints what's still waiting. On each tick

@@ -197,5 +197,27 @@ func TestTheProcessorMayConnectFirst(t *testing.T) {
 		os.WriteFile(paths[matcher.Processor], nil, 0)
 		os.WriteFile(paths[matcher.Ledger], nil, 0)
 	}()
-	within(t, func() error { return matchFiles(paths[matcher.Ledger], paths[matcher.Processor]) })
+	within(t, func() error { return matchFiles(paths[matcher.Ledger], paths[matcher.Processor], nil, io.Discard) })
+}
+
+func TestAFeedThatHasNotConnectedIsReported(t *testing.T) {
+	ledger, processor := matcher.Ledger, matcher.Processor
+	for _, order := range [][]matcher.Feed{{ledger, processor}, {processor, ledger}} {
+		paths, checks := namedPipes(t), make(chan time.Time)
+		var output bytes.Buffer
+		go func() {
+			for _, feed := range order {
+				checks <- time.Now()
+				os.WriteFile(paths[feed], nil, 0)
+			}
+		}()
+		within(t, func() error { return matchFiles(paths[ledger], paths[processor], checks, &output) })
+
+		// Neither feed ever sends a line, so both are behind at both checks.
+		for _, feed := range order {
+			if strings.Count(output.String(), fmt.Sprintf(`{"behind":%q`, feed)) != 2 {
+				t.Errorf("when they connected in the order %v, got %s", order, &output)
+			}
+		}
+	}
 }
