@@ -26,18 +26,25 @@ func main() {
 }
 
 func matchFiles(ledgerPath, processorPath string, checks <-chan time.Time, output io.Writer) error {
-	ledger, err := os.Open(ledgerPath)
-	if err != nil {
-		return err
-	}
+	ledger, processor := openLater(ledgerPath), openLater(processorPath)
 	defer ledger.Close()
-	processor, err := os.Open(processorPath)
-	if err != nil {
-		return err
-	}
 	defer processor.Close()
-
 	return run(matcher.DefaultSettings(), ledger, processor, checks, output)
+}
+
+// openLater returns at once, since opening a named pipe waits for its writer. Until that comes, it's
+// a stalled feed like any other. A file that can't be opened fails when it's read.
+func openLater(path string) io.ReadCloser {
+	reader, writer := io.Pipe()
+	go func() {
+		file, err := os.Open(path)
+		if err == nil {
+			defer file.Close()
+			_, err = io.Copy(writer, file)
+		}
+		writer.CloseWithError(err)
+	}()
+	return reader
 }
 
 // run matches until both feeds end or one fails, and then prints what's still waiting. On each tick

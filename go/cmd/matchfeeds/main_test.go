@@ -221,3 +221,10 @@ func TestAFeedThatHasNotConnectedIsReported(t *testing.T) {
 		}
 	}
 }
+
+func TestAMissingFileIsAnError(t *testing.T) {
+	err := matchFiles("../../../demo/ledger.jsonl", t.TempDir()+"/missing", nil, io.Discard)
+	if !errors.Is(err, os.ErrNotExist) {
+		t.Errorf("got %v", err)
+	}
+}
