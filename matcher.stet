@@ -82,6 +82,8 @@ export fn Matcher.push(edit self, feed: Feed, chunk: [u8], now: Moment) -> Repor
     is_deserved(@desk, notice, now) and is_about(notice, feed, lines)
   }
 
+  claim has_a_notice_for_each_long_line(lines, result.notices)
+
   pieces = @lines(feed).split(chunk)
   notices = receive_pieces(edit @desk, feed, pieces, now)
   @report(notices)
@@ -112,6 +114,7 @@ export fn Matcher.reconnected(edit self, feed: Feed) -> Report {
   claim @lines(feed).partial.is_empty() and not @lines(feed).is_skipping
   claim identical(@lines(feed.other()), (old self).lines(feed.other()))
   claim (old self).is_cut_short_in(feed, result.notices)
+  claim result.notices.size == Int((old self).is_mid_line(feed))
 
   notices = @abandon_line(feed)
   @report(notices)
@@ -128,6 +131,8 @@ export fn Matcher.finish(take self) -> Report {
   claim has_each_once(confirmations_in(all), old @desk.confirmations.taken)
   claim (old self).is_cut_short_in(:ledger, result.notices)
   claim (old self).is_cut_short_in(:processor, result.notices)
+  claim result.notices.size
+    == Int((old self).is_mid_line(:ledger)) + Int((old self).is_mid_line(:processor))
 
   notices = @abandon_line(:ledger) + @abandon_line(:processor)
   var desk = take @desk
@@ -174,11 +179,12 @@ spec fn Matcher.has_same_lines(self, before: Matcher) -> Bool {
     and identical(@processor_lines, before.processor_lines)
 }
 
+spec fn Matcher.is_mid_line(self, feed: Feed) -> Bool { not @lines(feed).partial.trim().is_empty() }
+
 // True if the line that the feed is in the middle of, unless it's blank, has a notice.
 spec fn Matcher.is_cut_short_in(self, feed: Feed, notices: [Notice]) -> Bool {
-  line = @lines(feed).partial
-  line.trim().is_empty() or any notice in notices {
-    notice.feed == feed and notice.problem is :cut_short and notice.line == line
+  not @is_mid_line(feed) or any notice in notices {
+    notice.feed == feed and notice.problem is :cut_short and notice.line == @lines(feed).partial
   }
 }
 
@@ -218,6 +224,8 @@ fn receive_pieces(edit desk: Desk, feed: Feed, pieces: [Piece], now: Moment) -> 
   claim every notice in result {
     is_deserved(desk, notice, now) and is_about(notice, feed, pieces)
   }
+
+  claim has_a_notice_for_each_long_line(pieces, result)
 
   var notices = List<Notice>()
   for piece in pieces {
@@ -301,6 +309,11 @@ spec fn has_only_read(desk: Desk, before: Desk, feed: Feed, pieces: [Piece]) -> 
 // True if the line is blank, or has been taken in, or has a notice.
 spec fn is_accounted_for(desk: Desk, feed: Feed, piece: Piece, notices: [Notice]) -> Bool {
   is_used(desk, feed, piece) or any notice in notices { notice.is_for(piece) }
+}
+
+// These notices don't hold their lines, so only a count shows that none stands for several.
+spec fn has_a_notice_for_each_long_line(pieces: [Piece], notices: [Notice]) -> Bool {
+  notices.count(notice => notice.problem is :too_long) == pieces.count(piece => piece is :too_long)
 }
 
 spec fn is_used(desk: Desk, feed: Feed, piece: Piece) -> Bool {
