@@ -167,6 +167,7 @@ spec fn Matcher.is_right_report(self, before: Matcher, report: Report) -> Bool {
     and (every verdict in report.verdicts {
       @desk.is_sound(verdict) and @desk.leaves_no_partner(verdict)
     })
+    and @desk.has_only_unwanted_orphans(before.desk, report.verdicts)
     and @desk.has_nothing_overdue()
     and @desk.has_raised_alarms(before.desk)
     and (report.pause == :ledger) == @desk.should_pause(:ledger)
@@ -194,6 +195,7 @@ fn Matcher.report(edit self, take notices: List<Notice>) -> Report {
     @desk.is_sound(verdict) and @desk.leaves_no_partner(verdict)
   }
 
+  claim @desk.has_only_unwanted_orphans(old @desk, result.verdicts)
   claim @desk.has_same_times(old @desk) and @desk.has_same_intake(old @desk)
   claim @desk.has_nothing_overdue()
     and @desk.has_checked_deadlines()

@@ -138,11 +138,23 @@ pub fn Desk.settle(edit self) -> List<Verdict> {
   claim @has_released(old self, result) and @has_same_times(old self) and @has_same_intake(old self)
   claim every verdict in result { @is_sound(verdict) }
   claim every verdict in result { @leaves_no_partner(verdict) }
+  claim @has_only_unwanted_orphans(old self, result)
   claim @has_nothing_overdue() and @has_checked_deadlines() and @has_checked_queue(old self)
 
   alarms = @raise_alarms()
   decided = @decide_payments()
+
+  // Each of those payments has taken all of its candidates with it, so none is left for an orphan.
+  prove every payment in payments_in(alarms + decided) { @has_released_candidates(payment) }
+  spec before_orphans = self
   orphans = @release_orphans()
+  prove every payment in @payments.taken {
+    (old @payments.released).has(payment)
+      or not @payments.released.has(payment)
+      or before_orphans.has_released_candidates(payment)
+  }
+
+  prove @has_only_unwanted_orphans(old self, orphans)
   @close_books()
   alarms + decided + orphans
 }
@@ -167,6 +179,7 @@ fn Desk.raise_alarms(edit self) -> List<Verdict> {
   claim every verdict in result { @is_sound(verdict) }
   claim every verdict in result { @leaves_no_partner(verdict) }
   claim @has_checked_deadlines() and @has_checked_queue(old self)
+  claim every verdict in result { verdict.payment is not none }
 
   var verdicts = List<Verdict>()
   while @next_unconfirmed() is some(verdict) { verdicts.push(verdict) }
@@ -179,6 +192,7 @@ fn Desk.decide_payments(edit self) -> List<Verdict> {
   claim every verdict in result { @is_sound(verdict) }
   claim every verdict in result { @leaves_no_partner(verdict) }
   claim @payments.has_released_before(@payments_due())
+  claim every verdict in result { verdict.payment is not none }
 
   due = @payments_due()
   var verdicts = List<Verdict>()
@@ -193,6 +207,11 @@ fn Desk.release_orphans(edit self) -> List<Verdict> {
   claim every verdict in result { @is_sound(verdict) }
   claim every verdict in result { @leaves_no_partner(verdict) }
   claim @confirmations.has_released_before(@confirmations_due())
+  claim every verdict in result {
+    every orphan in verdict.confirmations {
+      @confirmations.taken.has(orphan) and not (old @confirmations.released).has(orphan)
+    }
+  }
 
   due = @confirmations_due()
   var verdicts = List<Verdict>()
@@ -390,12 +409,27 @@ pub spec fn Desk.book(self, feed: Feed) -> Book {
 // orphan.
 pub spec fn Desk.leaves_no_partner(self, verdict: Verdict) -> Bool {
   if verdict.payment is some(payment) {
-    every confirmation in @confirmations.taken {
-      not @intake().fits(payment, confirmation) or @confirmations.released.has(confirmation)
-    }
+    @has_released_candidates(payment)
   } else {
     every payment in @payments.taken {
       @payments.released.has(payment)
+        or every orphan in verdict.confirmations { not @intake().fits(payment, orphan) }
+    }
+  }
+}
+
+spec fn Desk.has_released_candidates(self, payment: Record) -> Bool {
+  every confirmation in @confirmations.taken {
+    not @intake().fits(payment, confirmation) or @confirmations.released.has(confirmation)
+  }
+}
+
+// True if no orphan is a candidate of a payment that had no verdict when the desk was `before`. So
+// a pair that belong together are never given out apart, as an ambiguous payment and an orphan.
+pub spec fn Desk.has_only_unwanted_orphans(self, before: Desk, verdicts: [Verdict]) -> Bool {
+  every verdict in verdicts {
+    verdict.payment is not none or every payment in @payments.taken {
+      before.payments.released.has(payment)
         or every orphan in verdict.confirmations { not @intake().fits(payment, orphan) }
     }
   }
