@@ -11,8 +11,23 @@ The spec is a brief, so each of these is a decision that the owner may want to c
   all that are within the tolerance are equally good, and the payment is ambiguous.
 - **May the fallback pair two records whose references differ?** No. That could hide a missing
   confirmation behind someone else's. A garbled reference gives an unconfirmed payment and an orphan.
+- **How long does a confirmation belong to the payment that it names?** Until `Memory` after the
+  deadline, since payments are then forgotten. Until then it can't settle a look-alike that has no
+  reference. After that it can.
 - **May the parts of a split settlement be found without a reference?** No. Small amounts add up to
   a larger one by chance too often.
+- **Should one line be enough to move a feed a long way?** It is, unless it's ahead of the host's
+  clock. So a misdated line in a backlog or a replay, such as Lagos time marked as UTC, gets through.
+  The payments that it jumps over are called unconfirmed, and their confirmations are late or
+  orphans. The alternative is to move only on heartbeats, which both feeds would then have to send.
+- **Can an id come again with a new time, or be used for a new record?** It's taken not to. If it
+  does, it's a conflict while the first is remembered, which is at least 76 minutes by default, and
+  a new record after that. So a confirmation that's resent later with a new time could be in a second
+  match, and which of the two happens can depend on the chunks. The alternative is to keep every id
+  for good, in memory that never stops growing.
+- **How many payments may share a reference, or a terminal and a price?** It gives no sizes. Such
+  records are compared in pairs, so the matcher falls behind at a little over 200 of them a second.
+  The alternative is a second set of indexes, which every record would pay for.
 - **Does anything have to survive a restart?** It doesn't say so, and nothing is saved. The rules
   below hold for the life of one matcher.
 
@@ -21,13 +36,16 @@ The spec is a brief, so each of these is a decision that the owner may want to c
 2. In a match, what was settled plus the stated fees is exactly what was paid.
 3. The matcher never guesses: equally good candidates are reported as ambiguous.
 4. A payment is called unconfirmed only after the processor's feed has moved past its deadline. A
-   stalled feed, or a line dated far in the future, raises no false alarm.
+   stalled feed, or a line dated ahead of the host's clock by more than the tolerance, raises
+   no false alarm.
 5. No record goes missing: each gets a verdict, or a notice that says why it can't.
 6. The verdicts don't depend on how the feeds are cut into chunks or on which is faster, as long as
-   each is no more out of order than the settings allow.
+   each is no more out of order than the settings allow, and uses no id for two records.
 7. Only the faster feed is asked to pause, and a pause never holds up a verdict.
 8. A verdict is given by the very call that moves the feeds far enough past its record.
 9. Only a heartbeat or a new record moves a feed on.
+10. A confirmation that names one payment never settles another that lacks that reference, even if
+    it has missed its deadline by as much as `Memory`.
 
 ## Other rules
 - A blank reference or terminal counts as a missing one. Otherwise labels are compared exactly.
@@ -44,8 +62,7 @@ The spec is a brief, so each of these is a decision that the owner may want to c
   400 and 400 against 1,000 is `over`.
 - Two payments that share a reference and a candidate are ambiguous, even if their amounts differ.
 - A confirmation that several payments want is listed with the earliest, or the lowest id in a tie.
-- If an id comes again with other contents, the first stands. Once that one has been forgotten, the
-  id may be used for a new record.
+- If an id comes again with other contents, the first stands for as long as it's remembered.
 - A record that's more out of order than the settings allow still counts, until its time for a
   verdict has passed. If it then wants a confirmation that's been given out, it's ambiguous.
 - A line that's dated more than the tolerance ahead of the host's clock is refused. No line that

@@ -31,7 +31,7 @@ type Settings struct {
 	Window       time.Duration // A payment's deadline is this long after its time.
 	Tolerance    time.Duration // How far apart the two sides may date the same event.
 	Lateness     time.Duration // How far out of order a feed may be.
-	Memory       time.Duration // How long a decided record's repeats are dropped without a notice.
+	Memory       time.Duration // How long a decided record's repeats and late confirmations are known.
 	PauseAt      int           // A feed that's far ahead is paused with this many records waiting.
 	MaxLineBytes int           // A longer line is skipped, with a notice.
 
