@@ -16,6 +16,9 @@ pub data Settings {
   pause_at: Size = 10_000,
   // A longer line is skipped, with a notice.
   max_line_bytes: Size = 65_536,
+  // With one of these on, only a heartbeat moves that feed, so a misdated record can't.
+  ledger_heartbeats_only: Bool = false,
+  processor_heartbeats_only: Bool = false,
 }
 
 // How long after a payment its look-alike may be dated. That's never past the deadline.
