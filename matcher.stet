@@ -84,6 +84,18 @@ export fn Matcher.push(edit self, feed: Feed, chunk: [u8], now: Moment) -> Repor
 
   claim has_a_notice_for_each_long_line(lines, result.notices)
 
+  // With the processor set to heartbeats only, no record's date brings an alarm forward.
+  claim every verdict in result.verdicts {
+    if @desk.settings.processor_heartbeats_only
+        and verdict.outcome is :unconfirmed
+        and verdict.payment is some(payment) {
+      limit =
+        payment.time.micros() + @desk.settings.window.micros() + @desk.settings.lateness.micros()
+      (old @desk).latest(:processor).micros() > limit
+        or (feed is :processor and any piece in lines { is_heartbeat_after(piece, feed, limit) })
+    }
+  }
+
   pieces = @lines(feed).split(chunk)
   notices = receive_pieces(edit @desk, feed, pieces, now)
   @report(notices)
@@ -291,8 +303,15 @@ spec fn carries(piece: Piece, feed: Feed, line: Line) -> Bool {
   piece is :line(bytes) and line_in(feed, bytes) == line
 }
 
+spec fn is_heartbeat_after(piece: Piece, feed: Feed, micros: Int) -> Bool {
+  piece is :line(bytes)
+    and line_in(feed, bytes) is some(:heartbeat(time))
+    and time.micros() > micros
+}
+
 // True if, since it was `before`, the desk has lost no record, has only taken in records from these
-// lines, and has only moved to the time of a heartbeat or a new record among them.
+// lines, and has only moved to the time of a heartbeat among them, or a new record that may move
+// it.
 spec fn has_only_read(desk: Desk, before: Desk, feed: Feed, pieces: [Piece]) -> Bool {
   taken = desk.book(feed).taken
   had = before.book(feed).taken
@@ -305,7 +324,9 @@ spec fn has_only_read(desk: Desk, before: Desk, feed: Feed, pieces: [Piece]) -> 
     })
     and (latest == before.latest(feed)
       or (any piece in pieces { carries(piece, feed, :heartbeat(latest)) })
-      or any record in taken { record.time == latest and not had.has(record) })
+      or any record in taken {
+        record.time == latest and not had.has(record) and desk.is_moved_by(feed, :record(record))
+      })
 }
 
 // True if the line is blank, or has been taken in, or has a notice.

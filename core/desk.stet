@@ -93,7 +93,7 @@ pub fn Desk.receive(edit self, feed: Feed, line: Line, now: Moment) -> Receipt {
   claim @has_released(old self, []) and @has_only_moved(old self, feed, now)
   claim @has_kept_queue(old self)
   claim @latest(feed)
-    == if result is :accepted {
+    == if result is :accepted and @is_moved_by(feed, line) {
       max((old self).latest(feed), line.time())
     } else {
       (old self).latest(feed)
@@ -314,9 +314,16 @@ pub spec fn Desk.is_new(self) -> Bool {
   every feed: Feed { @book(feed).taken.is_empty() and @latest(feed) == long_ago }
 }
 
-// True if the feed has got as far as the line, and its record, if it has one, has been taken in.
+// A feed that's set to heartbeats only is never moved by a record.
+pub spec fn Desk.is_moved_by(self, feed: Feed, line: Line) -> Bool {
+  line is :heartbeat(_)
+    or (feed is :ledger and not @settings.ledger_heartbeats_only)
+    or (feed is :processor and not @settings.processor_heartbeats_only)
+}
+
+// True if the feed has got as far as a line that moves it, and any record has been taken in.
 pub spec fn Desk.has_taken(self, feed: Feed, line: Line) -> Bool {
-  @latest(feed) >= line.time()
+  (@latest(feed) >= line.time() or not @is_moved_by(feed, line))
     and if line is :record(record) { @book(feed).taken.has(record) } else { true }
 }
 

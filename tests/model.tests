@@ -74,14 +74,14 @@ pub fn World.verdicts(self) -> List<Verdict> {
   verdicts + left.map(orphan => Verdict { outcome: :orphan, confirmations: [orphan] })
 }
 
-// What has been read so far, and the latest time that each feed has given.
+// What has been read so far, and how far each feed has got.
 pub data Progress { world: World, ledger: Moment, processor: Moment }
 
 pub fn Progress.of(settings: Settings, ledger: [Line], processor: [Line]) -> Progress {
   Progress {
     world: World { settings, payments: records_in(ledger), confirmations: records_in(processor) },
-    ledger: latest_in(ledger),
-    processor: latest_in(processor),
+    ledger: latest_in(ledger, settings.ledger_heartbeats_only),
+    processor: latest_in(processor, settings.processor_heartbeats_only),
   }
 }
 
@@ -94,11 +94,13 @@ fn records_in(lines: [Line]) -> List<Record> {
   records
 }
 
-fn latest_in(lines: [Line]) -> Moment {
-  times = lines.map(line => match line {
-    :record(record) => record.time
-    :heartbeat(at) => at
-  })
+fn latest_in(lines: [Line], heartbeats_only: Bool) -> Moment {
+  times = lines
+    .filter(line => line is :heartbeat(_) or not heartbeats_only)
+    .map(line => match line {
+      :record(record) => record.time
+      :heartbeat(at) => at
+    })
 
   times.max() else Moment.epoch()
 }

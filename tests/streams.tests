@@ -25,13 +25,18 @@ fn draw_records(edit rng: Rng, feed: Feed, seconds: Int) -> List<Record> {
   })
 }
 
-fn draw_world(edit rng: Rng) -> World {
+// Which feeds are set to heartbeats only.
+type Mode = neither | ledger | processor | both
+
+fn draw_world(edit rng: Rng, mode: Mode) -> World {
   settings = Settings {
     window: rng.below(6) * 1s,
     tolerance: rng.below(4) * 1s,
     lateness: rng.below(4) * 1s,
     memory: [0s, 4s, 100s][rng.below(3)],
     pause_at: rng.below(5),
+    ledger_heartbeats_only: mode is :ledger | :both,
+    processor_heartbeats_only: mode is :processor | :both,
   }
 
   seconds = 5 + rng.below(50)
@@ -43,15 +48,26 @@ fn draw_world(edit rng: Rng) -> World {
 }
 
 // Draws a feed that's out of order by up to `disorder`, repeats itself and ends with a heartbeat.
-fn draw_feed(edit rng: Rng, records: [Record], disorder: Duration) -> List<Line> {
-  var sent = records.map(record => (record.time + rng.below(disorder.seconds() + 1) * 1s, record))
+// If it's set to heartbeats only, it has more of those, and some records are dated far ahead.
+fn draw_feed(
+  edit rng: Rng,
+  records: [Record],
+  disorder: Duration,
+  heartbeats_only: Bool,
+) -> List<Line> {
+  var sent = records.map(record => {
+    misdating = if heartbeats_only and rng.below(4) == 0 { rng.below(60) * 1s } else { 0s }
+    (record.time - misdating + rng.below(disorder.seconds() + 1) * 1s, record)
+  })
+
   rng.shuffle(edit sent)
   sent.sort_by(((sent_at, _)) => sent_at)
 
   var lines = List<Line>()
-  for number, (_, record) in sent {
+  for number, (sent_at, record) in sent {
     lines.push(:record(record))
     if rng.below(3) == 0 { lines.push(:record(sent[rng.below(number + 1)].1)) }
+    if heartbeats_only and rng.below(3) == 0 { lines.push(:heartbeat(sent_at)) }
   }
 
   lines + [:heartbeat(end)]
@@ -62,8 +78,8 @@ type Feeds = [List<Line>; 2]
 
 fn draw_feeds(edit rng: Rng, world: World, disorder: Duration) -> Feeds {
   [
-    draw_feed(edit rng, world.payments, disorder),
-    draw_feed(edit rng, world.confirmations, disorder),
+    draw_feed(edit rng, world.payments, disorder, world.settings.ledger_heartbeats_only),
+    draw_feed(edit rng, world.confirmations, disorder, world.settings.processor_heartbeats_only),
   ]
 }
 
@@ -129,9 +145,9 @@ fn records_in(verdicts: [Verdict]) -> List<Record> {
     + verdicts.flat_map(verdict => verdict.confirmations)
 }
 
-fn check_against_model(seed: Int) -> List<Verdict> {
+fn check_against_model(seed: Int, mode: Mode) -> List<Verdict> {
   var rng = random.new(seed)
-  world = draw_world(edit rng)
+  world = draw_world(edit rng, mode)
   run = stream_world(edit rng, world, world.settings.lateness)
 
   without_rivals = run.verdicts.map(verdict => Verdict { ..verdict, rival: none })
@@ -149,12 +165,13 @@ fn check_against_model(seed: Int) -> List<Verdict> {
 }
 
 test "the verdicts are the model's, however the feeds arrive" (seed: Int) {
-  _ = check_against_model(seed)
+  _ = check_against_model(seed, each(Mode.all))
 }
 
 test "the worlds that are drawn reach every outcome, splits and the fallback" {
   set_time_limit(120s)
-  verdicts = List.filled_by(3_000, seed => seed).flat_map(seed => check_against_model(seed))
+  mode = each(Mode.all)
+  verdicts = List.filled_by(3_000, seed => seed).flat_map(seed => check_against_model(seed, mode))
   for outcome in Outcome.all.filter(outcome => outcome is not :undecided) {
     expect verdicts.count(verdict => verdict.outcome == outcome) >= 20
   }
@@ -166,7 +183,7 @@ test "the worlds that are drawn reach every outcome, splits and the fallback" {
 
 test "even if the feeds are wildly out of order, no record is lost or used twice" (seed: Int) {
   var rng = random.new(seed)
-  world = draw_world(edit rng)
+  world = draw_world(edit rng, each(Mode.all))
   run = stream_world(edit rng, world, 60s)
 
   used = records_in(run.verdicts)
@@ -186,7 +203,7 @@ fn subject_ids(verdicts: [Verdict]) -> List<Text> {
 
 test "each verdict and each pause comes at the very call that the model says" (seed: Int) {
   var rng = random.new(seed)
-  world = draw_world(edit rng)
+  world = draw_world(edit rng, each(Mode.all))
   feeds = draw_feeds(edit rng, world, world.settings.lateness)
   var matcher = Matcher.new(world.settings)
   run = stream(edit rng, edit matcher, feeds)
@@ -216,7 +233,7 @@ test "each verdict and each pause comes at the very call that the model says" (s
 
 test "wherever the host finishes, each record is in one verdict or has a notice" (seed: Int) {
   var rng = random.new(seed)
-  world = draw_world(edit rng)
+  world = draw_world(edit rng, each(Mode.all))
   var feeds = draw_feeds(edit rng, world, each(world.settings.lateness, 60s))
   for edit lines in feeds { lines.truncate(rng.below(lines.size + 1)) }
   var matcher = Matcher.new(world.settings)
@@ -262,7 +279,7 @@ fn restart(edit rng: Rng, settings: Settings, feeds: Feeds, lines_read: [Int; 2]
 
 test "after a restart by the README's recipe, the verdicts are still the model's" (seed: Int) {
   var rng = random.new(seed)
-  world = draw_world(edit rng)
+  world = draw_world(edit rng, each(Mode.all))
   feeds = draw_feeds(edit rng, world, world.settings.lateness)
   lines_read = [rng.below(feeds[0].size + 1), rng.below(feeds[1].size + 1)]
   verdicts = restart(edit rng, world.settings, feeds, lines_read)
