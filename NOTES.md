@@ -16,10 +16,6 @@ The spec is a brief, so each of these is a decision that the owner may want to c
   reference. After that it can.
 - **May the parts of a split settlement be found without a reference?** No. Small amounts add up to
   a larger one by chance too often.
-- **Should one line be enough to move a feed a long way?** It is, unless it's ahead of the host's
-  clock. So a misdated line in a backlog or a replay, such as Lagos time marked as UTC, gets through.
-  The payments that it jumps over are called unconfirmed, and their confirmations are late or
-  orphans. The alternative is to move only on heartbeats, which both feeds would then have to send.
 - **Can an id come again with a new time, or be used for a new record?** It's taken not to. If it
   does, it's a conflict while the first is remembered, which is at least 76 minutes by default, and
   a new record after that. So a confirmation that's resent later with a new time could be in a second
@@ -37,13 +33,15 @@ The spec is a brief, so each of these is a decision that the owner may want to c
 3. The matcher never guesses: equally good candidates are reported as ambiguous.
 4. A payment is called unconfirmed only after the processor's feed has moved past its deadline. A
    stalled feed, or a line dated ahead of the host's clock by more than the tolerance, raises
-   no false alarm.
+   no false alarm. With the processor set to heartbeats only, an alarm takes a heartbeat from it
+   that's more than `Lateness` past the deadline.
 5. No record goes missing: each gets a verdict, or a notice that says why it can't.
 6. The verdicts don't depend on how the feeds are cut into chunks or on which is faster, as long as
    each is no more out of order than the settings allow, and uses no id for two records.
 7. Only the faster feed is asked to pause, and a pause never holds up a verdict.
 8. A verdict is given by the very call that moves the feeds far enough past its record.
-9. Only a heartbeat or a new record moves a feed on.
+9. Only a heartbeat or a new record moves a feed on. A feed that's set to heartbeats only is never
+   moved by a record, whatever its date.
 10. A confirmation that names one payment never settles another that lacks that reference, even if
     it has missed its deadline by as much as `Memory`.
 
@@ -68,3 +66,5 @@ The spec is a brief, so each of these is a decision that the owner may want to c
 - A line that's dated more than the tolerance ahead of the host's clock is refused. No line that
   gets a notice moves its feed on.
 - A pause is only a request, and `PauseAt` isn't a cap: feeds that are level are never paused.
+- With the ledger set to heartbeats only, the processor isn't paused while it has yet to pass the
+  deadline of a payment that it hasn't confirmed by reference. That keeps rule 7.

@@ -51,7 +51,7 @@ pub data Report {
 }
 
 pub data FeedStatus {
-  latest: Moment?,  // The latest time that it has given.
+  latest: Moment?,  // The latest time that it has given, by heartbeat if only those count.
   waiting: Size,    // How many of its records have no verdict yet.
   is_behind: Bool,  // It's more than a window behind the clock, and hasn't been asked to pause.
 }

@@ -16,7 +16,7 @@ pub spec fn Search.intake(self) -> Intake {
 
 // True if nothing has been forgotten that's dated from a window, the memory and so many tolerances
 // before the record. Each step of a search may look one tolerance further back.
-spec fn Search.sees_behind(self, record: Record, tolerances: Int) -> Bool {
+pub spec fn Search.sees_behind(self, record: Record, tolerances: Int) -> Bool {
   first = record.time.micros()
     - @settings.window.micros()
     - @settings.memory.micros()
@@ -156,7 +156,7 @@ fn Search.rival_by_likeness(self, payment: Record, confirmation: Record) -> Text
     })?.id
 }
 
-fn Search.has_own_confirmation(self, payment: Record) -> Bool {
+pub fn Search.has_own_confirmation(self, payment: Record) -> Bool {
   proved require @sees_behind(payment, 1)
   claim result == @intake().has_own_confirmation(payment)
 

@@ -14,13 +14,16 @@ pub type Desk {
   pub readonly confirmations: Book = Book.new(),
   ledger_latest: Moment = long_ago,
   processor_latest: Moment = long_ago,
-  before_deadline: Heap<(Moment, Text)> = Heap(),  // Each such payment's time and id.
+  // The time and id of each payment that has yet to be looked at for an alarm.
+  before_deadline: Heap<(Moment, Text)> = Heap(),
 }
   claim every payment in @payments.taken { payment.fee == 0 }
 
-  // A feed has got as far as each of its records.
-  claim every payment in @payments.taken { payment.time <= @ledger_latest }
-  claim every confirmation in @confirmations.taken { confirmation.time <= @processor_latest }
+  // A feed has got as far as each of its records, unless only heartbeats move it.
+  claim @settings.ledger_heartbeats_only
+    or every payment in @payments.taken { payment.time <= @ledger_latest }
+  claim @settings.processor_heartbeats_only
+    or every confirmation in @confirmations.taken { confirmation.time <= @processor_latest }
 
   // A book is only closed to the times whose verdicts are due.
   claim @payments.closed_before == long_ago or @is_payment_due(@payments.closed_before - 1us)
@@ -30,7 +33,7 @@ pub type Desk {
   // Nothing is forgotten while it could still bear on a payment that's waiting, or is yet to come.
   claim @payments.remembers_from(@horizon()) and @confirmations.remembers_from(@horizon())
 
-  claim every payment in @payments.taken { @is_queued(payment) or @is_past_deadline(payment.time) }
+  claim every payment in @payments.taken { @is_queued(payment) or not @awaits_processor(payment) }
   claim is_heap(@before_deadline.items(), is_earlier)
   claim every item in @before_deadline.items() {
     item.0 >= @payments.closed_before
@@ -52,7 +55,7 @@ pub fn Desk.new(settings: Settings) -> Desk {
   Desk { settings }
 }
 
-// The latest time that the feed has given.
+// The latest time of any line that may move the feed.
 pub fn Desk.latest(self, feed: Feed) -> Moment {
   match feed {
     :ledger => @ledger_latest
@@ -81,7 +84,22 @@ pub fn Desk.feed_to_pause(self) -> Feed? {
 
   faster: Feed = if @ledger_latest > @processor_latest { :ledger } else { :processor }
   is_far_ahead = @progress(faster) - @settings.confirmation_wait() > @latest(faster.other())
-  if is_far_ahead and @waiting_count(faster) >= @settings.pause_at { faster } else { none }
+  if not is_far_ahead or @waiting_count(faster) < @settings.pause_at { return none }
+
+  // A ledger that's set to heartbeats only may have sent payments far beyond its latest time, and
+  // their alarms wait for the processor alone.
+  holds_up_alarm = faster is :processor
+    and @before_deadline.unordered().any(((_, id)) => @may_need_alarm_later(@payments.record(id)))
+  if holds_up_alarm { none } else { faster }
+}
+
+// A look-alike doesn't rule an alarm out, since a reference may yet tie it to another payment.
+fn Desk.may_need_alarm_later(self, payment: Record) -> Bool {
+  proved require payment.time >= @payments.closed_before
+  claim result == @awaits_processor(payment)
+
+  payment.time >= @progress(:processor) - @settings.window
+    and not @search().has_own_confirmation(payment)
 }
 
 pub type Receipt = accepted | repeat | conflict(Record) | late | in_the_future
@@ -126,6 +144,7 @@ pub fn Desk.receive(edit self, feed: Feed, line: Line, now: Moment) -> Receipt {
     }
 
     if feed is :ledger { @before_deadline.push((record.time, record.id), is_earlier) }
+    if @settings.is_heartbeats_only(feed) { return :accepted }
   }
 
   edit latest = if feed is :ledger { @ledger_latest } else { @processor_latest }
@@ -268,8 +287,9 @@ fn Desk.next_unconfirmed(edit self) -> Verdict? {
     @has_released(old self, []) and @has_checked_deadlines()
   }
 
-  overdue = @progress(:processor) - @settings.window
-  while @before_deadline.peek() is some((_, id)) and @payments.record(id).time < overdue {
+  // A confirmed payment leaves the front early, so that `feed_to_pause` needn't look past it.
+  while @before_deadline.peek() is some((_, id))
+      and not @may_need_alarm_later(@payments.record(id)) {
     invariant @has_same_times(old self)
       and @has_same_books(old self)
       and @has_released(old self, [])
@@ -400,11 +420,19 @@ pub spec fn Desk.has_checked_queue(self, before: Desk) -> Bool {
   }
 }
 
-// True if the feed is far ahead of the other, and its records are piling up.
+// True if the feed is far ahead of the other, its records are piling up, and no alarm waits for it.
 pub spec fn Desk.should_pause(self, feed: Feed) -> Bool {
   book = @book(feed)
   @is_past(feed, @latest(feed.other()), 3)
     and book.taken.size - book.released.size >= @settings.pause_at
+    and not (feed is :processor
+      and @settings.ledger_heartbeats_only
+      and any payment in @payments.taken { @awaits_processor(payment) })
+}
+
+// True if the processor has neither confirmed the payment by reference, nor passed its deadline.
+spec fn Desk.awaits_processor(self, payment: Record) -> Bool {
+  not @is_past_deadline(payment.time) and not @intake().has_own_confirmation(payment)
 }
 
 pub spec fn Desk.book(self, feed: Feed) -> Book {

@@ -1,5 +1,7 @@
 // The matcher's settings, and the times that follow from them.
 
+import ./record { Feed }
+
 pub type Span = Duration where it >= 0s
 
 pub data Settings {
@@ -19,6 +21,10 @@ pub data Settings {
   // With one of these on, only a heartbeat moves that feed, so a misdated record can't.
   ledger_heartbeats_only: Bool = false,
   processor_heartbeats_only: Bool = false,
+}
+
+pub fn Settings.is_heartbeats_only(self, feed: Feed) -> Bool {
+  if feed is :ledger { @ledger_heartbeats_only } else { @processor_heartbeats_only }
 }
 
 // How long after a payment its look-alike may be dated. That's never past the deadline.

@@ -96,6 +96,17 @@ test "such a feed is paused by the time of its heartbeats" {
   expect send(edit matcher, :processor, heartbeat(at("09:08:31"))) == ["pause processor"]
 }
 
+test "the processor isn't paused while an alarm waits for it, however old the ledger's heartbeat" {
+  var matcher = Matcher.new(Settings { ledger_heartbeats_only: true, pause_at: 1 })
+  expect send(edit matcher, :ledger, heartbeat(at("09:00:00"))) == []
+  expect send(edit matcher, :processor, record("c1", "R1", at("09:20:05"))) == ["pause processor"]
+  expect send(edit matcher, :ledger, record("p1", "R1", at("09:20:00"))) == ["pause processor"]
+  expect send(edit matcher, :ledger, record("p2", "R2", at("09:21:00"))) == []
+  expect send(edit matcher, :processor, heartbeat(at("09:26:30"))) == []
+  expect send(edit matcher, :processor, heartbeat(at("09:26:31")))
+    == ["unconfirmed p2", "pause processor"]
+}
+
 test "such a feed's records are taken in, dropped or given notices like any other's" {
   var matcher =
     Matcher.new(Settings { ledger_heartbeats_only: true, processor_heartbeats_only: true })

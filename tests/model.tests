@@ -133,6 +133,15 @@ pub fn Progress.feed_to_pause(self, to_come: [Verdict]) -> Feed? {
   )
 
   if @ledger - @processor > lead and payments >= settings.pause_at { return :ledger }
+
+  // A pause never holds up an alarm.
+  for payment in @world.payments {
+    is_confirmed = @world.confirmations.any(other => @world.shares_reference(payment, other))
+    if settings.ledger_heartbeats_only and not is_confirmed and not @past_deadline().has(payment) {
+      return none
+    }
+  }
+
   if @processor - @ledger > lead and confirmations >= settings.pause_at { return :processor }
   none
 }
