@@ -35,6 +35,11 @@ type Settings struct {
 	PauseAt      int           // A feed that's far ahead is paused with this many records waiting.
 	MaxLineBytes int           // A longer line is skipped, with a notice.
 
+	// With one of these on, only a heartbeat moves that feed, so a misdated record can't. The feed
+	// then needs heartbeats even while it's busy.
+	LedgerHeartbeatsOnly    bool
+	ProcessorHeartbeatsOnly bool
+
 	// Now is only used to refuse lines from the future, and for Status. If it's nil, time.Now is used.
 	Now func() time.Time
 }
@@ -49,6 +54,9 @@ func DefaultSettings() Settings {
 		Memory:       goDuration(defaults.memory),
 		PauseAt:      int(defaults.pause_at),
 		MaxLineBytes: int(defaults.max_line_bytes),
+
+		LedgerHeartbeatsOnly:    bool(defaults.ledger_heartbeats_only),
+		ProcessorHeartbeatsOnly: bool(defaults.processor_heartbeats_only),
 	}
 }
 
@@ -84,6 +92,9 @@ func New(settings Settings) (*Matcher, error) {
 		memory:         cDuration(settings.Memory),
 		pause_at:       C.int64_t(settings.PauseAt),
 		max_line_bytes: C.int64_t(settings.MaxLineBytes),
+
+		ledger_heartbeats_only:    C.bool(settings.LedgerHeartbeatsOnly),
+		processor_heartbeats_only: C.bool(settings.ProcessorHeartbeatsOnly),
 	}
 	err := m.call(func() C.matcher_TryStatus {
 		return C.matcher_try_Matcher_new(m.heap, &converted, m.handle)
@@ -109,7 +120,7 @@ func (m *Matcher) Push(feed Feed, chunk []byte) (Report, error) {
 	})
 }
 
-// Heartbeat says that a quiet feed has got as far as the given time. Only call it when everything
+// Heartbeat says that a feed has got as far as the given time. Only call it when everything
 // up to then has been pushed: to call it for a stalled feed is to ask for false alarms.
 func (m *Matcher) Heartbeat(feed Feed, at time.Time) (Report, error) {
 	which, feedErr := cFeed(feed)

@@ -105,6 +105,24 @@ func TestTheFasterFeedIsAskedToPause(t *testing.T) {
 	expect(t, push(m, Ledger, line("p", "A", "", 1, 0, 0)).Pause, "")
 }
 
+func TestHeartbeatsOnlyAffectsJustItsOwnFeed(t *testing.T) {
+	ledgerOnly, processorOnly := DefaultSettings(), DefaultSettings()
+	ledgerOnly.LedgerHeartbeatsOnly = true
+	processorOnly.ProcessorHeartbeatsOnly = true
+	for only, settings := range map[Feed]Settings{"": DefaultSettings(), Ledger: ledgerOnly, Processor: processorOnly} {
+		m := open(t, settings)
+		for _, feed := range feeds {
+			must(m.Heartbeat(feed, at(0)))
+			push(m, feed, line("a", "A", "", 1, 0, 3600))
+			want := at(3600)
+			if feed == only {
+				want = at(0)
+			}
+			expect(t, must(m.Status(feed)).Latest, want)
+		}
+	}
+}
+
 func TestReconnectingAndFinishing(t *testing.T) {
 	m := open(t, DefaultSettings())
 	payment := line("p", "A", "", 1000, 0, 0)

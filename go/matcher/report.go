@@ -74,7 +74,7 @@ type Report struct {
 
 // A FeedStatus says how far one feed has got.
 type FeedStatus struct {
-	Latest  time.Time // The latest time that it has given, or zero.
+	Latest  time.Time // The latest time that it has given (by heartbeat, if only those count), or zero.
 	Waiting int       // How many of its records have no verdict yet.
 	Behind  bool      // It's more than a Window behind the clock, and hasn't been asked to pause.
 }

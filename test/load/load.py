@@ -10,7 +10,7 @@ import sys
 import tempfile
 import time
 
-START = datetime.datetime(2025, 3, 3, tzinfo=datetime.timezone.utc)
+START = datetime.datetime(2025, 3, 3, 9, tzinfo=datetime.timezone.utc)
 
 
 def stamp(ms):
@@ -20,6 +20,10 @@ def stamp(ms):
 def line(id, ms, amount, reference="", terminal="", fee=0):
     return (f'{{"id":"{id}","reference":"{reference}","terminal":"{terminal}",'
             f'"amount":{amount},"fee":{fee},"time":"{stamp(ms)}"}}\n')
+
+
+def heartbeat(ms):
+    return json.dumps({"heartbeat": stamp(ms)}) + "\n"
 
 
 def busy_hours(n, ms):
@@ -51,7 +55,18 @@ def fixed_price_with_gaps(n, ms):
     return line(f"p{n}", ms, 500, f"R{n}", "WEB"), line(f"c{n}", ms, 500, reference, "WEB")
 
 
-def check(records, count, per_second, expected):
+def one_misdated(n, ms):
+    """One confirmation is dated an hour ahead, and the processor sends a heartbeat each minute."""
+    confirmation = line(f"c{n}", ms + (3_605_000 if n == 1_000 else 5_000), 5_000, f"R{n}")
+    return line(f"p{n}", ms, 5_000, f"R{n}"), confirmation + ("" if ms % 60_000 else heartbeat(ms))
+
+
+def summary(verdict):
+    payments = [verdict["payment"]] if "payment" in verdict else []
+    return " ".join([verdict["outcome"]] + [record["id"] for record in payments + verdict.get("confirmations", [])])
+
+
+def check(records, count, per_second, expected, flags=(), quiet_seconds=600, key=lambda verdict: verdict["outcome"]):
     with tempfile.NamedTemporaryFile("w") as ledger, tempfile.NamedTemporaryFile("w") as processor, \
             tempfile.TemporaryFile("w+") as output:
         for n in range(count):
@@ -59,14 +74,14 @@ def check(records, count, per_second, expected):
             ledger.write(payment)
             processor.write(confirmations)
         for feed in ledger, processor:
-            feed.write(json.dumps({"heartbeat": stamp((count // per_second + 600) * 1000)}) + "\n")
+            feed.write(heartbeat((count // per_second + quiet_seconds) * 1000))
             feed.flush()
 
         began = time.monotonic()
-        subprocess.run([sys.argv[1], ledger.name, processor.name], stdout=output, check=True)
+        subprocess.run([sys.argv[1], *flags, ledger.name, processor.name], stdout=output, check=True)
         print(f"{records.__name__}: {count} payments in {time.monotonic() - began:.1f} s", flush=True)
         output.seek(0)
-        outcomes = collections.Counter(json.loads(text)["outcome"] for text in output)
+        outcomes = collections.Counter(key(json.loads(text)) for text in output)
         assert outcomes == expected, outcomes
 
 
@@ -74,3 +89,10 @@ check(busy_hours, 500_000, 50, {"matched": 495_000, "unconfirmed": 5_000})
 check(placeholder_reference, 15_000, 50, {"ambiguous": 15_000})
 check(fixed_price, 15_000, 50, {"ambiguous": 15_000})
 check(fixed_price_with_gaps, 20_000, 50, {"matched": 18_000, "ambiguous": 2_000})
+
+verdicts = [f"matched p{n} c{n}" for n in range(7_200) if n != 1_000] + ["unconfirmed p1000", "orphan c1000"]
+check(one_misdated, 7_200, 1, collections.Counter(verdicts), ["-processor-heartbeats-only"],
+      quiet_seconds=1_800, key=summary)
+
+# The ledger's only heartbeat comes last, so the processor is far ahead of it throughout.
+check(busy_hours, 100_000, 50, {"matched": 99_000, "unconfirmed": 1_000}, ["-ledger-heartbeats-only"])

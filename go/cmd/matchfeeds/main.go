@@ -15,21 +15,38 @@ import (
 )
 
 func main() {
-	if len(os.Args) != 3 {
-		fmt.Fprintln(os.Stderr, "usage: matchfeeds LEDGER PROCESSOR")
+	settings, paths := parseArgs(os.Args[1:])
+	if len(paths) != 2 {
+		fmt.Fprintln(os.Stderr, "usage: matchfeeds [-ledger-heartbeats-only] [-processor-heartbeats-only] LEDGER PROCESSOR")
 		os.Exit(2)
 	}
-	if err := matchFiles(os.Args[1], os.Args[2], time.Tick(time.Minute), os.Stdout); err != nil {
+	if err := matchFiles(settings, paths[0], paths[1], time.Tick(time.Minute), os.Stdout); err != nil {
 		fmt.Fprintln(os.Stderr, "matchfeeds:", err)
 		os.Exit(1)
 	}
 }
 
-func matchFiles(ledgerPath, processorPath string, checks <-chan time.Time, output io.Writer) error {
+// parseArgs takes the flags off the front. The rest are paths, even if they begin with a dash.
+func parseArgs(args []string) (matcher.Settings, []string) {
+	settings := matcher.DefaultSettings()
+	for i, arg := range args {
+		switch arg {
+		case "-ledger-heartbeats-only":
+			settings.LedgerHeartbeatsOnly = true
+		case "-processor-heartbeats-only":
+			settings.ProcessorHeartbeatsOnly = true
+		default:
+			return settings, args[i:]
+		}
+	}
+	return settings, nil
+}
+
+func matchFiles(settings matcher.Settings, ledgerPath, processorPath string, checks <-chan time.Time, output io.Writer) error {
 	ledger, processor := openLater(ledgerPath), openLater(processorPath)
 	defer ledger.Close()
 	defer processor.Close()
-	return run(matcher.DefaultSettings(), ledger, processor, checks, output)
+	return run(settings, ledger, processor, checks, output)
 }
 
 // openLater returns at once, since opening a named pipe waits for its writer. Until that comes, it's

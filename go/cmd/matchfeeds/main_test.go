@@ -197,7 +197,9 @@ func TestTheProcessorMayConnectFirst(t *testing.T) {
 		os.WriteFile(paths[matcher.Processor], nil, 0)
 		os.WriteFile(paths[matcher.Ledger], nil, 0)
 	}()
-	within(t, func() error { return matchFiles(paths[matcher.Ledger], paths[matcher.Processor], nil, io.Discard) })
+	within(t, func() error {
+		return matchFiles(matcher.DefaultSettings(), paths[matcher.Ledger], paths[matcher.Processor], nil, io.Discard)
+	})
 }
 
 func TestAFeedThatHasNotConnectedIsReported(t *testing.T) {
@@ -211,7 +213,9 @@ func TestAFeedThatHasNotConnectedIsReported(t *testing.T) {
 				os.WriteFile(paths[feed], nil, 0)
 			}
 		}()
-		within(t, func() error { return matchFiles(paths[ledger], paths[processor], checks, &output) })
+		within(t, func() error {
+			return matchFiles(matcher.DefaultSettings(), paths[ledger], paths[processor], checks, &output)
+		})
 
 		// Neither feed ever sends a line, so both are behind at both checks.
 		for _, feed := range order {
@@ -222,8 +226,25 @@ func TestAFeedThatHasNotConnectedIsReported(t *testing.T) {
 	}
 }
 
+func TestTheFlagsComeBeforeThePaths(t *testing.T) {
+	for args, want := range map[string]string{
+		"a b":                            "false false [a b]",
+		"-a b":                           "false false [-a b]",
+		"-ledger-heartbeats-only a b":    "true false [a b]",
+		"-processor-heartbeats-only a b": "false true [a b]",
+		"-processor-heartbeats-only -ledger-heartbeats-only a b": "true true [a b]",
+		"-ledger-heartbeats-only":                                "true false []",
+		"a b -ledger-heartbeats-only":                            "false false [a b -ledger-heartbeats-only]",
+	} {
+		settings, paths := parseArgs(strings.Fields(args))
+		if got := fmt.Sprint(settings.LedgerHeartbeatsOnly, settings.ProcessorHeartbeatsOnly, paths); got != want {
+			t.Errorf("%s gave %s, want %s", args, got, want)
+		}
+	}
+}
+
 func TestAMissingFileIsAnError(t *testing.T) {
-	err := matchFiles("../../../demo/ledger.jsonl", t.TempDir()+"/missing", nil, io.Discard)
+	err := matchFiles(matcher.DefaultSettings(), "../../../demo/ledger.jsonl", t.TempDir()+"/missing", nil, io.Discard)
 	if !errors.Is(err, os.ErrNotExist) {
 		t.Errorf("got %v", err)
 	}
