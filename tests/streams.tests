@@ -253,8 +253,15 @@ test "wherever the host finishes, each record is in one verdict or has a notice"
 }
 
 // Stops a matcher after so many lines of each feed, and follows README.md's recipe for a restart.
-// Returns the verdicts that the host keeps from both matchers.
-fn restart(edit rng: Rng, settings: Settings, feeds: Feeds, lines_read: [Int; 2]) -> List<Verdict> {
+// Returns the verdicts that the host keeps from both matchers. Heartbeats that came by a call may
+// be missing from the replay, and then the host makes its next call when it has caught up.
+fn restart(
+  edit rng: Rng,
+  settings: Settings,
+  feeds: Feeds,
+  lines_read: [Int; 2],
+  loses_heartbeats: Bool = false,
+) -> List<Verdict> {
   var first = Matcher.new(settings)
   read: Feeds = [feeds[0][..lines_read[0]], feeds[1][..lines_read[1]]]
   had = stream(edit rng, edit first, read).verdicts
@@ -268,7 +275,13 @@ fn restart(edit rng: Rng, settings: Settings, feeds: Feeds, lines_read: [Int; 2]
 
   start = point - settings.window - settings.memory - settings.tolerance * 3
   var replay = copy feeds, second = Matcher.new(settings)
-  for edit lines in replay {
+  for feed in Feed.all {
+    edit lines = replay[Int(feed)]
+    if loses_heartbeats {
+      unread = lines.split_off(lines_read[Int(feed)])
+      lines = lines.filter(line => line is :record(_)) + unread + [:heartbeat(end)]
+    }
+
     lines.remove_range(0, lines.find_where(line => line.time() >= start) else lines.size)
   }
 
@@ -282,7 +295,8 @@ test "after a restart by the README's recipe, the verdicts are still the model's
   world = draw_world(edit rng, each(Mode.all))
   feeds = draw_feeds(edit rng, world, world.settings.lateness)
   lines_read = [rng.below(feeds[0].size + 1), rng.below(feeds[1].size + 1)]
-  verdicts = restart(edit rng, world.settings, feeds, lines_read)
+  verdicts =
+    restart(edit rng, world.settings, feeds, lines_read, loses_heartbeats: each(false, true))
 
   without_rivals = verdicts.map(verdict => Verdict { ..verdict, rival: none })
   expect without_rivals.sorted_by(summary) == world.verdicts().sorted_by(summary)
@@ -320,4 +334,25 @@ test "after a restart, a late confirmation still doesn't settle someone else's p
   ]
   expect restart(edit rng, Settings {}, feeds, [2, 1]).map(summary)
     == ["unconfirmed p", "unconfirmed q", "orphan c"]
+}
+
+test "a replay that begins at a misdated record raises no false alarm, with heartbeats only" {
+  var rng = random.new(0)
+  feeds: Feeds = [
+    [
+      :record(sample("p", -7_000, reference: "A")),
+      :record(sample("q", -4_000, reference: "B")),
+      :heartbeat(end),
+    ],
+    [
+      :record(sample("c", -3_400, reference: "A")),
+      :heartbeat(at(-4_000)),
+      :record(sample("d", -3_995, reference: "B")),
+      :heartbeat(end),
+    ],
+  ]
+  settings = Settings { processor_heartbeats_only: true }
+  expect restart(edit rng, settings, feeds, [2, 2], loses_heartbeats: each(false, true))
+      .map(summary)
+    == ["unconfirmed p", "matched q d", "orphan c"]
 }
