@@ -44,6 +44,33 @@ test "each line that's set aside gets a notice, and the lines after it still cou
   expect matcher.push(:processor, line("c", 1), now).problems() == [:late]
 }
 
+test "two identical malformed lines in one chunk get two notices" {
+  var matcher = Matcher.new(Settings {})
+  expect matcher.push(:ledger, "x\nx\n", now).problems() == [:malformed, :malformed]
+}
+
+test "however bad lines are mixed and repeated in a chunk, each has its own notice" (
+  picks: List<u8>,
+) {
+  feed = each(Feed.all)
+  var matcher = Matcher.new(Settings { max_line_bytes: 100 })
+  for either in Feed.all { _ = matcher.push(either, line("a", 1_000), now) }
+
+  kinds: List<(Text, Problem?)> = [
+    ("x\n", :malformed),
+    ("x".repeat(101) + "\n", :too_long),
+    (line("far", 99_000), :in_the_future),
+    (heartbeat_line(99_000), :in_the_future),
+    (line("a", 1_000, 7), :conflict),
+    (line("old", 0), :late),
+    (line("b", 1_000), none),
+    ("\n", none),
+  ]
+  lines = picks.map(pick => kinds[Int(pick) % kinds.size])
+  chunk = lines.map(((text, _)) => text).join("")
+  expect matcher.push(feed, chunk, now).problems() == lines.filter_map(((_, problem)) => problem)
+}
+
 test "a line that's refused or repeated doesn't move its feed, however late it's dated" {
   feed = each(Feed.all)
   var matcher = Matcher.new(Settings { max_line_bytes: 100 })
