@@ -44,6 +44,7 @@ The spec is a brief, so each of these is a decision that the owner may want to c
    moved by a record, whatever its date.
 10. A confirmation that names one payment never settles another that lacks that reference, even if
     it has missed its deadline by as much as `Memory`.
+11. Each line that's set aside gets exactly one notice, even beside an identical line.
 
 ## Other rules
 - A blank reference or terminal counts as a missing one. Otherwise labels are compared exactly.

@@ -82,7 +82,7 @@ export fn Matcher.push(edit self, feed: Feed, chunk: [u8], now: Moment) -> Repor
     is_deserved(@desk, notice, now) and is_about(notice, feed, lines)
   }
 
-  claim has_a_notice_for_each_long_line(lines, result.notices)
+  claim has_one_notice_each(lines, result.notices)
 
   // With the processor set to heartbeats only, no record's date brings an alarm forward.
   claim every verdict in result.verdicts {
@@ -239,10 +239,21 @@ fn receive_pieces(edit desk: Desk, feed: Feed, pieces: [Piece], now: Moment) -> 
     is_deserved(desk, notice, now) and is_about(notice, feed, pieces)
   }
 
-  claim has_a_notice_for_each_long_line(pieces, result)
+  claim has_one_notice_each(pieces, result)
 
   var notices = List<Notice>()
-  for piece in pieces {
+  for at, piece in pieces {
+    // Nothing is forgotten during a chunk, so a line that comes again fares as it did before.
+    invariant every other: Piece {
+      count = notices.count(notice => notice.is_for(other))
+      copies = pieces[..at].count_of(other)
+      if count > 0 {
+        count == copies and would_be_set_aside(desk, feed, other, now)
+      } else {
+        copies == 0 or would_pass(desk, feed, other, now)
+      }
+    }
+
     if receive_piece(edit desk, feed, piece, now) is some(notice) { notices.push(notice) }
   }
 
@@ -261,6 +272,13 @@ fn receive_piece(edit desk: Desk, feed: Feed, piece: Piece, now: Moment) -> Noti
       and desk.has_same_intake(old desk)
   } else {
     is_used(desk, feed, piece)
+  }
+
+  claim desk.book(feed).answers_as((old desk).book(feed))
+  claim if result is none {
+    would_pass(desk, feed, piece, now)
+  } else {
+    would_be_set_aside(desk, feed, piece, now)
   }
 
   :line(bytes) = piece else {
@@ -334,9 +352,24 @@ spec fn is_accounted_for(desk: Desk, feed: Feed, piece: Piece, notices: [Notice]
   is_used(desk, feed, piece) or any notice in notices { notice.is_for(piece) }
 }
 
-// These notices don't hold their lines, so only a count shows that none stands for several.
-spec fn has_a_notice_for_each_long_line(pieces: [Piece], notices: [Notice]) -> Bool {
-  notices.count(notice => notice.problem is :too_long) == pieces.count(piece => piece is :too_long)
+// True if a line that has a notice has one for each time that it came, so none stands for several.
+spec fn has_one_notice_each(pieces: [Piece], notices: [Notice]) -> Bool {
+  every piece in pieces {
+    count = notices.count(notice => notice.is_for(piece))
+    count == 0 or count == pieces.count_of(piece)
+  }
+}
+
+spec fn would_pass(desk: Desk, feed: Feed, piece: Piece, now: Moment) -> Bool {
+  piece is :line(bytes)
+    and (bytes.trim().is_empty()
+      or (line_in(feed, bytes) is some(line) and desk.lets_pass(feed, line, now)))
+}
+
+spec fn would_be_set_aside(desk: Desk, feed: Feed, piece: Piece, now: Moment) -> Bool {
+  :line(bytes) = piece else return true
+  not bytes.trim().is_empty()
+    and if line_in(feed, bytes) is some(line) { desk.refuses(feed, line, now) } else { true }
 }
 
 spec fn is_used(desk: Desk, feed: Feed, piece: Piece) -> Bool {

@@ -93,6 +93,19 @@ pub spec fn Book.holds(self, record: Record) -> Bool {
   @entries.get(record.id) is some(entry) and entry.record == record
 }
 
+// True if the record would be a conflict, or late.
+pub spec fn Book.refuses(self, record: Record) -> Bool {
+  if @held(record.id) is some(first) { first != record } else { record.time < @closed_before }
+}
+
+// True if it still holds each record that it held `before`, and refuses each that it refused.
+pub spec fn Book.answers_as(self, before: Book) -> Bool {
+  every record: Record {
+    (@holds(record) or not before.holds(record))
+      and (@refuses(record) or not before.refuses(record))
+  }
+}
+
 // True if no record that's dated before `time` is still waiting.
 pub spec fn Book.has_released_before(self, time: Moment) -> Bool {
   every record in @taken { @released.has(record) or record.time >= time }
@@ -133,6 +146,9 @@ pub fn Book.admit(edit self, record: Record) -> Admission {
     :conflict(first) => @taken.has(first) and first.id == record.id and first != record
     :late => record.time < @closed_before
   }
+
+  claim if result is :added | :repeat { @holds(record) } else { @refuses(record) }
+  claim @answers_as(old self)
 
   if @entries.get(record.id) is some(known) {
     return if known.record == record { :repeat } else { :conflict(known.record) }

@@ -132,6 +132,13 @@ pub fn Desk.receive(edit self, feed: Feed, line: Line, now: Moment) -> Receipt {
     :in_the_future => @is_in_the_future(line, now)
   }
 
+  claim @book(feed).answers_as((old self).book(feed))
+  claim if result is :accepted | :repeat {
+    @lets_pass(feed, line, now)
+  } else {
+    @refuses(feed, line, now)
+  }
+
   if line.time() > now + @settings.tolerance { return :in_the_future }
 
   if line is :record(record) {
@@ -345,6 +352,16 @@ pub spec fn Desk.is_moved_by(self, feed: Feed, line: Line) -> Bool {
 pub spec fn Desk.has_taken(self, feed: Feed, line: Line) -> Bool {
   (@latest(feed) >= line.time() or not @is_moved_by(feed, line))
     and if line is :record(record) { @book(feed).taken.has(record) } else { true }
+}
+
+// True if the line would change no book, and get no notice.
+pub spec fn Desk.lets_pass(self, feed: Feed, line: Line, now: Moment) -> Bool {
+  not @is_in_the_future(line, now)
+    and if line is :record(record) { @book(feed).holds(record) } else { true }
+}
+
+pub spec fn Desk.refuses(self, feed: Feed, line: Line, now: Moment) -> Bool {
+  @is_in_the_future(line, now) or (line is :record(record) and @book(feed).refuses(record))
 }
 
 pub spec fn Desk.is_conflict(self, feed: Feed, line: Line) -> Bool {
