@@ -1,31 +1,11 @@
 # Notes
 
 ## Open questions about the spec
-The spec is a brief, so each of these is a decision that the owner may want to change.
-
-- **What do the feeds look like?** It gives no format. Both are read as JSON Lines, with amounts in
-  whole kobo. Every line of the processor's feed is taken as money that was settled: there's no
-  status or currency, and a negative amount, such as a refund, is refused.
-- **How long is a payment's deadline?** It only says "within minutes". The default is five.
-- **Is the nearer of two candidates the better one?** No. The two sides have different clocks, so
-  all that are within the tolerance are equally good, and the payment is ambiguous.
-- **May the fallback pair two records whose references differ?** No. That could hide a missing
-  confirmation behind someone else's. A garbled reference gives an unconfirmed payment and an orphan.
-- **How long does a confirmation belong to the payment that it names?** Until `Memory` after the
-  deadline, since payments are then forgotten. Until then it can't settle a look-alike that has no
-  reference. After that it can.
-- **May the parts of a split settlement be found without a reference?** No. Small amounts add up to
-  a larger one by chance too often.
-- **Can an id come again with a new time, or be used for a new record?** It's taken not to. If it
-  does, it's a conflict while the first is remembered, which is at least 76 minutes by default, and
-  a new record after that. So a confirmation that's resent later with a new time could be in a second
-  match, and which of the two happens can depend on the chunks. The alternative is to keep every id
-  for good, in memory that never stops growing.
-- **How many payments may share a reference, or a terminal and a price?** It gives no sizes. Such
-  records are compared in pairs, so the matcher falls behind at a little over 200 of them a second.
-  The alternative is a second set of indexes, which every record would pay for.
-- **Does anything have to survive a restart?** It doesn't say so, and nothing is saved. The rules
-  below hold for the life of one matcher.
+- **With the ledger set to heartbeats only, should the processor be paused while an alarm may wait
+  for it?** It isn't, since rule 7 forbids that. However far it is past the ledger's `Latest`, it's
+  read until it has passed the deadline of each payment that it hasn't confirmed by reference. So a
+  payment that's dated an hour ahead can put off its pause for an hour of its feed. The alternative
+  is to go by `Latest` alone, which saves memory, but holds alarms up until the ledger's heartbeat.
 
 ## Rules that must always hold
 1. No record is used in two matches, however often a feed repeats it.
@@ -67,5 +47,19 @@ The spec is a brief, so each of these is a decision that the owner may want to c
 - A line that's dated more than the tolerance ahead of the host's clock is refused. No line that
   gets a notice moves its feed on.
 - A pause is only a request, and `PauseAt` isn't a cap: feeds that are level are never paused.
-- With the ledger set to heartbeats only, the processor isn't paused while it has yet to pass the
-  deadline of a payment that it hasn't confirmed by reference. That keeps rule 7.
+
+### Decided by the owner
+- Both feeds are JSON Lines, with amounts in whole kobo. Every record of the processor's is money
+  that was settled: there's no status or currency, and a negative amount, such as a refund, is
+  refused.
+- A payment's deadline is five minutes after it, by default.
+- The nearer of two candidates isn't the better one: all within the tolerance are equally good.
+- The fallback never pairs two records whose references differ, so a garbled reference gives an
+  unconfirmed payment and an orphan.
+- A confirmation stays tied to the payment that it names until `Memory` after the deadline, and no
+  longer.
+- The parts of a split settlement are only found by reference.
+- An id is unique in its feed, and isn't remembered for good, so rule 6 keeps its exception. One that
+  comes again with other contents is a conflict while the first is remembered, and new after that.
+- Crowded windows may be as slow as README.md says.
+- Nothing is saved for a restart. The rules hold for the life of one matcher.
