@@ -1,42 +1,52 @@
 # Notes
 
 ## Open questions about the spec
-- **With the ledger set to heartbeats only, should the processor be paused while an alarm may wait
-  for it?** It isn't, since rule 7 forbids that. However far it is past the ledger's `Latest`, it's
-  read until it has passed the deadline of each payment that it hasn't confirmed by reference. So a
-  payment that's dated an hour ahead can put off its pause for an hour of its feed. The alternative
-  is to go by `Latest` alone, which saves memory, but holds alarms up until the ledger's heartbeat.
+None.
 
 ## Rules that must always hold
-1. No record is used in two matches, however often a feed repeats it.
-2. In a match, what was settled plus the stated fees is exactly what was paid.
+1. No record is used in two matches, however often a feed repeats it. A follow-up brings one
+   payment's standing up to date, and isn't a second verdict or match.
+2. In a match, what was settled plus the stated fees is exactly what was paid. So a follow-up says
+   `matched` only if what the payment holds comes to exactly that.
 3. The matcher never guesses: equally good candidates are reported as ambiguous.
 4. A payment is called unconfirmed only after the processor's feed has moved past its deadline. A
    stalled feed, or a line dated ahead of the host's clock by more than the tolerance, raises
    no false alarm. With the processor set to heartbeats only, an alarm takes a heartbeat from it
    that's more than `Lateness` past the deadline.
-5. No record goes missing: each gets a verdict, or a notice that says why it can't.
-6. The verdicts don't depend on how the feeds are cut into chunks or on which is faster, as long as
-   each is no more out of order than the settings allow, and uses no id for two records.
-7. Only the faster feed is asked to pause, and a pause never holds up a verdict.
-8. A verdict is given by the very call that moves the feeds far enough past its record.
+5. No record goes missing. Each that's taken in gets one verdict or causes one follow-up, never both,
+   and any other gets a notice that says why.
+6. The verdicts and follow-ups don't depend on how the feeds are cut into chunks, on repeats or on
+   which is faster, as long as each is no more out of order than the settings allow, and uses no id
+   for two records.
+7. Only the faster feed is asked to pause, and a pause never holds up a verdict or a follow-up.
+8. A verdict is given by the very call that moves the feeds far enough past its record. A follow-up
+   is given by the call in which its cause would have become an orphan.
 9. Only a heartbeat or a new record moves a feed on. A feed that's set to heartbeats only is never
    moved by a record, whatever its date.
 10. A confirmation that names one payment never settles another that lacks that reference, even if
     it has missed its deadline by as much as `Memory`.
 11. Each line that's set aside gets exactly one notice, even beside an identical line.
+12. No confirmation is ever held by two payments, twice by one, or again after a follow-up has taken
+    it back.
+13. A reversal is never a candidate. A payment's verdict ignores reversals and follow-ups, both in
+    what it says and in when it comes.
 
 ## Other rules
-- A blank reference or terminal counts as a missing one. Otherwise labels are compared exactly.
-- A line is malformed if its id, reference or terminal has half a surrogate pair, such as `\ud83d`.
+- A blank reference, terminal or `reverses` is a missing one. Otherwise labels are compared exactly.
+- In the ledger, `reverses` is skipped as an unknown field is. The rest of the line is a payment.
+- A line is malformed if a label that's read (its id, reference, terminal or `reverses`) has half a
+  surrogate pair, such as `\ud83d`.
 - Unknown fields and blank lines are skipped. A line with an id is a record, even with a heartbeat.
 - A confirmation with the right reference may be dated up to the tolerance before its payment.
 - A payment is looked at once for an early alarm, when its deadline passes. If it has a look-alike
   then, which a reference later ties to another payment, it's only called unconfirmed when other
   verdicts of its time are given.
-- A confirmation that's dated after its payment's deadline is an orphan, unless another payment has
-  that reference too. More than `Memory` after it, the reference counts as unknown, and the fallback
-  may use the confirmation. A verdict is never taken back.
+- A confirmation that's dated more than `Memory` after its payment's deadline has a reference that
+  counts as unknown, so the fallback may use it for another payment.
+- A follow-up is given even if the outcome stays the same. A second charge for a matched payment
+  gives one too, which says `ambiguous`.
+- Only a reference brings a confirmation to a payment after its verdict. A look-alike never does.
+- A reversal of another reversal is an orphan, and restores nothing.
 - All of a payment's candidates go into its verdict. None are picked out to make the sum, so 600,
   400 and 400 against 1,000 is `over`.
 - Two payments that share a reference and a candidate are ambiguous, even if their amounts differ.
@@ -50,8 +60,15 @@
 
 ### Decided by the owner
 - Both feeds are JSON Lines, with amounts in whole kobo. Every record of the processor's is money
-  that was settled: there's no status or currency, and a negative amount, such as a refund, is
-  refused.
+  that was settled, or a reversal of one whole confirmation. There's no status or currency, and a
+  confirmation with a negative amount is refused.
+- A record that would become an orphan causes a follow-up instead, if it's dated no later than
+  `Memory` after the payment's deadline, and is either of these:
+  - a confirmation that's tied to exactly one payment, and dated at most `Tolerance` before it
+  - a reversal of a confirmation that a payment holds, dated no earlier than that confirmation
+- Follow-ups go by their causes' times, then confirmations before reversals, then the lowest id.
+- A payment that was ambiguous because another could have, or had, one of its candidates stays so.
+- With the ledger set to heartbeats only, the processor isn't paused while an alarm may wait for it.
 - A payment's deadline is five minutes after it, by default.
 - The nearer of two candidates isn't the better one: all within the tolerance are equally good.
 - The fallback never pairs two records whose references differ, so a garbled reference gives an
