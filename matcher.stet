@@ -308,6 +308,7 @@ fn receive(edit desk: Desk, feed: Feed, line: Line, bytes: [u8], now: Moment) ->
 }
 
 fn describe(record: Record) -> Text {
+  if record.reverses is some(id) { return "a reversal of {id}, time {record.time}" }
   "amount {record.amount}, fee {record.fee}, reference {record.reference else "none"}, "
     + "terminal {record.terminal else "none"}, time {record.time}"
 }

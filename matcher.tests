@@ -87,6 +87,17 @@ test "a line that's refused or repeated doesn't move its feed, however late it's
   expect matcher.status(feed, now) == FeedStatus { latest: at(0), waiting: 1, is_behind: true }
 }
 
+test "a reversal shares the processor's ids, and moves its feed and waits as a confirmation does" {
+  reversal = "\{\"id\":\"r\",\"reverses\":\"c\",\"time\":\"{at(7)}\"}\n"
+  var matcher = Matcher.new(Settings {})
+  report = matcher.push(:processor, reversal + reversal + line("r", 7), now)
+  expect report.problems() == [:conflict]
+  expect report.notices[0].detail.contains("a reversal of c")
+  expect matcher.status(:processor, at(7))
+    == FeedStatus { latest: at(7), waiting: 1, is_behind: false }
+  expect matcher.finish().verdicts.map(summary) == ["undecided r"]
+}
+
 test "a heartbeat from the future gets a notice" {
   var matcher = Matcher.new(Settings {})
   expect matcher.heartbeat(:processor, now + 1h, now).problems() == [:in_the_future]

@@ -1,6 +1,6 @@
 // With the default settings, the window is 300 seconds, the tolerance 60 and the lateness 30.
 
-import ./samples { at, sample, summary }
+import ./samples { at, reversal, sample, summary }
 
 const now = at(1_000_000)
 
@@ -128,4 +128,9 @@ test "a second charge for a payment that's been matched doesn't settle a look-al
   _ = desk.add(:ledger, sample("q", 2_000, terminal: "T"))
   _ = desk.add(:processor, sample("d", 2_005, reference: "A", terminal: "T"))
   expect desk.move(Feed.all, 3_000) == ["unconfirmed q", "orphan d"]
+}
+
+test "a reversal is never a candidate, even for a payment of nothing" {
+  payment = sample("p", 0, 0, reference: "A", terminal: "T")
+  expect verdicts([payment], [reversal("r", 0, "A")]) == ["unconfirmed p", "orphan r"]
 }

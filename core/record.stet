@@ -3,7 +3,8 @@
 import json
 import time
 
-// The ledger is the startup's own log of payments. The processor sends confirmations.
+// The ledger is the startup's own log of payments. The processor sends confirmations, and
+// reversals that take them back.
 pub type Feed = ledger | processor
 
 pub fn Feed.other(self) -> Feed {
@@ -12,15 +13,19 @@ pub fn Feed.other(self) -> Feed {
 
 pub type Kobo = Int where it >= 0
 
-// A payment or a confirmation.
+// A payment, a confirmation or a reversal.
 pub data Record {
   id: Text,  // This tells a record from the others in its feed, and so gives a repeat away.
   reference: Text? = none,
   terminal: Text? = none,
-  amount: Kobo,   // What was paid or, in a confirmation, what was settled after the fee.
-  fee: Kobo = 0,  // Only a confirmation has one.
+  reverses: Text? = none,  // In a reversal, the id of the confirmation that it takes back.
+  amount: Kobo,            // What was paid or, in a confirmation, what was settled after the fee.
+  fee: Kobo = 0,           // Only a confirmation has one.
   time: Moment,
-} where amount <= Int.max_value() - fee
+}
+  where amount <= Int.max_value() - fee
+    // A reversal has nothing that could make it a payment's candidate.
+    and (reverses is none or (reference is none and terminal is none and amount == 0 and fee == 0))
 
 // How much of a payment this record accounts for.
 pub fn Record.gross(self) -> Kobo {
@@ -53,6 +58,10 @@ pub fn parse_line(feed: Feed, bytes: [u8]) -> Line fails json.Error {
   }
 
   id = read_label(doc.at("id")) else fail doc.at("id").error("is needed")
+  if feed is :processor and read_label(doc.at("reverses")) is some(reverses) {
+    return :record(Record { id, reverses, amount: 0, time: read_time(doc.at("time")) })
+  }
+
   amount = doc.at("amount").int(min: 0)
   fee = match feed {
     :ledger => 0

@@ -26,6 +26,20 @@ test "a blank or null label is a missing one" {
   expect parse_line(:ledger, line) == :record(Record { id: "p1", amount: 500, time: morning })
 }
 
+test "a reversal has an id, a time and what it reverses, and no other field is read" {
+  rest = each("", `,"amount":-5000,"fee":"x","reference":7`, `,"amount":5,"terminal":"T1"`)
+  line = `{"id":"r1","reverses":"c1","time":"2027-01-06T09:00:00Z"` + rest + "}"
+  expect parse_line(:processor, line)
+    == :record(Record { id: "r1", reverses: "c1", amount: 0, time: morning })
+}
+
+test "`reverses` is skipped if it's blank, or in the ledger" {
+  (feed, label): (Feed, Str) =
+    each((:processor, `" "`), (:processor, "null"), (:ledger, `"c1"`), (:ledger, "7"))
+  line = `{"id":"a","amount":500,"time":"2027-01-06T09:00:00Z","reverses":` + label + "}"
+  expect parse_line(feed, line) == :record(Record { id: "a", amount: 500, time: morning })
+}
+
 test "a heartbeat has a time and no id" {
   expect parse_line(:ledger, `{"heartbeat":"2027-01-06T09:00:00Z"}`) == :heartbeat(morning)
   expect parse_line(:ledger, `{"heartbeat":"2027-01-06T09:00:00Z","id":"p1"}`) fails json.Error {
@@ -45,6 +59,11 @@ test "a bad field is refused by name" {
     ("fee", `{"id":"c","amount":9223372036854775807,"fee":1,"time":"2027-01-06T09:00:00Z"}`),
     ("reference", `{"id":"c","amount":5,"reference":7,"time":"2027-01-06T09:00:00Z"}`),
     ("time", `{"id":"c","amount":5,"time":"2027-01-06T09:00:00"}`),
+    ("id", `{"reverses":"c","time":"2027-01-06T09:00:00Z"}`),
+    ("reverses", `{"id":"r","reverses":7,"time":"2027-01-06T09:00:00Z"}`),
+    ("reverses", `{"id":"r","reverses":"\ud83d","time":"2027-01-06T09:00:00Z"}`),
+    ("amount", `{"id":"r","reverses":"","time":"2027-01-06T09:00:00Z"}`),
+    ("time", `{"id":"r","reverses":"c"}`),
   )
   expect parse_line(:processor, line) fails json.Error { path, .. } and path == field
 }

@@ -18,6 +18,10 @@ pub fn sample(
   Record { id, reference, terminal, amount, fee, time: at(seconds) }
 }
 
+pub fn reversal(id: Str, seconds: Int, reverses: Str) -> Record {
+  Record { id, reverses, amount: 0, time: at(seconds) }
+}
+
 // Writes a verdict as its outcome and ids, as in "matched p1 c1 c2".
 pub fn summary(verdict: Verdict) -> Text {
   var text: Text = verdict.outcome.name

@@ -84,6 +84,7 @@ func goRecord(record *C.matcher_Record) Record {
 		ID:        goText(record.id),
 		Reference: goLabel(record.reference),
 		Terminal:  goLabel(record.terminal),
+		Reverses:  goLabel(record.reverses),
 		Amount:    int64(record.amount),
 		Fee:       int64(record.fee),
 		Time:      goTime(record.time),

@@ -19,6 +19,10 @@ func line(id, reference, terminal string, amount, fee, seconds int) string {
 		id, reference, terminal, amount, fee, at(seconds).Format(time.RFC3339))
 }
 
+func reversal(id, reverses string, seconds int) string {
+	return fmt.Sprintf(`{"id":%q,"reverses":%q,"time":%q}`+"\n", id, reverses, at(seconds).Format(time.RFC3339))
+}
+
 func must[T any](value T, err error) T {
 	if err != nil {
 		panic(err)
@@ -56,8 +60,8 @@ func TestASplitSettlementComesBackWhole(t *testing.T) {
 	push(m, Processor, line("c", "Ọ̀yọ́", "T", 590, 10, 1), line("d", "Ọ̀yọ́", "", 400, 0, 2))
 	expect(t, settle(m, 1000), []Verdict{{
 		Outcome:       Matched,
-		Payment:       &Record{"p", "Ọ̀yọ́", "T", 1000, 0, at(0)},
-		Confirmations: []Record{{"c", "Ọ̀yọ́", "T", 590, 10, at(1)}, {"d", "Ọ̀yọ́", "", 400, 0, at(2)}},
+		Payment:       &Record{"p", "Ọ̀yọ́", "T", "", 1000, 0, at(0)},
+		Confirmations: []Record{{"c", "Ọ̀yọ́", "T", "", 590, 10, at(1)}, {"d", "Ọ̀yọ́", "", "", 400, 0, at(2)}},
 	}})
 }
 
@@ -76,6 +80,15 @@ func TestEachOutcome(t *testing.T) {
 	expect(t, got, []string{
 		"unconfirmed", "short", "over", "wrong_terminal", "ambiguous p5", "ambiguous p4", "orphan",
 	})
+}
+
+func TestAReversalIsListedAsAConfirmationIs(t *testing.T) {
+	m := open(t, DefaultSettings())
+	push(m, Processor, reversal("r", "unknown", 5))
+	expect(t, settle(m, 1000), []Verdict{{
+		Outcome:       Orphan,
+		Confirmations: []Record{{ID: "r", Reverses: "unknown", Time: at(5)}},
+	}})
 }
 
 func TestEachProblem(t *testing.T) {
@@ -132,7 +145,7 @@ func TestReconnectingAndFinishing(t *testing.T) {
 
 	push(m, Ledger, payment)
 	expect(t, must(m.Finish()), Report{
-		Verdicts: []Verdict{{Outcome: Undecided, Payment: &Record{"p", "A", "", 1000, 0, at(0)}}},
+		Verdicts: []Verdict{{Outcome: Undecided, Payment: &Record{"p", "A", "", "", 1000, 0, at(0)}}},
 	})
 	if _, err := m.Finish(); !errors.Is(err, ErrClosed) {
 		t.Errorf("after Finish, got %v", err)

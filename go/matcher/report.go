@@ -10,11 +10,12 @@ const (
 	Processor Feed = "processor" // The processor's confirmations.
 )
 
-// A Record is a payment or a confirmation. Amounts are in kobo, and a missing label is "".
+// A Record is a payment, a confirmation or a reversal. Amounts are in kobo, and a missing label is "".
 type Record struct {
 	ID        string    `json:"id"`
 	Reference string    `json:"reference,omitempty"`
 	Terminal  string    `json:"terminal,omitempty"`
+	Reverses  string    `json:"reverses,omitempty"` // In a reversal, the ID of what it takes back.
 	Amount    int64     `json:"amount"`
 	Fee       int64     `json:"fee,omitempty"`
 	Time      time.Time `json:"time"`
