@@ -1,17 +1,17 @@
 // Pairs a startup's payments with its processor's confirmations as both stream in.
 //
-// The host pushes chunks of each feed, and gets back the verdicts that are due. The library has no
-// clock or connection of its own.
+// The host pushes chunks of each feed, and gets back the verdicts and follow-ups that are due. The
+// library has no clock or connection of its own.
 
 // A panic would cost the host every record that's waiting, so each lookup and sum has to be proved.
 must only panic explicitly
 
 import ./core/book { long_ago }
-import ./core/desk { Desk }
+import ./core/desk { Decisions, Desk }
 import ./core/lines { Piece, Splitter }
 import ./core/record { Feed, Line, Record, parse_line }
 import ./core/settings { Settings }
-import ./core/verdict { Verdict, confirmations_in, payments_in }
+import ./core/verdict { FollowUp, Verdict, confirmations_in, payments_in }
 
 pub unique type Matcher {
   desk: Desk,
@@ -44,6 +44,7 @@ pub data Notice { feed: Feed, problem: Problem, line: List<u8>, detail: Text }
 
 pub data Report {
   verdicts: List<Verdict>,
+  follow_ups: List<FollowUp>,  // These take effect in order, after the verdicts.
   notices: List<Notice>,
   // The host should stop reading this feed until a report no longer names it. What it pushes
   // meanwhile is still taken, so nothing is lost.
@@ -52,7 +53,7 @@ pub data Report {
 
 pub data FeedStatus {
   latest: Moment?,  // The latest time that it has given, by heartbeat if only those count.
-  waiting: Size,    // How many of its records have no verdict yet.
+  waiting: Size,    // How many of its records have yet to get a verdict or cause a follow-up.
   is_behind: Bool,  // It's more than a window behind the clock, and hasn't been asked to pause.
 }
 
@@ -148,7 +149,7 @@ export fn Matcher.finish(take self) -> Report {
 
   notices = @abandon_line(:ledger) + @abandon_line(:processor)
   var desk = take @desk
-  Report { verdicts: desk.finish(), notices, pause: none }
+  Report { verdicts: desk.finish(), follow_ups: [], notices, pause: none }
 }
 
 spec fn has_each_once(used: [Record], taken: [Record]) -> Bool {
@@ -215,9 +216,9 @@ fn Matcher.report(edit self, take notices: List<Notice>) -> Report {
   claim result.pause == @desk.feed_to_pause()
   claim @has_same_lines(old self)
 
-  verdicts = @desk.settle()
+  Decisions { verdicts, follow_ups } = @desk.settle()
   @given = proof_only(@given + verdicts)
-  Report { verdicts, notices, pause: @desk.feed_to_pause() }
+  Report { verdicts, follow_ups, notices, pause: @desk.feed_to_pause() }
 }
 
 fn Matcher.lines(self, feed: Feed) -> edit Splitter {

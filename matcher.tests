@@ -16,7 +16,8 @@ test "records are matched from chunks that are cut anywhere" {
   cut = each(0..ledger.size)
   var matcher = Matcher.new(Settings {})
   for (feed, chunk) in [(Feed.ledger, ledger[..cut]), (Feed.processor, processor[..cut])] {
-    expect matcher.push(feed, chunk, now) == Report { verdicts: [], notices: [], pause: none }
+    expect matcher.push(feed, chunk, now)
+      == Report { verdicts: [], follow_ups: [], notices: [], pause: none }
   }
 
   _ = matcher.push(:ledger, ledger[cut..], now)

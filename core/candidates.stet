@@ -65,6 +65,16 @@ pub fn Search.has_candidates(self, payment: Record) -> Bool {
     or @confirmations_like(payment).any(confirmation => @is_open_to(payment, confirmation))
 }
 
+// Finds the payment that a confirmation goes to, if it's in no payment's verdict.
+pub fn Search.payment_to_follow_up(self, confirmation: Record) -> Record? {
+  proved require @sees_behind(confirmation, 0)
+
+  var named = @payments_named_by(confirmation)
+  payment = try named.next()
+  is_too_early = confirmation.time < payment.time - @settings.tolerance
+  if is_too_early or named.next() is not none { none } else { payment }
+}
+
 fn Search.find_by_reference(self, payment: Record) -> Findings {
   proved require @can_judge(payment)
   claim result.ids.is_empty() == not @intake().has_own_confirmation(payment)

@@ -1,17 +1,19 @@
-// Holds both feeds' records, and releases each in a verdict when the feeds have moved far enough.
-// Only the feeds' own times move it on, so a feed that stalls causes no verdict.
+// Holds both feeds' records, and releases each in a verdict or a follow-up when the feeds have
+// moved far enough. Only the feeds' own times move it on, so a feed that stalls causes neither.
 
 import ./book { Book, long_ago }
 import ./candidates { Search }
 import ./record { Feed, Line, Record }
 import ./rules { Intake }
 import ./settings { Settings }
-import ./verdict { Verdict, confirmations_in, judge, payments_in }
+import ./standings { Standing, Standings }
+import ./verdict { FollowUp, Verdict, confirmations_in, judge, payments_in }
 
 pub type Desk {
   pub readonly settings: Settings,
   pub readonly payments: Book = Book.new(),
   pub readonly confirmations: Book = Book.new(),
+  pub readonly standings: Standings = Standings.new(),
   ledger_latest: Moment = long_ago,
   processor_latest: Moment = long_ago,
   // The time and id of each payment that has yet to be looked at for an alarm.
@@ -159,12 +161,16 @@ pub fn Desk.receive(edit self, feed: Feed, line: Line, now: Moment) -> Receipt {
   :accepted
 }
 
-// Returns every verdict that's now due.
-pub fn Desk.settle(edit self) -> List<Verdict> {
-  claim @has_released(old self, result) and @has_same_times(old self) and @has_same_intake(old self)
-  claim every verdict in result { @is_sound(verdict) }
-  claim every verdict in result { @leaves_no_partner(verdict) }
-  claim @has_only_unwanted_orphans(old self, result)
+pub data Decisions { verdicts: List<Verdict> = [], follow_ups: List<FollowUp> = [] }
+
+// Returns every verdict and follow-up that's now due.
+pub fn Desk.settle(edit self) -> Decisions {
+  claim @has_released(old self, result.verdicts)
+    and @has_same_times(old self)
+    and @has_same_intake(old self)
+  claim every verdict in result.verdicts { @is_sound(verdict) }
+  claim every verdict in result.verdicts { @leaves_no_partner(verdict) }
+  claim @has_only_unwanted_orphans(old self, result.verdicts)
   claim @has_nothing_overdue() and @has_checked_deadlines() and @has_checked_queue(old self)
 
   alarms = @raise_alarms()
@@ -173,7 +179,7 @@ pub fn Desk.settle(edit self) -> List<Verdict> {
   // Each of those payments has taken all of its candidates with it, so none is left for an orphan.
   prove every payment in payments_in(alarms + decided) { @has_released_candidates(payment) }
   spec before_orphans = self
-  orphans = @release_orphans()
+  Decisions { verdicts: orphans, follow_ups } = @release_leftovers()
   prove every payment in @payments.taken {
     (old @payments.released).has(payment)
       or not @payments.released.has(payment)
@@ -182,7 +188,7 @@ pub fn Desk.settle(edit self) -> List<Verdict> {
 
   prove @has_only_unwanted_orphans(old self, orphans)
   @close_books()
-  alarms + decided + orphans
+  Decisions { verdicts: alarms + decided + orphans, follow_ups }
 }
 
 // Both feeds have moved past every time before this.
@@ -226,26 +232,37 @@ fn Desk.decide_payments(edit self) -> List<Verdict> {
   verdicts
 }
 
-fn Desk.release_orphans(edit self) -> List<Verdict> {
+// Each of the processor's records that no payment has taken causes a follow-up, or is an orphan.
+fn Desk.release_leftovers(edit self) -> Decisions {
   proved require @payments.has_released_before(@payments_due())
-  claim @has_released(old self, result) and @has_same_times(old self) and @has_same_books(old self)
+  claim @has_released(old self, result.verdicts)
+    and @has_same_times(old self)
+    and @has_same_books(old self)
   claim identical(@before_deadline, old @before_deadline) and identical(@payments, old @payments)
-  claim every verdict in result { @is_sound(verdict) }
-  claim every verdict in result { @leaves_no_partner(verdict) }
+  claim every verdict in result.verdicts { @is_sound(verdict) }
+  claim every verdict in result.verdicts { @leaves_no_partner(verdict) }
   claim @confirmations.has_released_before(@confirmations_due())
-  claim every verdict in result {
+  claim every verdict in result.verdicts {
     every orphan in verdict.confirmations {
       @confirmations.taken.has(orphan) and not (old @confirmations.released).has(orphan)
     }
   }
 
   due = @confirmations_due()
-  var verdicts = List<Verdict>()
-  while @confirmations.release_oldest(due) is some(confirmation) {
-    verdicts.push(Verdict { outcome: :orphan, confirmations: [confirmation] })
+  var decisions = Decisions {}
+  while @confirmations.release_oldest(due) is some(record) {
+    match @follow_up(record) {
+      some(follow_up) => decisions.follow_ups.push(follow_up)
+      none => decisions.verdicts.push(Verdict { outcome: :orphan, confirmations: [record] })
+    }
   }
 
-  verdicts
+  decisions
+}
+
+fn Desk.follow_up(edit self, cause: Record) -> FollowUp? {
+  payment = try @search().payment_to_follow_up(cause)
+  @standings.add(payment, cause)
 }
 
 // Closes the books to the times that have had their verdicts, and forgets what's no longer needed.
@@ -263,6 +280,7 @@ fn Desk.close_books(edit self) {
   @confirmations.close_before(confirmations_due)
   @payments.forget_before(expired)
   @confirmations.forget_before(expired)
+  @standings.forget_before(expired)
 }
 
 // Hands back what's still waiting. Its time hasn't passed, so none of it is called missing.
@@ -305,7 +323,10 @@ fn Desk.next_unconfirmed(edit self) -> Verdict? {
     has_candidates = @search().has_candidates(@payments.record(id))
     payment = if has_candidates { none } else { @payments.release(id) }
     _ = @before_deadline.pop(is_earlier)
-    if payment is not none { return Verdict { outcome: :unconfirmed, payment } }
+    if payment is some(unconfirmed) {
+      @standings.open(Standing { payment: unconfirmed, outcome: :unconfirmed })
+      return Verdict { outcome: :unconfirmed, payment }
+    }
   }
 
   none
@@ -327,6 +348,7 @@ fn Desk.decide(edit self, payment: Record) -> Verdict {
     findings.rival is not none or findings.ids.any(id => @confirmations.is_released(id))
   confirmations = @confirmations.release_all(findings.ids)
   outcome = judge(payment, confirmations, is_contested)
+  @standings.open(Standing { payment, outcome, confirmations, is_contested })
   Verdict { outcome, payment, confirmations, rival: findings.rival }
 }
 

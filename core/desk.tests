@@ -1,6 +1,6 @@
 // With the default settings, the window is 300 seconds, the tolerance 60 and the lateness 30.
 
-import ./samples { at, reversal, sample, summary }
+import ./samples { at, follow_up_summary, reversal, sample, summary }
 
 const now = at(1_000_000)
 
@@ -8,10 +8,11 @@ fn Desk.add(edit self, feed: Feed, record: Record) -> Receipt {
   @receive(feed, :record(record), now)
 }
 
-// Moves the feeds on to a time, and returns the verdicts that follow.
+// Moves the feeds on to a time, and returns the verdicts and follow-ups that it brings.
 fn Desk.move(edit self, feeds: [Feed], seconds: Int) -> List<Text> {
   for feed in feeds { _ = @receive(feed, :heartbeat(at(seconds)), now) }
-  @settle().map(summary)
+  decisions = @settle()
+  decisions.verdicts.map(summary) + decisions.follow_ups.map(follow_up_summary)
 }
 
 fn desk_with(payments: [Record], confirmations: [Record]) -> Desk {
@@ -60,7 +61,7 @@ test "a line from the future doesn't move its feed" {
   var desk = desk_with([sample("p", 0, reference: "A")], [])
   line: Line = each(:heartbeat(at(1_000)), :record(sample("c", 1_000)))
   expect desk.receive(:processor, line, at(939)) == :in_the_future
-  expect desk.settle() == []
+  expect desk.settle() == Decisions {}
   expect desk.receive(:processor, line, at(940)) == :accepted
 }
 
@@ -111,13 +112,17 @@ test "a look-alike that's past the deadline doesn't count, even if it's within t
 }
 
 test "a confirmation that misses its own payment's time doesn't settle a look-alike" {
-  seconds = each(-61, 301, 3_000)
+  (seconds, fate) = each(
+    (-61, "orphan c"),
+    (301, "p c: unconfirmed → matched [c]"),
+    (3_000, "p c: unconfirmed → matched [c]"),
+  )
   payments = [
     sample("p", 0, reference: "A", terminal: "T"),
     sample("q", seconds + 5, terminal: "T"),
   ]
   var desk = desk_with(payments, [sample("c", seconds, reference: "A", terminal: "T")])
-  expect desk.move(Feed.all, 9_000).sorted() == ["orphan c", "unconfirmed p", "unconfirmed q"]
+  expect desk.move(Feed.all, 9_000).sorted() == [fate, "unconfirmed p", "unconfirmed q"]
 }
 
 test "a second charge for a payment that's been matched doesn't settle a look-alike" {
@@ -127,10 +132,42 @@ test "a second charge for a payment that's been matched doesn't settle a look-al
 
   _ = desk.add(:ledger, sample("q", 2_000, terminal: "T"))
   _ = desk.add(:processor, sample("d", 2_005, reference: "A", terminal: "T"))
-  expect desk.move(Feed.all, 3_000) == ["unconfirmed q", "orphan d"]
+  expect desk.move(Feed.all, 3_000) == ["unconfirmed q", "p d: matched → ambiguous [c, d]"]
 }
 
 test "a reversal is never a candidate, even for a payment of nothing" {
   payment = sample("p", 0, 0, reference: "A", terminal: "T")
   expect verdicts([payment], [reversal("r", 0, "A")]) == ["unconfirmed p", "orphan r"]
+}
+
+test "a late confirmation causes a follow-up only if it's tied to just one payment" {
+  (seconds, is_tied) = each((-2_901, false), (-2_900, true), (1_360, true), (1_361, false))
+  payments = [sample("p", 0, reference: "A"), sample("q", seconds, reference: "A")]
+  var desk = desk_with(payments, [sample("c", 1_000, reference: "A")])
+  expect desk.move(Feed.all, 9_000).last()
+    == if is_tied { "orphan c" } else { "p c: unconfirmed → matched [c]" }
+}
+
+test "a payment that lost its candidate to an earlier one stays ambiguous, though it has no rival" {
+  confirmation = sample("c", 10, reference: "A", terminal: "T")
+  var desk = desk_with([sample("p", 0, terminal: "T")], [confirmation])
+  expect desk.move(Feed.all, 451) == ["matched p c"]
+  _ = desk.add(:ledger, sample("q", 10, reference: "A"))
+  _ = desk.add(:processor, sample("d", 900, reference: "A"))
+  expect desk.move(Feed.all, 2_000) == ["ambiguous q", "q d: ambiguous → ambiguous [d]"]
+}
+
+test "what a payment holds is listed by time, even if it came out of order" {
+  var desk = desk_with([sample("p", 0, reference: "A")], [sample("d", 200, 600, reference: "A")])
+  expect desk.move(Feed.all, 451) == ["short p d"]
+  expect desk.add(:processor, sample("c", 100, 400, reference: "A")) == :accepted
+  expect desk.move(Feed.all, 2_000) == ["p c: short → matched [c, d]"]
+}
+
+test "a payment is followed until its last possible follow-up is due, and is then freed" {
+  var desk = desk_with([sample("p", 0, reference: "A")], [sample("c", 3_900, reference: "A")])
+  expect desk.move(Feed.all, 4_410) == ["unconfirmed p"]
+  expect desk.move(Feed.all, each(4_411, 9_000)) == ["p c: unconfirmed → matched [c]"]
+  _ = desk.move(Feed.all, 9_000)
+  expect desk.standings.is_empty()
 }

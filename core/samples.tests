@@ -1,7 +1,7 @@
 // Short ways for tests to write records. Times are in seconds from `start`.
 
 import ./record { Kobo, Record }
-import ./verdict { Verdict }
+import ./verdict { FollowUp, Verdict }
 
 pub const start = Moment.from_seconds(1_799_226_000)
 
@@ -29,4 +29,12 @@ pub fn summary(verdict: Verdict) -> Text {
   for confirmation in verdict.confirmations { text.add(" {confirmation.id}") }
   if verdict.rival is some(rival) { text.add(" against {rival}") }
   text
+}
+
+// Writes a follow-up as its payment, cause, change and ids, as in "p1 c2: short → matched [c1,
+// c2]".
+pub fn follow_up_summary(follow_up: FollowUp) -> Text {
+  ids = follow_up.confirmations.map(confirmation => confirmation.id).join(", ")
+  change = "{follow_up.was.name} → {follow_up.outcome.name}"
+  "{follow_up.payment.id} {follow_up.cause.id}: {change} [{ids}]"
 }

@@ -19,6 +19,15 @@ pub data Verdict {
   rival: Text? = none,  // The id of another payment that has as good a claim to a confirmation.
 }
 
+// A change in what a payment holds, after its verdict.
+pub data FollowUp {
+  outcome: Outcome,
+  was: Outcome,  // The outcome of its previous follow-up, or else of its verdict.
+  payment: Record,
+  cause: Record,  // A confirmation that it now holds, or a reversal of one that it did.
+  confirmations: List<Record>,  // All that it now holds, by time and then id.
+}
+
 pub spec fn payments_in(verdicts: [Verdict]) -> [Record] {
   verdicts.flat_map(verdict => if verdict.payment is some(payment) { [payment] } else { [] })
 }

@@ -3,7 +3,7 @@
 import json
 import time
 import /core/record { Feed }
-import /core/samples { summary }
+import /core/samples { follow_up_summary, summary }
 import /core/settings { Settings }
 import /matcher { FeedStatus, Matcher, Report }
 
@@ -24,9 +24,9 @@ fn record(id: Str, reference: Str, dated: Moment) -> Text {
 
 fn heartbeat(dated: Moment) -> Text { json.object().put("heartbeat", dated).finish() }
 
-// A report's verdicts, notices and pause, in that order.
+// A report's verdicts, follow-ups, notices and pause, in that order.
 fn said(report: Report) -> List<Text> {
-  var words = report.verdicts.map(summary)
+  var words = report.verdicts.map(summary) + report.follow_ups.map(follow_up_summary)
   for notice in report.notices { words.push(notice.problem.name) }
   if report.pause is some(feed) { words.push("pause {feed.name}") }
   words
@@ -56,7 +56,7 @@ test "a misdated confirmation doesn't move a processor that's set to heartbeats 
     ("09:08:30", []),
     ("09:08:31", ["matched p2 c2"]),
     ("10:08:35", []),
-    ("10:08:36", ["orphan c1"]),
+    ("10:08:36", ["p1 c1: unconfirmed → matched [c1]"]),
   ]
   for (clock, expected) in steps {
     answer = if is_by_line {
@@ -129,7 +129,8 @@ test "such a feed's records are taken in, dropped or given notices like any othe
 
 test "one misdated confirmation in a two-hour backlog raises one alarm" {
   var matcher = Matcher.new(Settings { processor_heartbeats_only: true })
-  var answers = List<Text>(), expected: List<Text> = ["unconfirmed p1000", "orphan c1000"]
+  var answers = List<Text>()
+  var expected: List<Text> = ["unconfirmed p1000", "p1000 c1000: unconfirmed → matched [c1000]"]
   for i in 0..7_200 {
     paid = at("09:00:00") + i * 1s
     delay = if i == 1_000 { 3_605s } else { 5s }

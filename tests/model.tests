@@ -3,7 +3,7 @@
 
 import /core/record { Feed, Line, Record }
 import /core/settings { Settings }
-import /core/verdict { Outcome, Verdict }
+import /core/verdict { FollowUp, Outcome, Verdict }
 
 pub data World { settings: Settings, payments: List<Record>, confirmations: List<Record> }
 
@@ -46,12 +46,15 @@ pub fn World.rivals(self, payment: Record) -> List<Text> {
 }
 
 pub fn World.outcome(self, payment: Record) -> Outcome {
-  candidates = @confirmations.filter(confirmation => @fits(payment, confirmation))
+  @outcome_with(payment, @confirmations.filter(confirmation => @fits(payment, confirmation)))
+}
+
+fn World.outcome_with(self, payment: Record, candidates: [Record]) -> Outcome {
   amounts = candidates.map(candidate => candidate.amount + candidate.fee)
   terminals = Set.of(candidates.filter_map(candidate => candidate.terminal))
 
-  if candidates.is_empty() { return :unconfirmed }
   if not @rivals(payment).is_empty() { return :ambiguous }
+  if candidates.is_empty() { return :unconfirmed }
   if amounts.count(amount => amount == payment.amount) >= 2 { return :ambiguous }
   if payment.terminal is some(ours) and terminals.any(theirs => theirs != ours) {
     return :wrong_terminal
@@ -61,17 +64,55 @@ pub fn World.outcome(self, payment: Record) -> Outcome {
   if amounts.sum() < payment.amount { :short } else { :over }
 }
 
-// Every verdict, with no rival filled in. A confirmation goes with the first payment that it fits.
-pub fn World.verdicts(self) -> List<Verdict> {
-  var verdicts = List<Verdict>()
+pub data Story { verdicts: List<Verdict> = [], follow_ups: List<FollowUp> = [] }
+
+// Every verdict, with no rival filled in, and every follow-up. A confirmation goes with the first
+// payment that it fits.
+pub fn World.story(self) -> Story {
+  var story = Story {}
   var left = @confirmations.sorted_by(record => (record.time, record.id[..]))
   for payment in @payments.sorted_by(record => (record.time, record.id[..])) {
     confirmations = left.filter(confirmation => @fits(payment, confirmation))
     left.retain(confirmation => not @fits(payment, confirmation))
-    verdicts.push(Verdict { outcome: @outcome(payment), payment, confirmations })
+    story.verdicts.push(Verdict { outcome: @outcome(payment), payment, confirmations })
   }
 
-  verdicts + left.map(orphan => Verdict { outcome: :orphan, confirmations: [orphan] })
+  for record in left {
+    match @follow_up(story, record) {
+      some(follow_up) => story.follow_ups.push(follow_up)
+      none => story.verdicts.push(Verdict { outcome: :orphan, confirmations: [record] })
+    }
+  }
+
+  story
+}
+
+// The last outcome that a payment was given, and the confirmations that were listed with it.
+fn Story.last_word(self, payment: Record) -> (Outcome, List<Record>) {
+  if @follow_ups.last_where(follow_up => follow_up.payment == payment) is some(follow_up) {
+    return (follow_up.outcome, follow_up.confirmations)
+  }
+
+  verdict = @verdicts.first_where(verdict => verdict.payment == payment) else panic("it has one")
+  (verdict.outcome, verdict.confirmations)
+}
+
+fn World.follow_up(self, story: Story, cause: Record) -> FollowUp? {
+  tied = @payments.filter(payment => @names(payment, cause))
+  for payment in @payments {
+    if cause.time > payment.time + @settings.window + @settings.memory { continue }
+    (was, held) = story.last_word(payment)
+    confirmations = if tied == [payment] and cause.time >= payment.time - @settings.tolerance {
+      (held + [cause]).sorted_by(record => (record.time, record.id[..]))
+    } else {
+      continue
+    }
+
+    outcome = @outcome_with(payment, confirmations)
+    return FollowUp { outcome, was, payment, cause, confirmations }
+  }
+
+  none
 }
 
 // What has been read so far, and how far each feed has got.
@@ -123,14 +164,21 @@ pub fn Progress.is_final(self, verdict: Verdict) -> Bool {
   @ledger - time > wait and @processor - time > wait
 }
 
-// `to_come` is every verdict that hasn't been given yet.
-pub fn Progress.feed_to_pause(self, to_come: [Verdict]) -> Feed? {
+// A follow-up comes when its cause would have become an orphan.
+pub fn Progress.is_due(self, follow_up: FollowUp) -> Bool {
+  @is_final(Verdict { outcome: :orphan, confirmations: [follow_up.cause] })
+}
+
+// `to_come` is all that hasn't been given yet.
+pub fn Progress.feed_to_pause(self, to_come: Story) -> Feed? {
   settings = @world.settings
   lead = settings.window + settings.tolerance * 3 + settings.lateness
-  payments = @world.payments.count(payment => to_come.any(verdict => verdict.payment == payment))
-  confirmations = @world.confirmations.count(
-    confirmation => to_come.any(verdict => verdict.confirmations.has(confirmation))
-  )
+  payments =
+    @world.payments.count(payment => to_come.verdicts.any(verdict => verdict.payment == payment))
+  confirmations = @world.confirmations.count(confirmation => {
+    to_come.verdicts.any(verdict => verdict.confirmations.has(confirmation))
+      or to_come.follow_ups.any(follow_up => follow_up.cause == confirmation)
+  })
 
   if @ledger - @processor > lead and payments >= settings.pause_at { return :ledger }
 

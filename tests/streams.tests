@@ -3,11 +3,11 @@
 import json
 import random { Rng }
 import /core/record { Feed, Line, Record }
-import /core/samples { at, sample, summary }
+import /core/samples { at, follow_up_summary, sample, summary }
 import /core/settings { Settings }
-import /core/verdict { Outcome, Verdict }
+import /core/verdict { FollowUp, Outcome, Verdict }
 import /matcher { Matcher, Notice, Report }
-import ./model { Progress, World }
+import ./model { Progress, Story, World }
 
 const end = at(1_000)
 
@@ -110,8 +110,9 @@ data Call { lines_read: [Int; 2], report: Report }
 data Run {
   calls: List<Call> = [],
   verdicts: List<Verdict> = [],
+  follow_ups: List<FollowUp> = [],
   notices: List<Notice> = [],
-  held_up: Int = 0,  // How many verdicts came from reading a feed that was asked to pause.
+  held_up: Int = 0,  // How many of the first two came from reading a feed that was asked to pause.
 }
 
 // Pushes both feeds in chunks of any size. One feed may be much faster than the other.
@@ -125,8 +126,12 @@ fn stream(edit rng: Rng, edit matcher: Matcher, feeds: Feeds) -> Run {
     report = matcher.push(feed, text[..size], end)
     lines_read[Int(feed)] += text[..size].count("\n")
     text = copy text[size..]
-    if run.calls.last()?.report.pause == feed { run.held_up += report.verdicts.size }
+    if run.calls.last()?.report.pause == feed {
+      run.held_up += report.verdicts.size + report.follow_ups.size
+    }
+
     run.verdicts += report.verdicts
+    run.follow_ups += report.follow_ups
     run.notices += report.notices
     run.calls.push(Call { lines_read, report })
   }
@@ -140,18 +145,22 @@ fn stream_world(edit rng: Rng, world: World, disorder: Duration) -> Run {
   stream(edit rng, edit matcher, feeds)
 }
 
-fn records_in(verdicts: [Verdict]) -> List<Record> {
+// The records that have had a verdict, or caused a follow-up.
+fn records_in(verdicts: [Verdict], follow_ups: [FollowUp]) -> List<Record> {
   verdicts.filter_map(verdict => verdict.payment)
     + verdicts.flat_map(verdict => verdict.confirmations)
+    + follow_ups.map(follow_up => follow_up.cause)
 }
 
-fn check_against_model(seed: Int, mode: Mode) -> List<Verdict> {
+fn check_against_model(seed: Int, mode: Mode) -> Story {
   var rng = random.new(seed)
   world = draw_world(edit rng, mode)
   run = stream_world(edit rng, world, world.settings.lateness)
 
+  story = world.story()
   without_rivals = run.verdicts.map(verdict => Verdict { ..verdict, rival: none })
-  expect without_rivals.sorted_by(summary) == world.verdicts().sorted_by(summary)
+  expect without_rivals.sorted_by(summary) == story.verdicts.sorted_by(summary)
+  expect run.follow_ups == story.follow_ups
   for verdict in run.verdicts {
     rivals = world.rivals(verdict.payment else continue)
     expect if verdict.rival is some(rival) { rivals.has(rival) } else { rivals.is_empty() }
@@ -161,17 +170,18 @@ fn check_against_model(seed: Int, mode: Mode) -> List<Verdict> {
 
   // Only a repeat that has been forgotten gets a notice.
   expect run.notices.all(notice => notice.problem is :late and world.settings.memory < 100s)
-  run.verdicts
+  story
 }
 
-test "the verdicts are the model's, however the feeds arrive" (seed: Int) {
+test "the verdicts and follow-ups are the model's, however the feeds arrive" (seed: Int) {
   _ = check_against_model(seed, each(Mode.all))
 }
 
 test "the worlds that are drawn reach every outcome, splits and the fallback" {
   set_time_limit(120s)
   mode = each(Mode.all)
-  verdicts = List.filled_by(3_000, seed => seed).flat_map(seed => check_against_model(seed, mode))
+  stories = List.filled_by(3_000, seed => check_against_model(seed, mode))
+  verdicts = stories.flat_map(story => story.verdicts)
   for outcome in Outcome.all.filter(outcome => outcome is not :undecided) {
     expect verdicts.count(verdict => verdict.outcome == outcome) >= 20
   }
@@ -179,6 +189,11 @@ test "the worlds that are drawn reach every outcome, splits and the fallback" {
   matches = verdicts.filter(verdict => verdict.outcome is :matched)
   expect matches.count(verdict => verdict.confirmations.size > 1) >= 5
   expect matches.count(verdict => verdict.payment?.reference is none) >= 20
+
+  follow_ups = stories.flat_map(story => story.follow_ups)
+  for outcome in Outcome.all.filter(outcome => outcome is not :undecided | :orphan) {
+    expect follow_ups.count(follow_up => follow_up.was == outcome) >= 20
+  }
 }
 
 test "even if the feeds are wildly out of order, no record is lost or used twice" (seed: Int) {
@@ -186,7 +201,7 @@ test "even if the feeds are wildly out of order, no record is lost or used twice
   world = draw_world(edit rng, each(Mode.all))
   run = stream_world(edit rng, world, 60s)
 
-  used = records_in(run.verdicts)
+  used = records_in(run.verdicts, run.follow_ups)
   for record in world.payments + world.confirmations {
     uses = used.count(other => other.id == record.id)
     is_late = run.notices.any(notice => notice.line == line_of(record).trim().bytes)
@@ -201,14 +216,14 @@ fn subject_ids(verdicts: [Verdict]) -> List<Text> {
   verdicts.map(verdict => subject(verdict).id).sorted()
 }
 
-test "each verdict and each pause comes at the very call that the model says" (seed: Int) {
+test "each verdict, follow-up and pause comes at the very call that the model says" (seed: Int) {
   var rng = random.new(seed)
   world = draw_world(edit rng, each(Mode.all))
   feeds = draw_feeds(edit rng, world, world.settings.lateness)
   var matcher = Matcher.new(world.settings)
   run = stream(edit rng, edit matcher, feeds)
 
-  var expected = world.verdicts(), past_deadline = Set<Text>()
+  var expected = world.story(), past_deadline = Set<Text>()
   for call in run.calls {
     progress =
       Progress.of(world.settings, feeds[0][..call.lines_read[0]], feeds[1][..call.lines_read[1]])
@@ -219,19 +234,23 @@ test "each verdict and each pause comes at the very call that the model says" (s
     past_deadline.extend(arrivals.map(payment => payment.id))
     alarms = arrivals.filter(payment => progress.world.outcome(payment) is :unconfirmed)
 
-    due = expected.filter(verdict => {
+    due = expected.verdicts.filter(verdict => {
       progress.is_final(verdict) or alarms.any(payment => verdict.payment == payment)
     })
 
     expect subject_ids(call.report.verdicts) == subject_ids(due)
-    expected.retain(verdict => not due.has(verdict))
+    expected.verdicts.retain(verdict => not due.has(verdict))
+    expect call.report.follow_ups == expected.follow_ups.filter(next => progress.is_due(next))
+    expected.follow_ups.retain(next => not progress.is_due(next))
     expect call.report.pause == progress.feed_to_pause(expected)
   }
 
-  expect expected == []
+  expect expected == Story {}
 }
 
-test "wherever the host finishes, each record is in one verdict or has a notice" (seed: Int) {
+test "wherever the host finishes, each record has one verdict or follow-up, or a notice" (
+  seed: Int,
+) {
   var rng = random.new(seed)
   world = draw_world(edit rng, each(Mode.all))
   var feeds = draw_feeds(edit rng, world, each(world.settings.lateness, 60s))
@@ -240,9 +259,9 @@ test "wherever the host finishes, each record is in one verdict or has a notice"
   run = stream(edit rng, edit matcher, feeds)
   last = matcher.finish()
   expect last.verdicts.all(verdict => verdict.outcome is :undecided)
+  expect last.follow_ups == []
 
-  verdicts = run.verdicts + last.verdicts
-  used = records_in(verdicts)
+  used = records_in(run.verdicts + last.verdicts, run.follow_ups)
   read = Progress.of(world.settings, feeds[0], feeds[1]).world
   expect used.all(record => read.payments.has(record) or read.confirmations.has(record))
   for record in read.payments + read.confirmations {
@@ -253,7 +272,7 @@ test "wherever the host finishes, each record is in one verdict or has a notice"
 }
 
 // Stops a matcher after so many lines of each feed, and follows README.md's recipe for a restart.
-// Returns the verdicts that the host keeps from both matchers. Heartbeats that came by a call may
+// Returns what the host keeps from both matchers. Heartbeats that came by a call may
 // be missing from the replay, and then the host makes its next call when it has caught up.
 fn restart(
   edit rng: Rng,
@@ -261,14 +280,14 @@ fn restart(
   feeds: Feeds,
   lines_read: [Int; 2],
   loses_heartbeats: Bool = false,
-) -> List<Verdict> {
+) -> Story {
   var first = Matcher.new(settings)
   read: Feeds = [feeds[0][..lines_read[0]], feeds[1][..lines_read[1]]]
-  had = stream(edit rng, edit first, read).verdicts
+  had = stream(edit rng, edit first, read)
 
   world = Progress.of(settings, read[0], read[1]).world
-  undecided =
-    (world.payments + world.confirmations).filter(record => not records_in(had).has(record))
+  used = records_in(had.verdicts, had.follow_ups)
+  undecided = (world.payments + world.confirmations).filter(record => not used.has(record))
   passed =
     Feed.all.map(feed => (first.status(feed, end).latest else Moment.epoch()) - settings.lateness)
   point = (undecided.map(record => record.time) + passed).min() else panic("there are two feeds")
@@ -285,9 +304,21 @@ fn restart(
     lines.remove_range(0, lines.find_where(line => line.time() >= start) else lines.size)
   }
 
-  had + stream(edit rng, edit second, replay).verdicts.filter(verdict => {
-    subject(verdict).time >= point and not had.any(other => subject(other) == subject(verdict))
-  })
+  again = stream(edit rng, edit second, replay)
+  Story {
+    verdicts: had.verdicts + again.verdicts.filter(verdict => {
+      subject(verdict).time >= point
+        and not had.verdicts.any(other => subject(other) == subject(verdict))
+    }),
+    follow_ups: had.follow_ups + again.follow_ups.filter(follow_up => {
+      follow_up.cause.time >= point
+        and not had.follow_ups.any(other => other.cause == follow_up.cause)
+    }),
+  }
+}
+
+fn summaries(story: Story) -> List<Text> {
+  story.verdicts.map(summary) + story.follow_ups.map(follow_up_summary)
 }
 
 test "after a restart by the README's recipe, the verdicts are still the model's" (seed: Int) {
@@ -295,11 +326,10 @@ test "after a restart by the README's recipe, the verdicts are still the model's
   world = draw_world(edit rng, each(Mode.all))
   feeds = draw_feeds(edit rng, world, world.settings.lateness)
   lines_read = [rng.below(feeds[0].size + 1), rng.below(feeds[1].size + 1)]
-  verdicts =
-    restart(edit rng, world.settings, feeds, lines_read, loses_heartbeats: each(false, true))
+  kept = restart(edit rng, world.settings, feeds, lines_read, loses_heartbeats: each(false, true))
 
-  without_rivals = verdicts.map(verdict => Verdict { ..verdict, rival: none })
-  expect without_rivals.sorted_by(summary) == world.verdicts().sorted_by(summary)
+  without_rivals = kept.verdicts.map(verdict => Verdict { ..verdict, rival: none })
+  expect without_rivals.sorted_by(summary) == world.story().verdicts.sorted_by(summary)
 }
 
 test "a restart raises no false alarm for an old payment that the ledger repeats" {
@@ -309,7 +339,7 @@ test "a restart raises no false alarm for an old payment that the ledger repeats
     [payment, :record(sample("q", 0, reference: "B")), payment, :heartbeat(end)],
     [:record(sample("c", -9_000, reference: "A")), :heartbeat(at(0)), :heartbeat(end)],
   ]
-  expect restart(edit rng, Settings {}, feeds, [2, 2]).map(summary)
+  expect summaries(restart(edit rng, Settings {}, feeds, [2, 2]))
     == ["matched p c", "unconfirmed q"]
 }
 
@@ -319,7 +349,7 @@ test "a restart loses no payment that a stalled ledger hadn't sent yet" {
     [:heartbeat(at(-9_000)), :record(sample("p", -8_000, reference: "A")), :heartbeat(end)],
     [:record(sample("c", 0, reference: "B")), :heartbeat(end)],
   ]
-  expect restart(edit rng, Settings {}, feeds, [1, 1]).map(summary) == ["unconfirmed p", "orphan c"]
+  expect summaries(restart(edit rng, Settings {}, feeds, [1, 1])) == ["unconfirmed p", "orphan c"]
 }
 
 test "after a restart, a late confirmation still doesn't settle someone else's payment" {
@@ -332,8 +362,8 @@ test "after a restart, a late confirmation still doesn't settle someone else's p
     ],
     [:record(sample("c", 0, reference: "A", terminal: "T")), :heartbeat(end)],
   ]
-  expect restart(edit rng, Settings {}, feeds, [2, 1]).map(summary)
-    == ["unconfirmed p", "unconfirmed q", "orphan c"]
+  expect summaries(restart(edit rng, Settings {}, feeds, [2, 1]))
+    == ["unconfirmed p", "unconfirmed q", "p c: unconfirmed → matched [c]"]
 }
 
 test "a replay that begins at a misdated record raises no false alarm, with heartbeats only" {
@@ -352,7 +382,6 @@ test "a replay that begins at a misdated record raises no false alarm, with hear
     ],
   ]
   settings = Settings { processor_heartbeats_only: true }
-  expect restart(edit rng, settings, feeds, [2, 2], loses_heartbeats: each(false, true))
-      .map(summary)
-    == ["unconfirmed p", "matched q d", "orphan c"]
+  kept = restart(edit rng, settings, feeds, [2, 2], loses_heartbeats: each(false, true))
+  expect summaries(kept) == ["unconfirmed p", "matched q d", "p c: unconfirmed → matched [c]"]
 }
