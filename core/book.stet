@@ -257,6 +257,13 @@ fn Book.forget_oldest(edit self) {
 
 pub spec fn Book.held(self, id: Str) -> Record? { @entries.get(id)?.record }
 
+// Finds the record with this id, if it's waiting or remembered.
+pub fn Book.find(self, id: Str) -> read Record? {
+  claim result == @held(id)
+
+  (try @entries.get(id)).record
+}
+
 // Looks up a record that's waiting or remembered.
 pub fn Book.record(self, id: Str) -> read Record {
   proved require @held(id) is not none

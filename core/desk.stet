@@ -249,8 +249,13 @@ fn Desk.release_leftovers(edit self) -> Decisions {
   }
 
   due = @confirmations_due()
+  var leftovers = List<Record>()
+  while @confirmations.release_oldest(due) is some(record) { leftovers.push(record) }
+
+  // A reversal may take back a confirmation of the same time, so it goes after those.
+  leftovers.sort_by(record => (record.time, record.reverses is not none, record.id[..]))
   var decisions = Decisions {}
-  while @confirmations.release_oldest(due) is some(record) {
+  for record in leftovers {
     match @follow_up(record) {
       some(follow_up) => decisions.follow_ups.push(follow_up)
       none => decisions.verdicts.push(Verdict { outcome: :orphan, confirmations: [record] })
@@ -261,8 +266,19 @@ fn Desk.release_leftovers(edit self) -> Decisions {
 }
 
 fn Desk.follow_up(edit self, cause: Record) -> FollowUp? {
+  if cause.reverses is some(id) { return @take_back(id, cause) }
   payment = try @search().payment_to_follow_up(cause)
   @standings.add(payment, cause)
+}
+
+fn Desk.take_back(edit self, id: Str, reversal: Record) -> FollowUp? {
+  confirmation = try @confirmations.find(id)
+  payment = try @standings.holder_of(confirmation)
+  if not (confirmation.time <= reversal.time <= payment.time + @settings.longest_delay()) {
+    return none
+  }
+
+  @standings.take_back(payment, confirmation, reversal)
 }
 
 // Closes the books to the times that have had their verdicts, and forgets what's no longer needed.

@@ -171,3 +171,55 @@ test "a payment is followed until its last possible follow-up is due, and is the
   _ = desk.move(Feed.all, 9_000)
   expect desk.standings.is_empty()
 }
+
+test "a reversal counts from its confirmation's time until the memory after the deadline" {
+  (seconds, counts) = each((-61, false), (-60, true), (3_900, true), (3_901, false))
+  records = [sample("c", -60, reference: "A"), reversal("r", seconds, "c")]
+  var desk = desk_with([sample("p", 0, reference: "A")], records)
+
+  // However the feeds move on, nothing that it needs has been forgotten.
+  step = each(1, 9_000)
+  said = List.filled_by(9_000 / step, at => (at + 1) * step).flat_map(to => desk.move(Feed.all, to))
+  expect said.sorted()
+    == ["matched p c", if counts { "p r: matched → unconfirmed []" } else { "orphan r" }]
+  expect desk.standings.is_empty()
+}
+
+test "a reversal of an orphan, or of another reversal, is an orphan" {
+  records = [
+    sample("c", 5, reference: "A"),
+    sample("d", 6, reference: "B"),
+    reversal("r", 7, "c"),
+    reversal("s", 8, "d"),
+    reversal("t", 9, "r"),
+    reversal("u", 10, "u"),
+  ]
+  expect verdicts([sample("p", 0, reference: "A")], records) == [
+    "matched p c",
+    "orphan d",
+    "orphan s",
+    "orphan t",
+    "orphan u",
+    "p r: matched → unconfirmed []",
+  ]
+}
+
+test "a payment that reuses a forgotten id holds nothing of the first one's" {
+  var desk = desk_with([sample("p", 0, reference: "A")], [sample("c", 3_900, reference: "A")])
+  expect desk.move(Feed.all, 5_000) == ["unconfirmed p", "p c: unconfirmed → matched [c]"]
+  expect desk.add(:ledger, sample("p", 5_000, reference: "B")) == :accepted
+  _ = desk.add(:processor, sample("d", 5_001, reference: "B"))
+  _ = desk.add(:processor, reversal("r", 5_002, "c"))
+  expect desk.move(Feed.all, 6_000) == ["matched p d", "orphan r"]
+}
+
+test "a confirmation that reuses a forgotten id can be reversed for its own payment" {
+  var desk = desk_with([sample("p", 0, reference: "A")], [sample("c", -60, reference: "A")])
+  expect desk.move(Feed.all, 4_531) == ["matched p c"]
+  _ = desk.add(:ledger, sample("q", 4_081, reference: "B"))
+  expect desk.add(:processor, sample("c", 4_081, reference: "B")) == :accepted
+  expect desk.move(Feed.all, 4_532) == ["matched q c"]
+  expect desk.move(Feed.all, 5_000) == []
+  _ = desk.add(:processor, reversal("r", 5_000, "c"))
+  expect desk.move(Feed.all, 6_000) == ["q r: matched → unconfirmed []"]
+}

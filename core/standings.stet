@@ -17,29 +17,53 @@ pub data Standing {
   is_contested: Bool = false,        // Another payment could have, or had, one of its candidates.
 }
 
-pub type Standings { by_payment: SortedMap<Key, Standing> = SortedMap.new() }
-  claim @by_payment.is_valid()
+pub type Standings {
+  by_payment: SortedMap<Key, Standing> = SortedMap.new(),
+  holders: SortedMap<Key, Key> = SortedMap.new(),  // The payment that each confirmation went to.
+}
+  claim @by_payment.is_valid() and @holders.is_valid()
 
 pub fn Standings.new() -> Standings { Standings {} }
 
-pub fn Standings.is_empty(self) -> Bool { @by_payment.is_empty() }
+pub fn Standings.is_empty(self) -> Bool { @by_payment.is_empty() and @holders.is_empty() }
 
 // Starts to follow a payment that has just had its verdict.
 pub fn Standings.open(edit self, take standing: Standing) {
+  for part in standing.confirmations { _ = @holders.put(key_of(part), key_of(standing.payment)) }
   _ = @by_payment.put(key_of(standing.payment), standing)
 }
 
 // Gives a payment one more confirmation.
 pub fn Standings.add(edit self, payment: Record, confirmation: Record) -> FollowUp {
+  _ = @holders.put(key_of(confirmation), key_of(payment))
   edit standing = @by_payment.get(key_of(payment)) else panic("the payment has had its verdict")
   standing.confirmations.push(confirmation)
   standing.confirmations.sort_by(part => (part.time, part.id[..]))
   standing.judge_again(confirmation)
 }
 
-// Frees the standings of the payments that are dated before `time`.
+// The payment that now holds a confirmation.
+pub fn Standings.holder_of(self, confirmation: Record) -> Record? {
+  standing = try @by_payment.get(try @holders.get(key_of(confirmation)))
+  if standing.confirmations.has(confirmation) { standing.payment } else { none }
+}
+
+// Takes a confirmation away from the payment that holds it.
+pub fn Standings.take_back(
+  edit self,
+  payment: Record,
+  confirmation: Record,
+  reversal: Record,
+) -> FollowUp {
+  edit standing = @by_payment.get(key_of(payment)) else panic("the payment has had its verdict")
+  standing.confirmations.retain(part => part != confirmation)
+  standing.judge_again(reversal)
+}
+
+// Frees what it has on the payments and confirmations that are dated before `time`.
 pub fn Standings.forget_before(edit self, time: Moment) {
   while @by_payment.first() is some(oldest) and oldest.key.0 < time { _ = @by_payment.pop_first() }
+  while @holders.first() is some(oldest) and oldest.key.0 < time { _ = @holders.pop_first() }
 }
 
 fn Standing.judge_again(edit self, cause: Record) -> FollowUp {

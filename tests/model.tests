@@ -77,7 +77,9 @@ pub fn World.story(self) -> Story {
     story.verdicts.push(Verdict { outcome: @outcome(payment), payment, confirmations })
   }
 
-  for record in left {
+  for record in left.sorted_by(
+    record => (record.time, record.reverses is not none, record.id[..])
+  ) {
     match @follow_up(story, record) {
       some(follow_up) => story.follow_ups.push(follow_up)
       none => story.verdicts.push(Verdict { outcome: :orphan, confirmations: [record] })
@@ -104,6 +106,8 @@ fn World.follow_up(self, story: Story, cause: Record) -> FollowUp? {
     (was, held) = story.last_word(payment)
     confirmations = if tied == [payment] and cause.time >= payment.time - @settings.tolerance {
       (held + [cause]).sorted_by(record => (record.time, record.id[..]))
+    } else if held.any(record => record.id == cause.reverses and record.time <= cause.time) {
+      held.filter(record => record.id != cause.reverses)
     } else {
       continue
     }

@@ -3,7 +3,7 @@
 import json
 import random { Rng }
 import /core/record { Feed, Line, Record }
-import /core/samples { at, follow_up_summary, sample, summary }
+import /core/samples { at, follow_up_summary, reversal, sample, summary }
 import /core/settings { Settings }
 import /core/verdict { FollowUp, Outcome, Verdict }
 import /matcher { Matcher, Notice, Report }
@@ -25,6 +25,16 @@ fn draw_records(edit rng: Rng, feed: Feed, seconds: Int) -> List<Record> {
   })
 }
 
+// Most name a confirmation, and are dated about its time or soon after. In a tie, their ids come
+// first.
+fn draw_reversals(edit rng: Rng, confirmations: [Record]) -> List<Record> {
+  List.filled_by(rng.below(6), number => {
+    named = confirmations.get(rng.below(confirmations.size + 1)) else sample("cancel0", 0)
+    seconds = (named.time - at(0)).seconds() + rng.below([3, 20][rng.below(2)]) - 1
+    reversal("cancel{number}", seconds, named.id)
+  })
+}
+
 // Which feeds are set to heartbeats only.
 type Mode = neither | ledger | processor | both
 
@@ -40,10 +50,12 @@ fn draw_world(edit rng: Rng, mode: Mode) -> World {
   }
 
   seconds = 5 + rng.below(50)
+  payments = draw_records(edit rng, :ledger, seconds)
+  confirmations = draw_records(edit rng, :processor, seconds)
   World {
     settings,
-    payments: draw_records(edit rng, :ledger, seconds),
-    confirmations: draw_records(edit rng, :processor, seconds),
+    payments,
+    confirmations: confirmations + draw_reversals(edit rng, confirmations),
   }
 }
 
@@ -97,6 +109,7 @@ fn line_of(record: Record) -> Text {
       .put("id", record.id)
       .put("reference", record.reference else "")
       .put("terminal", record.terminal else "")
+      .put("reverses", record.reverses else "")
       .put("amount", record.amount)
       .put("fee", record.fee)
       .put("time", record.time)
@@ -193,6 +206,36 @@ test "the worlds that are drawn reach every outcome, splits and the fallback" {
   follow_ups = stories.flat_map(story => story.follow_ups)
   for outcome in Outcome.all.filter(outcome => outcome is not :undecided | :orphan) {
     expect follow_ups.count(follow_up => follow_up.was == outcome) >= 20
+    expect follow_ups.count(follow_up => follow_up.outcome == outcome) >= 20
+  }
+
+  reversals = follow_ups.count(follow_up => follow_up.cause.reverses is not none)
+  expect reversals >= 200 and follow_ups.size - reversals >= 200
+}
+
+test "even out of order, a confirmation is held by one payment, once, until it's taken back" (
+  seed: Int,
+) {
+  var rng = random.new(seed)
+  world = draw_world(edit rng, each(Mode.all))
+  run = stream_world(edit rng, world, each(world.settings.lateness, 60s))
+
+  var holders = Map<Text, Record>(), taken_back = Set<Text>()
+  for verdict in run.verdicts {
+    payment = verdict.payment else continue
+    for part in verdict.confirmations { holders[part.id] = payment }
+  }
+
+  for follow_up in run.follow_ups {
+    if follow_up.cause.reverses is some(id) { expect taken_back.add(id) }
+    for part in follow_up.confirmations {
+      expect holders.get_or_insert(part.id, follow_up.payment) == follow_up.payment
+      expect follow_up.confirmations.count(other => other.id == part.id) == 1
+      expect not taken_back.has(part.id)
+    }
+
+    total = follow_up.confirmations.sum(part => part.amount + part.fee)
+    expect follow_up.outcome is not :matched or total == follow_up.payment.amount
   }
 }
 
