@@ -1,17 +1,10 @@
 // Feeds that only a heartbeat may move, with records that are dated an hour ahead.
 
 import json
-import time
 import /core/record { Feed }
-import /core/samples { follow_up_summary, summary }
 import /core/settings { Settings }
-import /matcher { FeedStatus, Matcher, Report }
-
-fn at(clock: Str) -> Moment {
-  time.parse("2025-03-03T{clock}Z") else panic("not a time of day")
-}
-
-const now = at("12:00:00")
+import /matcher { FeedStatus, Matcher }
+import ./calls { at, heartbeat, now, said, send }
 
 fn record(id: Str, reference: Str, dated: Moment) -> Text {
   json.object()
@@ -20,20 +13,6 @@ fn record(id: Str, reference: Str, dated: Moment) -> Text {
     .put("amount", 5_000)
     .put("time", dated)
     .finish()
-}
-
-fn heartbeat(dated: Moment) -> Text { json.object().put("heartbeat", dated).finish() }
-
-// A report's verdicts, follow-ups, notices and pause, in that order.
-fn said(report: Report) -> List<Text> {
-  var words = report.verdicts.map(summary) + report.follow_ups.map(follow_up_summary)
-  for notice in report.notices { words.push(notice.problem.name) }
-  if report.pause is some(feed) { words.push("pause {feed.name}") }
-  words
-}
-
-fn send(edit matcher: Matcher, feed: Feed, line: Str) -> List<Text> {
-  said(matcher.push(feed, "{line}\n", now))
 }
 
 fn send_two_payments(edit matcher: Matcher) {

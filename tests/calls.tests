@@ -1,0 +1,27 @@
+// Sends a matcher one line at a time, on the day that the tickets' cases are set.
+
+import json
+import time
+import /core/record { Feed }
+import /core/samples { follow_up_summary, summary }
+import /matcher { Matcher, Report }
+
+pub fn at(clock: Str) -> Moment {
+  time.parse("2025-03-03T{clock}Z") else panic("not a time of day")
+}
+
+pub const now = at("12:00:00")
+
+pub fn heartbeat(dated: Moment) -> Text { json.object().put("heartbeat", dated).finish() }
+
+// A report's verdicts, follow-ups, notices and pause, in that order.
+pub fn said(report: Report) -> List<Text> {
+  var words = report.verdicts.map(summary) + report.follow_ups.map(follow_up_summary)
+  for notice in report.notices { words.push(notice.problem.name) }
+  if report.pause is some(feed) { words.push("pause {feed.name}") }
+  words
+}
+
+pub fn send(edit matcher: Matcher, feed: Feed, line: Str) -> List<Text> {
+  said(matcher.push(feed, "{line}\n", now))
+}

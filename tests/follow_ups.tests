@@ -1,0 +1,155 @@
+// What happens to a payment after its verdict, call by call, with the default settings.
+
+import json
+import /core/settings { Settings }
+import /matcher { Matcher }
+import ./calls { at, heartbeat, now, said, send }
+
+fn record(
+  id: Str,
+  clock: Str,
+  amount: Int = 5_000,
+  reference: Str = "R1",
+  terminal: Str = "",
+  fee: Int = 0,
+) -> Text {
+  json.object()
+    .put("id", id)
+    .put("reference", reference)
+    .put("terminal", terminal)
+    .put("amount", amount)
+    .put("fee", fee)
+    .put("time", at(clock))
+    .finish()
+}
+
+fn reversal(id: Str, reverses: Str, clock: Str) -> Text {
+  json.object().put("id", id).put("reverses", reverses).put("time", at(clock)).finish()
+}
+
+fn last_heartbeat() -> Text { heartbeat(at("11:30:00")) }
+
+fn matcher_with(payments: [Text]) -> Matcher {
+  var matcher = Matcher.new(Settings {})
+  for payment in payments { expect send(edit matcher, :ledger, payment) == [] }
+  expect send(edit matcher, :ledger, last_heartbeat()) == []
+  matcher
+}
+
+// Sends each of the processor's lines by its own call, and checks what that call says.
+fn check(edit matcher: Matcher, steps: [(Text, List<Text>)]) {
+  for (line, expected) in steps { expect send(edit matcher, :processor, line) == expected }
+}
+
+test "a late confirmation clears the alarm, when it would have become an orphan" {
+  var matcher = matcher_with([record("p1", "09:00:00")])
+  late = record("c1", "09:20:00", 4_950, fee: 50)
+  check(edit matcher, [
+    (late, ["unconfirmed p1"]),
+    (late, []),
+    (heartbeat(at("09:28:30")), []),
+    (heartbeat(at("09:28:31")), ["p1 c1: unconfirmed → matched [c1]"]),
+    (last_heartbeat(), []),
+  ])
+}
+
+test "so does one that's dated in time, but comes after the alarm" {
+  var matcher = matcher_with([record("p1", "09:00:00")])
+  check(edit matcher, [
+    (heartbeat(at("09:06:00")), ["unconfirmed p1"]),
+    (record("c1", "09:04:00", 4_950, fee: 50), []),
+    (last_heartbeat(), ["p1 c1: unconfirmed → matched [c1]"]),
+  ])
+}
+
+test "late parts are added up, until the memory after the deadline" {
+  var matcher = matcher_with([record("p1", "09:00:00")])
+  check(edit matcher, [
+    (record("c1", "09:00:05", 3_000), []),
+    (record("c2", "09:10:00", 1_500), ["short p1 c1"]),
+    (record("c3", "10:05:00", 500), ["p1 c2: short → short [c1, c2]"]),
+    (record("c4", "10:05:01", 500), []),
+    (reversal("r1", "c1", "10:05:01"), []),
+    (last_heartbeat(), ["orphan c4", "orphan r1", "p1 c3: short → matched [c1, c2, c3]"]),
+  ])
+}
+
+test "a verdict ignores a reversal, which then takes the confirmation back just once" {
+  var matcher = matcher_with([record("p1", "09:00:00", terminal: "T1")])
+  check(edit matcher, [
+    (record("c1", "09:00:05", reference: "", terminal: "T1"), []),
+    (`{"id":"r1","reverses":"c1","amount":-5000,"time":"2025-03-03T09:00:20Z"}`, []),
+    (reversal("r2", "c1", "09:01:00"), []),
+    (reversal("r3", "c9", "09:02:00"), []),
+    (
+      record("c2", "09:30:00", terminal: "T2"),
+      ["matched p1 c1", "orphan r2", "orphan r3", "p1 r1: matched → unconfirmed []"],
+    ),
+    (last_heartbeat(), ["p1 c2: unconfirmed → wrong_terminal [c2]"]),
+  ])
+}
+
+test "reversing one of two charges leaves a match" {
+  var matcher = matcher_with([record("p1", "09:00:00")])
+  check(edit matcher, [
+    (record("c1", "09:00:05"), []),
+    (record("c2", "09:00:10"), []),
+    (reversal("r1", "c1", "09:15:00"), ["ambiguous p1 c1 c2"]),
+    (last_heartbeat(), ["p1 r1: ambiguous → matched [c2]"]),
+  ])
+}
+
+test "a late confirmation that's tied to two payments is an orphan" {
+  var matcher = matcher_with([record("p1", "09:00:00"), record("p2", "09:10:00")])
+  check(edit matcher, [
+    (record("c1", "09:20:00"), ["unconfirmed p1", "unconfirmed p2"]),
+    (last_heartbeat(), ["orphan c1"]),
+  ])
+}
+
+test "rivals stay ambiguous, whatever they come to hold" {
+  var matcher = matcher_with([
+    record("p1", "09:00:00", terminal: "T1"),
+    record("p2", "09:00:10", reference: "R2", terminal: "T1"),
+  ])
+  check(edit matcher, [
+    (record("c1", "09:00:05", reference: "", terminal: "T1"), []),
+    (
+      record("c2", "09:20:00", reference: "R2"),
+      ["ambiguous p1 c1 against p2", "ambiguous p2 against p1"],
+    ),
+    (reversal("r1", "c1", "09:25:00"), []),
+    (last_heartbeat(), ["p2 c2: ambiguous → ambiguous [c2]", "p1 r1: ambiguous → ambiguous []"]),
+  ])
+}
+
+test "a reversal that comes first, with the same time, waits for its confirmation" {
+  var matcher = matcher_with([record("p1", "09:00:00")])
+  check(edit matcher, [
+    (reversal("a1", "c1", "09:20:00"), ["unconfirmed p1"]),
+    (record("c1", "09:20:00"), []),
+    (reversal("a1", "c1", "09:20:00"), []),
+    (reversal("a1", "c2", "09:20:00"), ["conflict"]),
+    (`{"id":"a2","reverses":7,"time":"2025-03-03T09:20:00Z"}`, ["malformed"]),
+  ])
+  expect matcher.status(:processor, now).waiting == 2
+
+  if each(true, false) {
+    expect send(edit matcher, :processor, last_heartbeat())
+      == ["p1 c1: unconfirmed → matched [c1]", "p1 a1: matched → unconfirmed []"]
+  } else {
+    expect said(matcher.finish()) == ["undecided a1", "undecided c1"]
+  }
+}
+
+test "a line that gets a notice causes no follow-up" {
+  var matcher = matcher_with([record("p1", "09:00:00")])
+  check(edit matcher, [
+    (record("c1", "09:00:05"), []),
+    (heartbeat(at("09:30:00")), ["matched p1 c1"]),
+    (record("c2", "09:20:00"), ["late"]),
+    (reversal("r1", "c1", "09:20:00"), ["late"]),
+    (reversal("c1", "c1", "09:30:00"), ["conflict"]),
+    (last_heartbeat(), []),
+  ])
+}
