@@ -104,6 +104,16 @@ func goVerdict(verdict *C.matcher_Verdict) Verdict {
 	return result
 }
 
+func goFollowUp(followUp *C.matcher_FollowUp) FollowUp {
+	return FollowUp{
+		Outcome:       outcomes[followUp.outcome],
+		Was:           outcomes[followUp.was],
+		Payment:       goRecord(&followUp.payment),
+		Cause:         goRecord(&followUp.cause),
+		Confirmations: goList(followUp.confirmations.data, followUp.confirmations.size, goRecord),
+	}
+}
+
 func goNotice(notice *C.matcher_Notice) Notice {
 	return Notice{
 		Problem: problems[notice.problem],
@@ -115,8 +125,9 @@ func goNotice(notice *C.matcher_Notice) Notice {
 
 func goReport(report *C.matcher_Report) Report {
 	result := Report{
-		Verdicts: goList(report.verdicts.data, report.verdicts.size, goVerdict),
-		Notices:  goList(report.notices.data, report.notices.size, goNotice),
+		Verdicts:  goList(report.verdicts.data, report.verdicts.size, goVerdict),
+		FollowUps: goList(report.follow_ups.data, report.follow_ups.size, goFollowUp),
+		Notices:   goList(report.notices.data, report.notices.size, goNotice),
 	}
 	if report.pause.is_some {
 		result.Pause = feeds[report.pause.value]

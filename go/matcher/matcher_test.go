@@ -91,6 +91,19 @@ func TestAReversalIsListedAsAConfirmationIs(t *testing.T) {
 	}})
 }
 
+func TestFollowUpsComeBackWhole(t *testing.T) {
+	m := open(t, DefaultSettings())
+	push(m, Processor, line("c", "A", "T", 990, 10, 1200), reversal("r", "c", 1300))
+	push(m, Ledger, line("p", "A", "T", 1000, 0, 0))
+	must(m.Heartbeat(Ledger, at(2000)))
+
+	payment, late := Record{"p", "A", "T", "", 1000, 0, at(0)}, Record{"c", "A", "T", "", 990, 10, at(1200)}
+	expect(t, must(m.Heartbeat(Processor, at(2000))), Report{FollowUps: []FollowUp{
+		{Was: Unconfirmed, Outcome: Matched, Payment: payment, Cause: late, Confirmations: []Record{late}},
+		{Was: Matched, Outcome: Unconfirmed, Payment: payment, Cause: Record{ID: "r", Reverses: "c", Time: at(1300)}},
+	}})
+}
+
 func TestEachProblem(t *testing.T) {
 	m := open(t, DefaultSettings())
 	settle(m, 1000)

@@ -35,12 +35,22 @@ const (
 	Undecided     Outcome = "undecided"      // It was still waiting at Finish.
 )
 
-// A Verdict is final, and no record is in two of them.
+// A Verdict is a record's first outcome, and no record is in two of them. A FollowUp may change a
+// payment's later.
 type Verdict struct {
 	Outcome       Outcome  `json:"outcome"`
 	Payment       *Record  `json:"payment,omitempty"`
 	Confirmations []Record `json:"confirmations,omitempty"`
 	Rival         string   `json:"rival,omitempty"` // The ID of a payment with as good a claim.
+}
+
+// A FollowUp brings one payment's standing up to date. It isn't a second verdict or match.
+type FollowUp struct {
+	Outcome       Outcome  `json:"outcome"`
+	Was           Outcome  `json:"was"` // The outcome of its previous follow-up, or else of its verdict.
+	Payment       Record   `json:"payment"`
+	Cause         Record   `json:"cause"`                   // A late confirmation, or a reversal.
+	Confirmations []Record `json:"confirmations,omitempty"` // All that it now holds, by time and then ID.
 }
 
 // A Problem is why a line was set aside.
@@ -65,8 +75,9 @@ type Notice struct {
 
 // A Report is what one call found.
 type Report struct {
-	Verdicts []Verdict
-	Notices  []Notice
+	Verdicts  []Verdict
+	FollowUps []FollowUp // These take effect in order, after the Verdicts.
+	Notices   []Notice
 
 	// Pause names a feed that shouldn't be read until a later Report no longer names it, or is "".
 	// What's pushed meanwhile is still taken.
@@ -76,6 +87,6 @@ type Report struct {
 // A FeedStatus says how far one feed has got.
 type FeedStatus struct {
 	Latest  time.Time // The latest time that it has given (by heartbeat, if only those count), or zero.
-	Waiting int       // How many of its records have no verdict yet.
+	Waiting int       // How many of its records have yet to get a verdict or cause a follow-up.
 	Behind  bool      // It's more than a Window behind the clock, and hasn't been asked to pause.
 }

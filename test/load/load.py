@@ -22,6 +22,10 @@ def line(id, ms, amount, reference="", terminal="", fee=0):
             f'"amount":{amount},"fee":{fee},"time":"{stamp(ms)}"}}\n')
 
 
+def reversal(id, ms, reverses):
+    return json.dumps({"id": id, "reverses": reverses, "time": stamp(ms)}) + "\n"
+
+
 def heartbeat(ms):
     return json.dumps({"heartbeat": stamp(ms)}) + "\n"
 
@@ -61,12 +65,31 @@ def one_misdated(n, ms):
     return line(f"p{n}", ms, 5_000, f"R{n}"), confirmation + ("" if ms % 60_000 else heartbeat(ms))
 
 
-def summary(verdict):
+def late_and_reversed(n, ms):
+    """Every other confirmation is ten minutes late, and every fourth is then reversed."""
+    late = line(f"c{n}", ms + 600_000, 500, f"R{n}")
+    confirmations = {0: late + reversal(f"r{n}", ms + 600_000, f"c{n}"), 2: late}.get(n % 4, "")
+    return line(f"p{n}", ms, 500, f"R{n}"), confirmations
+
+
+def placeholder_reversed(n, ms):
+    """Every record has the same reference, and every confirmation is reversed."""
+    payment, confirmation = placeholder_reference(n, ms)
+    return payment, confirmation + reversal(f"r{n}", ms, f"c{n}")
+
+
+def outcome(printed):
+    follow_up = printed.get("follow_up")
+    return f"{follow_up['was']} to {follow_up['outcome']}" if follow_up else printed["outcome"]
+
+
+def summary(printed):
+    verdict = printed.get("follow_up", printed)
     payments = [verdict["payment"]] if "payment" in verdict else []
-    return " ".join([verdict["outcome"]] + [record["id"] for record in payments + verdict.get("confirmations", [])])
+    return " ".join([outcome(printed)] + [record["id"] for record in payments + verdict.get("confirmations", [])])
 
 
-def check(records, count, per_second, expected, flags=(), quiet_seconds=600, key=lambda verdict: verdict["outcome"]):
+def check(records, count, per_second, expected, flags=(), quiet_seconds=600, key=outcome):
     with tempfile.NamedTemporaryFile("w") as ledger, tempfile.NamedTemporaryFile("w") as processor, \
             tempfile.TemporaryFile("w+") as output:
         for n in range(count):
@@ -89,8 +112,12 @@ check(busy_hours, 500_000, 50, {"matched": 495_000, "unconfirmed": 5_000})
 check(placeholder_reference, 15_000, 50, {"ambiguous": 15_000})
 check(fixed_price, 15_000, 50, {"ambiguous": 15_000})
 check(fixed_price_with_gaps, 20_000, 50, {"matched": 18_000, "ambiguous": 2_000})
+check(late_and_reversed, 40_000, 50,
+      {"unconfirmed": 40_000, "unconfirmed to matched": 20_000, "matched to unconfirmed": 10_000}, quiet_seconds=1_200)
+check(placeholder_reversed, 500, 50, {"ambiguous": 500, "ambiguous to ambiguous": 500})
 
-verdicts = [f"matched p{n} c{n}" for n in range(7_200) if n != 1_000] + ["unconfirmed p1000", "orphan c1000"]
+verdicts = [f"matched p{n} c{n}" for n in range(7_200) if n != 1_000]
+verdicts += ["unconfirmed p1000", "unconfirmed to matched p1000 c1000"]
 check(one_misdated, 7_200, 1, collections.Counter(verdicts), ["-processor-heartbeats-only"],
       quiet_seconds=1_800, key=summary)
 

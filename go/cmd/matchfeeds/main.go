@@ -1,5 +1,5 @@
 // Matchfeeds reads a ledger and a processor's feed from two files or named pipes, and prints each
-// verdict and notice as a line of JSON. It shows how a service drives the matcher.
+// verdict, follow-up and notice as a line of JSON. It shows how a service drives the matcher.
 package main
 
 import (
@@ -163,6 +163,11 @@ func printReport(report matcher.Report, output io.Writer) error {
 	}
 	for _, verdict := range report.Verdicts {
 		if err := encoder.Encode(verdict); err != nil {
+			return err
+		}
+	}
+	for _, followUp := range report.FollowUps {
+		if err := encoder.Encode(map[string]matcher.FollowUp{"follow_up": followUp}); err != nil {
 			return err
 		}
 	}

@@ -59,6 +59,36 @@ func TestTheDemo(t *testing.T) {
 	}
 }
 
+func TestFollowUpsArePrintedAfterVerdicts(t *testing.T) {
+	const (
+		p1        = `{"id":"p1","reference":"R1","amount":5000,"time":"2025-03-03T09:00:00Z"}`
+		c1        = `{"id":"c1","reference":"R1","amount":5000,"time":"2025-03-03T09:00:05Z"}`
+		c2        = `{"id":"c2","reference":"R1","amount":5000,"time":"2025-03-03T09:00:10Z"}`
+		r1        = `{"id":"r1","reverses":"c1","time":"2025-03-03T09:15:00Z"}`
+		cause     = `{"id":"r1","reverses":"c1","amount":0,"time":"2025-03-03T09:15:00Z"}`
+		heartbeat = `{"heartbeat":"2025-03-03T11:30:00Z"}`
+	)
+	lines := func(lines ...string) string { return strings.Join(lines, "\n") + "\n" }
+	for confirmations, want := range map[string]string{
+		lines(c1, c2, r1, heartbeat): lines(
+			`{"outcome":"ambiguous","payment":`+p1+`,"confirmations":[`+c1+`,`+c2+`]}`,
+			`{"follow_up":{"outcome":"matched","was":"ambiguous","payment":`+p1+`,"cause":`+cause+`,"confirmations":[`+c2+`]}}`),
+		lines(c1, r1, heartbeat): lines(
+			`{"outcome":"matched","payment":`+p1+`,"confirmations":[`+c1+`]}`,
+			`{"follow_up":{"outcome":"unconfirmed","was":"matched","payment":`+p1+`,"cause":`+cause+`}}`),
+	} {
+		ledger, processor := t.TempDir()+"/ledger", t.TempDir()+"/processor"
+		var output bytes.Buffer
+		err := errors.Join(
+			os.WriteFile(ledger, []byte(lines(p1, heartbeat)), 0o600),
+			os.WriteFile(processor, []byte(confirmations), 0o600),
+			matchFiles(matcher.DefaultSettings(), ledger, processor, nil, &output))
+		if err != nil || output.String() != want {
+			t.Errorf("got %s, want %s, with the error %v", &output, want, err)
+		}
+	}
+}
+
 // oneLineEach gives one record in each read, a second apart, and counts the reads.
 type oneLineEach struct {
 	count, total int
