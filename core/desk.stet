@@ -6,7 +6,7 @@ import ./candidates { Search }
 import ./record { Feed, Line, Record }
 import ./rules { Intake }
 import ./settings { Settings }
-import ./standings { Standing, Standings }
+import ./standings { Standings }
 import ./verdict { FollowUp, Verdict, confirmations_in, judge, payments_in }
 
 pub type Desk {
@@ -268,17 +268,14 @@ fn Desk.release_leftovers(edit self) -> Decisions {
 fn Desk.follow_up(edit self, cause: Record) -> FollowUp? {
   if cause.reverses is some(id) { return @take_back(id, cause) }
   payment = try @search().payment_to_follow_up(cause)
-  @standings.add(payment, cause)
+  @standings.add(@confirmations, payment, cause)
 }
 
 fn Desk.take_back(edit self, id: Str, reversal: Record) -> FollowUp? {
   confirmation = try @confirmations.find(id)
-  payment = try @standings.holder_of(confirmation)
-  if not (confirmation.time <= reversal.time <= payment.time + @settings.longest_delay()) {
-    return none
-  }
-
-  @standings.take_back(payment, confirmation, reversal)
+  (paid_at, payment_id) = try @standings.holder_of(confirmation)
+  if not (confirmation.time <= reversal.time <= paid_at + @settings.longest_delay()) { return none }
+  @standings.take_back(@confirmations, @payments.record(payment_id), confirmation, reversal)
 }
 
 // Closes the books to the times that have had their verdicts, and forgets what's no longer needed.
@@ -340,7 +337,7 @@ fn Desk.next_unconfirmed(edit self) -> Verdict? {
     payment = if has_candidates { none } else { @payments.release(id) }
     _ = @before_deadline.pop(is_earlier)
     if payment is some(unconfirmed) {
-      @standings.open(Standing { payment: unconfirmed, outcome: :unconfirmed })
+      @standings.open(unconfirmed, :unconfirmed, [], is_contested: false)
       return Verdict { outcome: :unconfirmed, payment }
     }
   }
@@ -364,7 +361,7 @@ fn Desk.decide(edit self, payment: Record) -> Verdict {
     findings.rival is not none or findings.ids.any(id => @confirmations.is_released(id))
   confirmations = @confirmations.release_all(findings.ids)
   outcome = judge(payment, confirmations, is_contested)
-  @standings.open(Standing { payment, outcome, confirmations, is_contested })
+  @standings.open(payment, outcome, confirmations, is_contested)
   Verdict { outcome, payment, confirmations, rival: findings.rival }
 }
 

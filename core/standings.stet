@@ -1,25 +1,27 @@
 // Keeps what each payment holds after its verdict, and brings that up to date by follow-ups.
+//
+// Few payments are ever followed up, so it keeps only ids, and leaves the records in their books.
 
 import sorted { SortedMap }
+import ./book { Book }
 import ./record { Record }
-import ./verdict { FollowUp, Outcome, judge }
+import ./verdict { FollowUp, Outcome, Verdict, judge }
 
 // An id may be used again once it's forgotten, but never with the same time.
-type Key = (Moment, Text)
+pub type Key = (Moment, Text)
 
 fn key_of(record: Record) -> Key { (record.time, record.id) }
 
 // What was last said of a payment, by its verdict or by a follow-up.
-pub data Standing {
-  payment: Record,
+type Standing {
   outcome: Outcome,
-  confirmations: List<Record> = [],  // By time, and then id.
-  is_contested: Bool = false,        // Another payment could have, or had, one of its candidates.
+  ids: List<Text>,     // The confirmations that it holds.
+  is_contested: Bool,  // Another payment could have, or had, one of its candidates.
 }
 
 pub type Standings {
   by_payment: SortedMap<Key, Standing> = SortedMap.new(),
-  holders: SortedMap<Key, Key> = SortedMap.new(),  // The payment that each confirmation went to.
+  holders: SortedMap<Key, Key> = SortedMap.new(),  // The payment that holds each confirmation.
 }
   claim @by_payment.is_valid() and @holders.is_valid()
 
@@ -27,37 +29,44 @@ pub fn Standings.new() -> Standings { Standings {} }
 
 pub fn Standings.is_empty(self) -> Bool { @by_payment.is_empty() and @holders.is_empty() }
 
-// Starts to follow a payment that has just had its verdict.
-pub fn Standings.open(edit self, take standing: Standing) {
-  for part in standing.confirmations { _ = @holders.put(key_of(part), key_of(standing.payment)) }
-  _ = @by_payment.put(key_of(standing.payment), standing)
+// Starts to follow a payment, from what its verdict says.
+pub fn Standings.open(
+  edit self,
+  payment: Record,
+  outcome: Outcome,
+  parts: [Record],
+  is_contested: Bool,
+) {
+  for part in parts { _ = @holders.put(key_of(part), key_of(payment)) }
+  standing = Standing { outcome, ids: parts.map(part => part.id), is_contested }
+  _ = @by_payment.put(key_of(payment), standing)
 }
 
-// Gives a payment one more confirmation.
-pub fn Standings.add(edit self, payment: Record, confirmation: Record) -> FollowUp {
+// The time and id of the payment that now holds a confirmation.
+pub fn Standings.holder_of(self, confirmation: Record) -> Key? {
+  @holders.get(key_of(confirmation))
+}
+
+// Gives a payment one more confirmation. `book` is the processor's.
+pub fn Standings.add(edit self, book: Book, payment: Record, confirmation: Record) -> FollowUp {
   _ = @holders.put(key_of(confirmation), key_of(payment))
   edit standing = @by_payment.get(key_of(payment)) else panic("the payment has had its verdict")
-  standing.confirmations.push(confirmation)
-  standing.confirmations.sort_by(part => (part.time, part.id[..]))
-  standing.judge_again(confirmation)
-}
-
-// The payment that now holds a confirmation.
-pub fn Standings.holder_of(self, confirmation: Record) -> Record? {
-  standing = try @by_payment.get(try @holders.get(key_of(confirmation)))
-  if standing.confirmations.has(confirmation) { standing.payment } else { none }
+  var parts = standing.records_in(book) + [confirmation]
+  parts.sort_by(key_of)
+  standing.revise(payment, confirmation, parts)
 }
 
 // Takes a confirmation away from the payment that holds it.
 pub fn Standings.take_back(
   edit self,
+  book: Book,
   payment: Record,
   confirmation: Record,
   reversal: Record,
 ) -> FollowUp {
+  _ = @holders.remove(key_of(confirmation))
   edit standing = @by_payment.get(key_of(payment)) else panic("the payment has had its verdict")
-  standing.confirmations.retain(part => part != confirmation)
-  standing.judge_again(reversal)
+  standing.revise(payment, reversal, standing.records_in(book).filter(part => part != confirmation))
 }
 
 // Frees what it has on the payments and confirmations that are dated before `time`.
@@ -66,7 +75,16 @@ pub fn Standings.forget_before(edit self, time: Moment) {
   while @holders.first() is some(oldest) and oldest.key.0 < time { _ = @holders.pop_first() }
 }
 
-fn Standing.judge_again(edit self, cause: Record) -> FollowUp {
-  was = replace(edit @outcome, judge(@payment, @confirmations, @is_contested))
-  FollowUp { outcome: @outcome, was, payment: @payment, cause, confirmations: @confirmations }
+fn Standing.records_in(self, book: Book) -> List<Record> { @ids.map(id => book.record(id)) }
+
+// Judges the payment again, now that it holds these confirmations.
+fn Standing.revise(
+  edit self,
+  payment: Record,
+  cause: Record,
+  take confirmations: List<Record>,
+) -> FollowUp {
+  was = replace(edit @outcome, judge(payment, confirmations, @is_contested))
+  @ids = confirmations.map(part => part.id)
+  FollowUp { outcome: @outcome, was, payment, cause, confirmations }
 }
