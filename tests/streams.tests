@@ -335,7 +335,7 @@ fn restart(
     Feed.all.map(feed => (first.status(feed, end).latest else Moment.epoch()) - settings.lateness)
   point = (undecided.map(record => record.time) + passed).min() else panic("there are two feeds")
 
-  start = point - settings.window - settings.memory - settings.tolerance * 3
+  start = point - (settings.window + settings.memory) * 2 - settings.tolerance * 3
   var replay = copy feeds, second = Matcher.new(settings)
   for feed in Feed.all {
     edit lines = replay[Int(feed)]
@@ -364,7 +364,9 @@ fn summaries(story: Story) -> List<Text> {
   story.verdicts.map(summary) + story.follow_ups.map(follow_up_summary)
 }
 
-test "after a restart by the README's recipe, the verdicts are still the model's" (seed: Int) {
+test "after a restart by the README's recipe, the verdicts and follow-ups are the model's" (
+  seed: Int,
+) {
   var rng = random.new(seed)
   world = draw_world(edit rng, each(Mode.all))
   feeds = draw_feeds(edit rng, world, world.settings.lateness)
@@ -373,6 +375,7 @@ test "after a restart by the README's recipe, the verdicts are still the model's
 
   without_rivals = kept.verdicts.map(verdict => Verdict { ..verdict, rival: none })
   expect without_rivals.sorted_by(summary) == world.story().verdicts.sorted_by(summary)
+  expect kept.follow_ups == world.story().follow_ups
 }
 
 test "a restart raises no false alarm for an old payment that the ledger repeats" {
@@ -427,4 +430,38 @@ test "a replay that begins at a misdated record raises no false alarm, with hear
   settings = Settings { processor_heartbeats_only: true }
   kept = restart(edit rng, settings, feeds, [2, 2], loses_heartbeats: each(false, true))
   expect summaries(kept) == ["unconfirmed p", "matched q d", "p c: unconfirmed → matched [c]"]
+}
+
+test "a replay goes back far enough to know who holds the confirmation that a reversal names" {
+  var rng = random.new(0)
+  feeds: Feeds = [
+    [
+      :record(sample("p", -7_860, reference: "A")),
+      :record(sample("q", -3_900, terminal: "T")),
+      :heartbeat(at(100)),
+      :heartbeat(end),
+    ],
+    [
+      :record(sample("c", -3_960, reference: "A", terminal: "T")),
+      :record(reversal("r", 0, "c")),
+      :heartbeat(at(100)),
+      :heartbeat(end),
+    ],
+  ]
+  expect summaries(restart(edit rng, Settings {}, feeds, [3, 3]))
+    == ["unconfirmed p", "unconfirmed q", "orphan r", "p c: unconfirmed → matched [c]"]
+}
+
+test "after a restart, a follow-up carries on from the last one, which isn't given again" {
+  var rng = random.new(0)
+  feeds: Feeds = [
+    [:record(sample("p", -3_000, reference: "A")), :heartbeat(at(100)), :heartbeat(end)],
+    [
+      :record(sample("c", -1_000, 600, reference: "A")),
+      :record(sample("d", 0, 400, reference: "A")),
+      :heartbeat(end),
+    ],
+  ]
+  expect summaries(restart(edit rng, Settings {}, feeds, [each(0..=3), each(0..=3)]))
+    == ["unconfirmed p", "p c: unconfirmed → short [c]", "p d: short → matched [c, d]"]
 }
