@@ -11,21 +11,29 @@ import ./core/desk { Decisions, Desk }
 import ./core/lines { Piece, Splitter }
 import ./core/record { Feed, Line, Record, parse_line }
 import ./core/settings { Settings }
-import ./core/verdict { FollowUp, Verdict, confirmations_in, payments_in }
+import ./core/verdict { FollowUp, Verdict, payments_in, times_used }
 
 pub unique type Matcher {
   desk: Desk,
   ledger_lines: Splitter,
   processor_lines: Splitter,
   given: ProofOnly<List<Verdict>> = proof_only([]),  // Every verdict that the host has been given.
+  followed: ProofOnly<List<FollowUp>> = proof_only([]),  // And every follow-up.
 }
-  // No record is in two verdicts, or twice in one.
+  // No record is in two verdicts, or twice in one. One that causes a follow-up is in none, and
+  // causes no other.
   claim every record in payments_in(@given) { payments_in(@given).count_of(record) == 1 }
-  claim every record in confirmations_in(@given) { confirmations_in(@given).count_of(record) == 1 }
+  claim every record: Record { times_used(record, @given, @followed) <= 1 }
 
   // That's because they hold just what the books gave out.
   claim payments_in(@given) == @desk.payments.released
-  claim confirmations_in(@given) == @desk.confirmations.released
+  claim every record: Record {
+    times_used(record, @given, @followed) == @desk.confirmations.released.count_of(record)
+  }
+
+  // The claims of Standings about who holds what are about just these verdicts and follow-ups.
+  claim payments_in(@given) == @desk.standings.opened and @followed == @desk.standings.follow_ups
+  claim every verdict in @given { @desk.standings.agrees_with(verdict) }
 
   claim @ledger_lines.max_line_bytes == @desk.settings.max_line_bytes
   claim @processor_lines.max_line_bytes == @desk.settings.max_line_bytes
@@ -60,7 +68,8 @@ pub data FeedStatus {
 export fn default_settings() -> Settings { Settings {} }
 
 export fn Matcher.new(settings: Settings) -> Matcher {
-  claim result.desk.settings == settings and result.given.is_empty() and result.desk.is_new()
+  claim result.desk.settings == settings and result.desk.is_new()
+  claim result.given.is_empty() and result.followed.is_empty()
 
   Matcher {
     desk: Desk.new(settings),
@@ -138,10 +147,15 @@ export fn Matcher.finish(take self) -> Report {
   spec all = old @given + result.verdicts
 
   claim every verdict in result.verdicts { verdict.outcome is :undecided }
+  claim result.follow_ups.is_empty()
 
-  // Every record that was ever taken in has now been in exactly one verdict, and no other has.
+  // Every record that was ever taken in has now been in exactly one verdict or caused one
+  // follow-up, and no other has.
   claim has_each_once(payments_in(all), old @desk.payments.taken)
-  claim has_each_once(confirmations_in(all), old @desk.confirmations.taken)
+  claim every record: Record {
+    times_used(record, all, old @followed) == Int((old @desk.confirmations.taken).has(record))
+  }
+
   claim (old self).is_cut_short_in(:ledger, result.notices)
   claim (old self).is_cut_short_in(:processor, result.notices)
   claim result.notices.size
@@ -149,7 +163,14 @@ export fn Matcher.finish(take self) -> Report {
 
   notices = @abandon_line(:ledger) + @abandon_line(:processor)
   var desk = take @desk
-  Report { verdicts: desk.finish(), follow_ups: [], notices, pause: none }
+  verdicts = desk.finish()
+  prove every record: Record {
+    times_used(record, old @given + verdicts, old @followed)
+      == desk.confirmations.released.count_of(record)
+  }
+
+  prove has_each_once(desk.confirmations.released, desk.confirmations.taken)
+  Report { verdicts, follow_ups: [], notices, pause: none }
 }
 
 spec fn has_each_once(used: [Record], taken: [Record]) -> Bool {
@@ -177,6 +198,8 @@ export fn Matcher.status(self, feed: Feed, now: Moment) -> FeedStatus {
 // What has to be true of the report from any call that began with the matcher as it was `before`.
 spec fn Matcher.is_right_report(self, before: Matcher, report: Report) -> Bool {
   @given == before.given + report.verdicts
+    and @followed == before.followed + report.follow_ups
+    and @desk.are_right_leftovers(report.verdicts, report.follow_ups)
     and (every verdict in report.verdicts {
       @desk.is_sound(verdict) and @desk.leaves_no_partner(verdict)
     })
@@ -204,6 +227,8 @@ spec fn Matcher.is_cut_short_in(self, feed: Feed, notices: [Notice]) -> Bool {
 
 fn Matcher.report(edit self, take notices: List<Notice>) -> Report {
   claim @given == old @given + result.verdicts and result.notices == old notices
+  claim @followed == old @followed + result.follow_ups
+  claim @desk.are_right_leftovers(result.verdicts, result.follow_ups)
   claim every verdict in result.verdicts {
     @desk.is_sound(verdict) and @desk.leaves_no_partner(verdict)
   }
@@ -218,6 +243,7 @@ fn Matcher.report(edit self, take notices: List<Notice>) -> Report {
 
   Decisions { verdicts, follow_ups } = @desk.settle()
   @given = proof_only(@given + verdicts)
+  @followed = proof_only(@followed + follow_ups)
   Report { verdicts, follow_ups, notices, pause: @desk.feed_to_pause() }
 }
 

@@ -48,7 +48,14 @@ pub type Book {
   claim every record in @taken {
     record.time >= long_ago and (@holds(record) or record.time < @forgotten_before)
   }
-  claim @closed_before >= long_ago
+  claim @closed_before >= long_ago and @forgotten_before <= @closed_before
+
+  // So an id is never used twice with the same time.
+  claim every record in @taken {
+    every other in @taken {
+      other == record or other.id != record.id or other.time != record.time
+    }
+  }
 
   claim every id, entry in @entries {
     entry.record.id == id
@@ -221,6 +228,17 @@ pub fn Book.release_oldest(edit self, before: Moment) -> Record? {
 
   (time, id) = (try @waiting.first()).key
   if time < before { @release(id) } else { none }
+}
+
+// Gives out all the waiting records that are dated before the given time, oldest first.
+pub fn Book.release_before(edit self, time: Moment) -> List<Record> {
+  claim @has_same_intake(old self) and @released == old @released + result
+  claim every record in result { @closed_before <= record.time < time }
+  claim @has_released_before(time)
+
+  var records = List<Record>()
+  while @release_oldest(time) is some(record) { records.push(record) }
+  records
 }
 
 // From now on, a new record that's dated before `time` is late.

@@ -68,11 +68,16 @@ pub fn Search.has_candidates(self, payment: Record) -> Bool {
 // Finds the payment that a confirmation goes to, if it's in no payment's verdict.
 pub fn Search.payment_to_follow_up(self, confirmation: Record) -> Record? {
   proved require @sees_behind(confirmation, 0)
+  claim if result is some(payment) {
+    @payments.taken.has(payment) and @intake().follows_up(payment, confirmation)
+  } else {
+    every payment in @payments.taken { not @intake().follows_up(payment, confirmation) }
+  }
 
-  var named = @payments_named_by(confirmation)
-  payment = try named.next()
+  payment = try @payments_named_by(confirmation).first()
   is_too_early = confirmation.time < payment.time - @settings.tolerance
-  if is_too_early or named.next() is not none { none } else { payment }
+  has_another = @payments_named_by(confirmation).any(other => other.id != payment.id)
+  if is_too_early or has_another { none } else { payment }
 }
 
 fn Search.find_by_reference(self, payment: Record) -> Findings {
@@ -228,7 +233,9 @@ fn Search.payments_by_reference(self, confirmation: Record) -> Found<Text> {
 fn Search.payments_named_by(self, confirmation: Record) -> Found<Text> {
   proved require @sees_behind(confirmation, 0)
   claim every payment in result.remaining() {
-    @payments.taken.has(payment) and names(@settings, payment, confirmation)
+    @payments.holds(payment)
+      and @payments.taken.has(payment)
+      and names(@settings, payment, confirmation)
   }
 
   claim every payment in @payments.taken {

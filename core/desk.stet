@@ -7,7 +7,7 @@ import ./record { Feed, Line, Record }
 import ./rules { Intake }
 import ./settings { Settings }
 import ./standings { Standings }
-import ./verdict { FollowUp, Verdict, confirmations_in, judge, payments_in }
+import ./verdict { FollowUp, Verdict, confirmations_in, judge, payments_in, times_used }
 
 pub type Desk {
   pub readonly settings: Settings,
@@ -34,6 +34,17 @@ pub type Desk {
 
   // Nothing is forgotten while it could still bear on a payment that's waiting, or is yet to come.
   claim @payments.remembers_from(@horizon()) and @confirmations.remembers_from(@horizon())
+  claim @standings.forgotten_before == long_ago
+    or @standings.forgotten_before.micros() <= @horizon()
+  claim @confirmations.closed_before.micros()
+    >= @payments.closed_before.micros() - @settings.tolerance.micros()
+
+  // A payment only holds what has been given out, and nothing that's too early for it.
+  claim every payment in @standings.opened { @payments.taken.has(payment) }
+  claim every confirmation, payment in @standings.owners {
+    @confirmations.released.has(confirmation)
+      and confirmation.time.micros() >= payment.time.micros() - @settings.tolerance.micros()
+  }
 
   claim every payment in @payments.taken { @is_queued(payment) or not @awaits_processor(payment) }
   claim is_heap(@before_deadline.items(), is_earlier)
@@ -53,6 +64,7 @@ spec fn Desk.horizon(self) -> Int {
 pub fn Desk.new(settings: Settings) -> Desk {
   claim result.settings == settings and result.is_new()
   claim result.payments.released.is_empty() and result.confirmations.released.is_empty()
+  claim result.standings.opened.is_empty() and result.standings.follow_ups.is_empty()
 
   Desk { settings }
 }
@@ -165,9 +177,10 @@ pub data Decisions { verdicts: List<Verdict> = [], follow_ups: List<FollowUp> = 
 
 // Returns every verdict and follow-up that's now due.
 pub fn Desk.settle(edit self) -> Decisions {
-  claim @has_released(old self, result.verdicts)
-    and @has_same_times(old self)
-    and @has_same_intake(old self)
+  proved require @standings.opened == @payments.released
+  claim @has_given(old self, result) and @has_same_times(old self) and @has_same_intake(old self)
+  claim @standings.has_recorded(old @standings, result.verdicts, result.follow_ups)
+  claim @are_right_leftovers(result.verdicts, result.follow_ups)
   claim every verdict in result.verdicts { @is_sound(verdict) }
   claim every verdict in result.verdicts { @leaves_no_partner(verdict) }
   claim @has_only_unwanted_orphans(old self, result.verdicts)
@@ -179,6 +192,7 @@ pub fn Desk.settle(edit self) -> Decisions {
   // Each of those payments has taken all of its candidates with it, so none is left for an orphan.
   prove every payment in payments_in(alarms + decided) { @has_released_candidates(payment) }
   spec before_orphans = self
+  prove @has_released(old self, alarms + decided)
   Decisions { verdicts: orphans, follow_ups } = @release_leftovers()
   prove every payment in @payments.taken {
     (old @payments.released).has(payment)
@@ -187,6 +201,12 @@ pub fn Desk.settle(edit self) -> Decisions {
   }
 
   prove @has_only_unwanted_orphans(old self, orphans)
+  prove every record: Record {
+    times_used(record, alarms + decided + orphans, follow_ups)
+      == confirmations_in(alarms + decided).count_of(record)
+        + times_used(record, orphans, follow_ups)
+  }
+
   @close_books()
   Decisions { verdicts: alarms + decided + orphans, follow_ups }
 }
@@ -207,6 +227,7 @@ fn Desk.confirmations_due(self) -> Moment {
 }
 
 fn Desk.raise_alarms(edit self) -> List<Verdict> {
+  claim @standings.has_recorded(old @standings, result, [])
   claim @has_released(old self, result) and @has_same_times(old self) and @has_same_books(old self)
   claim every verdict in result { @is_sound(verdict) }
   claim every verdict in result { @leaves_no_partner(verdict) }
@@ -219,6 +240,7 @@ fn Desk.raise_alarms(edit self) -> List<Verdict> {
 }
 
 fn Desk.decide_payments(edit self) -> List<Verdict> {
+  claim @standings.has_recorded(old @standings, result, [])
   claim @has_released(old self, result) and @has_same_times(old self) and @has_same_books(old self)
   claim identical(@before_deadline, old @before_deadline)
   claim every verdict in result { @is_sound(verdict) }
@@ -235,9 +257,10 @@ fn Desk.decide_payments(edit self) -> List<Verdict> {
 // Each of the processor's records that no payment has taken causes a follow-up, or is an orphan.
 fn Desk.release_leftovers(edit self) -> Decisions {
   proved require @payments.has_released_before(@payments_due())
-  claim @has_released(old self, result.verdicts)
-    and @has_same_times(old self)
-    and @has_same_books(old self)
+  proved require @standings.opened == @payments.released
+  claim @has_given(old self, result) and @has_same_times(old self) and @has_same_books(old self)
+  claim @standings.has_recorded(old @standings, result.verdicts, result.follow_ups)
+  claim @are_right_leftovers(result.verdicts, result.follow_ups)
   claim identical(@before_deadline, old @before_deadline) and identical(@payments, old @payments)
   claim every verdict in result.verdicts { @is_sound(verdict) }
   claim every verdict in result.verdicts { @leaves_no_partner(verdict) }
@@ -248,14 +271,45 @@ fn Desk.release_leftovers(edit self) -> Decisions {
     }
   }
 
-  due = @confirmations_due()
-  var leftovers = List<Record>()
-  while @confirmations.release_oldest(due) is some(record) { leftovers.push(record) }
+  @decide_leftovers(@confirmations.release_before(@confirmations_due()).sorted_by(turn))
+}
 
-  // A reversal may take back a confirmation of the same time, so it goes after those.
-  leftovers.sort_by(record => (record.time, record.reverses is not none, record.id[..]))
+// A reversal may take back a confirmation of the same time, so it goes after those.
+fn turn(record: Record) -> (Moment, Bool, Str) {
+  (record.time, record.reverses is not none, record.id)
+}
+
+fn Desk.decide_leftovers(edit self, leftovers: [Record]) -> Decisions {
+  proved require @has_opened_what_is_due()
+  proved require every record in leftovers {
+    @is_left_over(record) and leftovers.count_of(record) == 1
+  }
+
+  claim @has_only_changed_standings(old self)
+  claim every record: Record {
+    times_used(record, result.verdicts, result.follow_ups) == leftovers.count_of(record)
+  }
+
+  claim @standings.has_recorded(old @standings, result.verdicts, result.follow_ups)
+  claim @are_right_leftovers(result.verdicts, result.follow_ups)
+  claim every verdict in result.verdicts { is_orphan_among(verdict, leftovers) }
+
   var decisions = Decisions {}
-  for record in leftovers {
+  for at, record in leftovers {
+    invariant @has_only_changed_standings(old self) and @standings.opened == old @standings.opened
+    invariant every other, _ in @standings.owners {
+      (old @standings.owners).has(other) or leftovers[..at].has(other)
+    }
+
+    invariant every other: Record {
+      times_used(other, decisions.verdicts, decisions.follow_ups) == leftovers[..at].count_of(other)
+    }
+
+    invariant every verdict in decisions.verdicts { is_orphan_among(verdict, leftovers) }
+    invariant payments_in(decisions.verdicts).is_empty()
+    invariant @standings.has_recorded(old @standings, [], decisions.follow_ups)
+    invariant @are_right_leftovers(decisions.verdicts, decisions.follow_ups)
+
     match @follow_up(record) {
       some(follow_up) => decisions.follow_ups.push(follow_up)
       none => decisions.verdicts.push(Verdict { outcome: :orphan, confirmations: [record] })
@@ -266,12 +320,19 @@ fn Desk.release_leftovers(edit self) -> Decisions {
 }
 
 fn Desk.follow_up(edit self, cause: Record) -> FollowUp? {
+  proved require @is_left_over(cause) and @has_opened_what_is_due()
+  claim @has_only_followed_up(old self, cause, result)
+  claim if result is none { @causes_nothing(cause) }
+
   if cause.reverses is some(id) { return @take_back(id, cause) }
   payment = try @search().payment_to_follow_up(cause)
   @standings.add(@confirmations, payment, cause)
 }
 
 fn Desk.take_back(edit self, id: Str, reversal: Record) -> FollowUp? {
+  proved require @is_left_over(reversal) and reversal.reverses == id
+  claim @has_only_followed_up(old self, reversal, result)
+
   confirmation = try @confirmations.find(id)
   (paid_at, payment_id) = try @standings.holder_of(confirmation)
   if not (confirmation.time <= reversal.time <= paid_at + @settings.longest_delay()) { return none }
@@ -285,6 +346,7 @@ fn Desk.close_books(edit self) {
   proved require @confirmations.has_released_before(@confirmations_due())
   claim @has_released(old self, []) and @has_same_times(old self) and @has_same_intake(old self)
   claim identical(@before_deadline, old @before_deadline)
+  claim @standings.has_recorded(old @standings, [], [])
 
   payments_due = @payments_due()
   confirmations_due = @confirmations_due()
@@ -325,13 +387,19 @@ fn Desk.next_unconfirmed(edit self) -> Verdict? {
     @has_released(old self, []) and @has_checked_deadlines()
   }
 
+  claim if result is some(verdict) {
+    @standings.has_recorded(old @standings, [verdict], [])
+  } else {
+    identical(@standings, old @standings)
+  }
+
   // A confirmed payment leaves the front early, so that `feed_to_pause` needn't look past it.
   while @before_deadline.peek() is some((_, id))
       and not @may_need_alarm_later(@payments.record(id)) {
     invariant @has_same_times(old self)
       and @has_same_books(old self)
       and @has_released(old self, [])
-    invariant @has_checked_queue(old self)
+    invariant @has_checked_queue(old self) and identical(@standings, old @standings)
 
     has_candidates = @search().has_candidates(@payments.record(id))
     payment = if has_candidates { none } else { @payments.release(id) }
@@ -353,6 +421,7 @@ fn Desk.decide(edit self, payment: Record) -> Verdict {
   claim @payments.released == old @payments.released
   claim @confirmations.released == old @confirmations.released + result.confirmations
   claim @intake().is_right(result) and @leaves_no_partner(result)
+  claim @standings.has_recorded(old @standings, [result], [])
 
   findings = @search().find(payment)
 
@@ -427,7 +496,64 @@ pub spec fn Desk.is_sound(self, verdict: Verdict) -> Bool {
   }
 }
 
-// True if every record that both feeds have moved far enough past has had its verdict.
+// True if each follow-up is due and has the right cause, and no orphan should have followed up a
+// payment by its reference.
+pub spec fn Desk.are_right_leftovers(self, verdicts: [Verdict], follow_ups: [FollowUp]) -> Bool {
+  (every follow_up in follow_ups { @is_due_follow_up(follow_up) }) and every verdict in verdicts {
+    verdict.payment is not none or every orphan in verdict.confirmations { @causes_nothing(orphan) }
+  }
+}
+
+spec fn Desk.is_due_follow_up(self, follow_up: FollowUp) -> Bool {
+  @intake().is_right_cause(follow_up) and @is_confirmation_due(follow_up.cause.time)
+}
+
+spec fn Desk.causes_nothing(self, confirmation: Record) -> Bool {
+  every payment in @payments.taken { not @intake().follows_up(payment, confirmation) }
+}
+
+// True if the record has just been given out because it's due, and no payment has had it.
+spec fn Desk.is_left_over(self, record: Record) -> Bool {
+  @confirmations.released.has(record)
+    and not @standings.owners.has(record)
+    and record.time >= @confirmations.closed_before
+    and @is_confirmation_due(record.time)
+}
+
+spec fn Desk.has_opened_what_is_due(self) -> Bool {
+  every payment in @payments.taken {
+    @standings.opened.has(payment) or not @is_payment_due(payment.time)
+  }
+}
+
+spec fn is_orphan_among(verdict: Verdict, leftovers: [Record]) -> Bool {
+  verdict.outcome is :orphan
+    and verdict.payment is none
+    and verdict.rival is none
+    and verdict.confirmations.size == 1
+    and every orphan in verdict.confirmations { leftovers.has(orphan) }
+}
+
+spec fn Desk.has_only_changed_standings(self, before: Desk) -> Bool {
+  identical(@payments, before.payments)
+    and identical(@confirmations, before.confirmations)
+    and identical(@before_deadline, before.before_deadline)
+    and @has_same_times(before)
+}
+
+// True if nothing has changed since the desk was `before`, but by this follow-up.
+spec fn Desk.has_only_followed_up(self, before: Desk, cause: Record, given: FollowUp?) -> Bool {
+  follow_up = given else return identical(self, before)
+  @has_only_changed_standings(before)
+    and follow_up.cause == cause
+    and @is_due_follow_up(follow_up)
+    and @standings.has_recorded(before.standings, [], [follow_up])
+    and every record, _ in @standings.owners {
+      before.standings.owners.has(record) or record == cause
+    }
+}
+
+// True if every record that both feeds have moved far enough past has been given out.
 pub spec fn Desk.has_nothing_overdue(self) -> Bool {
   (every payment in @payments.taken {
     @payments.released.has(payment) or not @is_payment_due(payment.time)
@@ -551,6 +677,16 @@ spec fn Desk.is_confirmation_due(self, time: Moment) -> Bool {
 pub spec fn Desk.has_released(self, before: Desk, verdicts: [Verdict]) -> Bool {
   @payments.released == before.payments.released + payments_in(verdicts)
     and @confirmations.released == before.confirmations.released + confirmations_in(verdicts)
+}
+
+// The same for a call that may give follow-ups, whose causes are given out among the orphans.
+pub spec fn Desk.has_given(self, before: Desk, decisions: Decisions) -> Bool {
+  @payments.released == before.payments.released + payments_in(decisions.verdicts)
+    and every record: Record {
+      @confirmations.released.count_of(record)
+        == before.confirmations.released.count_of(record)
+          + times_used(record, decisions.verdicts, decisions.follow_ups)
+    }
 }
 
 // True if no record has come in since the desk was `before`.

@@ -3,7 +3,7 @@
 
 import ./record { Record }
 import ./settings { Settings }
-import ./verdict { Verdict, accounted_for, adds_up, is_elsewhere, is_tie }
+import ./verdict { FollowUp, Verdict, accounted_for, adds_up, is_elsewhere, is_tie }
 
 pub spec data Intake { settings: Settings, payments: [Record], confirmations: [Record] }
 
@@ -79,6 +79,29 @@ pub spec fn Intake.is_right_rival(self, payment: Record, rival: Text?) -> Bool {
       not @fits(payment, confirmation) or @is_only_for(payment, confirmation)
     }
   }
+}
+
+// The confirmation is tied to this payment alone, and isn't too early for it. So if it's in no
+// verdict, it causes a follow-up.
+pub spec fn Intake.follows_up(self, payment: Record, confirmation: Record) -> Bool {
+  names(@settings, payment, confirmation)
+    and confirmation.time.micros() >= payment.time.micros() - @settings.tolerance.micros()
+    and every other in @payments {
+      other == payment or not names(@settings, other, confirmation)
+    }
+}
+
+// True if the follow-up's cause is a record that may cause one for that payment.
+pub spec fn Intake.is_right_cause(self, follow_up: FollowUp) -> Bool {
+  payment = follow_up.payment
+  cause = follow_up.cause
+  deadline = payment.time.micros() + @settings.window.micros()
+
+  @payments.has(payment)
+    and @confirmations.has(cause)
+    and cause.time.micros() <= deadline + @settings.memory.micros()
+    and (cause.reverses is not none
+      or (@follows_up(payment, cause) and follow_up.confirmations.has(cause)))
 }
 
 // What a verdict has to say, given all that had been taken in when it was given.

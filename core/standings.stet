@@ -3,9 +3,9 @@
 // Few payments are ever followed up, so it keeps only ids, and leaves the records in their books.
 
 import sorted { SortedMap }
-import ./book { Book }
+import ./book { Book, long_ago }
 import ./record { Record }
-import ./verdict { FollowUp, Outcome, Verdict, judge }
+import ./verdict { FollowUp, Outcome, Verdict, is_borne_out, judge, payments_in }
 
 // An id may be used again once it's forgotten, but never with the same time.
 pub type Key = (Moment, Text)
@@ -17,15 +17,107 @@ type Standing {
   outcome: Outcome,
   ids: List<Text>,     // The confirmations that it holds.
   is_contested: Bool,  // Another payment could have, or had, one of its candidates.
+  payment: ProofOnly<Record>,
+  parts: ProofOnly<List<Record>>,
 }
+  claim @ids == @parts.map(part => part.id)
 
 pub type Standings {
   by_payment: SortedMap<Key, Standing> = SortedMap.new(),
   holders: SortedMap<Key, Key> = SortedMap.new(),  // The payment that holds each confirmation.
+  // Every payment that has had its verdict, and the one that each confirmation ever went to.
+  pub readonly opened: ProofOnly<List<Record>> = proof_only([]),
+  pub readonly owners: ProofOnly<SpecMap<Record, Record>> = proof_only(SpecMap<Record, Record>()),
+  // Every follow-up, and the confirmation that each took back, if any.
+  pub readonly follow_ups: ProofOnly<List<FollowUp>> = proof_only([]),
+  taken_back: ProofOnly<List<Record?>> = proof_only([]),
+  pub readonly forgotten_before: ProofOnly<Moment> = proof_only(long_ago),
 }
-  claim @by_payment.is_valid() and @holders.is_valid()
+  // No confirmation is ever held by two payments, or twice by one.
+  claim every follow_up in @follow_ups {
+    @are_owned_once(follow_up.payment, follow_up.confirmations)
+  }
 
-pub fn Standings.new() -> Standings { Standings {} }
+  // A reversal takes back the payment's confirmation with that id, which is never held again.
+  claim @taken_back.size == @follow_ups.size
+  claim every at, follow_up in @follow_ups {
+    if @taken_back[at] is some(part) {
+      follow_up.cause.reverses == part.id
+        and part.time <= follow_up.cause.time
+        and @owners.get(part) == follow_up.payment
+    } else {
+      follow_up.cause.reverses is none
+    }
+  }
+
+  claim every at, follow_up in @follow_ups {
+    every part in follow_up.confirmations {
+      every earlier in 0..=at { @taken_back[earlier] != part }
+    }
+  }
+
+  claim every follow_up in @follow_ups { is_borne_out(follow_up) }
+
+  // The maps agree with that history, and only old payments are forgotten.
+  claim @by_payment.is_valid() and @holders.is_valid()
+  claim every _, payment in @owners { @opened.has(payment) }
+  claim every payment in @opened {
+    payment.time < @forgotten_before
+      or (@by_payment.get(key_of(payment)) is some(standing) and standing.payment == payment)
+  }
+
+  claim every item in @by_payment.entries() {
+    item.key == key_of(item.value.payment)
+      and @are_owned_once(item.value.payment, item.value.parts)
+      and every part in item.value.parts { not @taken_back.has(part) }
+  }
+
+  claim every item in @holders.entries() {
+    any part, payment in @owners {
+      key_of(part) == item.key and key_of(payment) == item.value and not @taken_back.has(part)
+    }
+  }
+
+spec fn Standings.are_owned_once(self, payment: Record, parts: [Record]) -> Bool {
+  every part in parts { @owners.get(part) == payment and parts.count_of(part) == 1 }
+}
+
+// True if the confirmations that a verdict lists with a payment have never gone to another.
+pub spec fn Standings.agrees_with(self, verdict: Verdict) -> Bool {
+  payment = verdict.payment else return true
+  every part in verdict.confirmations { @owners.get(part) == payment }
+}
+
+// True if its history is the one that it had `before`, and then these verdicts and follow-ups.
+pub spec fn Standings.has_recorded(
+  self,
+  before: Standings,
+  verdicts: [Verdict],
+  follow_ups: [FollowUp],
+) -> Bool {
+  @opened == before.opened + payments_in(verdicts)
+    and @follow_ups == before.follow_ups + follow_ups
+    and (every part, payment in before.owners { @owners.get(part) == payment })
+    and every verdict in verdicts { @agrees_with(verdict) }
+}
+
+// True if it still has the payment's standing, and the book has each confirmation in that.
+pub spec fn Standings.can_revise(self, book: Book, payment: Record) -> Bool {
+  @opened.has(payment)
+    and payment.time >= @forgotten_before
+    and every part, owner in @owners { owner != payment or book.holds(part) }
+}
+
+pub spec fn Standings.is_held(self, part: Record) -> Bool {
+  @owners.has(part) and not @taken_back.has(part)
+}
+
+pub fn Standings.new() -> Standings {
+  claim result.opened.is_empty() and result.owners.is_empty() and result.follow_ups.is_empty()
+  claim result.forgotten_before == long_ago
+
+  Standings {}
+}
 
 pub fn Standings.is_empty(self) -> Bool { @by_payment.is_empty() and @holders.is_empty() }
 
@@ -37,23 +129,63 @@ pub fn Standings.open(
   parts: [Record],
   is_contested: Bool,
 ) {
-  for part in parts { _ = @holders.put(key_of(part), key_of(payment)) }
-  standing = Standing { outcome, ids: parts.map(part => part.id), is_contested }
-  _ = @by_payment.put(key_of(payment), standing)
+  proved require every other in @opened { other == payment or key_of(other) != key_of(payment) }
+  proved require every part in parts { not @owners.has(part) and parts.count_of(part) == 1 }
+  claim @opened == old @opened + [payment] and @follow_ups == old @follow_ups
+  claim @forgotten_before == old @forgotten_before
+  claim every part: Record {
+    @owners.get(part) == if parts.has(part) { some(payment) } else { (old @owners).get(part) }
+  }
+
+  for part in parts {
+    _ = @holders.put(key_of(part), key_of(payment))
+    @owners = proof_only(@owners.with_entry(part, payment))
+  }
+
+  @opened = proof_only(@opened + [payment])
+  _ = @by_payment.put(key_of(payment), Standing {
+    outcome,
+    ids: parts.map(part => part.id),
+    is_contested,
+    payment: proof_only(payment),
+    parts: proof_only(parts),
+  })
 }
 
 // The time and id of the payment that now holds a confirmation.
 pub fn Standings.holder_of(self, confirmation: Record) -> Key? {
+  claim if result is some((time, id)) {
+    any part, payment in @owners {
+      @is_held(part)
+        and part.time == confirmation.time
+        and part.id == confirmation.id
+        and payment.time == time
+        and payment.id == id
+    }
+  }
+
   @holders.get(key_of(confirmation))
 }
 
 // Gives a payment one more confirmation. `book` is the processor's.
 pub fn Standings.add(edit self, book: Book, payment: Record, confirmation: Record) -> FollowUp {
+  proved require @can_revise(book, payment)
+  proved require not @owners.has(confirmation) and confirmation.reverses is none
+  claim result.payment == payment
+    and result.cause == confirmation
+    and result.confirmations.has(confirmation)
+  claim @has_recorded(old self, [], [result]) and @forgotten_before == old @forgotten_before
+  claim @owners == (old @owners).with_entry(confirmation, payment)
+
   _ = @holders.put(key_of(confirmation), key_of(payment))
   edit standing = @by_payment.get(key_of(payment)) else panic("the payment has had its verdict")
   var parts = standing.records_in(book) + [confirmation]
   parts.sort_by(key_of)
-  standing.revise(payment, confirmation, parts)
+  follow_up = standing.revise(payment, confirmation, parts)
+  @owners = proof_only(@owners.with_entry(confirmation, payment))
+  @follow_ups = proof_only(@follow_ups + [follow_up])
+  @taken_back = proof_only(@taken_back + [none])
+  follow_up
 }
 
 // Takes a confirmation away from the payment that holds it.
@@ -64,18 +196,38 @@ pub fn Standings.take_back(
   confirmation: Record,
   reversal: Record,
 ) -> FollowUp {
+  proved require @can_revise(book, payment)
+  proved require @is_held(confirmation) and @owners.get(confirmation) == payment
+  proved require reversal.reverses == confirmation.id and confirmation.time <= reversal.time
+  claim result.payment == payment and result.cause == reversal
+  claim @has_recorded(old self, [], [result]) and @forgotten_before == old @forgotten_before
+  claim identical(@owners, old @owners)
+
   _ = @holders.remove(key_of(confirmation))
   edit standing = @by_payment.get(key_of(payment)) else panic("the payment has had its verdict")
-  standing.revise(payment, reversal, standing.records_in(book).filter(part => part != confirmation))
+  parts = standing.records_in(book).filter(part => part != confirmation)
+  follow_up = standing.revise(payment, reversal, parts)
+  @follow_ups = proof_only(@follow_ups + [follow_up])
+  @taken_back = proof_only(@taken_back + [some(confirmation)])
+  follow_up
 }
 
 // Frees what it has on the payments and confirmations that are dated before `time`.
 pub fn Standings.forget_before(edit self, time: Moment) {
+  claim @has_recorded(old self, [], []) and identical(@owners, old @owners)
+  claim @forgotten_before == max(old @forgotten_before, time)
+
+  @forgotten_before = proof_only(max(@forgotten_before, time))
   while @by_payment.first() is some(oldest) and oldest.key.0 < time { _ = @by_payment.pop_first() }
   while @holders.first() is some(oldest) and oldest.key.0 < time { _ = @holders.pop_first() }
 }
 
-fn Standing.records_in(self, book: Book) -> List<Record> { @ids.map(id => book.record(id)) }
+fn Standing.records_in(self, book: Book) -> List<Record> {
+  proved require every part in @parts { book.holds(part) }
+  claim result == @parts
+
+  @ids.map(id => book.record(id))
+}
 
 // Judges the payment again, now that it holds these confirmations.
 fn Standing.revise(
@@ -84,7 +236,12 @@ fn Standing.revise(
   cause: Record,
   take confirmations: List<Record>,
 ) -> FollowUp {
+  claim result.payment == payment and result.cause == cause and is_borne_out(result)
+  claim result.confirmations == old confirmations and @parts == old confirmations
+  claim @payment == old @payment
+
   was = replace(edit @outcome, judge(payment, confirmations, @is_contested))
   @ids = confirmations.map(part => part.id)
+  @parts = proof_only(confirmations)
   FollowUp { outcome: @outcome, was, payment, cause, confirmations }
 }

@@ -36,6 +36,30 @@ pub spec fn confirmations_in(verdicts: [Verdict]) -> [Record] {
   verdicts.flat_map(verdict => verdict.confirmations)
 }
 
+// How many times one of the processor's records is in these verdicts, or causes these follow-ups.
+pub spec fn times_used(record: Record, verdicts: [Verdict], follow_ups: [FollowUp]) -> Int {
+  confirmations_in(verdicts).count_of(record)
+    + follow_ups.count(follow_up => follow_up.cause == record)
+}
+
+// True if a follow-up's outcome is borne out by the confirmations that it lists.
+pub spec fn is_borne_out(follow_up: FollowUp) -> Bool {
+  payment = follow_up.payment
+  parts = follow_up.confirmations
+  is_comparable =
+    not parts.is_empty() and not is_tie(payment, parts) and not is_elsewhere(payment, parts)
+
+  match follow_up.outcome {
+    :matched => is_comparable and adds_up(payment, parts)
+    :short => is_comparable and accounted_for(parts) < payment.amount
+    :over => is_comparable and accounted_for(parts) > payment.amount
+    :wrong_terminal => is_elsewhere(payment, parts)
+    :unconfirmed => parts.is_empty()
+    :ambiguous => true
+    :orphan | :undecided => false
+  }
+}
+
 // True if the confirmations, with their fees, come to exactly the payment's amount.
 pub spec fn adds_up(payment: Record, confirmations: [Record]) -> Bool {
   confirmations.size > 0 and accounted_for(confirmations) == payment.amount
