@@ -178,6 +178,7 @@ pub fn Standings.add(edit self, book: Book, payment: Record, confirmation: Recor
   claim @owners == (old @owners).with_entry(confirmation, payment)
 
   _ = @holders.put(key_of(confirmation), key_of(payment))
+  prove @by_payment.get(key_of(payment)) is not none  // So the next line can't panic.
   edit standing = @by_payment.get(key_of(payment)) else panic("the payment has had its verdict")
   var parts = standing.records_in(book) + [confirmation]
   parts.sort_by(key_of)
@@ -204,6 +205,7 @@ pub fn Standings.take_back(
   claim identical(@owners, old @owners)
 
   _ = @holders.remove(key_of(confirmation))
+  prove @by_payment.get(key_of(payment)) is not none  // So the next line can't panic.
   edit standing = @by_payment.get(key_of(payment)) else panic("the payment has had its verdict")
   parts = standing.records_in(book).filter(part => part != confirmation)
   follow_up = standing.revise(payment, reversal, parts)
