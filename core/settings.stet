@@ -12,7 +12,8 @@ pub data Settings {
   // How far out of order a feed may be. It has moved past a time once it's this far beyond it.
   lateness: Span = 30s,
   // How much longer than matching needs a record is remembered, so that its repeats go unreported,
-  // and a confirmation that misses its deadline isn't taken for another payment's.
+  // and a confirmation that misses its deadline isn't taken for another payment's. A payment is
+  // followed up for this long after its deadline.
   memory: Span = 1h,
   // A feed that's too far ahead is asked to pause once this many of its records are waiting.
   pause_at: Size = 10_000,

@@ -315,8 +315,8 @@ test "wherever the host finishes, each record has one verdict or follow-up, or a
 }
 
 // Stops a matcher after so many lines of each feed, and follows README.md's recipe for a restart.
-// Returns what the host keeps from both matchers. Heartbeats that came by a call may
-// be missing from the replay, and then the host makes its next call when it has caught up.
+// Returns what the host keeps from both matchers. Heartbeats that came by a call may be missing
+// from the replay, and then the host makes its next call when it has caught up.
 fn restart(
   edit rng: Rng,
   settings: Settings,
