@@ -205,6 +205,12 @@ pub fn Standings.take_back(
   claim identical(@owners, old @owners)
 
   _ = @holders.remove(key_of(confirmation))
+
+  // Each entry that's left is for some other confirmation, which is still held.
+  prove every item in @holders.entries() {
+    item.key != key_of(confirmation) and (old @holders).entries().has(item)
+  }
+
   prove @by_payment.get(key_of(payment)) is not none  // So the next line can't panic.
   edit standing = @by_payment.get(key_of(payment)) else panic("the payment has had its verdict")
   parts = standing.records_in(book).filter(part => part != confirmation)
