@@ -186,6 +186,13 @@ pub fn Standings.add(edit self, book: Book, payment: Record, confirmation: Recor
   @owners = proof_only(@owners.with_entry(confirmation, payment))
   @follow_ups = proof_only(@follow_ups + [follow_up])
   @taken_back = proof_only(@taken_back + [none])
+
+  // The new entry in `holders` is for a confirmation that's held, and so is each of the others.
+  prove @is_held(confirmation) and @owners.get(confirmation) == payment
+  prove every part, owner in old @owners {
+    @owners.get(part) == owner and @taken_back.has(part) == (old @taken_back).has(part)
+  }
+
   follow_up
 }
 
