@@ -1,7 +1,9 @@
 # Notes
 
 ## Open questions about the spec
-None.
+- Is `undecided` the right answer to a lookup of a payment that has no candidate yet? Today's rules
+  would make it `unconfirmed`, but rule 4 forbids that until the processor has moved past its
+  deadline. So until then it's `undecided`, and provisional.
 
 ## Rules that must always hold
 1. No record is used in two matches, however often a feed repeats it. A follow-up brings one
@@ -9,10 +11,10 @@ None.
 2. In a match, what was settled plus the stated fees is exactly what was paid. So a follow-up says
    `matched` only if what the payment holds comes to exactly that.
 3. The matcher never guesses: equally good candidates are reported as ambiguous.
-4. A payment is called unconfirmed only after the processor's feed has moved past its deadline. A
-   stalled feed, or a line dated ahead of the host's clock by more than the tolerance, raises
-   no false alarm. With the processor set to heartbeats only, an alarm takes a heartbeat from it
-   that's more than `Lateness` past the deadline.
+4. A payment is called unconfirmed only after the processor's feed has moved past its deadline, even
+   by a lookup. A stalled feed, or a line dated ahead of the host's clock by more than the
+   tolerance, raises no false alarm. With the processor set to heartbeats only, an alarm takes a
+   heartbeat from it that's more than `Lateness` past the deadline.
 5. No record goes missing. Each that's taken in gets one verdict or causes one follow-up, never both,
    and any other gets a notice that says why.
 6. The verdicts and follow-ups don't depend on how the feeds are cut into chunks, on repeats or on
@@ -30,6 +32,8 @@ None.
     it back.
 13. A reversal is never a candidate. A payment's verdict ignores reversals and follow-ups, both in
     what it says and in when it comes.
+14. A lookup changes nothing. Every report and status is as it would have been without it.
+15. A lookup's answer that isn't provisional agrees with the last that was reported of that payment.
 
 ## Other rules
 - A blank reference, terminal or `reverses` is a missing one. Otherwise labels are compared exactly.
@@ -39,8 +43,8 @@ None.
 - Unknown fields and blank lines are skipped. A line with an id is a record, even with a heartbeat.
 - A confirmation with the right reference may be dated up to the tolerance before its payment.
 - A payment is looked at once for an early alarm, when its deadline passes. If it has a look-alike
-  then, which a reference later ties to another payment, it's only called unconfirmed when other
-  verdicts of its time are given.
+  then, which a reference later ties to another payment, its verdict only comes when others of its
+  time do. Meanwhile a lookup says `unconfirmed`, and is provisional.
 - A confirmation that's dated more than `Memory` after its payment's deadline has a reference that
   counts as unknown, so the fallback may use it for another payment.
 - A follow-up is given even if the outcome stays the same. A second charge for a matched payment
@@ -50,7 +54,10 @@ None.
 - All of a payment's candidates go into its verdict. None are picked out to make the sum, so 600,
   400 and 400 against 1,000 is `over`.
 - Two payments that share a reference and a candidate are ambiguous, even if their amounts differ.
-- A confirmation that several payments want is listed with the earliest, or the lowest id in a tie.
+- A confirmation that several payments want is listed in the verdict of the earliest, or the lowest
+  id in a tie. Until then, a lookup of any of them lists it. That's neither a match nor holding it.
+- A lookup lists all that a payment holds, even a confirmation whose own id has been forgotten, or
+  used again.
 - If an id comes again with other contents, the first stands for as long as it's remembered.
 - A record that's more out of order than the settings allow still counts, until its time for a
   verdict has passed. If it then wants a confirmation that's been given out, it's ambiguous.
@@ -69,6 +76,10 @@ None.
 - Follow-ups go by their causes' times, then confirmations before reversals, then the lowest id.
 - A payment that was ambiguous because another could have, or had, one of its candidates stays so.
 - With the ledger set to heartbeats only, the processor isn't paused while an alarm may wait for it.
+- A lookup judges a waiting payment on the records so far, and lists those of its candidates that no
+  verdict has listed. A reversal or a late confirmation only counts once its follow-up is given.
+- A payment can be looked up for as long as its id is remembered, without going through the others.
+- The time and memory that follow-ups take are accepted.
 - A payment's deadline is five minutes after it, by default.
 - The nearer of two candidates isn't the better one: all within the tolerance are equally good.
 - The fallback never pairs two records whose references differ, so a garbled reference gives an
