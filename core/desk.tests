@@ -223,3 +223,24 @@ test "a confirmation that reuses a forgotten id can be reversed for its own paym
   _ = desk.add(:processor, reversal("r", 5_000, "c"))
   expect desk.move(Feed.all, 6_000) == ["q r: matched → unconfirmed []"]
 }
+
+test "a payment keeps a confirmation that's forgotten before it is, even if the id is used again" {
+  payment = sample("p", 0, reference: "A")
+  parts = [sample("c", -60, 600, reference: "A"), sample("d", 0, 400, reference: "A")]
+  var desk = desk_with([payment], parts)
+  expect desk.move(Feed.all, 4_590) == ["matched p c d"]
+  expect desk.confirmations.find("c") is none
+  expect desk.standings.last_word(desk.confirmations, payment) == (:matched, parts)
+
+  expect desk.add(:processor, sample("c", 4_590, reference: "B")) == :accepted
+  expect desk.standings.last_word(desk.confirmations, payment) == (:matched, parts)
+}
+
+test "it still has that confirmation after a follow-up" {
+  payment = sample("p", 0, reference: "A")
+  parts = [sample("c", -1, 600, reference: "A"), sample("d", 900, 400, reference: "A")]
+  var desk = desk_with([payment], parts)
+  expect desk.move(Feed.all, 4_590) == ["short p c", "p d: short → matched [c, d]"]
+  expect desk.confirmations.find("c") is none
+  expect desk.standings.last_word(desk.confirmations, payment) == (:matched, parts)
+}

@@ -1,6 +1,6 @@
 // Keeps what each payment holds after its verdict, and brings that up to date by follow-ups.
 //
-// Few payments are ever followed up, so it keeps only ids, and leaves the records in their books.
+// To save memory it keeps ids where it can, and leaves the records in their books.
 
 import sorted { SortedMap }
 import ./book { Book, long_ago }
@@ -12,15 +12,23 @@ pub type Key = (Moment, Text)
 
 fn key_of(record: Record) -> Key { (record.time, record.id) }
 
+// A confirmation that's dated before its payment leaves its book first, and its id may then be used
+// again. So the payment keeps a copy of that one.
+type Held = in_book(Text) | copied(Box<Record>)
+
+fn hold(payment: Record, part: Record) -> Held {
+  if part.time < payment.time { :copied(Box.of(part)) } else { :in_book(part.id) }
+}
+
 // What was last said of a payment, by its verdict or by a follow-up.
 type Standing {
   outcome: Outcome,
-  ids: List<Text>,     // The confirmations that it holds.
+  held: List<Held>,    // The confirmations that it holds.
   is_contested: Bool,  // Another payment could have, or had, one of its candidates.
   payment: ProofOnly<Record>,
   parts: ProofOnly<List<Record>>,
 }
-  claim @ids == @parts.map(part => part.id)
+  claim @held == @parts.map(part => hold(@payment, part))
 
 pub type Standings {
   by_payment: SortedMap<Key, Standing> = SortedMap.new(),
@@ -145,11 +153,18 @@ pub fn Standings.open(
   @opened = proof_only(@opened + [payment])
   _ = @by_payment.put(key_of(payment), Standing {
     outcome,
-    ids: parts.map(part => part.id),
+    held: parts.map(part => hold(payment, part)),
     is_contested,
     payment: proof_only(payment),
     parts: proof_only(parts),
   })
+}
+
+// The outcome and confirmations of a payment's latest follow-up, or else of its verdict. `book` is
+// the processor's.
+pub fn Standings.last_word(self, book: Book, payment: Record) -> (Outcome, List<Record>) {
+  standing = @by_payment.get(key_of(payment)) else panic("the payment has had its verdict")
+  (standing.outcome, standing.records_in(book))
 }
 
 // The time and id of the payment that now holds a confirmation.
@@ -238,10 +253,13 @@ pub fn Standings.forget_before(edit self, time: Moment) {
 }
 
 fn Standing.records_in(self, book: Book) -> List<Record> {
-  proved require every part in @parts { book.holds(part) }
+  proved require every part in @parts { part.time < @payment.time or book.holds(part) }
   claim result == @parts
 
-  @ids.map(id => book.record(id))
+  @held.map(held => match held {
+    :in_book(id) => book.record(id)
+    :copied(part) => part.value
+  })
 }
 
 // Judges the payment again, now that it holds these confirmations.
@@ -251,12 +269,13 @@ fn Standing.revise(
   cause: Record,
   take confirmations: List<Record>,
 ) -> FollowUp {
+  proved require payment == @payment
   claim result.payment == payment and result.cause == cause and is_borne_out(result)
   claim result.confirmations == old confirmations and @parts == old confirmations
   claim @payment == old @payment
 
   was = replace(edit @outcome, judge(payment, confirmations, @is_contested))
-  @ids = confirmations.map(part => part.id)
+  @held = confirmations.map(part => hold(payment, part))
   @parts = proof_only(confirmations)
   FollowUp { outcome: @outcome, was, payment, cause, confirmations }
 }
