@@ -11,7 +11,7 @@ import ./core/desk { Decisions, Desk }
 import ./core/lines { Piece, Splitter }
 import ./core/record { Feed, Line, Record, parse_line }
 import ./core/settings { Settings }
-import ./core/verdict { FollowUp, Verdict, payments_in, times_used }
+import ./core/verdict { FollowUp, PaymentStatus, Verdict, payments_in, times_used }
 
 pub unique type Matcher {
   desk: Desk,
@@ -194,6 +194,9 @@ export fn Matcher.status(self, feed: Feed, now: Moment) -> FeedStatus {
     is_behind: latest < now - @desk.settings.window and @desk.feed_to_pause() != feed,
   }
 }
+
+// Says where the payment with this id stands, or returns none if no such payment is remembered.
+export fn Matcher.lookup(self, id: Str) -> PaymentStatus? { @desk.lookup(id) }
 
 // What has to be true of the report from any call that began with the matcher as it was `before`.
 spec fn Matcher.is_right_report(self, before: Matcher, report: Report) -> Bool {

@@ -2,12 +2,14 @@
 // moved far enough. Only the feeds' own times move it on, so a feed that stalls causes neither.
 
 import ./book { Book, long_ago }
-import ./candidates { Search }
+import ./candidates { Findings, Search }
 import ./record { Feed, Line, Record }
 import ./rules { Intake }
 import ./settings { Settings }
 import ./standings { Standings }
-import ./verdict { FollowUp, Verdict, confirmations_in, judge, payments_in, times_used }
+import ./verdict {
+  FollowUp, PaymentStatus, Verdict, confirmations_in, judge, payments_in, times_used,
+}
 
 pub type Desk {
   pub readonly settings: Settings,
@@ -112,8 +114,35 @@ fn Desk.may_need_alarm_later(self, payment: Record) -> Bool {
   proved require payment.time >= @payments.closed_before
   claim result == @awaits_processor(payment)
 
+  @is_before_deadline(payment) and not @search().has_own_confirmation(payment)
+}
+
+// True until the processor has moved past the payment's deadline.
+fn Desk.is_before_deadline(self, payment: Record) -> Bool {
   payment.time >= @progress(:processor) - @settings.window
-    and not @search().has_own_confirmation(payment)
+}
+
+// Says where a payment stands, or returns none if it's neither waiting nor remembered.
+pub fn Desk.lookup(self, id: Str) -> PaymentStatus? {
+  payment = try @payments.find(id)
+  if not @payments.is_released(id) { return @judge_so_far(payment) }
+  (outcome, confirmations) = @standings.last_word(@confirmations, payment)
+  PaymentStatus { payment, outcome, confirmations, is_provisional: false }
+}
+
+// Judges a waiting payment as `decide` would, but releases nothing.
+fn Desk.judge_so_far(self, payment: Record) -> PaymentStatus {
+  findings = @search().find(payment)
+  var confirmations = List<Record>()
+  for id in findings.ids {
+    if not @confirmations.is_released(id) { confirmations.push(@confirmations.record(id)) }
+  }
+
+  var outcome = judge(payment, confirmations, @is_contested(findings))
+
+  // To call it unconfirmed while its confirmation may still be on its way would be a false alarm.
+  if outcome is :unconfirmed and @is_before_deadline(payment) { outcome = :undecided }
+  PaymentStatus { payment, outcome, confirmations, is_provisional: true }
 }
 
 pub type Receipt = accepted | repeat | conflict(Record) | late | in_the_future
@@ -424,14 +453,18 @@ fn Desk.decide(edit self, payment: Record) -> Verdict {
   claim @standings.has_recorded(old @standings, [result], [])
 
   findings = @search().find(payment)
-
-  // A candidate that isn't waiting has gone to an earlier payment.
-  is_contested =
-    findings.rival is not none or findings.ids.any(id => @confirmations.is_released(id))
+  is_contested = @is_contested(findings)
   confirmations = @confirmations.release_all(findings.ids)
   outcome = judge(payment, confirmations, is_contested)
   @standings.open(payment, outcome, confirmations, is_contested)
   Verdict { outcome, payment, confirmations, rival: findings.rival }
+}
+
+// A candidate that isn't waiting has gone to an earlier payment.
+fn Desk.is_contested(self, findings: Findings) -> Bool {
+  proved require every id in findings.ids { @confirmations.held(id) is not none }
+
+  findings.rival is not none or findings.ids.any(id => @confirmations.is_released(id))
 }
 
 fn Desk.search(self) -> Search {

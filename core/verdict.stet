@@ -10,7 +10,7 @@ pub type Outcome =
   | ambiguous
   | unconfirmed  // A payment that nothing confirms.
   | orphan       // A confirmation that belongs to no payment.
-  | undecided    // It was still waiting when the host finished.
+  | undecided    // It was still waiting when the host finished, or has no candidate yet.
 
 pub data Verdict {
   outcome: Outcome,
@@ -26,6 +26,14 @@ pub data FollowUp {
   payment: Record,
   cause: Record,  // A confirmation that it now holds, or a reversal of one that it did.
   confirmations: List<Record>,  // All that it now holds, by time and then id.
+}
+
+// Where a payment stands, as a lookup gives it.
+pub data PaymentStatus {
+  payment: Record,
+  outcome: Outcome,
+  confirmations: List<Record>,  // By time and then id.
+  is_provisional: Bool,         // It has yet to get its verdict.
 }
 
 pub spec fn payments_in(verdicts: [Verdict]) -> [Record] {

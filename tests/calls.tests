@@ -14,6 +14,28 @@ pub const now = at("12:00:00")
 
 pub fn heartbeat(dated: Moment) -> Text { json.object().put("heartbeat", dated).finish() }
 
+pub fn record(
+  id: Str,
+  clock: Str,
+  amount: Int = 5_000,
+  reference: Str = "R1",
+  terminal: Str = "",
+  fee: Int = 0,
+) -> Text {
+  json.object()
+    .put("id", id)
+    .put("reference", reference)
+    .put("terminal", terminal)
+    .put("amount", amount)
+    .put("fee", fee)
+    .put("time", at(clock))
+    .finish()
+}
+
+pub fn reversal(id: Str, reverses: Str, clock: Str) -> Text {
+  json.object().put("id", id).put("reverses", reverses).put("time", at(clock)).finish()
+}
+
 // A report's verdicts, follow-ups, notices and pause, in that order.
 pub fn said(report: Report) -> List<Text> {
   var words = report.verdicts.map(summary) + report.follow_ups.map(follow_up_summary)

@@ -1,31 +1,8 @@
 // What happens to a payment after its verdict, call by call, with the default settings.
 
-import json
 import /core/settings { Settings }
 import /matcher { Matcher }
-import ./calls { at, heartbeat, now, said, send }
-
-fn record(
-  id: Str,
-  clock: Str,
-  amount: Int = 5_000,
-  reference: Str = "R1",
-  terminal: Str = "",
-  fee: Int = 0,
-) -> Text {
-  json.object()
-    .put("id", id)
-    .put("reference", reference)
-    .put("terminal", terminal)
-    .put("amount", amount)
-    .put("fee", fee)
-    .put("time", at(clock))
-    .finish()
-}
-
-fn reversal(id: Str, reverses: Str, clock: Str) -> Text {
-  json.object().put("id", id).put("reverses", reverses).put("time", at(clock)).finish()
-}
+import ./calls { at, heartbeat, now, record, reversal, said, send }
 
 fn last_heartbeat() -> Text { heartbeat(at("11:30:00")) }
 
