@@ -3,7 +3,7 @@
 
 import /core/record { Feed, Line, Record }
 import /core/settings { Settings }
-import /core/verdict { FollowUp, Outcome, Verdict }
+import /core/verdict { FollowUp, Outcome, PaymentStatus, Verdict }
 
 pub data World { settings: Settings, payments: List<Record>, confirmations: List<Record> }
 
@@ -171,6 +171,29 @@ pub fn Progress.is_final(self, verdict: Verdict) -> Bool {
 // A follow-up comes when its cause would have become an orphan.
 pub fn Progress.is_due(self, follow_up: FollowUp) -> Bool {
   @is_final(Verdict { outcome: :orphan, confirmations: [follow_up.cause] })
+}
+
+// What a lookup says of a payment that's remembered. `given` is all that has been reported.
+pub fn Progress.status(self, given: Story, payment: Record) -> PaymentStatus {
+  if given.verdicts.any(verdict => verdict.payment == payment) {
+    (outcome, confirmations) = given.last_word(payment)
+    return PaymentStatus { payment, outcome, confirmations, is_provisional: false }
+  }
+
+  candidates = @world.confirmations.filter(confirmation => @world.fits(payment, confirmation))
+  confirmations = candidates
+    .filter(candidate => not given.verdicts.any(verdict => verdict.confirmations.has(candidate)))
+    .sorted_by(record => (record.time, record.id[..]))
+
+  outcome: Outcome = if confirmations.size < candidates.size {
+    :ambiguous
+  } else if candidates.is_empty() and not @past_deadline().has(payment) {
+    :undecided
+  } else {
+    @world.outcome(payment)
+  }
+
+  PaymentStatus { payment, outcome, confirmations, is_provisional: true }
 }
 
 // `to_come` is all that hasn't been given yet.
