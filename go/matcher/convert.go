@@ -61,7 +61,8 @@ func goText(text C.matcher_Text) string {
 	return strings.Clone(unsafe.String((*byte)(unsafe.Pointer(text.data)), text.size))
 }
 
-func goLabel(label C.matcher_TextOrNone) string {
+// A missing label holds stray bytes, so it mustn't be copied to Go's memory.
+func goLabel(label *C.matcher_TextOrNone) string {
 	if !label.is_some {
 		return ""
 	}
@@ -82,9 +83,9 @@ func goList[From, To any](data *From, size C.size_t, convert func(*From) To) []T
 func goRecord(record *C.matcher_Record) Record {
 	return Record{
 		ID:        goText(record.id),
-		Reference: goLabel(record.reference),
-		Terminal:  goLabel(record.terminal),
-		Reverses:  goLabel(record.reverses),
+		Reference: goLabel(&record.reference),
+		Terminal:  goLabel(&record.terminal),
+		Reverses:  goLabel(&record.reverses),
 		Amount:    int64(record.amount),
 		Fee:       int64(record.fee),
 		Time:      goTime(record.time),
@@ -95,7 +96,7 @@ func goVerdict(verdict *C.matcher_Verdict) Verdict {
 	result := Verdict{
 		Outcome:       outcomes[verdict.outcome],
 		Confirmations: goList(verdict.confirmations.data, verdict.confirmations.size, goRecord),
-		Rival:         goLabel(verdict.rival),
+		Rival:         goLabel(&verdict.rival),
 	}
 	if verdict.payment.is_some {
 		payment := goRecord(&verdict.payment.value)
@@ -111,6 +112,15 @@ func goFollowUp(followUp *C.matcher_FollowUp) FollowUp {
 		Payment:       goRecord(&followUp.payment),
 		Cause:         goRecord(&followUp.cause),
 		Confirmations: goList(followUp.confirmations.data, followUp.confirmations.size, goRecord),
+	}
+}
+
+func goPaymentStatus(status *C.matcher_PaymentStatus) PaymentStatus {
+	return PaymentStatus{
+		Payment:       goRecord(&status.payment),
+		Outcome:       outcomes[status.outcome],
+		Confirmations: goList(status.confirmations.data, status.confirmations.size, goRecord),
+		Provisional:   bool(status.is_provisional),
 	}
 }
 

@@ -6,6 +6,7 @@ package matcher
 // #cgo LDFLAGS: ${SRCDIR}/lib/libmatcher.a
 // #include <stdlib.h>
 // #include "lib/matcher.h"
+// #undef matcher_Str // The header defines this as itself, which confuses cgo.
 import "C"
 
 import (
@@ -15,6 +16,7 @@ import (
 	"runtime"
 	"sync"
 	"time"
+	"unicode/utf8"
 	"unsafe"
 )
 
@@ -162,6 +164,31 @@ func (m *Matcher) Status(feed Feed) (FeedStatus, error) {
 		return C.matcher_try_Matcher_status(m.heap, m.handle, which, now, &status)
 	})
 	return goStatus(&status), err
+}
+
+// Lookup says where the payment with exactly this ID stands, and changes nothing. If no such payment
+// is waiting or remembered, found is false, and that isn't an error.
+func (m *Matcher) Lookup(id string) (status PaymentStatus, found bool, err error) {
+	err = m.call(func() C.matcher_TryStatus {
+		// No payment has such an ID, and the library would stop on it, and lose its records.
+		if !utf8.ValidString(id) {
+			return C.matcher_RETURNED
+		}
+
+		// What's none in the result holds stray bytes, which Go would take for pointers in its own memory.
+		result := (*C.matcher_PaymentStatusOrNone)(C.malloc(C.sizeof_matcher_PaymentStatusOrNone))
+		defer C.free(unsafe.Pointer(result))
+
+		text := C.matcher_Str{data: (*C.char)(unsafe.Pointer(unsafe.StringData(id))), size: C.size_t(len(id))}
+		if ended := C.matcher_try_Matcher_lookup(m.heap, m.handle, text, result); ended != C.matcher_RETURNED {
+			return ended
+		}
+		if result.is_some {
+			status, found = goPaymentStatus(&result.value), true
+		}
+		return C.matcher_try_drop_PaymentStatusOrNone(m.heap, result)
+	})
+	return status, found, err
 }
 
 // Finish returns every record that's still waiting as Undecided, and closes the Matcher.

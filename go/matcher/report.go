@@ -32,7 +32,7 @@ const (
 	Ambiguous     Outcome = "ambiguous"      // There are equally good candidates.
 	Unconfirmed   Outcome = "unconfirmed"    // A payment that nothing confirms.
 	Orphan        Outcome = "orphan"         // A confirmation that belongs to no payment.
-	Undecided     Outcome = "undecided"      // It was still waiting at Finish.
+	Undecided     Outcome = "undecided"      // It was still waiting at Finish, or has no candidate yet.
 )
 
 // A Verdict is a record's first outcome, and no record is in two of them. A FollowUp may change a
@@ -51,6 +51,14 @@ type FollowUp struct {
 	Payment       Record   `json:"payment"`
 	Cause         Record   `json:"cause"`                   // A late confirmation, or a reversal.
 	Confirmations []Record `json:"confirmations,omitempty"` // All that it now holds, by time and then ID.
+}
+
+// A PaymentStatus says where a payment stands.
+type PaymentStatus struct {
+	Payment       Record   `json:"payment"`
+	Outcome       Outcome  `json:"outcome"`                 // This is never Orphan.
+	Confirmations []Record `json:"confirmations,omitempty"` // By time and then ID.
+	Provisional   bool     `json:"provisional"`             // It has yet to get its verdict.
 }
 
 // A Problem is why a line was set aside.
