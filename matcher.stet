@@ -11,7 +11,7 @@ import ./core/desk { Decisions, Desk }
 import ./core/lines { Piece, Splitter }
 import ./core/record { Feed, Line, Record, parse_line }
 import ./core/settings { Settings }
-import ./core/verdict { FollowUp, PaymentStatus, Verdict, payments_in, times_used }
+import ./core/verdict { FollowUp, PaymentStatus, Verdict, latest_for, payments_in, times_used }
 
 pub unique type Matcher {
   desk: Desk,
@@ -196,7 +196,40 @@ export fn Matcher.status(self, feed: Feed, now: Moment) -> FeedStatus {
 }
 
 // Says where the payment with this id stands, or returns none if no such payment is remembered.
-export fn Matcher.lookup(self, id: Str) -> PaymentStatus? { @desk.lookup(id) }
+export fn Matcher.lookup(self, id: Str) -> PaymentStatus? {
+  claim result?.payment == @desk.payments.held(id)
+  claim if result is some(status) {
+    status.payment.id == id
+      and status.is_provisional == not payments_in(@given).has(status.payment)
+      and if status.is_provisional { @desk.is_right_so_far(status) } else { @last_reported(status) }
+  }
+
+  // No payment that has yet to get its verdict is missed.
+  claim every payment in @desk.payments.taken {
+    payment.id != id or payments_in(@given).has(payment) or result?.payment == payment
+  }
+
+  // Asking early raises no false alarm.
+  claim if result is some(status) and status.is_provisional and status.outcome is :unconfirmed {
+    @desk.latest(:processor).micros() - @desk.settings.lateness.micros()
+      > status.payment.time.micros() + @desk.settings.window.micros()
+  }
+
+  @desk.lookup(id)
+}
+
+// True if that's what the payment's latest follow-up says, or else its verdict.
+spec fn Matcher.last_reported(self, status: PaymentStatus) -> Bool {
+  if latest_for(status.payment, @followed) is some(follow_up) {
+    follow_up.outcome == status.outcome and follow_up.confirmations == status.confirmations
+  } else {
+    any verdict in @given {
+      verdict.payment == status.payment
+        and verdict.outcome == status.outcome
+        and verdict.confirmations == status.confirmations
+    }
+  }
+}
 
 // What has to be true of the report from any call that began with the matcher as it was `before`.
 spec fn Matcher.is_right_report(self, before: Matcher, report: Report) -> Bool {

@@ -22,6 +22,8 @@ pub type Book {
   pub readonly taken: ProofOnly<List<Record>> = proof_only([]),     // All that it ever took in.
   pub readonly released: ProofOnly<List<Record>> = proof_only([]),  // All that it ever gave out.
   pub readonly forgotten_before: ProofOnly<Moment> = proof_only(long_ago),
+  // It holds nothing older. This only lags `forgotten_before` while records are being freed.
+  pub readonly cleared_before: ProofOnly<Moment> = proof_only(long_ago),
 }
   // No record is given out twice, and none is made up.
   claim every record in @released { @released.count_of(record) == 1 }
@@ -77,6 +79,14 @@ pub type Book {
       and entry.is_released
   }
 
+  // Every old record is forgotten.
+  claim every id, entry in @entries {
+    entry.record.time >= @cleared_before
+      and (not entry.is_released or @remembered.has((entry.record.time, id)))
+  }
+
+  claim @cleared_before <= @forgotten_before
+
   // The indexes list just the records that it holds.
   claim every _, entry in @entries {
     @by_reference.lists(entry.record.reference, entry.record)
@@ -128,11 +138,13 @@ pub spec fn Book.has_same_intake(self, before: Book) -> Bool {
   @taken == before.taken
     and @closed_before == before.closed_before
     and @forgotten_before == before.forgotten_before
+    and @cleared_before == before.cleared_before
 }
 
 pub fn Book.new() -> Book {
   claim result.taken.is_empty() and result.released.is_empty()
   claim result.closed_before == long_ago and result.forgotten_before == long_ago
+  claim result.cleared_before == long_ago
 
   Book {}
 }
@@ -146,6 +158,7 @@ pub type Admission =
 pub fn Book.admit(edit self, record: Record) -> Admission {
   claim @released == old @released
   claim @closed_before == old @closed_before and @forgotten_before == old @forgotten_before
+  claim @cleared_before == old @cleared_before
   claim if result is not :added { identical(self, old self) }
   claim match result {
     :added => @taken == old @taken + [record] and not (old @taken).has(record)
@@ -247,6 +260,7 @@ pub fn Book.close_before(edit self, time: Moment) {
   claim @taken == old @taken and @released == old @released
   claim @closed_before == max(old @closed_before, time)
     and @forgotten_before == old @forgotten_before
+    and @cleared_before == old @cleared_before
 
   @closed_before = max(@closed_before, time)
 }
@@ -255,10 +269,12 @@ pub fn Book.close_before(edit self, time: Moment) {
 pub fn Book.forget_before(edit self, time: Moment) {
   claim @taken == old @taken and @released == old @released and @closed_before == old @closed_before
   claim @forgotten_before == max(old @forgotten_before, min(time, @closed_before))
+  claim @cleared_before == max(old @cleared_before, min(time, @closed_before))
 
   limit = min(time, @closed_before)
   @forgotten_before = proof_only(max(@forgotten_before, limit))
   while @remembered.first() is some(oldest) and oldest.key.0 < limit { @forget_oldest() }
+  @cleared_before = proof_only(max(@cleared_before, limit))
 }
 
 fn Book.forget_oldest(edit self) {
@@ -278,6 +294,7 @@ pub spec fn Book.held(self, id: Str) -> Record? { @entries.get(id)?.record }
 // Finds the record with this id, if it's waiting or remembered.
 pub fn Book.find(self, id: Str) -> read Record? {
   claim result == @held(id)
+  claim if result is some(record) { record.id == id and record.time >= @cleared_before }
 
   (try @entries.get(id)).record
 }

@@ -41,8 +41,12 @@ pub type Desk {
   claim @confirmations.closed_before.micros()
     >= @payments.closed_before.micros() - @settings.tolerance.micros()
 
+  // A payment that's remembered still has its standing, and each confirmation that's no older.
+  claim @standings.forgotten_before <= @payments.cleared_before
+  claim @confirmations.forgotten_before <= @payments.cleared_before
+
   // A payment only holds what has been given out, and nothing that's too early for it.
-  claim every payment in @standings.opened { @payments.taken.has(payment) }
+  claim every payment in @standings.opened { @payments.released.has(payment) }
   claim every confirmation, payment in @standings.owners {
     @confirmations.released.has(confirmation)
       and confirmation.time.micros() >= payment.time.micros() - @settings.tolerance.micros()
@@ -124,6 +128,17 @@ fn Desk.is_before_deadline(self, payment: Record) -> Bool {
 
 // Says where a payment stands, or returns none if it's neither waiting nor remembered.
 pub fn Desk.lookup(self, id: Str) -> PaymentStatus? {
+  proved require @standings.opened == @payments.released
+  claim result?.payment == @payments.held(id)
+  claim if result is some(status) {
+    status.is_provisional == not @payments.released.has(status.payment)
+      and if status.is_provisional {
+        @is_right_so_far(status)
+      } else {
+        @standings.is_last_word(status.payment, status.outcome, status.confirmations)
+      }
+  }
+
   payment = try @payments.find(id)
   if not @payments.is_released(id) { return @judge_so_far(payment) }
   (outcome, confirmations) = @standings.last_word(@confirmations, payment)
@@ -132,13 +147,37 @@ pub fn Desk.lookup(self, id: Str) -> PaymentStatus? {
 
 // Judges a waiting payment as `decide` would, but releases nothing.
 fn Desk.judge_so_far(self, payment: Record) -> PaymentStatus {
+  proved require @payments.holds(payment) and not @payments.released.has(payment)
+  claim result.payment == payment and result.is_provisional and @is_right_so_far(result)
+
   findings = @search().find(payment)
   var confirmations = List<Record>()
-  for id in findings.ids {
+  for at, id in findings.ids {
+    invariant every part: Record {
+      confirmations.has(part)
+        == (@confirmations.holds(part)
+          and findings.ids[..at].has(part.id)
+          and not @confirmations.released.has(part))
+    }
+
     if not @confirmations.is_released(id) { confirmations.push(@confirmations.record(id)) }
   }
 
-  var outcome = judge(payment, confirmations, @is_contested(findings))
+  prove every part: Record {
+    confirmations.has(part)
+      == (@confirmations.taken.has(part)
+        and @intake().fits(payment, part)
+        and not @confirmations.released.has(part))
+  }
+
+  is_contested = @is_contested(findings)
+  prove is_contested
+    == (findings.rival is not none or any part in @confirmations.taken {
+      @intake().fits(payment, part) and not confirmations.has(part)
+    })
+
+  var outcome = judge(payment, confirmations, is_contested)
+  prove @intake().is_right(Verdict { outcome, payment, confirmations, rival: findings.rival })
 
   // To call it unconfirmed while its confirmation may still be on its way would be a false alarm.
   if outcome is :unconfirmed and @is_before_deadline(payment) { outcome = :undecided }
@@ -444,7 +483,8 @@ fn Desk.next_unconfirmed(edit self) -> Verdict? {
 
 // Releases all of a payment's candidates with it, whatever the outcome.
 fn Desk.decide(edit self, payment: Record) -> Verdict {
-  proved require @payments.taken.has(payment) and payment.time >= @payments.closed_before
+  proved require @payments.released.has(payment) and payment.time >= @payments.closed_before
+  proved require not @standings.opened.has(payment)
   claim @has_same_times(old self) and @has_same_books(old self) and result.payment == payment
   claim identical(@before_deadline, old @before_deadline)
   claim @payments.released == old @payments.released
@@ -527,6 +567,29 @@ pub spec fn Desk.is_sound(self, verdict: Verdict) -> Bool {
     some(payment) => @is_payment_due(payment.time)
     none => every orphan in verdict.confirmations { @is_confirmation_due(orphan.time) }
   }
+}
+
+// What has to be true of a provisional answer. It lists each candidate that's waiting, and
+// says what a verdict would have to, but raises no alarm before the deadline.
+pub spec fn Desk.is_right_so_far(self, status: PaymentStatus) -> Bool {
+  payment = status.payment
+  parts = status.confirmations
+  is_too_soon = not @intake().has_candidates(payment) and not @is_past_deadline(payment.time)
+
+  (every part: Record {
+    parts.has(part)
+      == (@confirmations.taken.has(part)
+        and @intake().fits(payment, part)
+        and not @confirmations.released.has(part))
+  })
+    and if is_too_soon {
+      status.outcome is :undecided
+    } else {
+      any rival: Text? {
+        @intake()
+          .is_right(Verdict { outcome: status.outcome, payment, confirmations: parts, rival })
+      }
+    }
 }
 
 // True if each follow-up is due and has the right cause, and no orphan should have followed up a

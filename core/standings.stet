@@ -5,7 +5,7 @@
 import sorted { SortedMap }
 import ./book { Book, long_ago }
 import ./record { Record }
-import ./verdict { FollowUp, Outcome, Verdict, is_borne_out, judge, payments_in }
+import ./verdict { FollowUp, Outcome, Verdict, is_borne_out, judge, latest_for, payments_in }
 
 // An id may be used again once it's forgotten, but never with the same time.
 pub type Key = (Moment, Text)
@@ -30,12 +30,16 @@ type Standing {
 }
   claim @held == @parts.map(part => hold(@payment, part))
 
+pub type Word = (Outcome, List<Record>)
+
 pub type Standings {
   by_payment: SortedMap<Key, Standing> = SortedMap.new(),
   holders: SortedMap<Key, Key> = SortedMap.new(),  // The payment that holds each confirmation.
   // Every payment that has had its verdict, and the one that each confirmation ever went to.
   pub readonly opened: ProofOnly<List<Record>> = proof_only([]),
   pub readonly owners: ProofOnly<SpecMap<Record, Record>> = proof_only(SpecMap<Record, Record>()),
+  // The outcome and confirmations in each of those verdicts.
+  first_words: ProofOnly<SpecMap<Record, Word>> = proof_only(SpecMap<Record, Word>()),
   // Every follow-up, and the confirmation that each took back, if any.
   pub readonly follow_ups: ProofOnly<List<FollowUp>> = proof_only([]),
   taken_back: ProofOnly<List<Record?>> = proof_only([]),
@@ -80,6 +84,13 @@ pub type Standings {
       and every part in item.value.parts { not @taken_back.has(part) }
   }
 
+  // Each standing is the last that was said of its payment.
+  claim every payment, _ in @first_words { @opened.has(payment) }
+  claim every follow_up in @follow_ups { @opened.has(follow_up.payment) }
+  claim every item in @by_payment.entries() {
+    @is_last_word(item.value.payment, item.value.outcome, item.value.parts)
+  }
+
   claim every item in @holders.entries() {
     any part, payment in @owners {
       key_of(part) == item.key and key_of(payment) == item.value and not @taken_back.has(part)
@@ -90,10 +101,29 @@ spec fn Standings.are_owned_once(self, payment: Record, parts: [Record]) -> Bool
   every part in parts { @owners.get(part) == payment and parts.count_of(part) == 1 }
 }
 
-// True if the confirmations that a verdict lists with a payment have never gone to another.
+// True if that's what the payment's latest follow-up says, or else its verdict.
+pub spec fn Standings.is_last_word(
+  self,
+  payment: Record,
+  outcome: Outcome,
+  parts: [Record],
+) -> Bool {
+  if latest_for(payment, @follow_ups) is some(follow_up) {
+    follow_up.outcome == outcome and follow_up.confirmations == parts
+  } else {
+    @is_first_word(payment, outcome, parts)
+  }
+}
+
+spec fn Standings.is_first_word(self, payment: Record, outcome: Outcome, parts: [Record]) -> Bool {
+  @first_words.get(payment) is some(word) and word.0 == outcome and word.1 == parts
+}
+
+// True if a payment's verdict is on record, and its confirmations have never gone to another.
 pub spec fn Standings.agrees_with(self, verdict: Verdict) -> Bool {
   payment = verdict.payment else return true
-  every part in verdict.confirmations { @owners.get(part) == payment }
+  @is_first_word(payment, verdict.outcome, verdict.confirmations)
+    and every part in verdict.confirmations { @owners.get(part) == payment }
 }
 
 // True if its history is the one that it had `before`, and then these verdicts and follow-ups.
@@ -106,6 +136,7 @@ pub spec fn Standings.has_recorded(
   @opened == before.opened + payments_in(verdicts)
     and @follow_ups == before.follow_ups + follow_ups
     and (every part, payment in before.owners { @owners.get(part) == payment })
+    and (every payment, word in before.first_words { @first_words.get(payment) == word })
     and every verdict in verdicts { @agrees_with(verdict) }
 }
 
@@ -137,10 +168,12 @@ pub fn Standings.open(
   parts: [Record],
   is_contested: Bool,
 ) {
-  proved require every other in @opened { other == payment or key_of(other) != key_of(payment) }
+  proved require every other in @opened { key_of(other) != key_of(payment) }
   proved require every part in parts { not @owners.has(part) and parts.count_of(part) == 1 }
   claim @opened == old @opened + [payment] and @follow_ups == old @follow_ups
   claim @forgotten_before == old @forgotten_before
+  claim @is_first_word(payment, outcome, parts)
+  claim every other, word in old @first_words { @first_words.get(other) == word }
   claim every part: Record {
     @owners.get(part) == if parts.has(part) { some(payment) } else { (old @owners).get(part) }
   }
@@ -151,6 +184,7 @@ pub fn Standings.open(
   }
 
   @opened = proof_only(@opened + [payment])
+  @first_words = proof_only(@first_words.with_entry(payment, (outcome, parts)))
   _ = @by_payment.put(key_of(payment), Standing {
     outcome,
     held: parts.map(part => hold(payment, part)),
@@ -162,7 +196,15 @@ pub fn Standings.open(
 
 // The outcome and confirmations of a payment's latest follow-up, or else of its verdict. `book` is
 // the processor's.
-pub fn Standings.last_word(self, book: Book, payment: Record) -> (Outcome, List<Record>) {
+pub fn Standings.last_word(self, book: Book, payment: Record) -> Word {
+  proved require @opened.has(payment) and payment.time >= @forgotten_before
+  proved require every part, owner in @owners {
+    owner != payment or part.time < payment.time or book.holds(part)
+  }
+
+  claim @is_last_word(payment, result.0, result.1)
+
+  prove @by_payment.get(key_of(payment)) is not none  // So the next line can't panic.
   standing = @by_payment.get(key_of(payment)) else panic("the payment has had its verdict")
   (standing.outcome, standing.records_in(book))
 }
@@ -272,7 +314,7 @@ fn Standing.revise(
   proved require payment == @payment
   claim result.payment == payment and result.cause == cause and is_borne_out(result)
   claim result.confirmations == old confirmations and @parts == old confirmations
-  claim @payment == old @payment
+  claim @payment == old @payment and @outcome == result.outcome
 
   was = replace(edit @outcome, judge(payment, confirmations, @is_contested))
   @held = confirmations.map(part => hold(payment, part))

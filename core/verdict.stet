@@ -50,6 +50,10 @@ pub spec fn times_used(record: Record, verdicts: [Verdict], follow_ups: [FollowU
     + follow_ups.count(follow_up => follow_up.cause == record)
 }
 
+pub spec fn latest_for(payment: Record, follow_ups: [FollowUp]) -> FollowUp? {
+  follow_ups.last_where(follow_up => follow_up.payment == payment)
+}
+
 // True if a follow-up's outcome is borne out by the confirmations that it lists.
 pub spec fn is_borne_out(follow_up: FollowUp) -> Bool {
   payment = follow_up.payment
