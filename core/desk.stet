@@ -303,7 +303,12 @@ fn Desk.raise_alarms(edit self) -> List<Verdict> {
   claim every verdict in result { verdict.payment is not none }
 
   var verdicts = List<Verdict>()
-  while @next_unconfirmed() is some(verdict) { verdicts.push(verdict) }
+  while @next_unconfirmed() is some(verdict) {
+    invariant @standings.has_recorded(old @standings, verdicts, [])
+
+    verdicts.push(verdict)
+  }
+
   verdicts
 }
 

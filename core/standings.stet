@@ -183,6 +183,12 @@ pub fn Standings.open(
     @owners = proof_only(@owners.with_entry(part, payment))
   }
 
+  // The new standing owns its parts, and the others still own theirs.
+  prove @are_owned_once(payment, parts)
+  prove every item in @by_payment.entries() {
+    @are_owned_once(item.value.payment, item.value.parts)
+  }
+
   @opened = proof_only(@opened + [payment])
   @first_words = proof_only(@first_words.with_entry(payment, (outcome, parts)))
   _ = @by_payment.put(key_of(payment), Standing {
