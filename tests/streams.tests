@@ -371,6 +371,22 @@ test "those lookups reach every outcome that they can, before a verdict and afte
   }
 }
 
+// Step 1 of README.md's recipe for a restart.
+fn restart_point(matcher: Matcher, settings: Settings, read: Feeds, had: Run) -> Moment {
+  world = Progress.of(settings, read[0], read[1]).world
+  used = records_in(had.verdicts, had.follow_ups)
+  undecided = (world.payments + world.confirmations).filter(record => not used.has(record))
+  passed =
+    Feed.all.map(feed => (matcher.status(feed, end).latest else Moment.epoch()) - settings.lateness)
+  (undecided.map(record => record.time) + passed).min() else panic("there are two feeds")
+}
+
+// And step 2.
+fn lines_to_replay(lines: [Line], settings: Settings, point: Moment) -> List<Line> {
+  start = point - (settings.window + settings.memory) * 2 - settings.tolerance * 3
+  lines[(lines.find_where(line => line.time() >= start) else lines.size)..]
+}
+
 // Stops a matcher after so many lines of each feed, and follows README.md's recipe for a restart.
 // Returns what the host keeps from both matchers. Heartbeats that came by a call may be missing
 // from the replay, and then the host makes its next call when it has caught up.
@@ -384,15 +400,8 @@ fn restart(
   var first = Matcher.new(settings)
   read: Feeds = [feeds[0][..lines_read[0]], feeds[1][..lines_read[1]]]
   had = stream(edit rng, edit first, read)
+  point = restart_point(first, settings, read, had)
 
-  world = Progress.of(settings, read[0], read[1]).world
-  used = records_in(had.verdicts, had.follow_ups)
-  undecided = (world.payments + world.confirmations).filter(record => not used.has(record))
-  passed =
-    Feed.all.map(feed => (first.status(feed, end).latest else Moment.epoch()) - settings.lateness)
-  point = (undecided.map(record => record.time) + passed).min() else panic("there are two feeds")
-
-  start = point - (settings.window + settings.memory) * 2 - settings.tolerance * 3
   var replay = copy feeds, second = Matcher.new(settings)
   for feed in Feed.all {
     edit lines = replay[Int(feed)]
@@ -401,7 +410,7 @@ fn restart(
       lines = lines.filter(line => line is :record(_)) + unread + [:heartbeat(end)]
     }
 
-    lines.remove_range(0, lines.find_where(line => line.time() >= start) else lines.size)
+    lines = lines_to_replay(lines, settings, point)
   }
 
   again = stream(edit rng, edit second, replay)
@@ -433,6 +442,28 @@ test "after a restart by the README's recipe, the verdicts and follow-ups are th
   without_rivals = kept.verdicts.map(verdict => Verdict { ..verdict, rival: none })
   expect without_rivals.sorted_by(summary) == world.story().verdicts.sorted_by(summary)
   expect kept.follow_ups == world.story().follow_ups
+}
+
+test "once a replay has caught up, a payment that was still being followed stands as it did" (
+  seed: Int,
+) {
+  var rng = random.new(seed)
+  world = draw_world(edit rng, each(Mode.all))
+  settings = world.settings
+  var read = draw_feeds(edit rng, world, settings.lateness)
+  for edit lines in read { lines.truncate(rng.below(lines.size + 1)) }
+
+  var first = Matcher.new(settings), second = Matcher.new(settings)
+  had = stream(edit rng, edit first, read)
+  point = restart_point(first, settings, read, had)
+  replay = [lines_to_replay(read[0], settings, point), lines_to_replay(read[1], settings, point)]
+  _ = stream(edit rng, edit second, replay)
+
+  for payment in world.payments {
+    if payment.time < point - settings.window - settings.memory { continue }
+    (before, after) = (first.lookup(payment.id), second.lookup(payment.id))
+    expect after?.outcome == before?.outcome and after?.confirmations == before?.confirmations
+  }
 }
 
 test "a restart raises no false alarm for an old payment that the ledger repeats" {
