@@ -49,3 +49,48 @@ defaults. Unless it's said otherwise, p1 is dated 09:00:00 and c1 09:00:05, each
 9. **A confirmation that's resent with a new time can be matched twice.** c1 matches p1. Resent with
    the time 10:20, it also matches a new payment with R1.
 10. **A fee has no limit.** If c1 has amount 0 and fee 5000, p1 is `matched`.
+
+## 2027-01-07, a second look at the same code
+**No bug was found.** README.md's account of what's proved wasn't checked again.
+
+### What was tried
+This looked where the review above didn't, through the Go package and matchfeeds, on the release
+build.
+- The recipe for a restart, on 40,000 random pairs of feeds that keep to `Lateness`. Each had one to
+  four restarts, which could come during a replay, and lines broken off by `Reconnected`. The pause
+  was obeyed. The outcomes, their confirmations and the follow-ups were those of an unbroken run.
+- 3.2 million mutated lines against Go's JSON reader, and 2,300 edges of dates and offsets against
+  Python's. None was misread, or stopped the library.
+- Twenty days at 10 payments a second, and four at 50. Memory was level, at about 140 and 430 MB.
+- Four hours' outage of each feed, feeds that are reversed, shuffled or all of one instant, 64 KB
+  lines, a line pushed byte by byte, and a payment in 100,000 parts. No call took over 8 s.
+- Separate matchers in parallel, 20,000 alive at once, chunks from seven kinds of Go buffer, and
+  calls while Go moves stacks and collects garbage.
+- matchfeeds with named pipes, either feed late, a slow reader, a link, a full disk and its own output.
+
+### More gaps for the owner to decide
+The numbers carry on from above, and so do the defaults for p1 and c1.
+
+11. **A clock that's 85 s fast turns a paid sale into a lasting alarm.** c1 is dated 09:01:30, and
+    pushed at 09:00:05. It's refused as `in_the_future`, so p1 is `unconfirmed` for good, unless the
+    host pushes that line again. Pushed at 09:00:30, it matches. README.md doesn't suggest a retry,
+    and rule 4 in NOTES.md reads as if such a line could cause no false alarm.
+12. **One that's 59 s fast raises other payments' alarms before their deadlines.** By default
+    `Tolerance` lets a line be further ahead than `Lateness` makes up for. At 09:04:35 by the host's
+    clock, someone else's confirmation comes, dated 09:05:34, and p1 is `unconfirmed` at once. c1
+    comes at 09:04:40, dated so and in time, but only clears the alarm at 09:13:11.
+13. **A reversal that's dated a moment before its confirmation takes nothing back.** c1 is dated
+    09:00:05.4, and its reversal 09:00:05, as a system that keeps whole seconds would write it. The
+    reversal is an orphan, and p1 stays `matched`. `Tolerance` doesn't apply here.
+14. **A correction under the same id leaves the payment `matched`.** Send c1 again with amount 500, or
+    as a reversal whose own id is c1. The only sign is a `conflict` notice.
+15. **A partial refund takes back everything, with no notice.** A reversal of c1 with amount 2000 makes
+    p1 `unconfirmed`, and is listed with amount 0, so the report doesn't show that 3000 was kept.
+16. **A verdict of `matched` can be someone else's money, if a ledger line is lost.** p1 has terminal
+    T1 and no reference. The line for p2 (R2, T1) is `cut_short`, and isn't resent. p2's confirmation
+    (R2, T1) then settles p1, for good. This is gap 6, but no longer provisional.
+17. **A service that vendors its dependencies can't build.** `go mod vendor` leaves out the C files in
+    go/matcher/lib, and `go build` then can't find matcher.h. It builds without vendoring.
+18. **One writer for both feeds can hang matchfeeds.** Write 60,000 payments to the ledger's pipe
+    before opening the processor's. The ledger is paused, which blocks the writer, so the processor
+    never catches up. The only sign is a `behind` line each minute.
