@@ -47,3 +47,10 @@ pub fn said(report: Report) -> List<Text> {
 pub fn send(edit matcher: Matcher, feed: Feed, line: Str) -> List<Text> {
   said(matcher.push(feed, "{line}\n", now))
 }
+
+// Confirmations c0000, c0001 and so on, all with R1, at 50 a second from 09:06:00.
+pub fn stuck_confirmations(count: Size) -> List<Text> {
+  List.filled_by(count, n => {
+    record("c{n.zero_pad(4)}", "09:06:{(n / 50).zero_pad(2)}.{(n % 50 * 20).zero_pad(3)}")
+  })
+}

@@ -2,7 +2,7 @@
 
 import /core/settings { Settings }
 import /matcher { Matcher }
-import ./calls { at, heartbeat, now, record, reversal, said, send }
+import ./calls { at, heartbeat, now, record, reversal, said, send, stuck_confirmations }
 
 fn last_heartbeat() -> Text { heartbeat(at("11:30:00")) }
 
@@ -129,4 +129,18 @@ test "a line that gets a notice causes no follow-up" {
     (reversal("c1", "c1", "09:30:00"), ["conflict"]),
     (last_heartbeat(), []),
   ])
+}
+
+test "a stuck reference gives 100 follow-ups, and the rest are orphans" {
+  var matcher = Matcher.new(Settings {})
+  _ = send(edit matcher, :ledger, record("p1", "09:00:00"))
+  for line in stuck_confirmations(3_000) { _ = send(edit matcher, :processor, line) }
+  expect send(edit matcher, :ledger, heartbeat(at("09:30:00"))) == []
+
+  report = matcher.heartbeat(:processor, at("09:30:00"), now)
+  expect report.follow_ups.size == 100
+  expect report.follow_ups.map(follow_up => follow_up.cause.id)
+    == List.filled_by(100, n => "c{n.zero_pad(4)}")
+  expect said(report)[..report.verdicts.size]
+    == List.filled_by(2_900, n => "orphan c{(100 + n).zero_pad(4)}")
 }
