@@ -11,7 +11,9 @@ import ./core/desk { Decisions, Desk }
 import ./core/lines { Piece, Splitter }
 import ./core/record { Feed, Line, Record, parse_line }
 import ./core/settings { Settings }
-import ./core/verdict { FollowUp, PaymentStatus, Verdict, latest_for, payments_in, times_used }
+import ./core/verdict {
+  FollowUp, PaymentStatus, Verdict, count_for, latest_for, payments_in, times_used,
+}
 
 pub unique type Matcher {
   desk: Desk,
@@ -34,6 +36,9 @@ pub unique type Matcher {
   // The claims of Standings about who holds what are about just these verdicts and follow-ups.
   claim payments_in(@given) == @desk.standings.opened and @followed == @desk.standings.follow_ups
   claim every verdict in @given { @desk.standings.agrees_with(verdict) }
+
+  // Each follow-up lists all that its payment holds, so they'd otherwise grow by the square.
+  claim every payment: Record { count_for(payment, @followed) <= 100 }
 
   claim @ledger_lines.max_line_bytes == @desk.settings.max_line_bytes
   claim @processor_lines.max_line_bytes == @desk.settings.max_line_bytes

@@ -50,6 +50,10 @@ pub spec fn times_used(record: Record, verdicts: [Verdict], follow_ups: [FollowU
     + follow_ups.count(follow_up => follow_up.cause == record)
 }
 
+pub spec fn count_for(payment: Record, follow_ups: [FollowUp]) -> Int {
+  follow_ups.count(follow_up => follow_up.payment == payment)
+}
+
 pub spec fn latest_for(payment: Record, follow_ups: [FollowUp]) -> FollowUp? {
   follow_ups.last_where(follow_up => follow_up.payment == payment)
 }

@@ -103,6 +103,7 @@ fn World.follow_up(self, story: Story, cause: Record) -> FollowUp? {
   tied = @payments.filter(payment => @names(payment, cause))
   for payment in @payments {
     if cause.time > payment.time + @settings.window + @settings.memory { continue }
+    if story.follow_ups.count(follow_up => follow_up.payment == payment) == 100 { continue }
     (was, held) = story.last_word(payment)
     confirmations = if tied == [payment] and cause.time >= payment.time - @settings.tolerance {
       (held + [cause]).sorted_by(record => (record.time, record.id[..]))

@@ -59,6 +59,25 @@ fn draw_world(edit rng: Rng, mode: Mode) -> World {
   }
 }
 
+// The same, with one more payment, which has about as many confirmations and reversals as it may
+// have follow-ups.
+fn draw_stuck_world(edit rng: Rng, mode: Mode) -> World {
+  var world = draw_world(edit rng, mode)
+  world.settings.memory = 100s
+  world.payments.push(sample("stuck", 0, reference: "S"))
+  for number in 0..70 + rng.below(40) {
+    seconds = rng.below(50)
+    world.confirmations.push(sample("stuck{number}", seconds, 10, reference: "S"))
+    if rng.below(3) == 0 {
+      world.confirmations.push(
+        reversal("free{number}", seconds + rng.below(9) - 2, "stuck{number}")
+      )
+    }
+  }
+
+  world
+}
+
 // Draws a feed that's out of order by up to `disorder`, repeats itself and ends with a heartbeat.
 // If it's set to heartbeats only, it has more of those, and some records are dated far ahead.
 fn draw_feed(
@@ -165,9 +184,9 @@ fn records_in(verdicts: [Verdict], follow_ups: [FollowUp]) -> List<Record> {
     + follow_ups.map(follow_up => follow_up.cause)
 }
 
-fn check_against_model(seed: Int, mode: Mode) -> Story {
+fn check_against_model(seed: Int, mode: Mode, is_stuck: Bool = false) -> Story {
   var rng = random.new(seed)
-  world = draw_world(edit rng, mode)
+  world = if is_stuck { draw_stuck_world(edit rng, mode) } else { draw_world(edit rng, mode) }
   run = stream_world(edit rng, world, world.settings.lateness)
 
   story = world.story()
@@ -188,6 +207,16 @@ fn check_against_model(seed: Int, mode: Mode) -> Story {
 
 test "the verdicts and follow-ups are the model's, however the feeds arrive" (seed: Int) {
   _ = check_against_model(seed, each(Mode.all))
+}
+
+test "so they are with a stuck reference, on both sides of the limit on follow-ups" {
+  set_time_limit(120s)
+  counts = List.filled_by(60, seed => {
+    story = check_against_model(seed, Mode.all[seed % 4], is_stuck: true)
+    story.follow_ups.count(follow_up => follow_up.payment.id == "stuck")
+  })
+
+  expect counts.count(count => count == 100) >= 10 and counts.count(count => count < 100) >= 10
 }
 
 test "the worlds that are drawn reach every outcome, splits and the fallback" {
