@@ -73,6 +73,7 @@
   `Memory` after the payment's deadline, and is either of these:
   - a confirmation that's tied to exactly one payment, and dated at most `Tolerance` before it
   - a reversal of a confirmation that a payment holds, dated no earlier than that confirmation
+- A payment gets 100 follow-ups at most. A record that would cause another is an orphan.
 - Follow-ups go by their causes' times, then confirmations before reversals, then the lowest id.
 - A payment that was ambiguous because another could have, or had, one of its candidates stays so.
 - With the ledger set to heartbeats only, the processor isn't paused while an alarm may wait for it.

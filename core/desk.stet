@@ -399,6 +399,7 @@ fn Desk.follow_up(edit self, cause: Record) -> FollowUp? {
 
   if cause.reverses is some(id) { return @take_back(id, cause) }
   payment = try @search().payment_to_follow_up(cause)
+  if @standings.follow_ups_left(payment) == 0 { return none }
   @standings.add(@confirmations, payment, cause)
 }
 
@@ -409,7 +410,9 @@ fn Desk.take_back(edit self, id: Str, reversal: Record) -> FollowUp? {
   confirmation = try @confirmations.find(id)
   (paid_at, payment_id) = try @standings.holder_of(confirmation)
   if not (confirmation.time <= reversal.time <= paid_at + @settings.longest_delay()) { return none }
-  @standings.take_back(@confirmations, @payments.record(payment_id), confirmation, reversal)
+  payment = @payments.record(payment_id)
+  if @standings.follow_ups_left(payment) == 0 { return none }
+  @standings.take_back(@confirmations, payment, confirmation, reversal)
 }
 
 // Closes the books to the times that have had their verdicts, and forgets what's no longer needed.
@@ -598,7 +601,7 @@ pub spec fn Desk.is_right_so_far(self, status: PaymentStatus) -> Bool {
 }
 
 // True if each follow-up is due and has the right cause, and no orphan should have followed up a
-// payment by its reference.
+// payment by its reference, which may have another.
 pub spec fn Desk.are_right_leftovers(self, verdicts: [Verdict], follow_ups: [FollowUp]) -> Bool {
   (every follow_up in follow_ups { @is_due_follow_up(follow_up) }) and every verdict in verdicts {
     verdict.payment is not none or every orphan in verdict.confirmations { @causes_nothing(orphan) }
@@ -610,7 +613,9 @@ spec fn Desk.is_due_follow_up(self, follow_up: FollowUp) -> Bool {
 }
 
 spec fn Desk.causes_nothing(self, confirmation: Record) -> Bool {
-  every payment in @payments.taken { not @intake().follows_up(payment, confirmation) }
+  every payment in @payments.taken {
+    not @intake().follows_up(payment, confirmation) or @standings.room_for(payment) == 0
+  }
 }
 
 // True if the record has just been given out because it's due, and no payment has had it.

@@ -5,7 +5,12 @@
 import sorted { SortedMap }
 import ./book { Book, long_ago }
 import ./record { Record }
-import ./verdict { FollowUp, Outcome, Verdict, is_borne_out, judge, latest_for, payments_in }
+import ./verdict {
+  FollowUp, Outcome, Verdict, count_for, is_borne_out, judge, latest_for, payments_in,
+}
+
+// Each follow-up lists all that its payment holds, so with no limit they'd grow by the square.
+const max_follow_ups = 100
 
 // An id may be used again once it's forgotten, but never with the same time.
 pub type Key = (Moment, Text)
@@ -25,6 +30,7 @@ type Standing {
   outcome: Outcome,
   held: List<Held>,    // The confirmations that it holds.
   is_contested: Bool,  // Another payment could have, or had, one of its candidates.
+  follow_ups_left: u8 = max_follow_ups,
   payment: ProofOnly<Record>,
   parts: ProofOnly<List<Record>>,
 }
@@ -69,6 +75,11 @@ pub type Standings {
   }
 
   claim every follow_up in @follow_ups { is_borne_out(follow_up) }
+
+  claim every payment: Record { count_for(payment, @follow_ups) <= max_follow_ups }
+  claim every item in @by_payment.entries() {
+    item.value.follow_ups_left == @room_for(item.value.payment)
+  }
 
   // The maps agree with that history, and only old payments are forgotten.
   claim @by_payment.is_valid() and @holders.is_valid()
@@ -140,9 +151,16 @@ pub spec fn Standings.has_recorded(
     and every verdict in verdicts { @agrees_with(verdict) }
 }
 
-// True if it still has the payment's standing, and the book has each confirmation in that.
+// How many more follow-ups the payment may have.
+pub spec fn Standings.room_for(self, payment: Record) -> Int {
+  max_follow_ups - count_for(payment, @follow_ups)
+}
+
+// True if the payment may have another follow-up, it still has its standing, and the book has each
+// confirmation in that.
 pub spec fn Standings.can_revise(self, book: Book, payment: Record) -> Bool {
   @opened.has(payment)
+    and @room_for(payment) > 0
     and payment.time >= @forgotten_before
     and every part, owner in @owners { owner != payment or book.holds(part) }
 }
@@ -213,6 +231,15 @@ pub fn Standings.last_word(self, book: Book, payment: Record) -> Word {
   prove @by_payment.get(key_of(payment)) is not none  // So the next line can't panic.
   standing = @by_payment.get(key_of(payment)) else panic("the payment has had its verdict")
   (standing.outcome, standing.records_in(book))
+}
+
+pub fn Standings.follow_ups_left(self, payment: Record) -> Size {
+  proved require @opened.has(payment) and payment.time >= @forgotten_before
+  claim result == @room_for(payment)
+
+  prove @by_payment.get(key_of(payment)) is not none  // So the next line can't panic.
+  standing = @by_payment.get(key_of(payment)) else panic("the payment has had its verdict")
+  standing.follow_ups_left
 }
 
 // The time and id of the payment that now holds a confirmation.
@@ -317,11 +344,13 @@ fn Standing.revise(
   cause: Record,
   take confirmations: List<Record>,
 ) -> FollowUp {
-  proved require payment == @payment
+  proved require payment == @payment and @follow_ups_left > 0
   claim result.payment == payment and result.cause == cause and is_borne_out(result)
   claim result.confirmations == old confirmations and @parts == old confirmations
   claim @payment == old @payment and @outcome == result.outcome
+  claim @follow_ups_left == old @follow_ups_left - 1
 
+  @follow_ups_left -= 1
   was = replace(edit @outcome, judge(payment, confirmations, @is_contested))
   @held = confirmations.map(part => hold(payment, part))
   @parts = proof_only(confirmations)

@@ -78,6 +78,11 @@ def placeholder_reversed(n, ms):
     return payment, confirmation + reversal(f"r{n}", ms, f"c{n}")
 
 
+def stuck_reference(n, ms):
+    """There's one payment, and from six minutes after it every confirmation has its reference."""
+    return "" if n else line("p", 0, 500, "R1"), line(f"c{n}", 360_000 + ms, 500, "R1")
+
+
 def outcome(printed):
     follow_up = printed.get("follow_up")
     return f"{follow_up['was']} to {follow_up['outcome']}" if follow_up else printed["outcome"]
@@ -115,6 +120,9 @@ check(fixed_price_with_gaps, 20_000, 50, {"matched": 18_000, "ambiguous": 2_000}
 check(late_and_reversed, 40_000, 50,
       {"unconfirmed": 40_000, "unconfirmed to matched": 20_000, "matched to unconfirmed": 10_000}, quiet_seconds=1_200)
 check(placeholder_reversed, 500, 50, {"ambiguous": 500, "ambiguous to ambiguous": 500})
+check(stuck_reference, 150_000, 50,
+      {"unconfirmed": 1, "unconfirmed to matched": 1, "matched to ambiguous": 1, "ambiguous to ambiguous": 98,
+       "orphan": 149_900}, quiet_seconds=1_200)
 
 verdicts = [f"matched p{n} c{n}" for n in range(7_200) if n != 1_000]
 verdicts += ["unconfirmed p1000", "unconfirmed to matched p1000 c1000"]
