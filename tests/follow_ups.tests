@@ -144,3 +144,61 @@ test "a stuck reference gives 100 follow-ups, and the rest are orphans" {
   expect said(report)[..report.verdicts.size]
     == List.filled_by(2_900, n => "orphan c{(100 + n).zero_pad(4)}")
 }
+
+test "a reversal that's dated a moment before its confirmation takes it back" {
+  var matcher = matcher_with([record("p1", "09:00:00")])
+  check(edit matcher, [
+    (record("c1", "09:00:05.4"), []),
+    (reversal("r1", "c1", "09:00:05"), []),
+    (last_heartbeat(), ["matched p1 c1", "p1 r1: matched → unconfirmed []"]),
+  ])
+}
+
+test "an early reversal is due with its confirmation, but is listed with its own time" {
+  var matcher = matcher_with([record("p1", "09:00:00")])
+  check(edit matcher, [
+    (reversal("r1", "c1", "09:00:00"), []),
+    (record("c1", "09:01:00"), []),
+    (heartbeat(at("09:09:30")), ["matched p1 c1"]),
+  ])
+
+  report = matcher.heartbeat(:processor, at("09:09:31"), now)
+  expect said(report) == ["p1 r1: matched → unconfirmed []"]
+  expect report.follow_ups[0].cause.time == at("09:00:00")
+}
+
+test "one that's more than the tolerance early is an orphan" {
+  var matcher = matcher_with([record("p1", "09:00:00")])
+  check(edit matcher, [
+    (reversal("r1", "c1", "08:59:59.999"), []),
+    (record("c1", "09:01:00"), []),
+    (heartbeat(at("09:09:30")), ["matched p1 c1", "orphan r1"]),
+    (last_heartbeat(), []),
+  ])
+}
+
+test "an early reversal of a late confirmation goes after it" {
+  var matcher = matcher_with([record("p1", "09:00:00")])
+  check(edit matcher, [
+    (reversal("r1", "c1", "09:19:59"), ["unconfirmed p1"]),
+    (record("c1", "09:20:00"), []),
+    (heartbeat(at("09:28:30")), []),
+    (
+      heartbeat(at("09:28:31")),
+      ["p1 c1: unconfirmed → matched [c1]", "p1 r1: matched → unconfirmed []"],
+    ),
+    (last_heartbeat(), []),
+  ])
+}
+
+test "an early reversal isn't late until its confirmation would be" {
+  var matcher = matcher_with([record("p1", "09:00:00")])
+  check(edit matcher, [
+    (record("c1", "09:01:00"), []),
+    (heartbeat(at("09:09:30")), ["matched p1 c1"]),
+    (reversal("r0", "c1", "08:59:59.999"), ["late"]),
+    (reversal("r2", "c1", "09:00:00"), []),
+    (reversal("r1", "c1", "09:00:30"), []),
+    (heartbeat(at("09:09:31")), ["orphan r2", "p1 r1: matched → unconfirmed []"]),
+  ])
+}
