@@ -64,6 +64,22 @@ fn World.outcome_with(self, payment: Record, candidates: [Record]) -> Outcome {
   if amounts.sum() < payment.amount { :short } else { :over }
 }
 
+fn World.can_take_back(self, reversal: Record, confirmation: Record) -> Bool {
+  reversal.reverses == confirmation.id
+    and confirmation.reverses is none
+    and confirmation.time - reversal.time <= @settings.tolerance
+}
+
+// A reversal that's a little early counts as dated with its confirmation.
+fn World.counts_as_dated(self, record: Record) -> Moment {
+  confirmation = @confirmations.first_where(other => @can_take_back(record, other))
+  max(record.time, confirmation?.time else record.time)
+}
+
+fn World.in_turn(self, records: [Record]) -> List<Record> {
+  records.sorted_by(record => (@counts_as_dated(record), record.reverses is not none, record.id[..]))
+}
+
 pub data Story { verdicts: List<Verdict> = [], follow_ups: List<FollowUp> = [] }
 
 // Every verdict, with no rival filled in, and every follow-up. A confirmation goes with the first
@@ -77,9 +93,7 @@ pub fn World.story(self) -> Story {
     story.verdicts.push(Verdict { outcome: @outcome(payment), payment, confirmations })
   }
 
-  for record in left.sorted_by(
-    record => (record.time, record.reverses is not none, record.id[..])
-  ) {
+  for record in @in_turn(left) {
     match @follow_up(story, record) {
       some(follow_up) => story.follow_ups.push(follow_up)
       none => story.verdicts.push(Verdict { outcome: :orphan, confirmations: [record] })
@@ -90,7 +104,7 @@ pub fn World.story(self) -> Story {
 }
 
 // The last outcome that a payment was given, and the confirmations that were listed with it.
-fn Story.last_word(self, payment: Record) -> (Outcome, List<Record>) {
+pub fn Story.last_word(self, payment: Record) -> (Outcome, List<Record>) {
   if @follow_ups.last_where(follow_up => follow_up.payment == payment) is some(follow_up) {
     return (follow_up.outcome, follow_up.confirmations)
   }
@@ -107,7 +121,7 @@ fn World.follow_up(self, story: Story, cause: Record) -> FollowUp? {
     (was, held) = story.last_word(payment)
     confirmations = if tied == [payment] and cause.time >= payment.time - @settings.tolerance {
       (held + [cause]).sorted_by(record => (record.time, record.id[..]))
-    } else if held.any(record => record.id == cause.reverses and record.time <= cause.time) {
+    } else if held.any(record => @can_take_back(cause, record)) {
       held.filter(record => record.id != cause.reverses)
     } else {
       continue
@@ -162,7 +176,7 @@ pub fn Progress.is_final(self, verdict: Verdict) -> Bool {
   settings = @world.settings
   (time, tolerances) = match verdict.payment {
     some(payment) => (payment.time, 2)
-    none => (verdict.confirmations[0].time, 3)
+    none => (@world.counts_as_dated(verdict.confirmations[0]), 3)
   }
 
   wait = settings.window + settings.tolerance * tolerances + settings.lateness

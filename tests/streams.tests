@@ -25,12 +25,12 @@ fn draw_records(edit rng: Rng, feed: Feed, seconds: Int) -> List<Record> {
   })
 }
 
-// Most name a confirmation, and are dated about its time or soon after. In a tie, their ids come
-// first.
+// Most name a confirmation, and are dated a little before it, or soon after. In a tie, their ids
+// come first.
 fn draw_reversals(edit rng: Rng, confirmations: [Record]) -> List<Record> {
   List.filled_by(rng.below(6), number => {
     named = confirmations.get(rng.below(confirmations.size + 1)) else sample("cancel0", 0)
-    seconds = (named.time - at(0)).seconds() + rng.below([3, 20][rng.below(2)]) - 1
+    seconds = (named.time - at(0)).seconds() + rng.below([6, 23][rng.below(2)]) - 4
     reversal("cancel{number}", seconds, named.id)
   })
 }
@@ -240,6 +240,23 @@ test "the worlds that are drawn reach every outcome, splits and the fallback" {
 
   reversals = follow_ups.count(follow_up => follow_up.cause.reverses is not none)
   expect reversals >= 200 and follow_ups.size - reversals >= 200
+}
+
+test "in the end, no payment holds a confirmation that was reversed in time" (seed: Int) {
+  var rng = random.new(seed)
+  world = draw_world(edit rng, each(Mode.all))
+  settings = world.settings
+  run = stream_world(edit rng, world, settings.lateness)
+
+  story = Story { verdicts: run.verdicts, follow_ups: run.follow_ups }
+  for payment in world.payments {
+    last = payment.time + settings.window + settings.memory
+    for part in story.last_word(payment).1 {
+      expect not world.confirmations.any(other => {
+        other.reverses == part.id and part.time - settings.tolerance <= other.time <= last
+      })
+    }
+  }
 }
 
 test "even out of order, a confirmation is held by one payment, once, until it's taken back" (
