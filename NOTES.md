@@ -50,6 +50,8 @@
 - A follow-up is given even if the outcome stays the same. A second charge for a matched payment
   gives one too, which says `ambiguous`.
 - Only a reference brings a confirmation to a payment after its verdict. A look-alike never does.
+- An early reversal counts as dated with its confirmation even if both become orphans, and is
+  remembered for as long. Until that confirmation has been taken in, it goes by its own time.
 - A reversal of another reversal is an orphan, and restores nothing.
 - All of a payment's candidates go into its verdict. None are picked out to make the sum, so 600,
   400 and 400 against 1,000 is `over`.
@@ -72,7 +74,10 @@
 - A record that would become an orphan causes a follow-up instead, if it's dated no later than
   `Memory` after the payment's deadline, and is either of these:
   - a confirmation that's tied to exactly one payment, and dated at most `Tolerance` before it
-  - a reversal of a confirmation that a payment holds, dated no earlier than that confirmation
+  - a reversal of a confirmation that a payment holds, dated at most `Tolerance` before that
+    confirmation
+- A reversal that's dated up to `Tolerance` before its confirmation counts as dated with it, for its
+  order, timing and lateness. It's listed with its own time.
 - A payment gets 100 follow-ups at most. A record that would cause another is an orphan.
 - Follow-ups go by their causes' times, then confirmations before reversals, then the lowest id.
 - A payment that was ambiguous because another could have, or had, one of its candidates stays so.

@@ -97,7 +97,7 @@ export fn Matcher.push(edit self, feed: Feed, chunk: [u8], now: Moment) -> Repor
     is_deserved(@desk, notice, now) and is_about(notice, feed, lines)
   }
 
-  claim has_one_notice_each(lines, result.notices)
+  claim has_one_notice_each(@desk, feed, lines, result.notices)
 
   // With the processor set to heartbeats only, no record's date brings an alarm forward.
   claim every verdict in result.verdicts {
@@ -307,15 +307,18 @@ fn receive_pieces(edit desk: Desk, feed: Feed, pieces: [Piece], now: Moment) -> 
     is_deserved(desk, notice, now) and is_about(notice, feed, pieces)
   }
 
-  claim has_one_notice_each(pieces, result)
+  claim has_one_notice_each(desk, feed, pieces, result)
 
   var notices = List<Notice>()
   for at, piece in pieces {
-    // Nothing is forgotten during a chunk, so a line that comes again fares as it did before.
+    // Nothing is forgotten during a chunk, so a line that comes again fares as it did before. But
+    // a reversal that was late may be taken in once its confirmation has come.
     invariant every other: Piece {
       count = notices.count(notice => notice.is_for(other))
       copies = pieces[..at].count_of(other)
-      if count > 0 {
+      if is_reversal(other, feed) {
+        count == copies or (count < copies and would_pass(desk, feed, other, now))
+      } else if count > 0 {
         count == copies and would_be_set_aside(desk, feed, other, now)
       } else {
         copies == 0 or would_pass(desk, feed, other, now)
@@ -346,7 +349,7 @@ fn receive_piece(edit desk: Desk, feed: Feed, piece: Piece, now: Moment) -> Noti
   claim if result is none {
     would_pass(desk, feed, piece, now)
   } else {
-    would_be_set_aside(desk, feed, piece, now)
+    would_be_set_aside(desk, feed, piece, now) or is_reversal(piece, feed)
   }
 
   :line(bytes) = piece else {
@@ -363,7 +366,7 @@ fn receive_piece(edit desk: Desk, feed: Feed, piece: Piece, now: Moment) -> Noti
 }
 
 fn receive(edit desk: Desk, feed: Feed, line: Line, bytes: [u8], now: Moment) -> Notice? {
-  proved require feed is :processor or not line.has_fee()
+  proved require feed is :processor or not line.is_processors()
 
   (problem, detail): (Problem, Text) = match desk.receive(feed, line, now) {
     :accepted | :repeat => return none
@@ -388,6 +391,10 @@ fn line_in(feed: Feed, bytes: [u8]) -> Line? {
 
 spec fn carries(piece: Piece, feed: Feed, line: Line) -> Bool {
   piece is :line(bytes) and line_in(feed, bytes) == line
+}
+
+spec fn is_reversal(piece: Piece, feed: Feed) -> Bool {
+  piece is :line(bytes) and line_in(feed, bytes) is some(line) and line.is_reversal()
 }
 
 spec fn is_heartbeat_after(piece: Piece, feed: Feed, micros: Int) -> Bool {
@@ -422,10 +429,14 @@ spec fn is_accounted_for(desk: Desk, feed: Feed, piece: Piece, notices: [Notice]
 }
 
 // True if a line that has a notice has one for each time that it came, so none stands for several.
-spec fn has_one_notice_each(pieces: [Piece], notices: [Notice]) -> Bool {
+// Only a reversal may be refused, and then taken in when it comes again.
+spec fn has_one_notice_each(desk: Desk, feed: Feed, pieces: [Piece], notices: [Notice]) -> Bool {
   every piece in pieces {
     count = notices.count(notice => notice.is_for(piece))
-    count == 0 or count == pieces.count_of(piece)
+    copies = pieces.count_of(piece)
+    count == 0
+      or count == copies
+      or (count < copies and is_reversal(piece, feed) and is_used(desk, feed, piece))
   }
 }
 

@@ -145,3 +145,12 @@ test "finishing hands back what's waiting, and calls nothing unconfirmed" {
   expect report.verdicts.map(summary) == ["undecided q", "undecided d"]
   expect report.problems() == [:cut_short]
 }
+
+test "a reversal that's late is taken in if it comes again, after a confirmation that isn't" {
+  reversal = "\{\"id\":\"r\",\"reverses\":\"c\",\"time\":\"{at(0)}\"}\n"
+  var matcher = Matcher.new(Settings {})
+  for feed in Feed.all { _ = matcher.heartbeat(feed, at(540), now) }
+  chunk = reversal + reversal + line("c", 60) + reversal + reversal
+  expect matcher.push(:processor, chunk, now).problems() == [:late, :late]
+  expect matcher.finish().verdicts.map(summary) == ["undecided c", "undecided r"]
+}

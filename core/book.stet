@@ -3,16 +3,23 @@
 import sorted { SortedMap }
 import ./index { Ids, Index }
 import ./record { Kobo, Record }
+import ./rules { reverses }
 import ./settings { Span }
 
 // This is before any time that a line can give.
 pub const long_ago = Moment.from_seconds(-100_000_000_000)
 
-type Entry { record: Record, is_released: Bool = false }
+type Entry {
+  record: Record,
+  queued_at: Moment,  // Its time in the queues. Only an early reversal's is later than its own.
+  is_released: Bool = false,
+}
+  claim @queued_at == @record.time or (@record.reverses is not none and @queued_at > @record.time)
 
 // A record waits here until it's released in a verdict. It's then remembered for a while, and
 // finally forgotten. By then the book is closed to its time, so a repeat still can't get in.
 pub type Book {
+  pub readonly tolerance: Span,  // How long before its confirmation a reversal may be dated.
   entries: Map<Text, Entry> = Map(),
   pub readonly closed_before: Moment = long_ago,
   waiting: SortedMap<(Moment, Text), ()> = SortedMap.new(),
@@ -34,16 +41,16 @@ pub type Book {
     if @entries.get(record.id) is some(entry) and entry.record == record {
       entry.is_released
     } else {
-      record.time < @closed_before
+      @dated(record) < @forgotten_before
     }
   }
 
   // No record is lost. Until it's given out, it's in the queue, and the book is open to its time.
-  claim every record in @taken {
-    @released.has(record)
-      or (@holds(record)
-        and @waiting.has((record.time, record.id))
-        and record.time >= @closed_before)
+  claim every record in @taken { @released.has(record) or @holds(record) }
+  claim every id, entry in @entries {
+    entry.is_released
+      or (@waiting.has((entry.queued_at, id))
+        and @closed_before <= entry.queued_at <= @dated(entry.record))
   }
 
   // Only old records are forgotten.
@@ -52,10 +59,15 @@ pub type Book {
   }
   claim @closed_before >= long_ago and @forgotten_before <= @closed_before
 
-  // So an id is never used twice with the same time.
+  // No confirmation that's still to come can give a forgotten reversal a later time.
+  claim @remembers_from(@closed_before.micros() - @tolerance.micros())
+
+  // So an id is never used twice with the same time, unless by a reversal.
   claim every record in @taken {
     every other in @taken {
-      other == record or other.id != record.id or other.time != record.time
+      if other.id == record.id and other.time == record.time {
+        other == record or other.reverses is not none or record.reverses is not none
+      }
     }
   }
 
@@ -69,20 +81,18 @@ pub type Book {
   claim @waiting.size == @taken.size - @released.size
   claim every item in @waiting.entries() {
     @entries.get(item.key.1) is some(entry)
-      and entry.record.time == item.key.0
+      and entry.queued_at == item.key.0
       and not entry.is_released
   }
 
   claim every item in @remembered.entries() {
-    @entries.get(item.key.1) is some(entry)
-      and entry.record.time == item.key.0
-      and entry.is_released
+    @entries.get(item.key.1) is some(entry) and entry.queued_at == item.key.0 and entry.is_released
   }
 
   // Every old record is forgotten.
   claim every id, entry in @entries {
-    entry.record.time >= @cleared_before
-      and (not entry.is_released or @remembered.has((entry.record.time, id)))
+    entry.queued_at >= @cleared_before
+      and (not entry.is_released or @remembered.has((entry.queued_at, id)))
   }
 
   claim @cleared_before <= @forgotten_before
@@ -110,9 +120,22 @@ pub spec fn Book.holds(self, record: Record) -> Bool {
   @entries.get(record.id) is some(entry) and entry.record == record
 }
 
-// True if the record would be a conflict, or late.
+// The time that a record counts as having, which for an early reversal is its confirmation's.
+pub spec fn Book.dated(self, record: Record) -> Moment {
+  if record.reverses is some(id)
+      and @held(id) is some(confirmation)
+      and reverses(@tolerance, record, confirmation) {
+    max(record.time, confirmation.time)
+  } else {
+    record.time
+  }
+}
+
+// True if the record would be a conflict, or late, whatever else comes first. A reversal may stop
+// being late when its confirmation comes.
 pub spec fn Book.refuses(self, record: Record) -> Bool {
-  if @held(record.id) is some(first) { first != record } else { record.time < @closed_before }
+  if @held(record.id) is some(first) { return first != record }
+  record.time < @closed_before and record.reverses is none
 }
 
 // True if it still holds each record that it held `before`, and refuses each that it refused.
@@ -123,9 +146,10 @@ pub spec fn Book.answers_as(self, before: Book) -> Bool {
   }
 }
 
-// True if no record that's dated before `time` is still waiting.
+// True if no record that counts as dated before `time` is still waiting.
 pub spec fn Book.has_released_before(self, time: Moment) -> Bool {
-  every record in @taken { @released.has(record) or record.time >= time }
+  (every _, entry in @entries { entry.is_released or entry.queued_at >= time })
+    and every record in @taken { @released.has(record) or @dated(record) >= time }
 }
 
 // True if it still holds every record that's dated from this many microseconds on.
@@ -136,17 +160,19 @@ pub spec fn Book.remembers_from(self, micros: Int) -> Bool {
 // True if nothing has been taken in, shut out or forgotten since the book was `before`.
 pub spec fn Book.has_same_intake(self, before: Book) -> Bool {
   @taken == before.taken
+    and @tolerance == before.tolerance
     and @closed_before == before.closed_before
     and @forgotten_before == before.forgotten_before
     and @cleared_before == before.cleared_before
 }
 
-pub fn Book.new() -> Book {
+pub fn Book.new(tolerance: Span = 0s) -> Book {
+  claim result.tolerance == tolerance
   claim result.taken.is_empty() and result.released.is_empty()
   claim result.closed_before == long_ago and result.forgotten_before == long_ago
   claim result.cleared_before == long_ago
 
-  Book {}
+  Book { tolerance }
 }
 
 pub type Admission =
@@ -164,20 +190,26 @@ pub fn Book.admit(edit self, record: Record) -> Admission {
     :added => @taken == old @taken + [record] and not (old @taken).has(record)
     :repeat => @taken.has(record)
     :conflict(first) => @taken.has(first) and first.id == record.id and first != record
-    :late => record.time < @closed_before
+    :late => @dated(record) < @closed_before or record.time < long_ago
   }
 
-  claim if result is :added | :repeat { @holds(record) } else { @refuses(record) }
+  claim if result is :added | :repeat {
+    @holds(record)
+  } else {
+    @refuses(record) or record.reverses is not none
+  }
+
   claim @answers_as(old self)
 
   if @entries.get(record.id) is some(known) {
     return if known.record == record { :repeat } else { :conflict(known.record) }
   }
 
-  if record.time < @closed_before { return :late }
-  @entries[record.id] = Entry { record }
+  queued_at = @time_of(record)
+  if queued_at < @closed_before or record.time < long_ago { return :late }
+  @entries[record.id] = Entry { record, queued_at }
   @taken = proof_only(@taken + [record])
-  _ = @waiting.put((record.time, record.id), ())
+  _ = @waiting.put((queued_at, record.id), ())
   @by_reference.add(record.reference, record)
   @by_likeness.add(likeness(record), record)
   :added
@@ -195,8 +227,8 @@ pub fn Book.release(edit self, id: Str) -> Record? {
   entry.is_released = true
   record = copy entry.record
   @released = proof_only(@released + [record])
-  _ = @waiting.remove((record.time, record.id))
-  _ = @remembered.put((record.time, record.id), ())
+  _ = @waiting.remove((entry.queued_at, record.id))
+  _ = @remembered.put((entry.queued_at, record.id), ())
   record
 }
 
@@ -225,28 +257,54 @@ pub fn Book.release_next(edit self) -> Record? {
     every record in @taken { @released.has(record) }
   }
 
-  (_, id) = (try @waiting.first()).key
-  @release(id)
+  loop {
+    (_, id) = copy (try @waiting.first()).key
+    if not @postpone(id) { return @release(id) }
+  }
 }
 
-// Gives out the oldest waiting record, if it's dated before the given time.
+// Gives out the oldest waiting record, if it counts as dated before the given time.
 pub fn Book.release_oldest(edit self, before: Moment) -> Record? {
   claim @has_same_intake(old self)
   claim @released == if result is some(record) { old @released + [record] } else { old @released }
   claim if result is some(record) {
-    @closed_before <= record.time < before
+    @holds(record) and @closed_before <= @dated(record) < before
   } else {
     @has_released_before(before)
   }
 
-  (time, id) = (try @waiting.first()).key
-  if time < before { @release(id) } else { none }
+  loop {
+    (time, id) = copy (try @waiting.first()).key
+    if time >= before { return none }
+    if not @postpone(id) { return @release(id) }
+  }
 }
 
-// Gives out all the waiting records that are dated before the given time, oldest first.
+// A reversal that came before its confirmation may be queued too soon. This moves such a record to
+// its place, or returns false if there's no need.
+fn Book.postpone(edit self, id: Str) -> Bool {
+  proved require @held(id) is not none
+  claim @has_same_intake(old self) and @released == old @released
+  claim every other: Text { @held(other) == (old self).held(other) }
+  claim result
+    or (identical(self, old self)
+      and @entries.get(id) is some(entry)
+      and entry.queued_at >= @dated(entry.record))
+
+  time = @time_of(@record(id))
+  edit entry = @entries[id]
+  if time <= entry.queued_at { return false }
+  edit queue = if entry.is_released { @remembered } else { @waiting }
+  _ = queue.remove((entry.queued_at, id))
+  _ = queue.put((time, id), ())
+  entry.queued_at = time
+  true
+}
+
+// Gives out all the waiting records that count as dated before the given time, oldest first.
 pub fn Book.release_before(edit self, time: Moment) -> List<Record> {
   claim @has_same_intake(old self) and @released == old @released + result
-  claim every record in result { @closed_before <= record.time < time }
+  claim every record in result { @holds(record) and @closed_before <= @dated(record) < time }
   claim @has_released_before(time)
 
   var records = List<Record>()
@@ -265,21 +323,26 @@ pub fn Book.close_before(edit self, time: Moment) {
   @closed_before = max(@closed_before, time)
 }
 
-// Frees the released records that are dated before `time`, as far as the book is closed.
+// Frees the released records that count as dated before `time`, as far as they can't come in again.
 pub fn Book.forget_before(edit self, time: Moment) {
   claim @taken == old @taken and @released == old @released and @closed_before == old @closed_before
-  claim @forgotten_before == max(old @forgotten_before, min(time, @closed_before))
-  claim @cleared_before == max(old @cleared_before, min(time, @closed_before))
+  claim @forgotten_before == max(old @forgotten_before, min(time, @closed_before - @tolerance))
+  claim @cleared_before == max(old @cleared_before, min(time, @closed_before - @tolerance))
 
-  limit = min(time, @closed_before)
+  limit = min(time, @closed_before - @tolerance)
   @forgotten_before = proof_only(max(@forgotten_before, limit))
-  while @remembered.first() is some(oldest) and oldest.key.0 < limit { @forget_oldest() }
+  while @remembered.first() is some(oldest) and oldest.key.0 < limit {
+    if not @postpone(oldest.key.1) { @forget_oldest() }
+  }
+
   @cleared_before = proof_only(max(@cleared_before, limit))
 }
 
 fn Book.forget_oldest(edit self) {
   proved require @remembered.first() is some(oldest)
-    and oldest.key.0 < min(@closed_before, @forgotten_before)
+    and oldest.key.0 < @forgotten_before
+    and @held(oldest.key.1) is some(record)
+    and @dated(record) < @forgotten_before
   claim never panics
   claim @has_same_intake(old self) and @released == old @released
 
@@ -294,9 +357,32 @@ pub spec fn Book.held(self, id: Str) -> Record? { @entries.get(id)?.record }
 // Finds the record with this id, if it's waiting or remembered.
 pub fn Book.find(self, id: Str) -> read Record? {
   claim result == @held(id)
-  claim if result is some(record) { record.id == id and record.time >= @cleared_before }
+  claim if result is some(record) {
+    record.id == id and (record.time >= @cleared_before or record.reverses is not none)
+  }
 
   (try @entries.get(id)).record
+}
+
+// Finds the confirmation that a reversal names, unless the reversal is too early for it.
+pub fn Book.reversed_by(self, reversal: Record) -> read Record? {
+  from self
+
+  claim every record: Record {
+    (result == record) == (@holds(record) and reverses(@tolerance, reversal, record))
+  }
+
+  confirmation = try @find(try reversal.reverses)
+  is_too_early = reversal.time < confirmation.time - @tolerance
+  if is_too_early or confirmation.reverses is not none { none } else { confirmation }
+}
+
+// The time that a record counts as having, for its order, its timing and its lateness.
+pub fn Book.time_of(self, record: Record) -> Moment {
+  claim result == @dated(record)
+
+  confirmation = @reversed_by(record) else return record.time
+  max(record.time, confirmation.time)
 }
 
 // Looks up a record that's waiting or remembered.

@@ -4,7 +4,7 @@
 import ./book { Book, long_ago }
 import ./candidates { Findings, Search }
 import ./record { Feed, Line, Record }
-import ./rules { Intake }
+import ./rules { Intake, reverses }
 import ./settings { Settings }
 import ./standings { Standings }
 import ./verdict {
@@ -14,14 +14,17 @@ import ./verdict {
 pub type Desk {
   pub readonly settings: Settings,
   pub readonly payments: Book = Book.new(),
-  pub readonly confirmations: Book = Book.new(),
-  pub readonly standings: Standings = Standings.new(),
+  pub readonly confirmations: Book,
+  pub readonly standings: Standings,
   ledger_latest: Moment = long_ago,
   processor_latest: Moment = long_ago,
   // The time and id of each payment that has yet to be looked at for an alarm.
   before_deadline: Heap<(Moment, Text)> = Heap(),
 }
-  claim every payment in @payments.taken { payment.fee == 0 }
+  claim every payment in @payments.taken { payment.fee == 0 and payment.reverses is none }
+  claim @payments.tolerance == 0s
+  claim @confirmations.tolerance == @settings.tolerance
+    and @standings.tolerance == @settings.tolerance
 
   // A feed has got as far as each of its records, unless only heartbeats move it.
   claim @settings.ledger_heartbeats_only
@@ -49,6 +52,7 @@ pub type Desk {
   claim every payment in @standings.opened { @payments.released.has(payment) }
   claim every confirmation, payment in @standings.owners {
     @confirmations.released.has(confirmation)
+      and confirmation.reverses is none
       and confirmation.time.micros() >= payment.time.micros() - @settings.tolerance.micros()
   }
 
@@ -72,7 +76,11 @@ pub fn Desk.new(settings: Settings) -> Desk {
   claim result.payments.released.is_empty() and result.confirmations.released.is_empty()
   claim result.standings.opened.is_empty() and result.standings.follow_ups.is_empty()
 
-  Desk { settings }
+  Desk {
+    settings,
+    confirmations: Book.new(settings.tolerance),
+    standings: Standings.new(settings.tolerance),
+  }
 }
 
 // The latest time of any line that may move the feed.
@@ -189,7 +197,7 @@ pub type Receipt = accepted | repeat | conflict(Record) | late | in_the_future
 // Takes in a line. `now` is only used to refuse a time that can't be right, which would otherwise
 // carry the feed past every deadline.
 pub fn Desk.receive(edit self, feed: Feed, line: Line, now: Moment) -> Receipt {
-  proved require feed is :processor or not line.has_fee()
+  proved require feed is :processor or not line.is_processors()
   claim @has_released(old self, []) and @has_only_moved(old self, feed, now)
   claim @has_kept_queue(old self)
   claim @latest(feed)
@@ -218,7 +226,7 @@ pub fn Desk.receive(edit self, feed: Feed, line: Line, now: Moment) -> Receipt {
   claim if result is :accepted | :repeat {
     @lets_pass(feed, line, now)
   } else {
-    @refuses(feed, line, now)
+    @refuses(feed, line, now) or line.is_reversal()
   }
 
   if line.time() > now + @settings.tolerance { return :in_the_future }
@@ -344,12 +352,15 @@ fn Desk.release_leftovers(edit self) -> Decisions {
     }
   }
 
-  @decide_leftovers(@confirmations.release_before(@confirmations_due()).sorted_by(turn))
+  leftovers = @confirmations.release_before(@confirmations_due())
+  @decide_leftovers(leftovers.sorted_by(record => @turn(record)))
 }
 
 // A reversal may take back a confirmation of the same time, so it goes after those.
-fn turn(record: Record) -> (Moment, Bool, Str) {
-  (record.time, record.reverses is not none, record.id)
+fn Desk.turn(self, record: Record) -> (Moment, Bool, Str) {
+  from record
+
+  (@confirmations.time_of(record), record.reverses is not none, record.id)
 }
 
 fn Desk.decide_leftovers(edit self, leftovers: [Record]) -> Decisions {
@@ -397,19 +408,19 @@ fn Desk.follow_up(edit self, cause: Record) -> FollowUp? {
   claim @has_only_followed_up(old self, cause, result)
   claim if result is none { @causes_nothing(cause) }
 
-  if cause.reverses is some(id) { return @take_back(id, cause) }
+  if cause.reverses is not none { return @take_back(cause) }
   payment = try @search().payment_to_follow_up(cause)
   if @standings.follow_ups_left(payment) == 0 { return none }
   @standings.add(@confirmations, payment, cause)
 }
 
-fn Desk.take_back(edit self, id: Str, reversal: Record) -> FollowUp? {
-  proved require @is_left_over(reversal) and reversal.reverses == id
+fn Desk.take_back(edit self, reversal: Record) -> FollowUp? {
+  proved require @is_left_over(reversal)
   claim @has_only_followed_up(old self, reversal, result)
 
-  confirmation = try @confirmations.find(id)
+  confirmation = try @confirmations.reversed_by(reversal)
   (paid_at, payment_id) = try @standings.holder_of(confirmation)
-  if not (confirmation.time <= reversal.time <= paid_at + @settings.longest_delay()) { return none }
+  if reversal.time > paid_at + @settings.longest_delay() { return none }
   payment = @payments.record(payment_id)
   if @standings.follow_ups_left(payment) == 0 { return none }
   @standings.take_back(@confirmations, payment, confirmation, reversal)
@@ -573,7 +584,7 @@ pub spec fn Desk.is_sound(self, verdict: Verdict) -> Bool {
   @intake().is_right(verdict) and match verdict.payment {
     some(payment) if verdict.outcome is :unconfirmed => @is_past_deadline(payment.time)
     some(payment) => @is_payment_due(payment.time)
-    none => every orphan in verdict.confirmations { @is_confirmation_due(orphan.time) }
+    none => every orphan in verdict.confirmations { @is_due(orphan) }
   }
 }
 
@@ -609,7 +620,7 @@ pub spec fn Desk.are_right_leftovers(self, verdicts: [Verdict], follow_ups: [Fol
 }
 
 spec fn Desk.is_due_follow_up(self, follow_up: FollowUp) -> Bool {
-  @intake().is_right_cause(follow_up) and @is_confirmation_due(follow_up.cause.time)
+  @intake().is_right_cause(follow_up) and @is_due(follow_up.cause)
 }
 
 spec fn Desk.causes_nothing(self, confirmation: Record) -> Bool {
@@ -622,8 +633,8 @@ spec fn Desk.causes_nothing(self, confirmation: Record) -> Bool {
 spec fn Desk.is_left_over(self, record: Record) -> Bool {
   @confirmations.released.has(record)
     and not @standings.owners.has(record)
-    and record.time >= @confirmations.closed_before
-    and @is_confirmation_due(record.time)
+    and @confirmations.dated(record) >= @confirmations.closed_before
+    and @is_due(record)
 }
 
 spec fn Desk.has_opened_what_is_due(self) -> Bool {
@@ -665,7 +676,7 @@ pub spec fn Desk.has_nothing_overdue(self) -> Bool {
     @payments.released.has(payment) or not @is_payment_due(payment.time)
   })
     and every confirmation in @confirmations.taken {
-      @confirmations.released.has(confirmation) or not @is_confirmation_due(confirmation.time)
+      @confirmations.released.has(confirmation) or not @is_due(confirmation)
     }
 }
 
@@ -777,6 +788,13 @@ spec fn Desk.is_payment_due(self, time: Moment) -> Bool {
 
 spec fn Desk.is_confirmation_due(self, time: Moment) -> Bool {
   @is_past(:ledger, time, 3) and @is_past(:processor, time, 3)
+}
+
+// One of the processor's records is due by its own time, and a reversal by its confirmation's too.
+spec fn Desk.is_due(self, record: Record) -> Bool {
+  @is_confirmation_due(record.time) and every other in @confirmations.taken {
+    not reverses(@settings.tolerance, record, other) or @is_confirmation_due(other.time)
+  }
 }
 
 // True if the books have given out just the records in these verdicts since they were `before`.

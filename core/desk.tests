@@ -172,8 +172,8 @@ test "a payment is followed until its last possible follow-up is due, and is the
   expect desk.standings.is_empty()
 }
 
-test "a reversal counts from its confirmation's time until the memory after the deadline" {
-  (seconds, counts) = each((-61, false), (-60, true), (3_900, true), (3_901, false))
+test "a reversal counts from the tolerance before its confirmation to the memory after the deadline" {
+  (seconds, counts) = each((-121, false), (-120, true), (-60, true), (3_900, true), (3_901, false))
   records = [sample("c", -60, reference: "A"), reversal("r", seconds, "c")]
   var desk = desk_with([sample("p", 0, reference: "A")], records)
 
@@ -243,4 +243,15 @@ test "it still has that confirmation after a follow-up" {
   expect desk.move(Feed.all, 4_590) == ["short p c", "p d: short → matched [c, d]"]
   expect desk.confirmations.find("c") is none
   expect desk.standings.last_word(desk.confirmations, payment) == (:matched, parts)
+}
+
+test "an early reversal is remembered for as long as its confirmation, whichever came first" {
+  (early, confirmation) = (reversal("r", 0, "c"), sample("c", 60, reference: "A"))
+  var desk = desk_with([], each([early, confirmation], [confirmation, early]))
+  expect desk.move(Feed.all, 570) == []
+  expect desk.move(Feed.all, 4_650) == ["orphan c", "orphan r"]
+  expect desk.add(:processor, early) == :repeat
+  expect desk.move(Feed.all, 4_651) == []
+  expect desk.add(:processor, early) == :late
+  expect desk.confirmations.find("r") is none
 }

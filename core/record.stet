@@ -44,11 +44,18 @@ pub fn Line.time(self) -> Moment {
   }
 }
 
-pub spec fn Line.has_fee(self) -> Bool { self is :record(record) and record.fee > 0 }
+pub spec fn Line.is_reversal(self) -> Bool {
+  self is :record(record) and record.reverses is not none
+}
+
+// True if only the processor could have sent it.
+pub spec fn Line.is_processors(self) -> Bool {
+  @is_reversal() or (self is :record(record) and record.fee > 0)
+}
 
 // Reads one line of a feed. Fields that it doesn't know are skipped.
 pub fn parse_line(feed: Feed, bytes: [u8]) -> Line fails json.Error {
-  claim if succeeds { feed is :processor or not result.has_fee() }
+  claim if succeeds { feed is :processor or not result.is_processors() }
 
   doc = json.parse(bytes)
 

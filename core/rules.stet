@@ -2,7 +2,7 @@
 // know nothing of the indexes, the queues or what has been forgotten. None of this runs.
 
 import ./record { Record }
-import ./settings { Settings }
+import ./settings { Settings, Span }
 import ./verdict { FollowUp, Verdict, accounted_for, adds_up, is_elsewhere, is_tie }
 
 pub spec data Intake { settings: Settings, payments: [Record], confirmations: [Record] }
@@ -33,6 +33,13 @@ pub spec fn looks_alike(settings: Settings, payment: Record, confirmation: Recor
     and payment.amount == confirmation.amount + confirmation.fee
     and -settings.tolerance.micros() <= delay <= settings.tolerance.micros()
     and delay <= settings.window.micros()
+}
+
+// The reversal has the confirmation's id, and is dated no more than the tolerance before it.
+pub spec fn reverses(tolerance: Span, reversal: Record, confirmation: Record) -> Bool {
+  reversal.reverses == confirmation.id
+    and confirmation.reverses is none
+    and reversal.time.micros() >= confirmation.time.micros() - tolerance.micros()
 }
 
 // The confirmation is one of the payment's candidates.

@@ -5,6 +5,8 @@
 import sorted { SortedMap }
 import ./book { Book, long_ago }
 import ./record { Record }
+import ./rules { reverses }
+import ./settings { Span }
 import ./verdict {
   FollowUp, Outcome, Verdict, count_for, is_borne_out, judge, latest_for, payments_in,
 }
@@ -50,6 +52,7 @@ pub type Standings {
   pub readonly follow_ups: ProofOnly<List<FollowUp>> = proof_only([]),
   taken_back: ProofOnly<List<Record?>> = proof_only([]),
   pub readonly forgotten_before: ProofOnly<Moment> = proof_only(long_ago),
+  pub readonly tolerance: ProofOnly<Span>,
 }
   // No confirmation is ever held by two payments, or twice by one.
   claim every follow_up in @follow_ups {
@@ -60,9 +63,7 @@ pub type Standings {
   claim @taken_back.size == @follow_ups.size
   claim every at, follow_up in @follow_ups {
     if @taken_back[at] is some(part) {
-      follow_up.cause.reverses == part.id
-        and part.time <= follow_up.cause.time
-        and @owners.get(part) == follow_up.payment
+      reverses(@tolerance, follow_up.cause, part) and @owners.get(part) == follow_up.payment
     } else {
       follow_up.cause.reverses is none
     }
@@ -169,11 +170,11 @@ pub spec fn Standings.is_held(self, part: Record) -> Bool {
   @owners.has(part) and not @taken_back.has(part)
 }
 
-pub fn Standings.new() -> Standings {
+pub fn Standings.new(tolerance: Span) -> Standings {
   claim result.opened.is_empty() and result.owners.is_empty() and result.follow_ups.is_empty()
-  claim result.forgotten_before == long_ago
+  claim result.forgotten_before == long_ago and result.tolerance == tolerance
 
-  Standings {}
+  Standings { tolerance: proof_only(tolerance) }
 }
 
 pub fn Standings.is_empty(self) -> Bool { @by_payment.is_empty() and @holders.is_empty() }
@@ -296,7 +297,7 @@ pub fn Standings.take_back(
 ) -> FollowUp {
   proved require @can_revise(book, payment)
   proved require @is_held(confirmation) and @owners.get(confirmation) == payment
-  proved require reversal.reverses == confirmation.id and confirmation.time <= reversal.time
+  proved require reverses(@tolerance, reversal, confirmation)
   claim result.payment == payment and result.cause == reversal
   claim @has_recorded(old self, [], [result]) and @forgotten_before == old @forgotten_before
   claim identical(@owners, old @owners)

@@ -77,7 +77,9 @@ fn World.counts_as_dated(self, record: Record) -> Moment {
 }
 
 fn World.in_turn(self, records: [Record]) -> List<Record> {
-  records.sorted_by(record => (@counts_as_dated(record), record.reverses is not none, record.id[..]))
+  records.sorted_by(
+    record => (@counts_as_dated(record), record.reverses is not none, record.id[..])
+  )
 }
 
 pub data Story { verdicts: List<Verdict> = [], follow_ups: List<FollowUp> = [] }
