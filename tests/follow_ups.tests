@@ -1,5 +1,6 @@
 // What happens to a payment after its verdict, call by call, with the default settings.
 
+import /core/record as records { Feed }
 import /core/settings { Settings }
 import /matcher { Matcher }
 import ./calls { at, heartbeat, now, record, reversal, said, send, stuck_confirmations }
@@ -201,4 +202,90 @@ test "an early reversal isn't late until its confirmation would be" {
     (reversal("r1", "c1", "09:00:30"), []),
     (heartbeat(at("09:09:31")), ["orphan r2", "p1 r1: matched → unconfirmed []"]),
   ])
+}
+
+fn move_both(edit matcher: Matcher, clock: Str) {
+  for feed in Feed.all { _ = matcher.heartbeat(feed, at(clock), now) }
+}
+
+// Sends p1 and these lines of the processor's, and then moves both feeds on.
+fn matcher_at(clock: Str, lines: [Text]) -> Matcher {
+  var matcher = Matcher.new(Settings {})
+  _ = send(edit matcher, :ledger, record("p1", "09:00:00"))
+  for line in lines { _ = send(edit matcher, :processor, line) }
+  move_both(edit matcher, clock)
+  matcher
+}
+
+test "a reversal that's delivered late is followed up at once, and other lines are still late" {
+  var matcher = matcher_at("09:12:00", [record("c1", "09:00:05")])
+  check(edit matcher, [
+    (reversal("r1", "c1", "09:01:00"), ["p1 r1: matched → unconfirmed []"]),
+    (reversal("r1", "c1", "09:01:00"), []),
+    (reversal("r2", "c1", "09:02:00"), ["late"]),
+    (reversal("r3", "c9", "09:02:00"), ["late"]),
+    (record("c2", "09:02:00"), ["late"]),
+  ])
+  expect matcher.lookup("p1")?.outcome == :unconfirmed
+  expect said(matcher.finish()) == []
+}
+
+test "it counts for as long as both the payment and the confirmation are remembered" {
+  (confirmed, reversed, clock, counts) = each(
+    ("09:00:05", "09:01:00", "10:16:30", true),
+    ("09:00:05", "09:01:00", "10:16:31", false),
+    ("09:00:05", "09:01:00", "10:30:00", false),
+    ("08:59:00", "08:58:00", "10:15:30", true),
+    ("08:59:00", "09:01:00", "10:15:31", false),
+    ("09:00:05", "10:05:00", "10:16:30", true),
+    ("09:00:05", "10:05:01", "10:16:30", false),
+  )
+  var matcher = matcher_at(clock, [record("c1", confirmed)])
+  line = reversal("r1", "c1", reversed)
+  check(edit matcher, [
+    (line, [if counts { "p1 r1: matched → unconfirmed []" } else { "late" }]),
+    (line, if counts { [] } else { ["late"] }),
+  ])
+}
+
+test "it takes nothing from a new payment that has a forgotten one's id" {
+  var matcher = matcher_at("10:17:00", [record("c1", "09:04:00")])
+  expect send(edit matcher, :ledger, record("p1", "10:17:00", reference: "R2")) == []
+  check(edit matcher, [(reversal("r1", "c1", "09:05:00"), ["late"])])
+}
+
+test "late reversals in one chunk take each confirmation back once, and go by their times" {
+  parts = [record("c1", "09:00:05", 3_000), record("c2", "09:00:06", 2_000)]
+  var matcher = matcher_at("09:12:00", parts)
+  lines = [
+    reversal("r1", "c1", "09:03:00"),
+    reversal("r2", "c1", "09:01:00"),
+    reversal("r3", "c2", "09:02:00"),
+  ]
+  expect send(edit matcher, :processor, lines.join("\n"))
+    == ["p1 r3: matched → short [c1]", "p1 r1: short → unconfirmed []", "late"]
+}
+
+test "a late reversal that would cause a payment's 101st follow-up is late" {
+  var matcher = matcher_at("09:30:00", stuck_confirmations(99))
+  lines = [reversal("r1", "c0000", "09:07:00"), reversal("r2", "c0001", "09:07:00")]
+  report = matcher.push(:processor, lines.join("\n") + "\n", now)
+  expect report.follow_ups.map(follow_up => follow_up.cause.id) == ["r1"]
+  expect report.verdicts == [] and report.notices.map(notice => notice.problem) == [:late]
+  check(edit matcher, [(lines[1], ["late"])])
+}
+
+test "a reversal that has been an orphan is never used again, though its confirmation turns up" {
+  line = reversal("r1", "c1", "09:00:00")
+  var matcher = matcher_at("09:09:00", [line])
+  expect send(edit matcher, :ledger, record("p2", "09:01:50", reference: "R2"))
+    == ["unconfirmed p2"]
+  check(edit matcher, [(record("c1", "09:01:00", reference: "R2"), [])])
+  for clock in ["09:10:00", "10:16:30", "10:16:31", "10:17:30"] {
+    move_both(edit matcher, clock)
+    check(edit matcher, [(line, [])])
+  }
+
+  move_both(edit matcher, "10:17:31")
+  check(edit matcher, [(line, ["late"])])
 }
