@@ -46,14 +46,21 @@ pub fn World.rivals(self, payment: Record) -> List<Text> {
 }
 
 pub fn World.outcome(self, payment: Record) -> Outcome {
-  @outcome_with(payment, @confirmations.filter(confirmation => @fits(payment, confirmation)))
+  candidates = @confirmations.filter(confirmation => @fits(payment, confirmation))
+  outcome_with(payment, candidates, @is_contested(payment, candidates))
 }
 
-fn World.outcome_with(self, payment: Record, candidates: [Record]) -> Outcome {
+// Another payment could have one of its candidates, or has had one that it doesn't list.
+fn World.is_contested(self, payment: Record, listed: [Record]) -> Bool {
+  not @rivals(payment).is_empty()
+    or @confirmations.any(other => @fits(payment, other) and not listed.has(other))
+}
+
+fn outcome_with(payment: Record, candidates: [Record], is_contested: Bool) -> Outcome {
   amounts = candidates.map(candidate => candidate.amount + candidate.fee)
   terminals = Set.of(candidates.filter_map(candidate => candidate.terminal))
 
-  if not @rivals(payment).is_empty() { return :ambiguous }
+  if is_contested { return :ambiguous }
   if candidates.is_empty() { return :unconfirmed }
   if amounts.count(amount => amount == payment.amount) >= 2 { return :ambiguous }
   if payment.terminal is some(ours) and terminals.any(theirs => theirs != ours) {
@@ -82,7 +89,24 @@ fn World.in_turn(self, records: [Record]) -> List<Record> {
   )
 }
 
-pub data Story { verdicts: List<Verdict> = [], follow_ups: List<FollowUp> = [] }
+pub data Story {
+  verdicts: List<Verdict> = [],
+  follow_ups: List<FollowUp> = [],
+  contested: List<Record> = [],  // The payments that were so at their verdicts.
+}
+
+pub fn Story.add_verdict(edit self, world: World, verdict: Verdict) {
+  @verdicts.push(verdict)
+  if verdict.payment is some(payment) and world.is_contested(payment, verdict.confirmations) {
+    @contested.push(payment)
+  }
+}
+
+// True if one of the processor's records is in a verdict, or has caused a follow-up.
+fn Story.has_used(self, record: Record) -> Bool {
+  @verdicts.any(verdict => verdict.confirmations.has(record))
+    or @follow_ups.any(follow_up => follow_up.cause == record)
+}
 
 // Every verdict, with no rival filled in, and every follow-up. A confirmation goes with the first
 // payment that it fits.
@@ -92,17 +116,20 @@ pub fn World.story(self) -> Story {
   for payment in @payments.sorted_by(record => (record.time, record.id[..])) {
     confirmations = left.filter(confirmation => @fits(payment, confirmation))
     left.retain(confirmation => not @fits(payment, confirmation))
-    story.verdicts.push(Verdict { outcome: @outcome(payment), payment, confirmations })
+    story.add_verdict(self, Verdict { outcome: @outcome(payment), payment, confirmations })
   }
 
-  for record in @in_turn(left) {
+  @add_leftovers(edit story, left)
+  story
+}
+
+pub fn World.add_leftovers(self, edit story: Story, records: [Record]) {
+  for record in @in_turn(records) {
     match @follow_up(story, record) {
       some(follow_up) => story.follow_ups.push(follow_up)
       none => story.verdicts.push(Verdict { outcome: :orphan, confirmations: [record] })
     }
   }
-
-  story
 }
 
 // The last outcome that a payment was given, and the confirmations that were listed with it.
@@ -117,7 +144,7 @@ pub fn Story.last_word(self, payment: Record) -> (Outcome, List<Record>) {
 
 fn World.follow_up(self, story: Story, cause: Record) -> FollowUp? {
   tied = @payments.filter(payment => @names(payment, cause))
-  for payment in @payments {
+  for payment in story.verdicts.filter_map(verdict => verdict.payment) {
     if cause.time > payment.time + @settings.window + @settings.memory { continue }
     if story.follow_ups.count(follow_up => follow_up.payment == payment) == 100 { continue }
     (was, held) = story.last_word(payment)
@@ -129,7 +156,7 @@ fn World.follow_up(self, story: Story, cause: Record) -> FollowUp? {
       continue
     }
 
-    outcome = @outcome_with(payment, confirmations)
+    outcome = outcome_with(payment, confirmations, story.contested.has(payment))
     return FollowUp { outcome, was, payment, cause, confirmations }
   }
 
@@ -188,6 +215,41 @@ pub fn Progress.is_final(self, verdict: Verdict) -> Bool {
 // A follow-up comes when its cause would have become an orphan.
 pub fn Progress.is_due(self, follow_up: FollowUp) -> Bool {
   @is_final(Verdict { outcome: :orphan, confirmations: [follow_up.cause] })
+}
+
+// The processor's records that are due to cause follow-ups, or be orphans.
+pub fn Progress.leftovers(self, given: Story) -> List<Record> {
+  @world.confirmations.filter(record => {
+    not given.has_used(record) and @is_final(Verdict { outcome: :orphan, confirmations: [record] })
+  })
+}
+
+fn Progress.remembers(self, record: Record) -> Bool {
+  settings = @world.settings
+  limit = (settings.window + settings.tolerance * 3) * 2 + settings.memory + settings.lateness
+  min(@ledger, @processor) - @world.counts_as_dated(record) <= limit
+}
+
+// Takes in one of a chunk's records, or returns false if it's late. The feeds move after the chunk.
+// `promised` is all that has been reported, and the follow-ups of the chunk's late reversals.
+pub fn Progress.take_in(edit self, edit promised: Story, feed: Feed, record: Record) -> Bool {
+  if (@world.payments + @world.confirmations).has(record) { return @remembers(record) }
+  if feed is :ledger {
+    if @is_final(Verdict { outcome: :undecided, payment: record }) { return false }
+    @world.payments.push(record)
+    return true
+  }
+
+  if @is_final(Verdict { outcome: :orphan, confirmations: [record] }) {
+    reversed = @world.confirmations.first_where(other => other.id == record.reverses)
+      else return false
+    follow_up = @world.follow_up(promised, record) else return false
+    if not @remembers(follow_up.payment) or not @remembers(reversed) { return false }
+    promised.follow_ups.push(follow_up)
+  }
+
+  @world.confirmations.push(record)
+  true
 }
 
 // What a lookup says of a payment that's remembered. `given` is all that has been reported.
