@@ -22,7 +22,8 @@
    for two records.
 7. Only the faster feed is asked to pause, and a pause never holds up a verdict or a follow-up.
 8. A verdict is given by the very call that moves the feeds far enough past its record. A follow-up
-   is given by the call in which its cause would have become an orphan.
+   is given by the call in which its cause would have become an orphan, or that pushes it, if it's a
+   reversal that would have been `late`.
 9. Only a heartbeat or a new record moves a feed on. A feed that's set to heartbeats only is never
    moved by a record, whatever its date.
 10. A confirmation that names one payment never settles another that lacks that reference, even if
@@ -52,6 +53,8 @@
 - Only a reference brings a confirmation to a payment after its verdict. A look-alike never does.
 - An early reversal counts as dated with its confirmation even if both become orphans, and is
   remembered for as long. Until that confirmation has been taken in, it goes by its own time.
+- Late reversals in one chunk are taken in or refused in the order of their lines. Their follow-ups
+  then go by time, as any do.
 - A reversal of another reversal is an orphan, and restores nothing.
 - All of a payment's candidates go into its verdict. None are picked out to make the sum, so 600,
   400 and 400 against 1,000 is `over`.
@@ -78,7 +81,10 @@
     confirmation
 - A reversal that's dated up to `Tolerance` before its confirmation counts as dated with it, for its
   order, timing and lateness. It's listed with its own time.
-- A payment gets 100 follow-ups at most. A record that would cause another is an orphan.
+- A reversal that would be `late` is taken in, with no notice, if it meets the rule for a follow-up,
+  and both the payment and the confirmation are still remembered. No other late line is.
+- A payment gets 100 follow-ups at most. A record that would cause another is an orphan, or `late` if
+  it came late.
 - Follow-ups go by their causes' times, then confirmations before reversals, then the lowest id.
 - A payment that was ambiguous because another could have, or had, one of its candidates stays so.
 - With the ledger set to heartbeats only, the processor isn't paused while an alarm may wait for it.

@@ -45,12 +45,14 @@ pub type Book {
     }
   }
 
-  // No record is lost. Until it's given out, it's in the queue, and the book is open to its time.
+  // No record is lost. Until it's given out, it's in the queue, and the book is open to its time,
+  // unless it's a reversal that was let in late.
   claim every record in @taken { @released.has(record) or @holds(record) }
   claim every id, entry in @entries {
     entry.is_released
       or (@waiting.has((entry.queued_at, id))
-        and @closed_before <= entry.queued_at <= @dated(entry.record))
+        and @forgotten_before <= entry.queued_at <= @dated(entry.record)
+        and (entry.record.time >= @closed_before or entry.record.reverses is not none))
   }
 
   // Only old records are forgotten.
@@ -152,6 +154,13 @@ pub spec fn Book.has_released_before(self, time: Moment) -> Bool {
     and every record in @taken { @released.has(record) or @dated(record) >= time }
 }
 
+// True if the record counts as dated before `time`, and the book is open to it or it's a reversal.
+pub spec fn Book.is_due_before(self, record: Record, time: Moment) -> Bool {
+  @holds(record)
+    and @dated(record) < time
+    and (record.time >= @closed_before or record.reverses is not none)
+}
+
 // True if it still holds every record that's dated from this many microseconds on.
 pub spec fn Book.remembers_from(self, micros: Int) -> Bool {
   @forgotten_before == long_ago or @forgotten_before.micros() <= micros
@@ -181,7 +190,11 @@ pub type Admission =
   | conflict(Record)  // This earlier record has the same id, and says something else.
   | late
 
-pub fn Book.admit(edit self, record: Record) -> Admission {
+// A reversal may be let in though the book is closed to its time, but never one that it could have
+// had and forgotten.
+pub fn Book.admit(edit self, record: Record, may_be_late: Bool = false) -> Admission {
+  proved require not may_be_late
+    or (record.reverses is not none and @dated(record) >= @forgotten_before)
   claim @released == old @released
   claim @closed_before == old @closed_before and @forgotten_before == old @forgotten_before
   claim @cleared_before == old @cleared_before
@@ -190,7 +203,7 @@ pub fn Book.admit(edit self, record: Record) -> Admission {
     :added => @taken == old @taken + [record] and not (old @taken).has(record)
     :repeat => @taken.has(record)
     :conflict(first) => @taken.has(first) and first.id == record.id and first != record
-    :late => @dated(record) < @closed_before or record.time < long_ago
+    :late => (@dated(record) < @closed_before and not may_be_late) or record.time < long_ago
   }
 
   claim if result is :added | :repeat {
@@ -206,7 +219,7 @@ pub fn Book.admit(edit self, record: Record) -> Admission {
   }
 
   queued_at = @time_of(record)
-  if queued_at < @closed_before or record.time < long_ago { return :late }
+  if (queued_at < @closed_before and not may_be_late) or record.time < long_ago { return :late }
   @entries[record.id] = Entry { record, queued_at }
   @taken = proof_only(@taken + [record])
   _ = @waiting.put((queued_at, record.id), ())
@@ -268,7 +281,7 @@ pub fn Book.release_oldest(edit self, before: Moment) -> Record? {
   claim @has_same_intake(old self)
   claim @released == if result is some(record) { old @released + [record] } else { old @released }
   claim if result is some(record) {
-    @holds(record) and @closed_before <= @dated(record) < before
+    @is_due_before(record, before)
   } else {
     @has_released_before(before)
   }
@@ -304,7 +317,7 @@ fn Book.postpone(edit self, id: Str) -> Bool {
 // Gives out all the waiting records that count as dated before the given time, oldest first.
 pub fn Book.release_before(edit self, time: Moment) -> List<Record> {
   claim @has_same_intake(old self) and @released == old @released + result
-  claim every record in result { @holds(record) and @closed_before <= @dated(record) < time }
+  claim every record in result { @is_due_before(record, time) }
   claim @has_released_before(time)
 
   var records = List<Record>()
@@ -325,6 +338,7 @@ pub fn Book.close_before(edit self, time: Moment) {
 
 // Frees the released records that count as dated before `time`, as far as they can't come in again.
 pub fn Book.forget_before(edit self, time: Moment) {
+  proved require @has_released_before(time)
   claim @taken == old @taken and @released == old @released and @closed_before == old @closed_before
   claim @forgotten_before == max(old @forgotten_before, min(time, @closed_before - @tolerance))
   claim @cleared_before == max(old @cleared_before, min(time, @closed_before - @tolerance))

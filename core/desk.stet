@@ -20,6 +20,9 @@ pub type Desk {
   processor_latest: Moment = long_ago,
   // The time and id of each payment that has yet to be looked at for an alarm.
   before_deadline: Heap<(Moment, Text)> = Heap(),
+  // By a payment's id, the ids of the confirmations that late reversals will take from it when the
+  // desk next settles.
+  promised: Map<Text, List<Text>> = Map(),
 }
   claim every payment in @payments.taken { payment.fee == 0 and payment.reverses is none }
   claim @payments.tolerance == 0s
@@ -47,6 +50,7 @@ pub type Desk {
   // A payment that's remembered still has its standing, and each confirmation that's no older.
   claim @standings.forgotten_before <= @payments.cleared_before
   claim @confirmations.forgotten_before <= @payments.cleared_before
+  claim @confirmations.forgotten_before == @confirmations.cleared_before
 
   // A payment only holds what has been given out, and nothing that's too early for it.
   claim every payment in @standings.opened { @payments.released.has(payment) }
@@ -232,8 +236,9 @@ pub fn Desk.receive(edit self, feed: Feed, line: Line, now: Moment) -> Receipt {
   if line.time() > now + @settings.tolerance { return :in_the_future }
 
   if line is :record(record) {
+    may_be_late = feed is :processor and @promise_follow_up(record)
     edit book = if feed is :ledger { @payments } else { @confirmations }
-    match book.admit(record) {
+    match book.admit(record, may_be_late) {
       :added => {}
       :repeat => return :repeat
       :conflict(first) => return :conflict(first)
@@ -247,6 +252,24 @@ pub fn Desk.receive(edit self, feed: Feed, line: Line, now: Moment) -> Receipt {
   edit latest = if feed is :ledger { @ledger_latest } else { @processor_latest }
   latest = max(latest, line.time())
   :accepted
+}
+
+// Returns true if the record is a new reversal that would be late, but will cause a follow-up.
+fn Desk.promise_follow_up(edit self, record: Record) -> Bool {
+  claim identical(self, Desk { ..old self, promised: @promised })
+  claim if result {
+    record.reverses is not none and @confirmations.dated(record) >= @confirmations.forgotten_before
+  }
+
+  is_late = @confirmations.time_of(record) < @confirmations.closed_before
+  if not is_late or @confirmations.find(record.id) is not none { return false }
+  (payment, confirmation) = @holding_reversed_by(record) else return false
+
+  // The same chunk may have brought others.
+  edit ids = @promised.get_or_insert(payment.id, [])
+  if ids.has(confirmation.id) or ids.size >= @standings.follow_ups_left(payment) { return false }
+  ids.push(confirmation.id)
+  true
 }
 
 pub data Decisions { verdicts: List<Verdict> = [], follow_ups: List<FollowUp> = [] }
@@ -418,12 +441,28 @@ fn Desk.take_back(edit self, reversal: Record) -> FollowUp? {
   proved require @is_left_over(reversal)
   claim @has_only_followed_up(old self, reversal, result)
 
-  confirmation = try @confirmations.reversed_by(reversal)
-  (paid_at, payment_id) = try @standings.holder_of(confirmation)
-  if reversal.time > paid_at + @settings.longest_delay() { return none }
-  payment = @payments.record(payment_id)
+  (payment, confirmation) = try @holding_reversed_by(reversal)
   if @standings.follow_ups_left(payment) == 0 { return none }
   @standings.take_back(@confirmations, payment, confirmation, reversal)
+}
+
+// The payment that a reversal is in time to take a confirmation from, and that confirmation, if
+// both are remembered.
+fn Desk.holding_reversed_by(self, reversal: Record) -> (Record, Record)? {
+  claim if result is some((payment, confirmation)) {
+    @payments.holds(payment)
+      and @confirmations.holds(confirmation)
+      and reverses(@settings.tolerance, reversal, confirmation)
+      and reversal.time.micros() <= payment.time.micros() + @settings.longest_delay().micros()
+      and @standings.is_held(confirmation)
+      and @standings.owners.get(confirmation) == payment
+  }
+
+  confirmation = try @confirmations.reversed_by(reversal)
+  (paid_at, id) = try @standings.holder_of(confirmation)
+  payment = try @payments.find(id)
+  is_too_late = reversal.time > paid_at + @settings.longest_delay()
+  if is_too_late or payment.time != paid_at { none } else { (payment, confirmation) }
 }
 
 // Closes the books to the times that have had their verdicts, and forgets what's no longer needed.
@@ -443,6 +482,7 @@ fn Desk.close_books(edit self) {
   @payments.forget_before(expired)
   @confirmations.forget_before(expired)
   @standings.forget_before(expired)
+  @promised = Map()
 }
 
 // Hands back what's still waiting. Its time hasn't passed, so none of it is called missing.
@@ -633,7 +673,7 @@ spec fn Desk.causes_nothing(self, confirmation: Record) -> Bool {
 spec fn Desk.is_left_over(self, record: Record) -> Bool {
   @confirmations.released.has(record)
     and not @standings.owners.has(record)
-    and @confirmations.dated(record) >= @confirmations.closed_before
+    and (record.time >= @confirmations.closed_before or record.reverses is not none)
     and @is_due(record)
 }
 

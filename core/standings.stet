@@ -158,12 +158,14 @@ pub spec fn Standings.room_for(self, payment: Record) -> Int {
 }
 
 // True if the payment may have another follow-up, it still has its standing, and the book has each
-// confirmation in that.
+// confirmation that it has no copy of.
 pub spec fn Standings.can_revise(self, book: Book, payment: Record) -> Bool {
   @opened.has(payment)
     and @room_for(payment) > 0
     and payment.time >= @forgotten_before
-    and every part, owner in @owners { owner != payment or book.holds(part) }
+    and every part, owner in @owners {
+      owner != payment or part.time < payment.time or book.holds(part)
+    }
 }
 
 pub spec fn Standings.is_held(self, part: Record) -> Bool {

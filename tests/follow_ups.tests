@@ -126,7 +126,7 @@ test "a line that gets a notice causes no follow-up" {
     (record("c1", "09:00:05"), []),
     (heartbeat(at("09:30:00")), ["matched p1 c1"]),
     (record("c2", "09:20:00"), ["late"]),
-    (reversal("r1", "c1", "09:20:00"), ["late"]),
+    (reversal("r1", "c2", "09:20:00"), ["late"]),
     (reversal("c1", "c1", "09:30:00"), ["conflict"]),
     (last_heartbeat(), []),
   ])

@@ -241,8 +241,8 @@ pub fn Progress.take_in(edit self, edit promised: Story, feed: Feed, record: Rec
   }
 
   if @is_final(Verdict { outcome: :orphan, confirmations: [record] }) {
-    reversed = @world.confirmations.first_where(other => other.id == record.reverses)
-      else return false
+    reversed =
+      @world.confirmations.first_where(other => other.id == record.reverses) else return false
     follow_up = @world.follow_up(promised, record) else return false
     if not @remembers(follow_up.payment) or not @remembers(reversed) { return false }
     promised.follow_ups.push(follow_up)
