@@ -3,7 +3,7 @@
 import /core/record as records { Feed, Record }
 import /core/settings { Settings }
 import /matcher { Matcher }
-import ./calls { at, heartbeat, record, reversal, send }
+import ./calls { at, heartbeat, record, reversal, send, stuck_confirmations }
 
 fn matcher_with_p1(terminal: Str = "", settings: Settings = Settings {}) -> Matcher {
   var matcher = Matcher.new(settings)
@@ -24,8 +24,13 @@ fn after(edit matcher: Matcher, feed: Feed, line: Str) -> Text {
   answer(matcher)
 }
 
+// Sends a heartbeat from the ledger and then the processor, and returns what those calls say.
+fn both_at(edit matcher: Matcher, clock: Str) -> List<Text> {
+  Feed.all.flat_map(feed => send(edit matcher, feed, heartbeat(at(clock))))
+}
+
 fn after_heartbeats(edit matcher: Matcher, clock: Str) -> Text {
-  for feed in Feed.all { _ = send(edit matcher, feed, heartbeat(at(clock))) }
+  _ = both_at(edit matcher, clock)
   answer(matcher)
 }
 
@@ -52,14 +57,28 @@ test "a provisional answer changes as the parts of a settlement come in" {
     == "over [c2, c1, c3], provisional"
 }
 
-test "a reversal only counts once its follow-up has been given" {
+test "a reversal counts as soon as it's taken in, but raises no alarm before the deadline" {
+  var matcher = matcher_with_p1()
+  _ = send(edit matcher, :processor, record("c1", "09:00:05"))
+  expect after(edit matcher, :processor, reversal("r1", "c1", "09:00:20"))
+    == "undecided [], provisional"
+  expect both_at(edit matcher, "09:05:31") == []
+  expect answer(matcher) == "unconfirmed [], provisional"
+  expect both_at(edit matcher, "09:08:00") == ["matched p1 c1"]
+  expect answer(matcher) == "unconfirmed [], provisional"
+  expect both_at(edit matcher, "09:08:51") == ["p1 r1: matched → unconfirmed []"]
+  expect answer(matcher) == "unconfirmed []"
+}
+
+test "reversing one of two charges leaves a match, which is provisional until its follow-up" {
   var matcher = matcher_with_p1()
   _ = send(edit matcher, :processor, record("c1", "09:00:05"))
   expect after(edit matcher, :processor, record("c2", "09:00:10"))
     == "ambiguous [c1, c2], provisional"
   expect after(edit matcher, :processor, reversal("r1", "c1", "09:00:20"))
-    == "ambiguous [c1, c2], provisional"
-  expect after_heartbeats(edit matcher, "09:08:00") == "ambiguous [c1, c2]"
+    == "matched [c2], provisional"
+  expect both_at(edit matcher, "09:08:00") == ["ambiguous p1 c1 c2"]
+  expect answer(matcher) == "matched [c2], provisional"
   expect after_heartbeats(edit matcher, "09:09:00") == "matched [c2]"
 }
 
@@ -73,14 +92,15 @@ test "a look-alike is contested until the rival has a confirmation of its own" {
     == "matched [c1], provisional"
 }
 
-test "after an alarm, the answer goes by the latest follow-up" {
+test "after an alarm, the answer is provisional while each follow-up is on its way" {
   var matcher = matcher_with_p1()
   expect send(edit matcher, :ledger, heartbeat(at("10:00:00"))) == []
   expect send(edit matcher, :processor, heartbeat(at("09:06:00"))) == ["unconfirmed p1"]
   expect answer(matcher) == "unconfirmed []"
-  expect after(edit matcher, :processor, record("c1", "09:20:00")) == "unconfirmed []"
+  expect after(edit matcher, :processor, record("c1", "09:20:00")) == "matched [c1], provisional"
   expect after(edit matcher, :processor, heartbeat(at("09:29:00"))) == "matched [c1]"
-  expect after(edit matcher, :processor, reversal("r1", "c1", "09:40:00")) == "matched [c1]"
+  expect after(edit matcher, :processor, reversal("r1", "c1", "09:40:00"))
+    == "unconfirmed [], provisional"
   expect after(edit matcher, :processor, heartbeat(at("09:49:00"))) == "unconfirmed []"
 }
 
@@ -110,9 +130,9 @@ test "a payment with no candidate is undecided until the processor has moved pas
   expect after(edit matcher, :processor, heartbeat(at("09:05:31"))) == "unconfirmed []"
 }
 
-test "a late confirmation doesn't count for a payment that's still waiting" {
+test "a late confirmation counts for a payment that's still waiting" {
   var matcher = matcher_with_p1(settings: Settings { processor_heartbeats_only: true })
-  expect after(edit matcher, :processor, record("c1", "09:20:00")) == "undecided [], provisional"
+  expect after(edit matcher, :processor, record("c1", "09:20:00")) == "matched [c1], provisional"
 }
 
 test "a payment that loses its look-alike after its deadline is provisionally unconfirmed" {
@@ -131,4 +151,63 @@ test "rivals both list a candidate, until a verdict has listed it" {
   expect answer(matcher, "p2") == "ambiguous [c1], provisional"
   expect after_heartbeats(edit matcher, "09:07:31") == "ambiguous [c1]"
   expect answer(matcher, "p2") == "ambiguous [], provisional"
+}
+
+test "a late confirmation counts at once, unless it's then tied to a second payment" {
+  var matcher = matcher_with_p1()
+  expect both_at(edit matcher, "09:05:31") == ["unconfirmed p1"]
+  expect answer(matcher) == "unconfirmed []"
+  expect after(edit matcher, :processor, record("c1", "09:06:00")) == "matched [c1], provisional"
+  if each(true, false) {
+    expect both_at(edit matcher, "09:14:31") == ["p1 c1: unconfirmed → matched [c1]"]
+    expect answer(matcher) == "matched [c1]"
+  } else {
+    expect after(edit matcher, :ledger, record("p2", "09:07:30")) == "unconfirmed []"
+  }
+}
+
+test "it counts exactly when the payments on either side are too far off to be tied to it" {
+  (other, is_tied) =
+    each(("08:14:59.999", false), ("08:15:00", true), ("09:26:00", true), ("09:26:00.001", false))
+  var matcher = Matcher.new(Settings { ledger_heartbeats_only: true })
+  for line in [record("p1", "09:00:00"), record("p2", other)] {
+    _ = send(edit matcher, :ledger, line)
+  }
+
+  expect after(edit matcher, :processor, record("c1", "09:20:00"))
+    == if is_tied { "unconfirmed []" } else { "matched [c1], provisional" }
+}
+
+test "an early reversal counts against a late confirmation, and one that's too early doesn't" {
+  (clock, expected) =
+    each(("09:19:59", "unconfirmed [], provisional"), ("09:18:59", "matched [c1], provisional"))
+  var matcher = matcher_with_p1()
+  expect send(edit matcher, :processor, reversal("r1", "c1", clock)) == ["unconfirmed p1"]
+  expect after(edit matcher, :processor, record("c1", "09:20:00")) == expected
+}
+
+test "a reversal that's too early to count leaves the answer as it was reported" {
+  var matcher = matcher_with_p1()
+  _ = send(edit matcher, :processor, reversal("r1", "c1", "08:59:59.999"))
+  _ = send(edit matcher, :processor, record("c1", "09:01:00"))
+  expect after_heartbeats(edit matcher, "09:09:30") == "matched [c1]"
+}
+
+test "a confirmation that comes after its reversal was an orphan is never counted" {
+  var matcher = matcher_with_p1()
+  _ = send(edit matcher, :processor, reversal("r1", "c1", "09:00:00"))
+  expect both_at(edit matcher, "09:09:00") == ["unconfirmed p1", "orphan r1"]
+  expect after(edit matcher, :processor, record("c1", "09:01:00")) == "unconfirmed [], provisional"
+  expect both_at(edit matcher, "09:10:00") == ["p1 c1: unconfirmed → matched [c1]"]
+  expect after_heartbeats(edit matcher, "10:16:30") == "unconfirmed [], provisional"
+}
+
+test "only the records that will cause a payment's 100 follow-ups are counted" {
+  var matcher = matcher_with_p1()
+  for line in stuck_confirmations(3_000) { _ = send(edit matcher, :processor, line) }
+  ids = List.filled_by(100, n => "c{n.zero_pad(4)}").join(", ")
+  expect answer(matcher) == "ambiguous [{ids}], provisional"
+  expect after(edit matcher, :processor, reversal("r1", "c0000", "09:07:00"))
+    == "ambiguous [{ids}], provisional"
+  expect after_heartbeats(edit matcher, "09:30:00") == "ambiguous [{ids}]"
 }
