@@ -214,6 +214,14 @@ export fn Matcher.lookup(self, id: Str) -> PaymentStatus? {
     payment.id != id or payments_in(@given).has(payment) or result?.payment == payment
   }
 
+  // Money that has been taken back isn't counted, and money that has come is.
+  claim if result is some(status) and @desk.has_room_for_all(status.payment) {
+    every part: Record {
+      status.confirmations.has(part)
+        == (@desk.has_come_for(status.payment, part) and not @desk.is_reversed(status.payment, part))
+    }
+  }
+
   // Asking early raises no false alarm.
   claim if result is some(status) and status.is_provisional and status.outcome is :unconfirmed {
     @desk.latest(:processor).micros() - @desk.settings.lateness.micros()

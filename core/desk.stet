@@ -651,6 +651,52 @@ pub spec fn Desk.is_right_so_far(self, status: PaymentStatus) -> Bool {
     }
 }
 
+// True if the confirmation is in the list that a lookup starts from. That's what was last reported,
+// or before the verdict, the candidates that are waiting.
+spec fn Desk.starts_with(self, payment: Record, confirmation: Record) -> Bool {
+  if @payments.released.has(payment) { return @standings.last_listed(payment).has(confirmation) }
+  @is_waiting(confirmation) and @intake().fits(payment, confirmation)
+}
+
+// True if the confirmation is waiting to cause a follow-up for the payment.
+spec fn Desk.is_to_add(self, payment: Record, confirmation: Record) -> Bool {
+  @is_waiting(confirmation)
+    and @intake().follows_up(payment, confirmation)
+    and not @starts_with(payment, confirmation)
+}
+
+spec fn Desk.is_waiting(self, record: Record) -> Bool {
+  @confirmations.taken.has(record) and not @confirmations.released.has(record)
+}
+
+pub spec fn Desk.has_come_for(self, payment: Record, confirmation: Record) -> Bool {
+  @starts_with(payment, confirmation) or @is_to_add(payment, confirmation)
+}
+
+// True if the reversal is waiting or remembered, and in time to take that from the payment.
+spec fn Desk.takes_back(self, payment: Record, reversal: Record, confirmation: Record) -> Bool {
+  deadline = payment.time.micros() + @settings.window.micros()
+  @confirmations.holds(reversal)
+    and reverses(@settings.tolerance, reversal, confirmation)
+    and reversal.time.micros() <= deadline + @settings.memory.micros()
+}
+
+pub spec fn Desk.is_reversed(self, payment: Record, confirmation: Record) -> Bool {
+  any reversal in @confirmations.taken { @takes_back(payment, reversal, confirmation) }
+}
+
+// True if the record would change the list that a lookup starts from.
+spec fn Desk.bears_on(self, payment: Record, record: Record) -> Bool {
+  @is_to_add(payment, record) or any part: Record {
+    @has_come_for(payment, part) and @takes_back(payment, record, part)
+  }
+}
+
+// True if the payment could have a follow-up for each such record.
+pub spec fn Desk.has_room_for_all(self, payment: Record) -> Bool {
+  @confirmations.taken.count(record => @bears_on(payment, record)) <= @standings.room_for(payment)
+}
+
 // True if each follow-up is due and has the right cause, and no orphan should have followed up a
 // payment by its reference, which may have another.
 pub spec fn Desk.are_right_leftovers(self, verdicts: [Verdict], follow_ups: [FollowUp]) -> Bool {

@@ -127,6 +127,12 @@ pub spec fn Standings.is_last_word(
   }
 }
 
+// The confirmations that were listed in that.
+pub spec fn Standings.last_listed(self, payment: Record) -> [Record] {
+  if latest_for(payment, @follow_ups) is some(follow_up) { return follow_up.confirmations }
+  if @first_words.get(payment) is some(word) { word.1 } else { [] }
+}
+
 spec fn Standings.is_first_word(self, payment: Record, outcome: Outcome, parts: [Record]) -> Bool {
   @first_words.get(payment) is some(word) and word.0 == outcome and word.1 == parts
 }

@@ -254,6 +254,39 @@ pub fn Progress.take_in(edit self, edit promised: Story, feed: Feed, record: Rec
 
 // What a lookup says of a payment that's remembered. `given` is all that has been reported.
 pub fn Progress.status(self, given: Story, payment: Record) -> PaymentStatus {
+  start = @status_to_start_from(given, payment)
+
+  // Tell the rest of this payment's story, as if nothing more were to come.
+  var story = Story {
+    verdicts: given.verdicts.filter(verdict => verdict.payment == payment),
+    follow_ups: given.follow_ups.filter(follow_up => follow_up.payment == payment),
+    contested: given.contested,
+  }
+  if start.is_provisional {
+    story.add_verdict(@world, Verdict { outcome: start.outcome, payment, confirmations: start.confirmations })
+  }
+
+  // A reversal that was an orphan counts too, in case its confirmation has come since.
+  to_come = @world.confirmations.filter(record => {
+    not story.has_used(record)
+      and (not given.has_used(record) or (record.reverses is not none and @remembers(record)))
+  })
+
+  count = story.follow_ups.size
+  @world.add_leftovers(edit story, to_come)
+  if story.follow_ups.size == count { return start }
+
+  (outcome, confirmations) = story.last_word(payment)
+  is_too_soon = outcome is :unconfirmed and not @past_deadline().has(payment)
+  PaymentStatus {
+    payment,
+    outcome: if is_too_soon { :undecided } else { outcome },
+    confirmations,
+    is_provisional: true,
+  }
+}
+
+fn Progress.status_to_start_from(self, given: Story, payment: Record) -> PaymentStatus {
   if given.verdicts.any(verdict => verdict.payment == payment) {
     (outcome, confirmations) = given.last_word(payment)
     return PaymentStatus { payment, outcome, confirmations, is_provisional: false }

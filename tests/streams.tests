@@ -416,9 +416,14 @@ test "those feeds reach late reversals, with a stuck reference and without" {
 }
 
 // Pushes a line at a time, and looks up every record's id after each. Returns what was found.
-fn check_lookups(seed: Int, mode: Mode, is_disordered: Bool) -> List<PaymentStatus> {
+fn check_lookups(
+  seed: Int,
+  mode: Mode,
+  is_disordered: Bool,
+  is_stuck: Bool = false,
+) -> List<PaymentStatus> {
   var rng = random.new(seed)
-  world = draw_world(edit rng, mode)
+  world = if is_stuck { draw_stuck_world(edit rng, mode) } else { draw_world(edit rng, mode) }
   var left = draw_feeds(edit rng, world, if is_disordered { 60s } else { world.settings.lateness })
   var matcher = Matcher.new(world.settings), taken: Feeds = [[], []]
   var given = Story {}, found = List<PaymentStatus>()
@@ -429,10 +434,10 @@ fn check_lookups(seed: Int, mode: Mode, is_disordered: Bool) -> List<PaymentStat
     line = left[Int(feed)].remove(0)
     report = matcher.push(feed, text_of([line]), end)
     if report.notices.is_empty() { taken[Int(feed)].push(line) }
-    given.verdicts += report.verdicts
-    given.follow_ups += report.follow_ups
 
     progress = Progress.of(world.settings, taken[0], taken[1])
+    for verdict in report.verdicts { given.add_verdict(progress.world, verdict) }
+    given.follow_ups += report.follow_ups
     for record in world.payments + world.confirmations {
       status = matcher.lookup(record.id)
       if progress.world.payments.has(record) and is_remembered(edit matcher, record) {
@@ -457,6 +462,11 @@ fn is_remembered(edit matcher: Matcher, payment: Record) -> Bool {
 
 test "after every line, each lookup is the model's, even out of order" (seed: Int) {
   _ = check_lookups(seed, each(Mode.all), is_disordered: each(false, true))
+}
+
+test "so it is with a stuck reference, which reaches the limit on follow-ups" {
+  set_time_limit(120s)
+  _ = check_lookups(each(0..8), :neither, is_disordered: each(false, true), is_stuck: true)
 }
 
 test "those lookups reach every outcome that they can, before a verdict and after it" {
