@@ -119,7 +119,7 @@ check(fixed_price, 15_000, 50, {"ambiguous": 15_000})
 check(fixed_price_with_gaps, 20_000, 50, {"matched": 18_000, "ambiguous": 2_000})
 check(late_and_reversed, 40_000, 50,
       {"unconfirmed": 40_000, "unconfirmed to matched": 20_000, "matched to unconfirmed": 10_000}, quiet_seconds=1_200)
-check(placeholder_reversed, 500, 50, {"ambiguous": 500, "ambiguous to ambiguous": 500})
+check(placeholder_reversed, 500, 50, {"ambiguous": 500, "ambiguous to ambiguous": 100, "orphan": 400})
 check(stuck_reference, 150_000, 50,
       {"unconfirmed": 1, "unconfirmed to matched": 1, "matched to ambiguous": 1, "ambiguous to ambiguous": 98,
        "orphan": 149_900}, quiet_seconds=1_200)
