@@ -1,9 +1,11 @@
 # Notes
 
 ## Open questions about the spec
-- Is `undecided` the right answer to a lookup of a payment that has no candidate yet? Today's rules
-  would make it `unconfirmed`, but rule 4 forbids that until the processor has moved past its
-  deadline. So until then it's `undecided`, and provisional.
+- What should the reports say of a confirmation that comes after its reversal has been an orphan?
+  That takes an early reversal, and a confirmation that's delivered within `Tolerance` of being
+  `late`. The reversal can't be used twice, so a verdict or a follow-up lists that confirmation as it
+  would any other, and may say `matched`. Rule 16 forbids a lookup to count it, so a lookup leaves it
+  out, and stays provisional for as long as the reversal is remembered.
 
 ## Rules that must always hold
 1. No record is used in two matches, however often a feed repeats it. A follow-up brings one
@@ -35,6 +37,8 @@
     what it says and in when it comes.
 14. A lookup changes nothing. Every report and status is as it would have been without it.
 15. A lookup's answer that isn't provisional agrees with the last that was reported of that payment.
+16. A lookup never counts a confirmation whose reversal has been taken in, within the limits below on
+    a reversal's date and on a payment's follow-ups.
 
 ## Other rules
 - A blank reference, terminal or `reverses` is a missing one. Otherwise labels are compared exactly.
@@ -60,7 +64,8 @@
   400 and 400 against 1,000 is `over`.
 - Two payments that share a reference and a candidate are ambiguous, even if their amounts differ.
 - A confirmation that several payments want is listed in the verdict of the earliest, or the lowest
-  id in a tie. Until then, a lookup of any of them lists it. That's neither a match nor holding it.
+  id in a tie. Until then, a lookup of any of them lists it, or leaves it out if it's reversed, as
+  if it were that one's. That's neither a match nor holding it.
 - A lookup lists all that a payment holds, even a confirmation whose own id has been forgotten, or
   used again.
 - If an id comes again with other contents, the first stands for as long as it's remembered.
@@ -84,12 +89,15 @@
 - A reversal that would be `late` is taken in, with no notice, if it meets the rule for a follow-up,
   and both the payment and the confirmation are still remembered. No other late line is.
 - A payment gets 100 follow-ups at most. A record that would cause another is an orphan, or `late` if
-  it came late.
+  it came late, and a lookup doesn't count it.
 - Follow-ups go by their causes' times, then confirmations before reversals, then the lowest id.
 - A payment that was ambiguous because another could have, or had, one of its candidates stays so.
 - With the ledger set to heartbeats only, the processor isn't paused while an alarm may wait for it.
-- A lookup judges a waiting payment on the records so far, and lists those of its candidates that no
-  verdict has listed. A reversal or a late confirmation only counts once its follow-up is given.
+- A lookup starts from what was last reported, or for a waiting payment, from those of its
+  candidates that no verdict has listed. On the records so far, it adds each waiting confirmation
+  that would cause a follow-up for the payment, and leaves out each that a waiting reversal would
+  take back. While any such record waits, the answer is provisional, and is judged as a follow-up is.
+- A lookup says `undecided` instead of `unconfirmed` until the processor has moved past the deadline.
 - A payment can be looked up for as long as its id is remembered, without going through the others.
 - The time and memory that follow-ups take are accepted.
 - A payment's deadline is five minutes after it, by default.

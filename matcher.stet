@@ -205,8 +205,11 @@ export fn Matcher.lookup(self, id: Str) -> PaymentStatus? {
   claim result?.payment == @desk.payments.held(id)
   claim if result is some(status) {
     status.payment.id == id
-      and status.is_provisional == not payments_in(@given).has(status.payment)
-      and if status.is_provisional { @desk.is_right_so_far(status) } else { @last_reported(status) }
+      and @desk.is_right_answer(status)
+      and status.is_provisional
+        == (not payments_in(@given).has(status.payment)
+          or @desk.has_follow_up_to_come(status.payment))
+      and (status.is_provisional or @last_reported(status))
   }
 
   // No payment that has yet to get its verdict is missed.
@@ -218,7 +221,8 @@ export fn Matcher.lookup(self, id: Str) -> PaymentStatus? {
   claim if result is some(status) and @desk.has_room_for_all(status.payment) {
     every part: Record {
       status.confirmations.has(part)
-        == (@desk.has_come_for(status.payment, part) and not @desk.is_reversed(status.payment, part))
+        == (@desk.has_come_for(status.payment, part)
+          and not @desk.is_reversed(status.payment, part))
     }
   }
 

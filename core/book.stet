@@ -26,6 +26,7 @@ pub type Book {
   remembered: SortedMap<(Moment, Text), ()> = SortedMap.new(),
   by_reference: Index<Text> = Index.new(),
   by_likeness: Index<Likeness> = Index.new(),
+  by_reversed_id: Index<Text> = Index.new(),
   pub readonly taken: ProofOnly<List<Record>> = proof_only([]),     // All that it ever took in.
   pub readonly released: ProofOnly<List<Record>> = proof_only([]),  // All that it ever gave out.
   pub readonly forgotten_before: ProofOnly<Moment> = proof_only(long_ago),
@@ -103,6 +104,7 @@ pub type Book {
   claim every _, entry in @entries {
     @by_reference.lists(entry.record.reference, entry.record)
       and @by_likeness.lists(likeness(entry.record), entry.record)
+      and @by_reversed_id.lists(entry.record.reverses, entry.record)
   }
 
   claim every item in @by_reference.items() {
@@ -114,6 +116,12 @@ pub type Book {
   claim every item in @by_likeness.items() {
     @entries.get(item.key.2) is some(entry)
       and likeness(entry.record) == item.key.0
+      and entry.record.time.micros() == item.key.1
+  }
+
+  claim every item in @by_reversed_id.items() {
+    @entries.get(item.key.2) is some(entry)
+      and entry.record.reverses == item.key.0
       and entry.record.time.micros() == item.key.1
   }
 
@@ -225,6 +233,7 @@ pub fn Book.admit(edit self, record: Record, may_be_late: Bool = false) -> Admis
   _ = @waiting.put((queued_at, record.id), ())
   @by_reference.add(record.reference, record)
   @by_likeness.add(likeness(record), record)
+  @by_reversed_id.add(record.reverses, record)
   :added
 }
 
@@ -364,6 +373,7 @@ fn Book.forget_oldest(edit self) {
   entry = @entries.swap_remove(oldest.key.1) else panic("a remembered record has an entry")
   @by_reference.remove(entry.record.reference, entry.record)
   @by_likeness.remove(likeness(entry.record), entry.record)
+  @by_reversed_id.remove(entry.record.reverses, entry.record)
 }
 
 pub spec fn Book.held(self, id: Str) -> Record? { @entries.get(id)?.record }
@@ -387,8 +397,39 @@ pub fn Book.reversed_by(self, reversal: Record) -> read Record? {
   }
 
   confirmation = try @find(try reversal.reverses)
-  is_too_early = reversal.time < confirmation.time - @tolerance
-  if is_too_early or confirmation.reverses is not none { none } else { confirmation }
+  if @can_reverse(reversal, confirmation) { confirmation } else { none }
+}
+
+pub fn Book.can_reverse(self, reversal: Record, confirmation: Record) -> Bool {
+  claim result == reverses(@tolerance, reversal, confirmation)
+
+  reversal.reverses == confirmation.id
+    and confirmation.reverses is none
+    and reversal.time >= confirmation.time - @tolerance
+}
+
+// Finds the reversal of a confirmation whose turn comes first, among those dated up to `last`.
+pub fn Book.first_reversal_of(self, confirmation: Record, last: Moment) -> Record? {
+  proved require confirmation.reverses is none
+  claim if result is some(reversal) {
+    @holds(reversal) and reverses(@tolerance, reversal, confirmation) and reversal.time <= last
+  } else {
+    every reversal: Record {
+      not (@holds(reversal)
+        and reverses(@tolerance, reversal, confirmation)
+        and reversal.time <= last)
+    }
+  }
+
+  var first: Record? = none
+  for id in @by_reversed_id.find(confirmation.id, confirmation.time - @tolerance, last) {
+    reversal = @record(id)
+    if first is some(best) and reversal.time > @time_of(best) { break }
+    if first is some(best) and reversal.id > best.id { continue }
+    first = reversal
+  }
+
+  first
 }
 
 // The time that a record counts as having, for its order, its timing and its lateness.
@@ -451,8 +492,41 @@ pub fn Book.with_reference_of(self, other: Record, before: Span, after: Span) ->
         and is_near(record, other, before, after))
   }
 
-  ids = @by_reference.find(other.reference, other.time - before, other.time + after)
-  Found { book: self, ids }
+  @with_reference(other.reference, other.time - before, other.time + after)
+}
+
+// Finds the records with this reference that are dated from `first` to `last`.
+pub fn Book.with_reference(self, reference: Text?, first: Moment, last: Moment) -> Found<Text> {
+  from self
+
+  claim every record: Record {
+    result.remaining().has(record)
+      == (@holds(record)
+        and record.reference is not none
+        and record.reference == reference
+        and first <= record.time <= last)
+  }
+
+  Found { book: self, ids: @by_reference.find(reference, first, last) }
+}
+
+// The ids of the nearest other records with this one's reference, before it and after it.
+pub fn Book.neighbors(self, record: Record) -> (Text?, Text?) {
+  claim if result.0 is some(id) {
+    @held(id) is some(other)
+      and other != record
+      and other.reference == record.reference
+      and other.time <= record.time
+  }
+
+  claim if result.1 is some(id) {
+    @held(id) is some(other)
+      and other != record
+      and other.reference == record.reference
+      and other.time >= record.time
+  }
+
+  @by_reference.neighbors(record.reference, record)
 }
 
 // Finds the records that have the same terminal and gross amount as `other`, near enough in time.

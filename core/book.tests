@@ -1,4 +1,4 @@
-import ./samples { at, sample }
+import ./samples { at, reversal, sample }
 
 test "a record is given out once, even if the feed repeats it" {
   var book = Book.new()
@@ -39,4 +39,23 @@ test "a record is only forgotten once its repeat would be late" {
   expect book.entries.is_empty() and book.by_reference.is_empty() and book.by_likeness.is_empty()
   expect book.admit(record) == :late
   expect book.admit(sample("b", 1)) == :added
+}
+
+test "a reversal is found by its confirmation until it's forgotten" {
+  var book = Book.new(60s)
+  confirmation = sample("c", 60)
+  for record in [
+    confirmation,
+    reversal("s", 0, "c"),
+    reversal("r", 60, "c"),
+    reversal("q", 61, "c"),
+  ] {
+    _ = book.admit(record)
+  }
+
+  expect book.first_reversal_of(confirmation, at(100))?.id == "r"
+  _ = book.release_before(at(200))
+  book.close_before(at(200))
+  book.forget_before(at(100))
+  expect book.entries.is_empty() and book.by_reversed_id.is_empty()
 }

@@ -80,6 +80,67 @@ pub fn Search.payment_to_follow_up(self, confirmation: Record) -> Record? {
   if is_too_early or has_another { none } else { payment }
 }
 
+// Finds the ids of the waiting confirmations that the payment would get by follow-ups, and not by
+// its verdict. They're the oldest, since it stops when it has more than `most`.
+pub fn Search.late_confirmations(self, payment: Record, most: Size) -> Set<Text> {
+  proved require @payments.holds(payment)
+  proved require every confirmation in @confirmations.taken {
+    confirmation.time < @confirmations.closed_before or @sees_behind(confirmation, 0)
+  }
+
+  claim every id in result {
+    @confirmations.held(id) is some(confirmation) and @is_late_for(payment, confirmation)
+  }
+
+  claim result.size > most or every confirmation in @confirmations.taken {
+    not @is_late_for(payment, confirmation) or result.has(confirmation.id)
+  }
+
+  is_decided = @payments.is_released(payment.id)
+  var ids = Set<Text>()
+  for confirmation in @confirmations_to_try(payment) {
+    is_candidate = not is_decided and confirmation.time <= payment.time + @settings.window
+    if is_candidate or @confirmations.is_released(confirmation.id) { continue }
+    if @payment_to_follow_up(confirmation) == payment { _ = ids.add(confirmation.id) }
+    if ids.size > most { break }
+  }
+
+  ids
+}
+
+pub spec fn Search.is_late_for(self, payment: Record, confirmation: Record) -> Bool {
+  not @confirmations.released.has(confirmation)
+    and @intake().follows_up(payment, confirmation)
+    and (@payments.released.has(payment) or not shares_reference(@settings, payment, confirmation))
+}
+
+// This leaves out the times that are tied to another payment too, or a lookup would go through
+// everything when one reference is used for all.
+fn Search.confirmations_to_try(self, payment: Record) -> Found<Text> {
+  claim every confirmation in result.remaining() {
+    @confirmations.holds(confirmation)
+      and @confirmations.taken.has(confirmation)
+      and confirmation.time >= @confirmations.closed_before
+  }
+
+  claim every confirmation in @confirmations.taken {
+    not @is_late_for(payment, confirmation) or result.remaining().has(confirmation)
+  }
+
+  var first = max(payment.time - @settings.tolerance, @confirmations.closed_before)
+  var last = payment.time + @settings.longest_delay()
+  (earlier, later) = @payments.neighbors(payment)
+  if earlier is some(id) {
+    first = max(first, @payments.record(id).time + @settings.longest_delay())
+  }
+
+  if later is some(id) {
+    last = min(last, @payments.record(id).time - @settings.longest_lead())
+  }
+
+  @confirmations.with_reference(payment.reference, first, last)
+}
+
 fn Search.find_by_reference(self, payment: Record) -> Findings {
   proved require @can_judge(payment)
   claim result.ids.is_empty() == not @intake().has_own_confirmation(payment)

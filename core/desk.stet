@@ -6,9 +6,10 @@ import ./candidates { Findings, Search }
 import ./record { Feed, Line, Record }
 import ./rules { Intake, reverses }
 import ./settings { Settings }
-import ./standings { Standings }
+import ./standings { Standings, max_follow_ups }
 import ./verdict {
-  FollowUp, PaymentStatus, Verdict, confirmations_in, judge, payments_in, times_used,
+  FollowUp, Outcome, PaymentStatus, Verdict, confirmations_in, is_borne_out, judge, payments_in,
+  times_used,
 }
 
 pub type Desk {
@@ -142,25 +143,59 @@ fn Desk.is_before_deadline(self, payment: Record) -> Bool {
 pub fn Desk.lookup(self, id: Str) -> PaymentStatus? {
   proved require @standings.opened == @payments.released
   claim result?.payment == @payments.held(id)
-  claim if result is some(status) {
-    status.is_provisional == not @payments.released.has(status.payment)
-      and if status.is_provisional {
-        @is_right_so_far(status)
-      } else {
-        @standings.is_last_word(status.payment, status.outcome, status.confirmations)
-      }
-  }
+  claim if result is some(status) { @is_right_answer(status) }
 
   payment = try @payments.find(id)
-  if not @payments.is_released(id) { return @judge_so_far(payment) }
+  start = if @payments.is_released(id) { @as_reported(payment) } else { @judge_so_far(payment) }
+  causes = @causes_to_come(payment, start.confirmations, start.follow_ups_left)
+  confirmations = @after_follow_ups(start.confirmations, causes)
+  var outcome = start.outcome
+  if not causes.is_empty() { outcome = judge(payment, confirmations, start.is_contested) }
+
+  // To call it unconfirmed while its confirmation may still be on its way would be a false alarm.
+  is_provisional = not causes.is_empty() or not @payments.is_released(id)
+  if is_provisional and outcome is :unconfirmed and @is_before_deadline(payment) {
+    outcome = :undecided
+  }
+
+  PaymentStatus { payment, outcome, confirmations, is_provisional }
+}
+
+// Where a payment stands before any follow-ups that are still to come.
+data Start {
+  outcome: Outcome,
+  confirmations: List<Record>,
+  is_contested: Bool,
+  follow_ups_left: Size,
+}
+
+fn Desk.as_reported(self, payment: Record) -> Start {
+  proved require @payments.holds(payment) and @payments.released.has(payment)
+  proved require @standings.opened == @payments.released
+  claim @is_start(payment, result)
+  claim @standings.is_last_word(payment, result.outcome, result.confirmations)
+
   (outcome, confirmations) = @standings.last_word(@confirmations, payment)
-  PaymentStatus { payment, outcome, confirmations, is_provisional: false }
+  Start {
+    outcome,
+    confirmations,
+    is_contested: @standings.is_contested(payment),
+    follow_ups_left: @standings.follow_ups_left(payment),
+  }
 }
 
 // Judges a waiting payment as `decide` would, but releases nothing.
-fn Desk.judge_so_far(self, payment: Record) -> PaymentStatus {
+fn Desk.judge_so_far(self, payment: Record) -> Start {
   proved require @payments.holds(payment) and not @payments.released.has(payment)
-  claim result.payment == payment and result.is_provisional and @is_right_so_far(result)
+  claim @is_start(payment, result)
+  claim any rival: Text? {
+    @intake().is_right(Verdict {
+      outcome: result.outcome,
+      payment,
+      confirmations: result.confirmations,
+      rival,
+    })
+  }
 
   findings = @search().find(payment)
   var confirmations = List<Record>()
@@ -188,12 +223,33 @@ fn Desk.judge_so_far(self, payment: Record) -> PaymentStatus {
       @intake().fits(payment, part) and not confirmations.has(part)
     })
 
-  var outcome = judge(payment, confirmations, is_contested)
+  outcome = judge(payment, confirmations, is_contested)
   prove @intake().is_right(Verdict { outcome, payment, confirmations, rival: findings.rival })
+  Start { outcome, confirmations, is_contested, follow_ups_left: max_follow_ups }
+}
 
-  // To call it unconfirmed while its confirmation may still be on its way would be a false alarm.
-  if outcome is :unconfirmed and @is_before_deadline(payment) { outcome = :undecided }
-  PaymentStatus { payment, outcome, confirmations, is_provisional: true }
+// The first `most` records that would cause follow-ups for a payment that holds these, in turn.
+// A reversal that was an orphan before its confirmation came is among them, though it will cause
+// none, since that money has still been taken back.
+fn Desk.causes_to_come(self, payment: Record, held: [Record], most: Size) -> List<Record> {
+  var ids = @search().late_confirmations(payment, most)
+  last = payment.time + @settings.longest_delay()
+  for part in held + ids.map(id => copy @confirmations.record(id)) {
+    if @confirmations.first_reversal_of(part, last) is some(reversal) { _ = ids.add(reversal.id) }
+  }
+
+  var causes = ids.map(id => copy @confirmations.record(id)).sorted_by(record => @turn(record))
+  causes.truncate(most)
+  causes
+}
+
+// What a payment that holds these would hold after the follow-ups, by time and then id.
+fn Desk.after_follow_ups(self, take held: List<Record>, causes: [Record]) -> List<Record> {
+  if causes.is_empty() { return held }
+  var parts = held + causes.filter(cause => cause.reverses is none)
+  parts.retain(part => not causes.any(cause => @confirmations.can_reverse(cause, part)))
+  parts.sort_by(part => (part.time, part.id[..]))
+  parts
 }
 
 pub type Receipt = accepted | repeat | conflict(Record) | late | in_the_future
@@ -628,9 +684,38 @@ pub spec fn Desk.is_sound(self, verdict: Verdict) -> Bool {
   }
 }
 
-// What has to be true of a provisional answer. It lists each candidate that's waiting, and
+// What has to be true of any answer to a lookup.
+pub spec fn Desk.is_right_answer(self, status: PaymentStatus) -> Bool {
+  payment = status.payment
+  if @has_follow_up_to_come(payment) { return status.is_provisional and @is_right_forecast(status) }
+  if not @payments.released.has(payment) {
+    return status.is_provisional and @is_right_so_far(status)
+  }
+
+  not status.is_provisional
+    and @standings.is_last_word(payment, status.outcome, status.confirmations)
+}
+
+// What has to be true of an answer that counts follow-ups to come, even if there's no room for all.
+spec fn Desk.is_right_forecast(self, status: PaymentStatus) -> Bool {
+  payment = status.payment
+  parts = status.confirmations
+  is_too_soon = parts.is_empty() and not @is_past_deadline(payment.time)
+
+  (every part in parts { @has_come_for(payment, part) })
+    and (every part: Record {
+      not @starts_with(payment, part) or parts.has(part) or @is_reversed(payment, part)
+    })
+    and match status.outcome {
+      :undecided => is_too_soon
+      :unconfirmed => parts.is_empty() and not is_too_soon
+      else => is_borne_out(status.outcome, payment, parts)
+    }
+}
+
+// What has to be true of any other provisional answer. It lists each candidate that's waiting, and
 // says what a verdict would have to, but raises no alarm before the deadline.
-pub spec fn Desk.is_right_so_far(self, status: PaymentStatus) -> Bool {
+spec fn Desk.is_right_so_far(self, status: PaymentStatus) -> Bool {
   payment = status.payment
   parts = status.confirmations
   is_too_soon = not @intake().has_candidates(payment) and not @is_past_deadline(payment.time)
@@ -690,6 +775,16 @@ spec fn Desk.bears_on(self, payment: Record, record: Record) -> Bool {
   @is_to_add(payment, record) or any part: Record {
     @has_come_for(payment, part) and @takes_back(payment, record, part)
   }
+}
+
+pub spec fn Desk.has_follow_up_to_come(self, payment: Record) -> Bool {
+  @standings.room_for(payment) > 0
+    and any record in @confirmations.taken { @bears_on(payment, record) }
+}
+
+spec fn Desk.is_start(self, payment: Record, start: Start) -> Bool {
+  start.follow_ups_left == @standings.room_for(payment)
+    and every part: Record { start.confirmations.has(part) == @starts_with(payment, part) }
 }
 
 // True if the payment could have a follow-up for each such record.

@@ -51,6 +51,36 @@ pub fn Index.find(self, label: Label?, first: Moment, last: Moment) -> Ids<Label
   }
 }
 
+// The ids of the records with this label that come just before `record` and just after it.
+pub fn Index.neighbors(self, label: Label?, record: Record) -> (Text?, Text?) {
+  spec time = record.time.micros()
+
+  claim if result.0 is some(id) {
+    any item in @items() {
+      item.key.0 == label and item.key.2 == id and (item.key.1, id) < (time, record.id)
+    }
+  }
+
+  claim if result.1 is some(id) {
+    any item in @items() {
+      item.key.0 == label and item.key.2 == id and (item.key.1, id) > (time, record.id)
+    }
+  }
+
+  known = label else return (none, none)
+  key = (known, record.time.micros(), record.id)
+  var earlier = @keys.iter().less_than(key).descending(), later = @keys.iter().greater_than(key)
+  (id_with(known, earlier.next()), id_with(known, later.next()))
+}
+
+fn id_with<Label: Key + Ordered + Copy + Owned>(
+  label: Label,
+  item: read Entry<(Label, Int, Text), ()>?,
+) -> Text? {
+  key = (try item).key
+  if key.0 == label { key.2 } else { none }
+}
+
 pub type Ids<Label: Key + Ordered + Copy + Owned> { keys: Iter<(Label, Int, Text), ()>? }
   claim if @keys is some(keys) { keys.is_valid() and not keys.is_reversed() }
 

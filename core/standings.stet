@@ -12,7 +12,7 @@ import ./verdict {
 }
 
 // Each follow-up lists all that its payment holds, so with no limit they'd grow by the square.
-const max_follow_ups = 100
+pub const max_follow_ups = 100
 
 // An id may be used again once it's forgotten, but never with the same time.
 pub type Key = (Moment, Text)
@@ -75,7 +75,9 @@ pub type Standings {
     }
   }
 
-  claim every follow_up in @follow_ups { is_borne_out(follow_up) }
+  claim every follow_up in @follow_ups {
+    is_borne_out(follow_up.outcome, follow_up.payment, follow_up.confirmations)
+  }
 
   claim every payment: Record { count_for(payment, @follow_ups) <= max_follow_ups }
   claim every item in @by_payment.entries() {
@@ -237,8 +239,7 @@ pub fn Standings.last_word(self, book: Book, payment: Record) -> Word {
 
   claim @is_last_word(payment, result.0, result.1)
 
-  prove @by_payment.get(key_of(payment)) is not none  // So the next line can't panic.
-  standing = @by_payment.get(key_of(payment)) else panic("the payment has had its verdict")
+  standing = @standing_of(payment)
   (standing.outcome, standing.records_in(book))
 }
 
@@ -246,9 +247,22 @@ pub fn Standings.follow_ups_left(self, payment: Record) -> Size {
   proved require @opened.has(payment) and payment.time >= @forgotten_before
   claim result == @room_for(payment)
 
+  @standing_of(payment).follow_ups_left
+}
+
+pub fn Standings.is_contested(self, payment: Record) -> Bool {
+  proved require @opened.has(payment) and payment.time >= @forgotten_before
+
+  @standing_of(payment).is_contested
+}
+
+fn Standings.standing_of(self, payment: Record) -> read Standing {
+  from self
+
+  proved require @opened.has(payment) and payment.time >= @forgotten_before
+
   prove @by_payment.get(key_of(payment)) is not none  // So the next line can't panic.
-  standing = @by_payment.get(key_of(payment)) else panic("the payment has had its verdict")
-  standing.follow_ups_left
+  @by_payment.get(key_of(payment)) else panic("the payment has had its verdict")
 }
 
 // The time and id of the payment that now holds a confirmation.
@@ -354,7 +368,8 @@ fn Standing.revise(
   take confirmations: List<Record>,
 ) -> FollowUp {
   proved require payment == @payment and @follow_ups_left > 0
-  claim result.payment == payment and result.cause == cause and is_borne_out(result)
+  claim result.payment == payment and result.cause == cause
+  claim is_borne_out(result.outcome, payment, result.confirmations)
   claim result.confirmations == old confirmations and @parts == old confirmations
   claim @payment == old @payment and @outcome == result.outcome
   claim @follow_ups_left == old @follow_ups_left - 1

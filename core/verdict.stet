@@ -10,7 +10,7 @@ pub type Outcome =
   | ambiguous
   | unconfirmed  // A payment that nothing confirms.
   | orphan       // A confirmation that belongs to no payment.
-  | undecided    // It was still waiting when the host finished, or has no candidate yet.
+  | undecided    // It was still waiting when the host finished, or has nothing yet.
 
 pub data Verdict {
   outcome: Outcome,
@@ -33,7 +33,7 @@ pub data PaymentStatus {
   payment: Record,
   outcome: Outcome,
   confirmations: List<Record>,  // By time and then id.
-  is_provisional: Bool,         // It has yet to get its verdict.
+  is_provisional: Bool,         // It has yet to get its verdict, or a follow-up that's counted.
 }
 
 pub spec fn payments_in(verdicts: [Verdict]) -> [Record] {
@@ -58,14 +58,12 @@ pub spec fn latest_for(payment: Record, follow_ups: [FollowUp]) -> FollowUp? {
   follow_ups.last_where(follow_up => follow_up.payment == payment)
 }
 
-// True if a follow-up's outcome is borne out by the confirmations that it lists.
-pub spec fn is_borne_out(follow_up: FollowUp) -> Bool {
-  payment = follow_up.payment
-  parts = follow_up.confirmations
+// True if an outcome is borne out by the confirmations that are listed with it.
+pub spec fn is_borne_out(outcome: Outcome, payment: Record, parts: [Record]) -> Bool {
   is_comparable =
     not parts.is_empty() and not is_tie(payment, parts) and not is_elsewhere(payment, parts)
 
-  match follow_up.outcome {
+  match outcome {
     :matched => is_comparable and adds_up(payment, parts)
     :short => is_comparable and accounted_for(parts) < payment.amount
     :over => is_comparable and accounted_for(parts) > payment.amount

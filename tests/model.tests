@@ -262,8 +262,13 @@ pub fn Progress.status(self, given: Story, payment: Record) -> PaymentStatus {
     follow_ups: given.follow_ups.filter(follow_up => follow_up.payment == payment),
     contested: given.contested,
   }
+
   if start.is_provisional {
-    story.add_verdict(@world, Verdict { outcome: start.outcome, payment, confirmations: start.confirmations })
+    story.add_verdict(@world, Verdict {
+      outcome: start.outcome,
+      payment,
+      confirmations: start.confirmations,
+    })
   }
 
   // A reversal that was an orphan counts too, in case its confirmation has come since.

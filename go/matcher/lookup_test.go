@@ -67,8 +67,9 @@ func TestALookupFailsAfterFinishOrClose(t *testing.T) {
 
 // Each payment is matched and then reversed, while several goroutines keep asking about them all.
 func TestLookupsFromSeveralGoroutinesChangeNothing(t *testing.T) {
-	const count = 1000
-	stages := map[string]int{"undecided true 0": 1, "matched true 1": 2, "matched false 1": 3, "unconfirmed false 0": 4}
+	const count, delay = 1000, 500
+	stages := map[string]int{"undecided true 0": 1, "matched true 1": 2, "matched false 1": 3,
+		"unconfirmed true 0": 4, "unconfirmed false 0": 5}
 	asked, unasked := open(t, DefaultSettings()), open(t, DefaultSettings())
 	stage := func(i int) int {
 		status := lookup(asked, fmt.Sprint("p", i))
@@ -109,17 +110,21 @@ func TestLookupsFromSeveralGoroutinesChangeNothing(t *testing.T) {
 		expect(t, report, push(unasked, feed, text))
 		expect(t, must(asked.Status(feed)), must(unasked.Status(feed)))
 	}
-	for i := range count {
-		id := fmt.Sprint(i)
-		send(Ledger, line("p"+id, id, "T", 1000, 0, i))
-		send(Processor, line("c"+id, id, "T", 1000, 0, i)+reversal("r"+id, "c"+id, i))
+	for i := range count + delay {
+		if id := fmt.Sprint(i); i < count {
+			send(Ledger, line("p"+id, id, "T", 1000, 0, i))
+			send(Processor, line("c"+id, id, "T", 1000, 0, i))
+		}
+		if id := fmt.Sprint(i - delay); i >= delay {
+			send(Processor, reversal("r"+id, "c"+id, i))
+		}
 	}
-	expect(t, settle(asked, 2*count), settle(unasked, 2*count))
+	expect(t, settle(asked, 3*count), settle(unasked, 3*count))
 	close(done)
 	group.Wait()
 
 	for i := range count {
-		expect(t, stage(i), 4)
+		expect(t, stage(i), 5)
 	}
 	expect(t, must(asked.Finish()), must(unasked.Finish()))
 }
@@ -146,6 +151,33 @@ func TestALookupIsQuickHoweverManyAreRemembered(t *testing.T) {
 		}
 		if time.Now().After(limit) {
 			t.Fatalf("only %d lookups were done in time", i)
+		}
+	}
+}
+
+// A fault gives 50 minutes of confirmations one reference, and they're all still waiting. A lookup
+// mustn't go through them, whether they're tied to one payment or to two.
+func TestALookupIsQuickWithAStuckReference(t *testing.T) {
+	const count = 50 * 60 * 50
+	for _, payments := range [][]int{{0}, {0, 1}} {
+		m := open(t, DefaultSettings())
+		for _, i := range payments {
+			push(m, Ledger, line(fmt.Sprint("p", i), "A", "", 1000, 0, i))
+		}
+		var processor []string
+		for i := range count {
+			processor = append(processor, line(fmt.Sprint("c", i), "A", "", 1000, 0, 400+i/50))
+		}
+
+		began := time.Now()
+		push(m, Processor, processor...)
+		limit := time.Now().Add(20 * time.Since(began))
+		for i := range 2000 {
+			status := lookup(m, fmt.Sprint("p", i%len(payments)))
+			expect(t, len(status.Confirmations), map[int]int{1: 100, 2: 0}[len(payments)])
+			if time.Now().After(limit) {
+				t.Fatalf("only %d lookups were done in time", i)
+			}
 		}
 	}
 }

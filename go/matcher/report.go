@@ -32,7 +32,7 @@ const (
 	Ambiguous     Outcome = "ambiguous"      // There are equally good candidates.
 	Unconfirmed   Outcome = "unconfirmed"    // A payment that nothing confirms.
 	Orphan        Outcome = "orphan"         // A confirmation that belongs to no payment.
-	Undecided     Outcome = "undecided"      // It was still waiting at Finish, or has no candidate yet.
+	Undecided     Outcome = "undecided"      // It was still waiting at Finish, or has nothing yet.
 )
 
 // A Verdict is a record's first outcome, and no record is in two of them. A FollowUp may change a
@@ -58,7 +58,7 @@ type PaymentStatus struct {
 	Payment       Record   `json:"payment"`
 	Outcome       Outcome  `json:"outcome"`                 // This is never Orphan.
 	Confirmations []Record `json:"confirmations,omitempty"` // By time and then ID.
-	Provisional   bool     `json:"provisional"`             // It has yet to get its verdict.
+	Provisional   bool     `json:"provisional"`             // It has yet to get its verdict, or a follow-up that's counted.
 }
 
 // A Problem is why a line was set aside.
