@@ -165,6 +165,14 @@ func TestReconnectingAndFinishing(t *testing.T) {
 	}
 }
 
+func TestANegativeCountIsNamed(t *testing.T) {
+	for name, settings := range map[string]Settings{"PauseAt": {PauseAt: -1}, "MaxLineBytes": {MaxLineBytes: -1}} {
+		m, err := New(settings)
+		expect(t, m, nil)
+		expect(t, fmt.Sprint(err), "matcher: "+name+" is negative")
+	}
+}
+
 func TestMistakesAreErrors(t *testing.T) {
 	if _, err := New(Settings{Window: -time.Second}); err == nil {
 		t.Error("a negative window was accepted")
