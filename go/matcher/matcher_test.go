@@ -3,6 +3,7 @@ package matcher
 import (
 	"errors"
 	"fmt"
+	"math"
 	"reflect"
 	"strings"
 	"sync"
@@ -170,6 +171,33 @@ func TestANegativeCountIsNamed(t *testing.T) {
 		m, err := New(settings)
 		expect(t, m, nil)
 		expect(t, fmt.Sprint(err), "matcher: "+name+" is negative")
+	}
+}
+
+// This goes through the fields, so it covers a setting that's added later.
+func TestEachNumberInTheSettingsIsAcceptedOrNamed(t *testing.T) {
+	for _, field := range reflect.VisibleFields(reflect.TypeOf(Settings{})) {
+		if !reflect.Zero(field.Type).CanInt() {
+			continue
+		}
+		for _, value := range []int64{math.MinInt64, -1e9, -1, 0, 1, 1 << 56, 1<<56 + 1, math.MaxInt64} {
+			settings := DefaultSettings()
+			reflect.ValueOf(&settings).Elem().FieldByIndex(field.Index).SetInt(value)
+			want := "<nil>"
+			if value < 0 {
+				want = "matcher: " + field.Name + " is negative"
+			} else if value > 1<<56 && field.Type != reflect.TypeOf(time.Second) {
+				want = "matcher: " + field.Name + " is more than 2^56"
+			}
+
+			m, err := New(settings)
+			if fmt.Sprint(err) != want || (m == nil) != (err != nil) {
+				t.Errorf("with %s at %d, got %v, want %s", field.Name, value, err, want)
+			}
+			if m != nil {
+				m.Close()
+			}
+		}
 	}
 }
 
