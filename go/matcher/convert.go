@@ -51,6 +51,22 @@ func cMoment(t time.Time) (C.matcher_Moment, error) {
 	return C.matcher_Moment(t.UnixMicro()), nil
 }
 
+// It would refuse a bad setting too, but couldn't say which.
+
+func checkNotNegative[T int | time.Duration](name string, value T) error {
+	if value < 0 {
+		return fmt.Errorf("matcher: %s is negative", name)
+	}
+	return nil
+}
+
+func checkSize(name string, value int) error {
+	if int64(value) > 1<<56 {
+		return fmt.Errorf("matcher: %s is more than 2^56", name)
+	}
+	return checkNotNegative(name, value)
+}
+
 func cDuration(d time.Duration) C.matcher_Duration { return C.matcher_Duration(d.Microseconds()) }
 
 func goDuration(d C.matcher_Duration) time.Duration { return time.Duration(d) * time.Microsecond }

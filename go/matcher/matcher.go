@@ -74,8 +74,15 @@ type Matcher struct {
 
 // New returns a Matcher that holds no records.
 func New(settings Settings) (*Matcher, error) {
-	if min(settings.Window, settings.Tolerance, settings.Lateness, settings.Memory) < 0 {
-		return nil, errors.New("matcher: a duration in the settings is negative")
+	if err := errors.Join(
+		checkNotNegative("Window", settings.Window),
+		checkNotNegative("Tolerance", settings.Tolerance),
+		checkNotNegative("Lateness", settings.Lateness),
+		checkNotNegative("Memory", settings.Memory),
+		checkSize("PauseAt", settings.PauseAt),
+		checkSize("MaxLineBytes", settings.MaxLineBytes),
+	); err != nil {
+		return nil, err
 	}
 
 	m := &Matcher{
