@@ -486,21 +486,43 @@ test "those lookups reach every outcome that they can, before a verdict and afte
 fn restart_point(matcher: Matcher, settings: Settings, read: Feeds, had: Run) -> Moment {
   world = Progress.of(settings, read[0], read[1]).world
   used = records_in(had.verdicts, had.follow_ups)
-  undecided = (world.payments + world.confirmations).filter(record => not used.has(record))
+  undecided = (world.payments + world.confirmations).filter(record => {
+    not used.has(record)
+      and not had.notices.any(notice => notice.line == line_of(record).trim().bytes)
+  })
+
   passed =
     Feed.all.map(feed => (matcher.status(feed, end).latest else Moment.epoch()) - settings.lateness)
   (undecided.map(record => record.time) + passed).min() else panic("there are two feeds")
 }
 
-// And step 2.
-fn lines_to_replay(lines: [Line], settings: Settings, point: Moment) -> List<Line> {
-  start = point - (settings.window + settings.memory) * 2 - settings.tolerance * 3
-  lines[(lines.find_where(line => line.time() >= start) else lines.size)..]
+// Steps 2 to 4, which bring `second` to where `first` was. Returns the verdicts on the way.
+fn catch_up(
+  edit rng: Rng,
+  edit second: Matcher,
+  first: Matcher,
+  settings: Settings,
+  read: Feeds,
+  point: Moment,
+) -> List<Verdict> {
+  start = point - settings.window * 3 - settings.memory * 2 - settings.tolerance * 9
+  var replay = copy read
+  for edit lines in replay {
+    lines.remove_range(0, lines.find_where(line => line.time() >= start) else lines.size)
+  }
+
+  var verdicts = stream(edit rng, edit second, replay).verdicts
+  for feed in Feed.all {
+    latest = first.status(feed, end).latest else continue
+    verdicts += second.heartbeat(feed, latest, end).verdicts
+  }
+
+  verdicts
 }
 
 // Stops a matcher after so many lines of each feed, and follows README.md's recipe for a restart.
 // Returns what the host keeps from both matchers. Heartbeats that came by a call may be missing
-// from the replay, and then the host makes its next call when it has caught up.
+// from the replay.
 fn restart(
   edit rng: Rng,
   settings: Settings,
@@ -508,32 +530,23 @@ fn restart(
   lines_read: [Int; 2],
   loses_heartbeats: Bool = false,
 ) -> Story {
-  var first = Matcher.new(settings)
-  read: Feeds = [feeds[0][..lines_read[0]], feeds[1][..lines_read[1]]]
+  var first = Matcher.new(settings), second = Matcher.new(settings)
+  var read: Feeds = [feeds[0][..lines_read[0]], feeds[1][..lines_read[1]]]
   had = stream(edit rng, edit first, read)
   point = restart_point(first, settings, read, had)
 
-  var replay = copy feeds, second = Matcher.new(settings)
-  for feed in Feed.all {
-    edit lines = replay[Int(feed)]
-    if loses_heartbeats {
-      unread = lines.split_off(lines_read[Int(feed)])
-      lines = lines.filter(line => line is :record(_)) + unread + [:heartbeat(end)]
-    }
-
-    lines = lines_to_replay(lines, settings, point)
+  if loses_heartbeats {
+    for edit lines in read { lines.retain(line => line is :record(_)) }
   }
 
-  again = stream(edit rng, edit second, replay)
+  replayed = catch_up(edit rng, edit second, first, settings, read, point)
+  again = stream(edit rng, edit second, [feeds[0][lines_read[0]..], feeds[1][lines_read[1]..]])
   Story {
-    verdicts: had.verdicts + again.verdicts.filter(verdict => {
+    verdicts: had.verdicts + (replayed + again.verdicts).filter(verdict => {
       subject(verdict).time >= point
         and not had.verdicts.any(other => subject(other) == subject(verdict))
     }),
-    follow_ups: had.follow_ups + again.follow_ups.filter(follow_up => {
-      follow_up.cause.time >= point
-        and not had.follow_ups.any(other => other.cause == follow_up.cause)
-    }),
+    follow_ups: had.follow_ups + again.follow_ups,
   }
 }
 
@@ -555,23 +568,64 @@ test "after a restart by the README's recipe, the verdicts and follow-ups are th
   expect kept.follow_ups == world.story().follow_ups
 }
 
-test "once a replay has caught up, a payment that was still being followed stands as it did" (
+// Draws feeds that keep to the lateness, but for the reversals of what a payment ever holds. Those
+// come at any time after their confirmations, while both that and the payment are remembered.
+fn draw_feeds_with_late_reversals(edit rng: Rng, world: World) -> Feeds {
+  settings = world.settings
+  story = world.story()
+  holdings = story.verdicts.filter_map(verdict => (try verdict.payment, verdict.confirmations))
+    + story.follow_ups.map(follow_up => (follow_up.payment, follow_up.confirmations))
+
+  var feeds = draw_feeds(edit rng, world, settings.lateness)
+  edit lines = feeds[1]
+  for record in world.confirmations {
+    part = world.confirmations.first_where(other => other.id == record.reverses) else continue
+    (payment, _) = holdings.first_where(((_, parts)) => parts.has(part)) else continue
+    limit = min(payment.time, part.time) + settings.retention() + settings.lateness
+    at_first =
+      max(lines.find(:record(part)) else continue, lines.find(:record(record)) else continue)
+    at_last = lines.find_where(line => line.time() > limit) else continue
+    if at_last <= at_first { continue }
+
+    to = at_first + 1 + rng.below(at_last - at_first)
+    lines = lines[..to].filter(line => line != :record(record)) + [:record(record)] + lines[to..]
+  }
+
+  feeds
+}
+
+test "after a restart, every payment ends as the model says, even if reversals come late" (
   seed: Int,
 ) {
   var rng = random.new(seed)
   world = draw_world(edit rng, each(Mode.all))
+  feeds = draw_feeds_with_late_reversals(edit rng, world)
+  lines_read = [rng.below(feeds[0].size + 1), rng.below(feeds[1].size + 1)]
+  kept = restart(edit rng, world.settings, feeds, lines_read, loses_heartbeats: each(false, true))
+
+  story = world.story()
+  for payment in world.payments { expect kept.last_word(payment) == story.last_word(payment) }
+  expect kept.follow_ups.size == story.follow_ups.size
+}
+
+test "once a replay has caught up, every payment stands as it did" (seed: Int) {
+  var rng = random.new(seed)
+  world = draw_world(edit rng, each(Mode.all))
   settings = world.settings
-  var read = draw_feeds(edit rng, world, settings.lateness)
+  var read = if each(false, true) {
+    draw_feeds_with_late_reversals(edit rng, world)
+  } else {
+    draw_feeds(edit rng, world, settings.lateness)
+  }
+
   for edit lines in read { lines.truncate(rng.below(lines.size + 1)) }
 
   var first = Matcher.new(settings), second = Matcher.new(settings)
   had = stream(edit rng, edit first, read)
   point = restart_point(first, settings, read, had)
-  replay = [lines_to_replay(read[0], settings, point), lines_to_replay(read[1], settings, point)]
-  _ = stream(edit rng, edit second, replay)
+  _ = catch_up(edit rng, edit second, first, settings, read, point)
 
   for payment in world.payments {
-    if payment.time < point - settings.window - settings.memory { continue }
     (before, after) = (first.lookup(payment.id), second.lookup(payment.id))
     expect after?.outcome == before?.outcome and after?.confirmations == before?.confirmations
   }
@@ -663,4 +717,38 @@ test "after a restart, a follow-up carries on from the last one, which isn't giv
   ]
   expect summaries(restart(edit rng, Settings {}, feeds, [each(0..=3), each(0..=3)]))
     == ["unconfirmed p", "p c: unconfirmed → short [c]", "p d: short → matched [c, d]"]
+}
+
+test "a reversal that comes late after a restart is kept, though it's dated before the point" {
+  var rng = random.new(each(0..20))
+  feeds: Feeds = [
+    [:record(sample("p", -3_000, reference: "A")), :heartbeat(at(0)), :heartbeat(end)],
+    [
+      :record(sample("c", -2_995, reference: "A")),
+      :record(sample("d", -2_000, reference: "A")),
+      :heartbeat(at(0)),
+      :record(reversal("r", -2_900, "c")),
+      :heartbeat(end),
+    ],
+  ]
+  expect summaries(restart(edit rng, Settings {}, feeds, [2, 3]))
+    == ["matched p c", "p d: matched → ambiguous [c, d]", "p r: ambiguous → matched [d]"]
+}
+
+test "a replay goes back far enough that a late reversal follows up no wrong payment" {
+  var rng = random.new(0)
+  feeds: Feeds = [
+    [
+      :record(sample("p", -8_490, reference: "A")),
+      :record(sample("q", -4_530, terminal: "T")),
+      :heartbeat(at(0)),
+    ],
+    [
+      :record(sample("c", -4_590, reference: "A", terminal: "T")),
+      :heartbeat(at(0)),
+      :record(reversal("r", -4_000, "c")),
+    ],
+  ]
+  expect summaries(restart(edit rng, Settings {}, feeds, [3, 2]))
+    == ["unconfirmed p", "unconfirmed q", "p c: unconfirmed → matched [c]"]
 }
