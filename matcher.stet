@@ -97,7 +97,7 @@ export fn Matcher.push(edit self, feed: Feed, chunk: [u8], now: Moment) -> Repor
     is_deserved(@desk, notice, now) and is_about(notice, feed, lines)
   }
 
-  claim has_one_notice_each(@desk, feed, lines, result.notices)
+  claim every piece in lines { has_own_notices(@desk, feed, piece, lines, result.notices) }
 
   // With the processor set to heartbeats only, no record's date brings an alarm forward.
   claim every verdict in result.verdicts {
@@ -319,7 +319,7 @@ fn receive_pieces(edit desk: Desk, feed: Feed, pieces: [Piece], now: Moment) -> 
     is_deserved(desk, notice, now) and is_about(notice, feed, pieces)
   }
 
-  claim has_one_notice_each(desk, feed, pieces, result)
+  claim every piece in pieces { has_own_notices(desk, feed, piece, pieces, result) }
 
   var notices = List<Notice>()
   for at, piece in pieces {
@@ -328,16 +328,34 @@ fn receive_pieces(edit desk: Desk, feed: Feed, pieces: [Piece], now: Moment) -> 
     invariant every other: Piece {
       count = notices.count(notice => notice.is_for(other))
       copies = pieces[..at].count_of(other)
-      if is_reversal(other, feed) {
-        count == copies or (count < copies and would_pass(desk, feed, other, now))
-      } else if count > 0 {
-        count == copies and would_be_set_aside(desk, feed, other, now)
-      } else {
+      if count == 0 {
         copies == 0 or would_pass(desk, feed, other, now)
+      } else if count == copies {
+        would_be_set_aside(desk, feed, other, now) or is_reversal(other, feed)
+      } else {
+        count < copies and is_reversal(other, feed) and would_pass(desk, feed, other, now)
       }
     }
 
     if receive_piece(edit desk, feed, piece, now) is some(notice) { notices.push(notice) }
+  }
+
+  prove pieces[..pieces.size] == pieces
+  prove every other: Piece {
+    count = notices.count(notice => notice.is_for(other))
+    count == 0 or count == pieces.count_of(other) or would_pass(desk, feed, other, now)
+  }
+
+  prove every other: Piece {
+    count = notices.count(notice => notice.is_for(other))
+    count == 0 or count == pieces.count_of(other) or is_reversal(other, feed)
+  }
+
+  prove every other in pieces { is_accounted_for(desk, feed, other, notices) }
+  prove every other in pieces {
+    not would_pass(desk, feed, other, now)
+      or not is_reversal(other, feed)
+      or is_used(desk, feed, other)
   }
 
   notices
@@ -406,7 +424,10 @@ spec fn carries(piece: Piece, feed: Feed, line: Line) -> Bool {
 }
 
 spec fn is_reversal(piece: Piece, feed: Feed) -> Bool {
-  piece is :line(bytes) and line_in(feed, bytes) is some(line) and line.is_reversal()
+  piece is :line(bytes)
+    and not bytes.trim().is_empty()
+    and line_in(feed, bytes) is some(line)
+    and line.is_reversal()
 }
 
 spec fn is_heartbeat_after(piece: Piece, feed: Feed, micros: Int) -> Bool {
@@ -440,16 +461,20 @@ spec fn is_accounted_for(desk: Desk, feed: Feed, piece: Piece, notices: [Notice]
   is_used(desk, feed, piece) or any notice in notices { notice.is_for(piece) }
 }
 
-// True if a line that has a notice has one for each time that it came, so none stands for several.
-// Only a reversal may be refused, and then taken in when it comes again.
-spec fn has_one_notice_each(desk: Desk, feed: Feed, pieces: [Piece], notices: [Notice]) -> Bool {
-  every piece in pieces {
-    count = notices.count(notice => notice.is_for(piece))
-    copies = pieces.count_of(piece)
-    count == 0
-      or count == copies
-      or (count < copies and is_reversal(piece, feed) and is_used(desk, feed, piece))
-  }
+// True if the line has a notice for each time that it came, so none stands for several, or else has
+// no notice. Only a reversal may be refused, and then taken in when it comes again.
+spec fn has_own_notices(
+  desk: Desk,
+  feed: Feed,
+  piece: Piece,
+  pieces: [Piece],
+  notices: [Notice],
+) -> Bool {
+  count = notices.count(notice => notice.is_for(piece))
+  copies = pieces.count_of(piece)
+  count == 0
+    or count == copies
+    or (count < copies and is_reversal(piece, feed) and is_used(desk, feed, piece))
 }
 
 spec fn would_pass(desk: Desk, feed: Feed, piece: Piece, now: Moment) -> Bool {

@@ -174,6 +174,10 @@ pub spec fn Book.remembers_from(self, micros: Int) -> Bool {
   @forgotten_before == long_ago or @forgotten_before.micros() <= micros
 }
 
+spec fn Book.has_same_records(self, before: Book) -> Bool {
+  every id: Text { @held(id) == before.held(id) }
+}
+
 // True if nothing has been taken in, shut out or forgotten since the book was `before`.
 pub spec fn Book.has_same_intake(self, before: Book) -> Bool {
   @taken == before.taken
@@ -239,7 +243,7 @@ pub fn Book.admit(edit self, record: Record, may_be_late: Bool = false) -> Admis
 
 // Gives a record out, or returns none if it isn't waiting.
 pub fn Book.release(edit self, id: Str) -> Record? {
-  claim @has_same_intake(old self)
+  claim @has_same_intake(old self) and @has_same_records(old self)
   claim @released == if result is some(record) { old @released + [record] } else { old @released }
   claim if result is some(record) { record.id == id and (old self).holds(record) }
   claim every record in @taken { record.id != id or @released.has(record) }
@@ -287,7 +291,7 @@ pub fn Book.release_next(edit self) -> Record? {
 
 // Gives out the oldest waiting record, if it counts as dated before the given time.
 pub fn Book.release_oldest(edit self, before: Moment) -> Record? {
-  claim @has_same_intake(old self)
+  claim @has_same_intake(old self) and @has_same_records(old self)
   claim @released == if result is some(record) { old @released + [record] } else { old @released }
   claim if result is some(record) {
     @is_due_before(record, before)
@@ -307,7 +311,7 @@ pub fn Book.release_oldest(edit self, before: Moment) -> Record? {
 fn Book.postpone(edit self, id: Str) -> Bool {
   proved require @held(id) is not none
   claim @has_same_intake(old self) and @released == old @released
-  claim every other: Text { @held(other) == (old self).held(other) }
+  claim @has_same_records(old self)
   claim result
     or (identical(self, old self)
       and @entries.get(id) is some(entry)
@@ -330,7 +334,14 @@ pub fn Book.release_before(edit self, time: Moment) -> List<Record> {
   claim @has_released_before(time)
 
   var records = List<Record>()
-  while @release_oldest(time) is some(record) { records.push(record) }
+  while @release_oldest(time) is some(record) {
+    invariant @has_same_intake(old self) and @has_same_records(old self)
+    invariant @released == old @released + records
+    invariant every other in records { (old self).is_due_before(other, time) }
+
+    records.push(record)
+  }
+
   records
 }
 
@@ -421,15 +432,33 @@ pub fn Book.first_reversal_of(self, confirmation: Record, last: Moment) -> Recor
     }
   }
 
+  reversals = @reversals_of(confirmation, last)
+  spec all = reversals.remaining()
   var first: Record? = none
-  for id in @by_reversed_id.find(confirmation.id, confirmation.time - @tolerance, last) {
-    reversal = @record(id)
+  for reversal in reversals {
+    invariant every other in _rest.remaining() { all.has(other) }
+    invariant if first is some(best) { all.has(best) } else { _rest.remaining() == all }
+
     if first is some(best) and reversal.time > @time_of(best) { break }
     if first is some(best) and reversal.id > best.id { continue }
     first = reversal
   }
 
   first
+}
+
+fn Book.reversals_of(self, confirmation: Record, last: Moment) -> Found<Text> {
+  from self
+
+  claim every record: Record {
+    result.remaining().has(record)
+      == (@holds(record)
+        and record.reverses == confirmation.id
+        and confirmation.time - @tolerance <= record.time <= last)
+  }
+
+  ids = @by_reversed_id.find(confirmation.id, confirmation.time - @tolerance, last)
+  Found { book: self, ids }
 }
 
 // The time that a record counts as having, for its order, its timing and its lateness.
@@ -445,6 +474,16 @@ pub fn Book.record(self, id: Str) -> read Record {
   proved require @held(id) is not none
 
   @entries[id].record
+}
+
+pub fn Book.records(self, ids: Set<Text>) -> List<Record> {
+  proved require every id in ids { @held(id) is not none }
+  claim result.size == ids.size and result.all_distinct(record => record)
+  claim every record: Record {
+    result.has(record) == (@holds(record) and ids.has(record.id))
+  }
+
+  ids.keys().map(id => copy @record(id))
 }
 
 pub fn Book.is_released(self, id: Str) -> Bool {

@@ -99,6 +99,20 @@ pub fn Search.late_confirmations(self, payment: Record, most: Size) -> Set<Text>
   is_decided = @payments.is_released(payment.id)
   var ids = Set<Text>()
   for confirmation in @confirmations_to_try(payment) {
+    invariant every other in _rest.remaining() {
+      @confirmations.holds(other)
+        and @confirmations.taken.has(other)
+        and other.time >= @confirmations.closed_before
+    }
+
+    invariant every id in ids {
+      @confirmations.held(id) is some(other) and @is_late_for(payment, other)
+    }
+
+    invariant every other in @confirmations.taken {
+      not @is_late_for(payment, other) or ids.has(other.id) or _rest.remaining().has(other)
+    }
+
     is_candidate = not is_decided and confirmation.time <= payment.time + @settings.window
     if is_candidate or @confirmations.is_released(confirmation.id) { continue }
     if @payment_to_follow_up(confirmation) == payment { _ = ids.add(confirmation.id) }
@@ -117,6 +131,7 @@ pub spec fn Search.is_late_for(self, payment: Record, confirmation: Record) -> B
 // This leaves out the times that are tied to another payment too, or a lookup would go through
 // everything when one reference is used for all.
 fn Search.confirmations_to_try(self, payment: Record) -> Found<Text> {
+  proved require @payments.holds(payment)
   claim every confirmation in result.remaining() {
     @confirmations.holds(confirmation)
       and @confirmations.taken.has(confirmation)

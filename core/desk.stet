@@ -144,11 +144,32 @@ pub fn Desk.lookup(self, id: Str) -> PaymentStatus? {
   proved require @standings.opened == @payments.released
   claim result?.payment == @payments.held(id)
   claim if result is some(status) { @is_right_answer(status) }
+  claim if result is some(status) and @has_room_for_all(status.payment) {
+    every part: Record {
+      status.confirmations.has(part)
+        == (@has_come_for(status.payment, part) and not @is_reversed(status.payment, part))
+    }
+  }
 
   payment = try @payments.find(id)
   start = if @payments.is_released(id) { @as_reported(payment) } else { @judge_so_far(payment) }
-  causes = @causes_to_come(payment, start.confirmations, start.follow_ups_left)
+  causes = @causes_to_come(payment, start)
   confirmations = @after_follow_ups(start.confirmations, causes)
+  prove every cause in causes {
+    @confirmations.taken.has(cause) and (cause.reverses is not none or @is_to_add(payment, cause))
+  }
+
+  prove every cause in causes {
+    every part: Record {
+      not reverses(@settings.tolerance, cause, part) or @takes_back(payment, cause, part)
+    }
+  }
+
+  prove every part: Record {
+    @is_reversed(payment, part)
+      or every cause in causes { not reverses(@settings.tolerance, cause, part) }
+  }
+
   var outcome = start.outcome
   if not causes.is_empty() { outcome = judge(payment, confirmations, start.is_contested) }
 
@@ -187,6 +208,7 @@ fn Desk.as_reported(self, payment: Record) -> Start {
 // Judges a waiting payment as `decide` would, but releases nothing.
 fn Desk.judge_so_far(self, payment: Record) -> Start {
   proved require @payments.holds(payment) and not @payments.released.has(payment)
+  proved require @standings.opened == @payments.released
   claim @is_start(payment, result)
   claim any rival: Text? {
     @intake().is_right(Verdict {
@@ -228,23 +250,87 @@ fn Desk.judge_so_far(self, payment: Record) -> Start {
   Start { outcome, confirmations, is_contested, follow_ups_left: max_follow_ups }
 }
 
-// The first `most` records that would cause follow-ups for a payment that holds these, in turn.
+// The records that would cause follow-ups for the payment, in turn, and no more than it may have.
 // A reversal that was an orphan before its confirmation came is among them, though it will cause
 // none, since that money has still been taken back.
-fn Desk.causes_to_come(self, payment: Record, held: [Record], most: Size) -> List<Record> {
+fn Desk.causes_to_come(self, payment: Record, start: Start) -> List<Record> {
+  proved require @payments.holds(payment) and @is_start(payment, start)
+  claim every cause in result { @bears_on(payment, cause) }
+  claim result.is_empty() == not @has_follow_up_to_come(payment)
+  claim if @has_room_for_all(payment) { @are_all_causes(payment, result) }
+
+  most = start.follow_ups_left
   var ids = @search().late_confirmations(payment, most)
-  last = payment.time + @settings.longest_delay()
-  for part in held + ids.map(id => copy @confirmations.record(id)) {
-    if @confirmations.first_reversal_of(part, last) is some(reversal) { _ = ids.add(reversal.id) }
+  spec late = ids
+  prove every id in late {
+    @confirmations.held(id) is some(record) and @is_to_add(payment, record)
   }
 
-  var causes = ids.map(id => copy @confirmations.record(id)).sorted_by(record => @turn(record))
+  prove late.size > most or every record in @confirmations.taken {
+    not @is_to_add(payment, record) or late.has(record.id)
+  }
+
+  parts = start.confirmations + @confirmations.records(ids)
+  prove every part in parts { @has_come_for(payment, part) and part.reverses is none }
+
+  last = payment.time + @settings.longest_delay()
+  for at, part in parts {
+    invariant ids.size >= late.size and every id in late { ids.has(id) }
+    invariant every id in ids {
+      @confirmations.held(id) is some(record) and @bears_on(payment, record)
+    }
+
+    invariant every other in parts[..at] {
+      not @is_reversed(payment, other) or any record in @confirmations.taken {
+        ids.has(record.id) and @takes_back(payment, record, other)
+      }
+    }
+
+    if @confirmations.first_reversal_of(part, last) is some(reversal) {
+      prove @takes_back(payment, reversal, part) and @confirmations.taken.has(reversal)
+      prove @bears_on(payment, reversal)
+      _ = ids.add(reversal.id)
+    }
+  }
+
+  var causes = @confirmations.records(ids)
+  spec all = causes
+  prove every cause in all {
+    @confirmations.taken.has(cause) and @bears_on(payment, cause)
+  }
+
+  prove all.size <= @confirmations.taken.count(record => @bears_on(payment, record)) by {
+    pigeonhole(
+      all,
+      record => record,
+      @confirmations.taken.filter(record => @bears_on(payment, record)),
+    )
+  }
+
+  prove late.size > most
+    or every part: Record { not @has_come_for(payment, part) or parts.has(part) }
+  prove every part in parts {
+    not @is_reversed(payment, part) or any cause in all { @takes_back(payment, cause, part) }
+  }
+
+  prove late.size > most or @are_all_causes(payment, all)
+  prove all.size > 0 or every record in @confirmations.taken { not @bears_on(payment, record) }
+
+  causes.sort_by(record => @turn(record))
+  prove causes.size == all.size and every record: Record { causes.has(record) == all.has(record) }
   causes.truncate(most)
   causes
 }
 
 // What a payment that holds these would hold after the follow-ups, by time and then id.
 fn Desk.after_follow_ups(self, take held: List<Record>, causes: [Record]) -> List<Record> {
+  claim if causes.is_empty() { result == old held }
+  claim every part: Record {
+    result.has(part)
+      == (((old held).has(part) or (causes.has(part) and part.reverses is none))
+        and every cause in causes { not reverses(@settings.tolerance, cause, part) })
+  }
+
   if causes.is_empty() { return held }
   var parts = held + causes.filter(cause => cause.reverses is none)
   parts.retain(part => not causes.any(cause => @confirmations.can_reverse(cause, part)))
@@ -362,6 +448,16 @@ pub fn Desk.settle(edit self) -> Decisions {
         + times_used(record, orphans, follow_ups)
   }
 
+  // What's still waiting isn't due by its own time, or else by its confirmation's.
+  prove every record in @confirmations.taken {
+    @confirmations.released.has(record) or not @is_confirmation_due(@confirmations.dated(record))
+  }
+
+  prove every record in @confirmations.taken {
+    @confirmations.released.has(record) or not @is_due(record)
+  }
+
+  prove @has_nothing_overdue()
   @close_books()
   Decisions { verdicts: alarms + decided + orphans, follow_ups }
 }
@@ -609,8 +705,28 @@ fn Desk.decide(edit self, payment: Record) -> Verdict {
 
   findings = @search().find(payment)
   is_contested = @is_contested(findings)
+  spec before = self
+  prove is_contested
+    == (findings.rival is not none or any part in @confirmations.taken {
+      @intake().fits(payment, part) and @confirmations.released.has(part)
+    })
+
   confirmations = @confirmations.release_all(findings.ids)
+  prove @intake() == before.intake()
+  prove every part: Record {
+    confirmations.has(part)
+      == (@confirmations.taken.has(part)
+        and @intake().fits(payment, part)
+        and not before.confirmations.released.has(part))
+  }
+
+  prove is_contested
+    == (findings.rival is not none or any part in @confirmations.taken {
+      @intake().fits(payment, part) and not confirmations.has(part)
+    })
+
   outcome = judge(payment, confirmations, is_contested)
+  prove @intake().is_right(Verdict { outcome, payment, confirmations, rival: findings.rival })
   @standings.open(payment, outcome, confirmations, is_contested)
   Verdict { outcome, payment, confirmations, rival: findings.rival }
 }
@@ -782,8 +898,21 @@ pub spec fn Desk.has_follow_up_to_come(self, payment: Record) -> Bool {
     and any record in @confirmations.taken { @bears_on(payment, record) }
 }
 
+// True if these are all the confirmations to add, and a reversal of each that's reversed.
+spec fn Desk.are_all_causes(self, payment: Record, causes: [Record]) -> Bool {
+  (every record in @confirmations.taken { not @is_to_add(payment, record) or causes.has(record) })
+    and every part: Record {
+      if @has_come_for(payment, part) and @is_reversed(payment, part) {
+        any cause in causes { @takes_back(payment, cause, part) }
+      }
+    }
+}
+
 spec fn Desk.is_start(self, payment: Record, start: Start) -> Bool {
   start.follow_ups_left == @standings.room_for(payment)
+    and (every part in start.confirmations {
+      part.reverses is none and @confirmations.released.has(part) == @payments.released.has(payment)
+    })
     and every part: Record { start.confirmations.has(part) == @starts_with(payment, part) }
 }
 

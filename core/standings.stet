@@ -237,7 +237,7 @@ pub fn Standings.last_word(self, book: Book, payment: Record) -> Word {
     owner != payment or part.time < payment.time or book.holds(part)
   }
 
-  claim @is_last_word(payment, result.0, result.1)
+  claim @is_last_word(payment, result.0, result.1) and @are_owned_once(payment, result.1)
 
   standing = @standing_of(payment)
   (standing.outcome, standing.records_in(book))
