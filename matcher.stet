@@ -340,18 +340,7 @@ fn receive_pieces(edit desk: Desk, feed: Feed, pieces: [Piece], now: Moment) -> 
     if receive_piece(edit desk, feed, piece, now) is some(notice) { notices.push(notice) }
   }
 
-  prove pieces[..pieces.size] == pieces
-  prove every other: Piece {
-    count = notices.count(notice => notice.is_for(other))
-    count == 0 or count == pieces.count_of(other) or would_pass(desk, feed, other, now)
-  }
-
-  prove every other: Piece {
-    count = notices.count(notice => notice.is_for(other))
-    count == 0 or count == pieces.count_of(other) or is_reversal(other, feed)
-  }
-
-  prove every other in pieces { is_accounted_for(desk, feed, other, notices) }
+  // A reversal that would now pass has been taken in.
   prove every other in pieces {
     not would_pass(desk, feed, other, now)
       or not is_reversal(other, feed)

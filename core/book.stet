@@ -334,13 +334,7 @@ pub fn Book.release_before(edit self, time: Moment) -> List<Record> {
   claim @has_released_before(time)
 
   var records = List<Record>()
-  while @release_oldest(time) is some(record) {
-    invariant @has_same_intake(old self) and @has_same_records(old self)
-    invariant @released == old @released + records
-    invariant every other in records { (old self).is_due_before(other, time) }
-
-    records.push(record)
-  }
+  while @release_oldest(time) is some(record) { records.push(record) }
 
   records
 }

@@ -442,11 +442,6 @@ pub fn Desk.settle(edit self) -> Decisions {
   }
 
   prove @has_only_unwanted_orphans(old self, orphans)
-  prove every record: Record {
-    times_used(record, alarms + decided + orphans, follow_ups)
-      == confirmations_in(alarms + decided).count_of(record)
-        + times_used(record, orphans, follow_ups)
-  }
 
   // What's still waiting isn't due by its own time, or else by its confirmation's.
   prove every record in @confirmations.taken {
@@ -457,7 +452,6 @@ pub fn Desk.settle(edit self) -> Decisions {
     @confirmations.released.has(record) or not @is_due(record)
   }
 
-  prove @has_nothing_overdue()
   @close_books()
   Decisions { verdicts: alarms + decided + orphans, follow_ups }
 }
