@@ -6,6 +6,9 @@
   `late`. The reversal can't be used twice, so a verdict or a follow-up lists that confirmation as it
   would any other, and may say `matched`. Rule 16 forbids a lookup to count it, so a lookup leaves it
   out, and stays provisional for as long as the reversal is remembered.
+- Is it acceptable that a late reversal waits while the processor is paused? Its follow-up would come
+  as soon as it was pushed, but the matcher can't know of a line that hasn't been read. So rule 7 is
+  taken to be about feeds that keep to `Lateness`, as rule 6 is.
 
 ## Rules that must always hold
 1. No record is used in two matches, however often a feed repeats it. A follow-up brings one
