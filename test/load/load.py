@@ -72,6 +72,16 @@ def late_and_reversed(n, ms):
     return line(f"p{n}", ms, 500, f"R{n}"), confirmations
 
 
+def reversed_early_or_late(n, ms):
+    """Of every four, one is reversed half a second early, and one 20 minutes out of order."""
+    confirmations = line(f"c{n}", ms + 900, 500, f"R{n}")
+    if n % 4 == 0:
+        confirmations = reversal(f"r{n}", ms + 400, f"c{n}") + confirmations
+    if n % 4 == 1 and n >= 60_000:
+        confirmations += reversal(f"r{n}", ms - 1_190_000, f"c{n - 60_000}")
+    return line(f"p{n}", ms, 500, f"R{n}"), confirmations
+
+
 def placeholder_reversed(n, ms):
     """Every record has the same reference, and every confirmation is reversed."""
     payment, confirmation = placeholder_reference(n, ms)
@@ -119,6 +129,7 @@ check(fixed_price, 15_000, 50, {"ambiguous": 15_000})
 check(fixed_price_with_gaps, 20_000, 50, {"matched": 18_000, "ambiguous": 2_000})
 check(late_and_reversed, 40_000, 50,
       {"unconfirmed": 40_000, "unconfirmed to matched": 20_000, "matched to unconfirmed": 10_000}, quiet_seconds=1_200)
+check(reversed_early_or_late, 100_000, 50, {"matched": 100_000, "matched to unconfirmed": 35_000})
 check(placeholder_reversed, 500, 50, {"ambiguous": 500, "ambiguous to ambiguous": 100, "orphan": 400})
 check(stuck_reference, 150_000, 50,
       {"unconfirmed": 1, "unconfirmed to matched": 1, "matched to ambiguous": 1, "ambiguous to ambiguous": 98,
