@@ -1,15 +1,5 @@
 # Notes
 
-## Open questions about the spec
-- What should the reports say of a confirmation that comes after its reversal has been an orphan?
-  That takes an early reversal, and a confirmation that's delivered within `Tolerance` of being
-  `late`. The reversal can't be used twice, so a verdict or a follow-up lists that confirmation as it
-  would any other, and may say `matched`. Rule 16 forbids a lookup to count it, so a lookup leaves it
-  out, and stays provisional for as long as the reversal is remembered.
-- Is it acceptable that a late reversal waits while the processor is paused? Its follow-up would come
-  as soon as it was pushed, but the matcher can't know of a line that hasn't been read. So rule 7 is
-  taken to be about feeds that keep to `Lateness`, as rule 6 is.
-
 ## Rules that must always hold
 1. No record is used in two matches, however often a feed repeats it. A follow-up brings one
    payment's standing up to date, and isn't a second verdict or match.
@@ -25,7 +15,8 @@
 6. The verdicts and follow-ups don't depend on how the feeds are cut into chunks, on repeats or on
    which is faster, as long as each is no more out of order than the settings allow, and uses no id
    for two records.
-7. Only the faster feed is asked to pause, and a pause never holds up a verdict or a follow-up.
+7. Only the faster feed is asked to pause. For feeds that keep to `Lateness`, a pause never holds up
+   a verdict or a follow-up. A late reversal may wait unread in a paused feed.
 8. A verdict is given by the very call that moves the feeds far enough past its record. A follow-up
    is given by the call in which its cause would have become an orphan, or that pushes it, if it's a
    reversal that would have been `late`.
@@ -60,6 +51,7 @@
 - Only a reference brings a confirmation to a payment after its verdict. A look-alike never does.
 - An early reversal counts as dated with its confirmation even if both become orphans, and is
   remembered for as long. Until that confirmation has been taken in, it goes by its own time.
+- The reports count a confirmation that comes after its reversal was an orphan, and a lookup doesn't.
 - Late reversals in one chunk are taken in or refused in the order of their lines. Their follow-ups
   then go by time, as any do.
 - A reversal of another reversal is an orphan, and restores nothing.
