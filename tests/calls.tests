@@ -44,8 +44,20 @@ pub fn said(report: Report) -> List<Text> {
   words
 }
 
-pub fn send(edit matcher: Matcher, feed: Feed, line: Str) -> List<Text> {
-  said(matcher.push(feed, "{line}\n", now))
+pub fn send(edit matcher: Matcher, feed: Feed, line: Str, clock: Moment = now) -> List<Text> {
+  said(matcher.push(feed, "{line}\n", clock))
+}
+
+// Sends a heartbeat from the ledger and then the processor, and returns what those calls say.
+pub fn both_at(edit matcher: Matcher, clock: Str) -> List<Text> {
+  Feed.all.flat_map(feed => send(edit matcher, feed, heartbeat(at(clock))))
+}
+
+// Writes an answer as "matched [c1], provisional".
+pub fn answer(matcher: Matcher, id: Str = "p1") -> Text {
+  status = matcher.lookup(id) else return "not found"
+  ids = status.confirmations.map(confirmation => confirmation.id).join(", ")
+  "{status.outcome.name} [{ids}]{if status.is_provisional { ", provisional" } else { "" }}"
 }
 
 // Confirmations c0000, c0001 and so on, all with R1, at 50 a second from 09:06:00.

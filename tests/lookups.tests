@@ -3,7 +3,7 @@
 import /core/record as records { Feed, Record }
 import /core/settings { Settings }
 import /matcher { Matcher }
-import ./calls { at, heartbeat, record, reversal, send, stuck_confirmations }
+import ./calls { answer, at, both_at, heartbeat, record, reversal, send, stuck_confirmations }
 
 fn matcher_with_p1(terminal: Str = "", settings: Settings = Settings {}) -> Matcher {
   var matcher = Matcher.new(settings)
@@ -11,22 +11,10 @@ fn matcher_with_p1(terminal: Str = "", settings: Settings = Settings {}) -> Matc
   matcher
 }
 
-// Writes an answer as "matched [c1], provisional".
-fn answer(matcher: Matcher, id: Str = "p1") -> Text {
-  status = matcher.lookup(id) else return "not found"
-  ids = status.confirmations.map(confirmation => confirmation.id).join(", ")
-  "{status.outcome.name} [{ids}]{if status.is_provisional { ", provisional" } else { "" }}"
-}
-
 // Sends a line, and returns the answer for p1 after it.
 fn after(edit matcher: Matcher, feed: Feed, line: Str) -> Text {
   _ = send(edit matcher, feed, line)
   answer(matcher)
-}
-
-// Sends a heartbeat from the ledger and then the processor, and returns what those calls say.
-fn both_at(edit matcher: Matcher, clock: Str) -> List<Text> {
-  Feed.all.flat_map(feed => send(edit matcher, feed, heartbeat(at(clock))))
 }
 
 fn after_heartbeats(edit matcher: Matcher, clock: Str) -> Text {
