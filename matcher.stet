@@ -311,7 +311,7 @@ fn Matcher.abandon_line(edit self, feed: Feed) -> List<Notice> {
 }
 
 fn receive_pieces(edit desk: Desk, feed: Feed, pieces: [Piece], now: Moment) -> List<Notice> {
-  claim desk.has_released(old desk, []) and desk.has_only_moved(old desk, feed, now)
+  claim desk.has_released(old desk, [], []) and desk.has_only_moved(old desk, feed, now)
   claim desk.has_kept_queue(old desk)
   claim has_only_read(desk, old desk, feed, pieces)
   claim every piece in pieces { is_accounted_for(desk, feed, piece, result) }
@@ -351,7 +351,7 @@ fn receive_pieces(edit desk: Desk, feed: Feed, pieces: [Piece], now: Moment) -> 
 }
 
 fn receive_piece(edit desk: Desk, feed: Feed, piece: Piece, now: Moment) -> Notice? {
-  claim desk.has_released(old desk, []) and desk.has_only_moved(old desk, feed, now)
+  claim desk.has_released(old desk, [], []) and desk.has_only_moved(old desk, feed, now)
   claim desk.has_kept_queue(old desk)
   claim has_only_read(desk, old desk, feed, [piece])
   claim if result is some(notice) {

@@ -179,7 +179,7 @@ spec fn Book.has_same_records(self, before: Book) -> Bool {
 }
 
 // True if nothing has been taken in, shut out or forgotten since the book was `before`.
-pub spec fn Book.has_same_intake(self, before: Book) -> Bool {
+pub spec fn Book.has_same_intake_and_cutoffs(self, before: Book) -> Bool {
   @taken == before.taken
     and @tolerance == before.tolerance
     and @closed_before == before.closed_before
@@ -243,7 +243,7 @@ pub fn Book.admit(edit self, record: Record, may_be_late: Bool = false) -> Admis
 
 // Gives a record out, or returns none if it isn't waiting.
 pub fn Book.release(edit self, id: Str) -> Record? {
-  claim @has_same_intake(old self) and @has_same_records(old self)
+  claim @has_same_intake_and_cutoffs(old self) and @has_same_records(old self)
   claim @released == if result is some(record) { old @released + [record] } else { old @released }
   claim if result is some(record) { record.id == id and (old self).holds(record) }
   claim every record in @taken { record.id != id or @released.has(record) }
@@ -260,7 +260,7 @@ pub fn Book.release(edit self, id: Str) -> Record? {
 
 // Gives out those of the records that are waiting.
 pub fn Book.release_all(edit self, ids: [Text]) -> List<Record> {
-  claim @has_same_intake(old self) and @released == old @released + result
+  claim @has_same_intake_and_cutoffs(old self) and @released == old @released + result
   claim every record in result {
     ids.has(record.id) and (old self).holds(record) and not (old @released).has(record)
   }
@@ -277,7 +277,7 @@ pub fn Book.release_all(edit self, ids: [Text]) -> List<Record> {
 
 // Gives out the oldest waiting record, or returns none if there are no more.
 pub fn Book.release_next(edit self) -> Record? {
-  claim @has_same_intake(old self)
+  claim @has_same_intake_and_cutoffs(old self)
   claim @released == if result is some(record) { old @released + [record] } else { old @released }
   claim if result is none {
     every record in @taken { @released.has(record) }
@@ -291,7 +291,7 @@ pub fn Book.release_next(edit self) -> Record? {
 
 // Gives out the oldest waiting record, if it counts as dated before the given time.
 pub fn Book.release_oldest(edit self, before: Moment) -> Record? {
-  claim @has_same_intake(old self) and @has_same_records(old self)
+  claim @has_same_intake_and_cutoffs(old self) and @has_same_records(old self)
   claim @released == if result is some(record) { old @released + [record] } else { old @released }
   claim if result is some(record) {
     @is_due_before(record, before)
@@ -310,7 +310,7 @@ pub fn Book.release_oldest(edit self, before: Moment) -> Record? {
 // its place, or returns false if there's no need.
 fn Book.postpone(edit self, id: Str) -> Bool {
   proved require @held(id) is not none
-  claim @has_same_intake(old self) and @released == old @released
+  claim @has_same_intake_and_cutoffs(old self) and @released == old @released
   claim @has_same_records(old self)
   claim result
     or (identical(self, old self)
@@ -329,7 +329,7 @@ fn Book.postpone(edit self, id: Str) -> Bool {
 
 // Gives out all the waiting records that count as dated before the given time, oldest first.
 pub fn Book.release_before(edit self, time: Moment) -> List<Record> {
-  claim @has_same_intake(old self) and @released == old @released + result
+  claim @has_same_intake_and_cutoffs(old self) and @released == old @released + result
   claim every record in result { @is_due_before(record, time) }
   claim @has_released_before(time)
 
@@ -372,7 +372,7 @@ fn Book.forget_oldest(edit self) {
     and @held(oldest.key.1) is some(record)
     and @dated(record) < @forgotten_before
   claim never panics
-  claim @has_same_intake(old self) and @released == old @released
+  claim @has_same_intake_and_cutoffs(old self) and @released == old @released
 
   oldest = @remembered.pop_first() else panic("the caller has seen it")
   entry = @entries.swap_remove(oldest.key.1) else panic("a remembered record has an entry")

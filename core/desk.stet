@@ -40,9 +40,9 @@ pub type Desk {
     or every confirmation in @confirmations.taken { confirmation.time <= @processor_latest }
 
   // A book is only closed to the times whose verdicts are due.
-  claim @payments.closed_before == long_ago or @is_payment_due(@payments.closed_before - 1us)
+  claim @payments.closed_before == long_ago or @is_payment_wait_over(@payments.closed_before - 1us)
   claim @confirmations.closed_before == long_ago
-    or @is_confirmation_due(@confirmations.closed_before - 1us)
+    or @is_confirmation_wait_over(@confirmations.closed_before - 1us)
 
   // Nothing is forgotten while it could still bear on a payment that's waiting, or is yet to come.
   claim @payments.remembers_from(@horizon()) and @confirmations.remembers_from(@horizon())
@@ -93,7 +93,8 @@ pub data Decisions { verdicts: List<Verdict> = [], follow_ups: List<FollowUp> = 
 // Returns every verdict and follow-up that's now due.
 pub fn Desk.settle(edit self) -> Decisions {
   proved require @standings.opened == @payments.released
-  claim @has_given(old self, result) and @has_same_times(old self) and @has_same_intake(old self)
+  claim @has_released(old self, result.verdicts, result.follow_ups)
+  claim @has_same_times(old self) and @has_same_intake(old self)
   claim @standings.has_recorded(old @standings, result.verdicts, result.follow_ups)
   claim @are_right_leftovers(result.verdicts, result.follow_ups)
   claim every verdict in result.verdicts { @is_sound(verdict) }
@@ -107,7 +108,7 @@ pub fn Desk.settle(edit self) -> Decisions {
   // Each of those payments has taken all of its candidates with it, so none is left for an orphan.
   prove every payment in payments_in(alarms + decided) { @has_released_candidates(payment) }
   spec before_orphans = self
-  prove @has_released(old self, alarms + decided)
+  prove @has_released(old self, alarms + decided, [])
   Decisions { verdicts: orphans, follow_ups } = @release_leftovers()
   prove every payment in @payments.taken {
     (old @payments.released).has(payment)
@@ -119,11 +120,12 @@ pub fn Desk.settle(edit self) -> Decisions {
 
   // What's still waiting isn't due by its own time, or else by its confirmation's.
   prove every record in @confirmations.taken {
-    @confirmations.released.has(record) or not @is_confirmation_due(@confirmations.dated(record))
+    @confirmations.released.has(record)
+      or not @is_confirmation_wait_over(@confirmations.dated(record))
   }
 
   prove every record in @confirmations.taken {
-    @confirmations.released.has(record) or not @is_due(record)
+    @confirmations.released.has(record) or not @is_due_as_leftover(record)
   }
 
   @close_books()
@@ -133,10 +135,10 @@ pub fn Desk.settle(edit self) -> Decisions {
 // True if every record that both feeds have moved far enough past has been given out.
 pub spec fn Desk.has_nothing_overdue(self) -> Bool {
   (every payment in @payments.taken {
-    @payments.released.has(payment) or not @is_payment_due(payment.time)
+    @payments.released.has(payment) or not @is_payment_wait_over(payment.time)
   })
     and every confirmation in @confirmations.taken {
-      @confirmations.released.has(confirmation) or not @is_due(confirmation)
+      @confirmations.released.has(confirmation) or not @is_due_as_leftover(confirmation)
     }
 }
 
@@ -153,7 +155,8 @@ pub spec fn Desk.has_only_unwanted_orphans(self, before: Desk, verdicts: [Verdic
 
 // Hands back what's still waiting. Its time hasn't passed, so none of it is called missing.
 pub fn Desk.finish(edit self) -> List<Verdict> {
-  claim @has_released(old self, result) and @has_same_intake(old self)
+  claim @has_released(old self, result, []) and @has_same_intake(old self)
+  claim @confirmations.released == old @confirmations.released + confirmations_in(result)
   claim every verdict in result { verdict.outcome is :undecided }
   claim every payment in @payments.taken { @payments.released.has(payment) }
   claim every confirmation in @confirmations.taken { @confirmations.released.has(confirmation) }
@@ -182,19 +185,19 @@ pub spec fn Desk.intake(self) -> Intake {
   Intake { settings: @settings, payments: @payments.taken, confirmations: @confirmations.taken }
 }
 
-// True if the books have given out just the records in these verdicts since they were `before`.
-pub spec fn Desk.has_released(self, before: Desk, verdicts: [Verdict]) -> Bool {
+// True if, since the desk was `before`, the books have given out just the records in these verdicts
+// and the causes of these follow-ups. The causes come among the orphans, so those are only counted.
+pub spec fn Desk.has_released(
+  self,
+  before: Desk,
+  verdicts: [Verdict],
+  follow_ups: [FollowUp],
+) -> Bool {
   @payments.released == before.payments.released + payments_in(verdicts)
-    and @confirmations.released == before.confirmations.released + confirmations_in(verdicts)
-}
-
-// The same for a call that may give follow-ups, whose causes are given out among the orphans.
-pub spec fn Desk.has_given(self, before: Desk, decisions: Decisions) -> Bool {
-  @payments.released == before.payments.released + payments_in(decisions.verdicts)
+    and before.confirmations.released.is_prefix_of(@confirmations.released)
     and every record: Record {
       @confirmations.released.count_of(record)
-        == before.confirmations.released.count_of(record)
-          + times_used(record, decisions.verdicts, decisions.follow_ups)
+        == before.confirmations.released.count_of(record) + times_used(record, verdicts, follow_ups)
     }
 }
 
@@ -203,7 +206,8 @@ pub spec fn Desk.has_same_intake(self, before: Desk) -> Bool {
   @payments.taken == before.payments.taken and @confirmations.taken == before.confirmations.taken
 }
 
-spec fn Desk.has_same_books(self, before: Desk) -> Bool {
-  @payments.has_same_intake(before.payments)
-    and @confirmations.has_same_intake(before.confirmations)
+// The same, and neither book has shut out or forgotten any more.
+spec fn Desk.has_same_intake_and_cutoffs(self, before: Desk) -> Bool {
+  @payments.has_same_intake_and_cutoffs(before.payments)
+    and @confirmations.has_same_intake_and_cutoffs(before.confirmations)
 }

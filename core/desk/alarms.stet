@@ -4,7 +4,8 @@ part of desk
 
 fn Desk.raise_alarms(edit self) -> List<Verdict> {
   claim @standings.has_recorded(old @standings, result, [])
-  claim @has_released(old self, result) and @has_same_times(old self) and @has_same_books(old self)
+  claim @has_released(old self, result, [])
+  claim @has_same_times(old self) and @has_same_intake_and_cutoffs(old self)
   claim every verdict in result { @is_sound(verdict) }
   claim every verdict in result { @leaves_no_partner(verdict) }
   claim @has_checked_deadlines() and @has_checked_queue(old self)
@@ -13,6 +14,7 @@ fn Desk.raise_alarms(edit self) -> List<Verdict> {
   var verdicts = List<Verdict>()
   while @next_unconfirmed() is some(verdict) {
     invariant @standings.has_recorded(old @standings, verdicts, [])
+    invariant every earlier in verdicts { earlier.payment is not none }
 
     verdicts.push(verdict)
   }
@@ -23,15 +25,15 @@ fn Desk.raise_alarms(edit self) -> List<Verdict> {
 // A payment with no candidates can have no rivals, so the alarm needn't wait for the ledger.
 fn Desk.next_unconfirmed(edit self) -> Verdict? {
   claim @has_checked_queue(old self)
-  claim @has_same_times(old self) and @has_same_books(old self)
+  claim @has_same_times(old self) and @has_same_intake_and_cutoffs(old self)
   claim if result is some(verdict) {
-    @has_released(old self, [verdict]) and @is_sound(verdict) and @leaves_no_partner(verdict)
+    @has_released(old self, [verdict], []) and @is_sound(verdict) and @leaves_no_partner(verdict)
   } else {
-    @has_released(old self, []) and @has_checked_deadlines()
+    @has_released(old self, [], []) and @has_checked_deadlines()
   }
 
   claim if result is some(verdict) {
-    @standings.has_recorded(old @standings, [verdict], [])
+    verdict.payment is not none and @standings.has_recorded(old @standings, [verdict], [])
   } else {
     identical(@standings, old @standings)
   }
@@ -40,8 +42,8 @@ fn Desk.next_unconfirmed(edit self) -> Verdict? {
   while @before_deadline.peek() is some((_, id))
       and not @may_need_alarm_later(@payments.record(id)) {
     invariant @has_same_times(old self)
-      and @has_same_books(old self)
-      and @has_released(old self, [])
+      and @has_same_intake_and_cutoffs(old self)
+      and @has_released(old self, [], [])
     invariant @has_checked_queue(old self) and identical(@standings, old @standings)
 
     has_candidates = @search().has_candidates(@payments.record(id))

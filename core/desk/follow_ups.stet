@@ -7,7 +7,8 @@ part of desk
 fn Desk.release_leftovers(edit self) -> Decisions {
   proved require @payments.has_released_before(@payments_due())
   proved require @standings.opened == @payments.released
-  claim @has_given(old self, result) and @has_same_times(old self) and @has_same_books(old self)
+  claim @has_released(old self, result.verdicts, result.follow_ups)
+  claim @has_same_times(old self) and @has_same_intake_and_cutoffs(old self)
   claim @standings.has_recorded(old @standings, result.verdicts, result.follow_ups)
   claim @are_right_leftovers(result.verdicts, result.follow_ups)
   claim identical(@before_deadline, old @before_deadline) and identical(@payments, old @payments)
@@ -76,12 +77,12 @@ spec fn Desk.is_left_over(self, record: Record) -> Bool {
   @confirmations.released.has(record)
     and not @standings.owners.has(record)
     and (record.time >= @confirmations.closed_before or record.reverses is not none)
-    and @is_due(record)
+    and @is_due_as_leftover(record)
 }
 
 spec fn Desk.has_opened_what_is_due(self) -> Bool {
   every payment in @payments.taken {
-    @standings.opened.has(payment) or not @is_payment_due(payment.time)
+    @standings.opened.has(payment) or not @is_payment_wait_over(payment.time)
   }
 }
 
@@ -102,7 +103,7 @@ pub spec fn Desk.are_right_leftovers(self, verdicts: [Verdict], follow_ups: [Fol
 }
 
 spec fn Desk.is_due_follow_up(self, follow_up: FollowUp) -> Bool {
-  @intake().is_right_cause(follow_up) and @is_due(follow_up.cause)
+  @intake().is_right_cause(follow_up) and @is_due_as_leftover(follow_up.cause)
 }
 
 spec fn Desk.causes_nothing(self, confirmation: Record) -> Bool {

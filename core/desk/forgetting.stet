@@ -7,7 +7,7 @@ fn Desk.close_books(edit self) {
   proved require @has_checked_deadlines()
   proved require @payments.has_released_before(@payments_due())
   proved require @confirmations.has_released_before(@confirmations_due())
-  claim @has_released(old self, []) and @has_same_times(old self) and @has_same_intake(old self)
+  claim @has_released(old self, [], []) and @has_same_times(old self) and @has_same_intake(old self)
   claim identical(@before_deadline, old @before_deadline)
   claim @standings.has_recorded(old @standings, [], [])
 

@@ -8,7 +8,7 @@ pub type Receipt = accepted | repeat | conflict(Record) | late | in_the_future
 // carry the feed past every deadline.
 pub fn Desk.receive(edit self, feed: Feed, line: Line, now: Moment) -> Receipt {
   proved require feed is :processor or not line.is_processors()
-  claim @has_released(old self, []) and @has_only_moved(old self, feed, now)
+  claim @has_released(old self, [], []) and @has_only_moved(old self, feed, now)
   claim @has_kept_queue(old self)
   claim @latest(feed)
     == if result is :accepted and @is_moved_by(feed, line) {
@@ -90,9 +90,9 @@ pub spec fn Desk.is_conflict(self, feed: Feed, line: Line) -> Bool {
 
 pub spec fn Desk.is_late(self, feed: Feed, line: Line) -> Bool {
   is_due = if feed is :ledger {
-    @is_payment_due(line.time())
+    @is_payment_wait_over(line.time())
   } else {
-    @is_confirmation_due(line.time())
+    @is_confirmation_wait_over(line.time())
   }
 
   line is :record(_) and (is_due or line.time() < long_ago)

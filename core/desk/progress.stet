@@ -30,29 +30,32 @@ fn Desk.is_before_deadline(self, payment: Record) -> Bool {
 spec fn Desk.is_past_deadline(self, time: Moment) -> Bool { @is_past(:processor, time, 0) }
 
 fn Desk.payments_due(self) -> Moment {
-  claim every time: Moment { (time < result) == @is_payment_due(time) }
+  claim every time: Moment { (time < result) == @is_payment_wait_over(time) }
 
   @common_progress() - @settings.payment_wait()
 }
 
-spec fn Desk.is_payment_due(self, time: Moment) -> Bool {
+// True if both feeds are far enough past `time` to decide a payment that's dated then.
+spec fn Desk.is_payment_wait_over(self, time: Moment) -> Bool {
   @is_past(:ledger, time, 2) and @is_past(:processor, time, 2)
 }
 
 fn Desk.confirmations_due(self) -> Moment {
-  claim every time: Moment { (time < result) == @is_confirmation_due(time) }
+  claim every time: Moment { (time < result) == @is_confirmation_wait_over(time) }
 
   @common_progress() - @settings.confirmation_wait()
 }
 
-spec fn Desk.is_confirmation_due(self, time: Moment) -> Bool {
+// The same for a confirmation, which waits for every payment that could want it.
+spec fn Desk.is_confirmation_wait_over(self, time: Moment) -> Bool {
   @is_past(:ledger, time, 3) and @is_past(:processor, time, 3)
 }
 
-// One of the processor's records is due by its own time, and a reversal by its confirmation's too.
-spec fn Desk.is_due(self, record: Record) -> Bool {
-  @is_confirmation_due(record.time) and every other in @confirmations.taken {
-    not reverses(@settings.tolerance, record, other) or @is_confirmation_due(other.time)
+// True if one of the processor's records is due to cause a follow-up, or be an orphan. Its own wait
+// has to be over, and for a reversal, so does its confirmation's.
+spec fn Desk.is_due_as_leftover(self, record: Record) -> Bool {
+  @is_confirmation_wait_over(record.time) and every other in @confirmations.taken {
+    not reverses(@settings.tolerance, record, other) or @is_confirmation_wait_over(other.time)
   }
 }
 

@@ -4,7 +4,9 @@ part of desk
 
 fn Desk.decide_payments(edit self) -> List<Verdict> {
   claim @standings.has_recorded(old @standings, result, [])
-  claim @has_released(old self, result) and @has_same_times(old self) and @has_same_books(old self)
+  claim @has_released(old self, result, [])
+  claim @confirmations.released == old @confirmations.released + confirmations_in(result)
+  claim @has_same_times(old self) and @has_same_intake_and_cutoffs(old self)
   claim identical(@before_deadline, old @before_deadline)
   claim every verdict in result { @is_sound(verdict) }
   claim every verdict in result { @leaves_no_partner(verdict) }
@@ -21,7 +23,8 @@ fn Desk.decide_payments(edit self) -> List<Verdict> {
 fn Desk.decide(edit self, payment: Record) -> Verdict {
   proved require @payments.released.has(payment) and payment.time >= @payments.closed_before
   proved require not @standings.opened.has(payment)
-  claim @has_same_times(old self) and @has_same_books(old self) and result.payment == payment
+  claim @has_same_times(old self) and @has_same_intake_and_cutoffs(old self)
+  claim result.payment == payment
   claim identical(@before_deadline, old @before_deadline)
   claim @payments.released == old @payments.released
   claim @confirmations.released == old @confirmations.released + result.confirmations
@@ -67,8 +70,8 @@ fn Desk.is_contested(self, findings: Findings) -> Bool {
 pub spec fn Desk.is_sound(self, verdict: Verdict) -> Bool {
   @intake().is_right(verdict) and match verdict.payment {
     some(payment) if verdict.outcome is :unconfirmed => @is_past_deadline(payment.time)
-    some(payment) => @is_payment_due(payment.time)
-    none => every orphan in verdict.confirmations { @is_due(orphan) }
+    some(payment) => @is_payment_wait_over(payment.time)
+    none => every orphan in verdict.confirmations { @is_due_as_leftover(orphan) }
   }
 }
 
