@@ -14,7 +14,7 @@ type Entry {
   queued_at: Moment,  // Its time in the queues. Only an early reversal's is later than its own.
   is_released: Bool = false,
 }
-  claim @queued_at == @record.time or (@record.reverses is not none and @queued_at > @record.time)
+  claim @queued_at == @record.time or (may_be_redated(@record) and @queued_at > @record.time)
 
 // A record waits here until it's released in a verdict. It's then remembered for a while, and
 // finally forgotten. By then the book is closed to its time, so a repeat still can't get in.
@@ -46,14 +46,13 @@ pub type Book {
     }
   }
 
-  // No record is lost. Until it's given out, it's in the queue, and the book is open to its time,
-  // unless it's a reversal that was let in late.
+  // No record is lost. Until it's given out, it's in the queue, and the book is open to it.
   claim every record in @taken { @released.has(record) or @holds(record) }
   claim every id, entry in @entries {
     entry.is_released
       or (@waiting.has((entry.queued_at, id))
         and @forgotten_before <= entry.queued_at <= @dated(entry.record)
-        and (entry.record.time >= @closed_before or entry.record.reverses is not none))
+        and @is_open_to(entry.record))
   }
 
   // Only old records are forgotten.
@@ -65,11 +64,11 @@ pub type Book {
   // No confirmation that's still to come can give a forgotten reversal a later time.
   claim @remembers_from(@closed_before.micros() - @tolerance.micros())
 
-  // So an id is never used twice with the same time, unless by a reversal.
+  // So an id is never used twice with the same time, unless a record got in by a later one.
   claim every record in @taken {
     every other in @taken {
       if other.id == record.id and other.time == record.time {
-        other == record or other.reverses is not none or record.reverses is not none
+        other == record or may_be_redated(other) or may_be_redated(record)
       }
     }
   }
@@ -141,11 +140,24 @@ pub spec fn Book.dated(self, record: Record) -> Moment {
   }
 }
 
-// True if the record would be a conflict, or late, whatever else comes first. A reversal may stop
-// being late when its confirmation comes.
+// An early reversal counts as dated with its confirmation, which may be yet to come. So any
+// reversal may turn out to count as later than its own time, and then be kept longer, or stop being
+// late.
+pub spec fn may_be_redated(record: Record) -> Bool { record.reverses is not none }
+
+// A late reversal is still taken in if it will cause a follow-up, so that a payment doesn't keep
+// money that was taken back. Nothing else is.
+pub spec fn may_come_late(record: Record) -> Bool { record.reverses is not none }
+
+// True unless the record's time alone shuts it out.
+pub spec fn Book.is_open_to(self, record: Record) -> Bool {
+  record.time >= @closed_before or may_be_redated(record) or may_come_late(record)
+}
+
+// True if the record would be a conflict, or late, whatever else comes first.
 pub spec fn Book.refuses(self, record: Record) -> Bool {
   if @held(record.id) is some(first) { return first != record }
-  record.time < @closed_before and record.reverses is none
+  not @is_open_to(record)
 }
 
 // True if it still holds each record that it held `before`, and refuses each that it refused.
@@ -162,11 +174,9 @@ pub spec fn Book.has_released_before(self, time: Moment) -> Bool {
     and every record in @taken { @released.has(record) or @dated(record) >= time }
 }
 
-// True if the record counts as dated before `time`, and the book is open to it or it's a reversal.
+// True if the record counts as dated before `time`, and the book is open to it.
 pub spec fn Book.is_due_before(self, record: Record, time: Moment) -> Bool {
-  @holds(record)
-    and @dated(record) < time
-    and (record.time >= @closed_before or record.reverses is not none)
+  @holds(record) and @dated(record) < time and @is_open_to(record)
 }
 
 // True if it still holds every record that's dated from this many microseconds on.
@@ -205,8 +215,7 @@ pub type Admission =
 // A reversal may be let in though the book is closed to its time, but never one that it could have
 // had and forgotten.
 pub fn Book.admit(edit self, record: Record, may_be_late: Bool = false) -> Admission {
-  proved require not may_be_late
-    or (record.reverses is not none and @dated(record) >= @forgotten_before)
+  proved require not may_be_late or (may_come_late(record) and @dated(record) >= @forgotten_before)
   claim @released == old @released
   claim @closed_before == old @closed_before and @forgotten_before == old @forgotten_before
   claim @cleared_before == old @cleared_before
@@ -221,7 +230,7 @@ pub fn Book.admit(edit self, record: Record, may_be_late: Bool = false) -> Admis
   claim if result is :added | :repeat {
     @holds(record)
   } else {
-    @refuses(record) or record.reverses is not none
+    @refuses(record) or may_be_redated(record)
   }
 
   claim @answers_as(old self)
@@ -387,7 +396,7 @@ pub spec fn Book.held(self, id: Str) -> Record? { @entries.get(id)?.record }
 pub fn Book.find(self, id: Str) -> read Record? {
   claim result == @held(id)
   claim if result is some(record) {
-    record.id == id and (record.time >= @cleared_before or record.reverses is not none)
+    record.id == id and (record.time >= @cleared_before or may_be_redated(record))
   }
 
   (try @entries.get(id)).record
@@ -433,8 +442,15 @@ pub fn Book.first_reversal_of(self, confirmation: Record, last: Moment) -> Recor
     invariant every other in _rest.remaining() { all.has(other) }
     invariant if first is some(best) { all.has(best) } else { _rest.remaining() == all }
 
-    if first is some(best) and reversal.time > @time_of(best) { break }
-    if first is some(best) and reversal.id > best.id { continue }
+    if first is some(best) {
+      // They come in order of their own times, so this one and the rest all count as later.
+      if reversal.time > @time_of(best) { break }
+
+      // This is a tie, which the lowest id wins. That needn't be the first that was found, since
+      // early reversals all count as dated with the confirmation, whatever their own times.
+      if reversal.id > best.id { continue }
+    }
+
     first = reversal
   }
 

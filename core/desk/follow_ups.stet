@@ -76,7 +76,7 @@ fn Desk.decide_leftovers(edit self, leftovers: [Record]) -> Decisions {
 spec fn Desk.is_left_over(self, record: Record) -> Bool {
   @confirmations.released.has(record)
     and not @standings.owners.has(record)
-    and (record.time >= @confirmations.closed_before or record.reverses is not none)
+    and @confirmations.is_open_to(record)
     and @is_due_as_leftover(record)
 }
 
