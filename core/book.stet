@@ -212,19 +212,14 @@ pub type Admission =
   | conflict(Record)  // This earlier record has the same id, and says something else.
   | late
 
-// A reversal may be let in though the book is closed to its time, but never one that it could have
-// had and forgotten.
-pub fn Book.admit(edit self, record: Record, may_be_late: Bool = false) -> Admission {
-  proved require not may_be_late or (may_come_late(record) and @dated(record) >= @forgotten_before)
-  claim @released == old @released
-  claim @closed_before == old @closed_before and @forgotten_before == old @forgotten_before
-  claim @cleared_before == old @cleared_before
+pub fn Book.admit(edit self, record: Record) -> Admission {
+  claim @has_only_taken_in(old self)
   claim if result is not :added { identical(self, old self) }
   claim match result {
     :added => @taken == old @taken + [record] and not (old @taken).has(record)
     :repeat => @taken.has(record)
     :conflict(first) => @taken.has(first) and first.id == record.id and first != record
-    :late => (@dated(record) < @closed_before and not may_be_late) or record.time < long_ago
+    :late => @is_late(record)
   }
 
   claim if result is :added | :repeat {
@@ -233,21 +228,46 @@ pub fn Book.admit(edit self, record: Record, may_be_late: Bool = false) -> Admis
     @refuses(record) or may_be_redated(record)
   }
 
-  claim @answers_as(old self)
-
   if @entries.get(record.id) is some(known) {
     return if known.record == record { :repeat } else { :conflict(known.record) }
   }
 
+  if @time_of(record) < @closed_before or record.time < long_ago { return :late }
+  @add(record)
+  :added
+}
+
+// True if the record has a new id, and the book is closed to the time that it counts as having.
+pub spec fn Book.is_late(self, record: Record) -> Bool {
+  @held(record.id) is none and (@dated(record) < @closed_before or record.time < long_ago)
+}
+
+// Queues a new record. It may be a late reversal, but never one that the book could have had and
+// forgotten.
+pub fn Book.add(edit self, record: Record) {
+  proved require @held(record.id) is none and record.time >= long_ago
+  proved require @dated(record) >= @closed_before
+    or (may_come_late(record) and @dated(record) >= @forgotten_before)
+  claim @has_only_taken_in(old self) and @holds(record)
+  claim @taken == old @taken + [record] and not (old @taken).has(record)
+
   queued_at = @time_of(record)
-  if (queued_at < @closed_before and not may_be_late) or record.time < long_ago { return :late }
   @entries[record.id] = Entry { record, queued_at }
   @taken = proof_only(@taken + [record])
   _ = @waiting.put((queued_at, record.id), ())
   @by_reference.add(record.reference, record)
   @by_likeness.add(likeness(record), record)
   @by_reversed_id.add(record.reverses, record)
-  :added
+}
+
+// True if nothing has been given out, shut out or forgotten since the book was `before`.
+pub spec fn Book.has_only_taken_in(self, before: Book) -> Bool {
+  @released == before.released
+    and @tolerance == before.tolerance
+    and @closed_before == before.closed_before
+    and @forgotten_before == before.forgotten_before
+    and @cleared_before == before.cleared_before
+    and @answers_as(before)
 }
 
 // Gives a record out, or returns none if it isn't waiting.

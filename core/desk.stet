@@ -4,7 +4,7 @@
 part desk/progress, desk/intake, desk/pause, desk/alarms, desk/verdicts, desk/follow_ups
 part desk/forgetting, desk/lookup
 
-import ./book { Book, long_ago }
+import ./book { Book, long_ago, may_come_late }
 import ./candidates { Findings, Search }
 import ./record { Feed, Line, Record }
 import ./rules { Intake, reverses }
@@ -25,7 +25,7 @@ pub type Desk {
   // The time and id of each payment that has yet to be looked at for an alarm.
   before_deadline: Heap<(Moment, Text)> = Heap(),
   // By a payment's id, the ids of the confirmations that late reversals will take from it when the
-  // desk next settles.
+  // desk next settles. See `admit_late_reversal`.
   promised: Map<Text, List<Text>> = Map(),
 }
   claim every payment in @payments.taken { payment.fee == 0 and payment.reverses is none }

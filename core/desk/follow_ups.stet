@@ -21,6 +21,8 @@ fn Desk.release_leftovers(edit self) -> Decisions {
     }
   }
 
+  // Any late reversals are the oldest leftovers, so they're about to have what they were promised.
+  @promised = Map()
   leftovers = @confirmations.release_before(@confirmations_due())
   @decide_leftovers(leftovers.sorted_by(record => @turn(record)))
 }
@@ -33,7 +35,7 @@ fn Desk.turn(self, record: Record) -> (Moment, Bool, Str) {
 }
 
 fn Desk.decide_leftovers(edit self, leftovers: [Record]) -> Decisions {
-  proved require @has_opened_what_is_due()
+  proved require @has_opened_what_is_due() and @promised.is_empty()
   proved require every record in leftovers {
     @is_left_over(record) and leftovers.count_of(record) == 1
   }
@@ -63,6 +65,8 @@ fn Desk.decide_leftovers(edit self, leftovers: [Record]) -> Decisions {
     invariant @standings.has_recorded(old @standings, [], decisions.follow_ups)
     invariant @are_right_leftovers(decisions.verdicts, decisions.follow_ups)
 
+    // It's only in the list once, so no payment has had it yet.
+    prove not leftovers[..at].has(record)
     match @follow_up(record) {
       some(follow_up) => decisions.follow_ups.push(follow_up)
       none => decisions.verdicts.push(Verdict { outcome: :orphan, confirmations: [record] })
@@ -113,66 +117,93 @@ spec fn Desk.causes_nothing(self, confirmation: Record) -> Bool {
 }
 
 fn Desk.follow_up(edit self, cause: Record) -> FollowUp? {
-  proved require @is_left_over(cause) and @has_opened_what_is_due()
+  proved require @is_left_over(cause) and @has_opened_what_is_due() and @promised.is_empty()
   claim @has_only_followed_up(old self, cause, result)
   claim if result is none { @causes_nothing(cause) }
 
-  if cause.reverses is not none { return @take_back(cause) }
-  payment = try @search().payment_to_follow_up(cause)
-  if @standings.follow_ups_left(payment) == 0 { return none }
-  @standings.add(@confirmations, payment, cause)
-}
-
-fn Desk.take_back(edit self, reversal: Record) -> FollowUp? {
-  proved require @is_left_over(reversal)
-  claim @has_only_followed_up(old self, reversal, result)
-
-  (payment, confirmation) = try @holding_reversed_by(reversal)
-  if @standings.follow_ups_left(payment) == 0 { return none }
-  @standings.take_back(@confirmations, payment, confirmation, reversal)
-}
-
-// The payment that a reversal is in time to take a confirmation from, and that confirmation, if
-// both are remembered.
-fn Desk.holding_reversed_by(self, reversal: Record) -> (Record, Record)? {
-  claim if result is some((payment, confirmation)) {
-    @payments.holds(payment)
-      and @confirmations.holds(confirmation)
-      and reverses(@settings.tolerance, reversal, confirmation)
-      and reversal.time.micros() <= payment.time.micros() + @settings.longest_delay().micros()
-      and @standings.is_held(confirmation)
-      and @standings.owners.get(confirmation) == payment
+  payment = try @payment_to_follow_up(cause)
+  match @confirmations.reversed_by(cause) {
+    some(confirmation) => @standings.take_back(@confirmations, payment, confirmation, cause)
+    none => @standings.add(@confirmations, payment, cause)
   }
+}
+
+// Takes in a record that the processor's book has called late, if it's a reversal that will cause a
+// follow-up. That comes when the desk next settles, since the reversal is overdue. Until then it's
+// promised, so that another in the same chunk can't count on the same confirmation or follow-up.
+fn Desk.admit_late_reversal(edit self, record: Record) -> Bool {
+  proved require @confirmations.is_late(record)
+  claim identical(self, Desk { ..old self, confirmations: @confirmations, promised: @promised })
+  claim @confirmations.has_only_taken_in(old @confirmations)
+  claim if result {
+    may_come_late(record)
+      and @confirmations.holds(record)
+      and @confirmations.taken == old @confirmations.taken + [record]
+      and not (old @confirmations.taken).has(record)
+  } else {
+    identical(@confirmations, old @confirmations)
+  }
+
+  confirmation_id = record.reverses else return false
+  if record.time < long_ago { return false }  // No book takes one that old.
+  payment = @payment_to_follow_up(record) else return false
+  edit promised = @promised.get_or_insert(payment.id, [])
+  if promised.has(confirmation_id) { return false }
+  promised.push(confirmation_id)
+  @confirmations.add(record)
+  true
+}
+
+// Finds the payment that a record would follow up, unless it has no follow-up to spare.
+fn Desk.payment_to_follow_up(self, cause: Record) -> Record? {
+  proved require cause.reverses is not none or (@is_left_over(cause) and @has_opened_what_is_due())
+  claim if result is some(payment) {
+    @standings.room_for(payment) > 0
+      and if cause.reverses is none {
+        @payments.taken.has(payment) and @intake().follows_up(payment, cause)
+      } else {
+        @would_take_from(payment, cause)
+      }
+  } else {
+    @causes_nothing(cause) or not @promised.is_empty()
+  }
+
+  payment = try if cause.reverses is none {
+    @search().payment_to_follow_up(cause)
+  } else {
+    @payment_reversed_by(cause)
+  }
+
+  promised = @promised.get(payment.id)?.size else 0
+  if @standings.follow_ups_left(payment) > promised { payment } else { none }
+}
+
+// Finds the payment that a reversal is in time to take a confirmation from, if both are remembered.
+fn Desk.payment_reversed_by(self, reversal: Record) -> Record? {
+  claim if result is some(payment) { @would_take_from(payment, reversal) }
 
   confirmation = try @confirmations.reversed_by(reversal)
   (paid_at, id) = try @standings.holder_of(confirmation)
   payment = try @payments.find(id)
   is_too_late = reversal.time > paid_at + @settings.longest_delay()
-  if is_too_late or payment.time != paid_at { none } else { (payment, confirmation) }
+  if is_too_late or payment.time != paid_at { none } else { payment }
 }
 
-// Returns true if the record is a new reversal that would be late, but will cause a follow-up.
-fn Desk.promise_follow_up(edit self, record: Record) -> Bool {
-  claim identical(self, Desk { ..old self, promised: @promised })
-  claim if result {
-    record.reverses is not none and @confirmations.dated(record) >= @confirmations.forgotten_before
-  }
-
-  is_late = @confirmations.time_of(record) < @confirmations.closed_before
-  if not is_late or @confirmations.find(record.id) is not none { return false }
-  (payment, confirmation) = @holding_reversed_by(record) else return false
-
-  // The same chunk may have brought others.
-  edit ids = @promised.get_or_insert(payment.id, [])
-  if ids.has(confirmation.id) or ids.size >= @standings.follow_ups_left(payment) { return false }
-  ids.push(confirmation.id)
-  true
+spec fn Desk.would_take_from(self, payment: Record, reversal: Record) -> Bool {
+  reversal.reverses is some(id)
+    and @confirmations.held(id) is some(confirmation)
+    and @payments.holds(payment)
+    and reverses(@settings.tolerance, reversal, confirmation)
+    and reversal.time.micros() <= payment.time.micros() + @settings.longest_delay().micros()
+    and @standings.is_held(confirmation)
+    and @standings.owners.get(confirmation) == payment
 }
 
 spec fn Desk.has_only_changed_standings(self, before: Desk) -> Bool {
   identical(@payments, before.payments)
     and identical(@confirmations, before.confirmations)
     and identical(@before_deadline, before.before_deadline)
+    and identical(@promised, before.promised)
     and @has_same_times(before)
 }
 

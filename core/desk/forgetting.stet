@@ -19,7 +19,6 @@ fn Desk.close_books(edit self) {
   @payments.forget_before(expired)
   @confirmations.forget_before(expired)
   @standings.forget_before(expired)
-  @promised = Map()
 }
 
 // No search looks further back than this, in microseconds.

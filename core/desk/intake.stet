@@ -42,13 +42,12 @@ pub fn Desk.receive(edit self, feed: Feed, line: Line, now: Moment) -> Receipt {
   if line.time() > now + @settings.tolerance { return :in_the_future }
 
   if line is :record(record) {
-    may_be_late = feed is :processor and @promise_follow_up(record)
     edit book = if feed is :ledger { @payments } else { @confirmations }
-    match book.admit(record, may_be_late) {
+    match book.admit(record) {
       :added => {}
       :repeat => return :repeat
       :conflict(first) => return :conflict(first)
-      :late => return :late
+      :late => if feed is :ledger or not @admit_late_reversal(record) { return :late }
     }
 
     if feed is :ledger { @before_deadline.push((record.time, record.id), is_earlier) }
