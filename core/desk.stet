@@ -9,7 +9,7 @@ import ./candidates { Findings, Search }
 import ./record { Feed, Line, Record }
 import ./rules { Intake, reverses }
 import ./settings { Settings }
-import ./standings { Standings, max_follow_ups }
+import ./standings { Standing, Standings }
 import ./verdict {
   FollowUp, Outcome, PaymentStatus, Verdict, confirmations_in, is_borne_out, judge, payments_in,
   times_used,

@@ -15,6 +15,11 @@ fn Desk.move(edit self, feeds: [Feed], seconds: Int) -> List<Text> {
   decisions.verdicts.map(summary) + decisions.follow_ups.map(follow_up_summary)
 }
 
+fn Desk.last_reported(self, payment: Record) -> (Outcome, List<Record>) {
+  standing = @standings.get(@confirmations, payment)
+  (standing.outcome, standing.confirmations)
+}
+
 fn desk_with(payments: [Record], confirmations: [Record]) -> Desk {
   var desk = Desk.new(Settings {})
   for payment in payments { _ = desk.add(:ledger, payment) }
@@ -230,10 +235,10 @@ test "a payment keeps a confirmation that's forgotten before it is, even if the 
   var desk = desk_with([payment], parts)
   expect desk.move(Feed.all, 4_590) == ["matched p c d"]
   expect desk.confirmations.find("c") is none
-  expect desk.standings.last_word(desk.confirmations, payment) == (:matched, parts)
+  expect desk.last_reported(payment) == (:matched, parts)
 
   expect desk.add(:processor, sample("c", 4_590, reference: "B")) == :accepted
-  expect desk.standings.last_word(desk.confirmations, payment) == (:matched, parts)
+  expect desk.last_reported(payment) == (:matched, parts)
 }
 
 test "it still has that confirmation after a follow-up" {
@@ -242,7 +247,7 @@ test "it still has that confirmation after a follow-up" {
   var desk = desk_with([payment], parts)
   expect desk.move(Feed.all, 4_590) == ["short p c", "p d: short → matched [c, d]"]
   expect desk.confirmations.find("c") is none
-  expect desk.standings.last_word(desk.confirmations, payment) == (:matched, parts)
+  expect desk.last_reported(payment) == (:matched, parts)
 }
 
 test "an early reversal is remembered for as long as its confirmation, whichever came first" {

@@ -14,6 +14,14 @@ import ./verdict {
 // Each follow-up lists all that its payment holds, so with no limit they'd grow by the square.
 pub const max_follow_ups = 100
 
+// Where a payment stands: by its verdict, by a follow-up, or on the records so far.
+pub data Standing {
+  outcome: Outcome,
+  confirmations: List<Record>,
+  is_contested: Bool,  // Another payment could have, or had, one of its candidates.
+  follow_ups_left: Size = max_follow_ups,
+}
+
 // An id may be used again once it's forgotten, but never with the same time.
 pub type Key = (Moment, Text)
 
@@ -27,27 +35,25 @@ fn hold(payment: Record, part: Record) -> Held {
   if part.time < payment.time { :copied(Box.of(part)) } else { :in_book(part.id) }
 }
 
-// What was last said of a payment, by its verdict or by a follow-up.
-type Standing {
+// A standing as it's stored.
+type Packed {
   outcome: Outcome,
-  held: List<Held>,    // The confirmations that it holds.
-  is_contested: Bool,  // Another payment could have, or had, one of its candidates.
-  follow_ups_left: u8 = max_follow_ups,
+  held: List<Held>,
+  is_contested: Bool,
+  follow_ups_left: u8,
   payment: ProofOnly<Record>,
-  parts: ProofOnly<List<Record>>,
+  parts: ProofOnly<List<Record>>,  // The confirmations that `held` stands for.
 }
   claim @held == @parts.map(part => hold(@payment, part))
 
-pub type Word = (Outcome, List<Record>)
-
 pub type Standings {
-  by_payment: SortedMap<Key, Standing> = SortedMap.new(),
+  by_payment: SortedMap<Key, Packed> = SortedMap.new(),
   holders: SortedMap<Key, Key> = SortedMap.new(),  // The payment that holds each confirmation.
   // Every payment that has had its verdict, and the one that each confirmation ever went to.
   pub readonly opened: ProofOnly<List<Record>> = proof_only([]),
   pub readonly owners: ProofOnly<SpecMap<Record, Record>> = proof_only(SpecMap<Record, Record>()),
-  // The outcome and confirmations in each of those verdicts.
-  first_words: ProofOnly<SpecMap<Record, Word>> = proof_only(SpecMap<Record, Word>()),
+  // Where each of those verdicts left its payment.
+  at_verdict: ProofOnly<SpecMap<Record, Standing>> = proof_only(SpecMap<Record, Standing>()),
   // Every follow-up, and the confirmation that each took back, if any.
   pub readonly follow_ups: ProofOnly<List<FollowUp>> = proof_only([]),
   taken_back: ProofOnly<List<Record?>> = proof_only([]),
@@ -99,7 +105,7 @@ pub type Standings {
   }
 
   // Each standing is the last that was said of its payment.
-  claim every payment, _ in @first_words { @opened.has(payment) }
+  claim every payment, _ in @at_verdict { @opened.has(payment) }
   claim every follow_up in @follow_ups { @opened.has(follow_up.payment) }
   claim every item in @by_payment.entries() {
     @is_last_word(item.value.payment, item.value.outcome, item.value.parts)
@@ -132,11 +138,13 @@ pub spec fn Standings.is_last_word(
 // The confirmations that were listed in that.
 pub spec fn Standings.last_listed(self, payment: Record) -> [Record] {
   if latest_for(payment, @follow_ups) is some(follow_up) { return follow_up.confirmations }
-  if @first_words.get(payment) is some(word) { word.1 } else { [] }
+  if @at_verdict.get(payment) is some(first) { first.confirmations } else { [] }
 }
 
 spec fn Standings.is_first_word(self, payment: Record, outcome: Outcome, parts: [Record]) -> Bool {
-  @first_words.get(payment) is some(word) and word.0 == outcome and word.1 == parts
+  @at_verdict.get(payment) is some(first)
+    and first.outcome == outcome
+    and first.confirmations == parts
 }
 
 // True if a payment's verdict is on record, and its confirmations have never gone to another.
@@ -156,7 +164,7 @@ pub spec fn Standings.has_recorded(
   @opened == before.opened + payments_in(verdicts)
     and @follow_ups == before.follow_ups + follow_ups
     and (every part, payment in before.owners { @owners.get(part) == payment })
-    and (every payment, word in before.first_words { @first_words.get(payment) == word })
+    and (every payment, first in before.at_verdict { @at_verdict.get(payment) == first })
     and every verdict in verdicts { @agrees_with(verdict) }
 }
 
@@ -190,24 +198,21 @@ pub fn Standings.new(tolerance: Span) -> Standings {
 pub fn Standings.is_empty(self) -> Bool { @by_payment.is_empty() and @holders.is_empty() }
 
 // Starts to follow a payment, from what its verdict says.
-pub fn Standings.open(
-  edit self,
-  payment: Record,
-  outcome: Outcome,
-  parts: [Record],
-  is_contested: Bool,
-) {
+pub fn Standings.open(edit self, payment: Record, standing: Standing) {
+  spec parts = standing.confirmations
+
+  proved require standing.follow_ups_left == max_follow_ups
   proved require every other in @opened { key_of(other) != key_of(payment) }
   proved require every part in parts { not @owners.has(part) and parts.count_of(part) == 1 }
   claim @opened == old @opened + [payment] and @follow_ups == old @follow_ups
   claim @forgotten_before == old @forgotten_before
-  claim @is_first_word(payment, outcome, parts)
-  claim every other, word in old @first_words { @first_words.get(other) == word }
+  claim @is_first_word(payment, standing.outcome, parts)
+  claim every other, first in old @at_verdict { @at_verdict.get(other) == first }
   claim every part: Record {
     @owners.get(part) == if parts.has(part) { some(payment) } else { (old @owners).get(part) }
   }
 
-  for part in parts {
+  for part in standing.confirmations {
     _ = @holders.put(key_of(part), key_of(payment))
     @owners = proof_only(@owners.with_entry(part, payment))
   }
@@ -219,50 +224,49 @@ pub fn Standings.open(
   }
 
   @opened = proof_only(@opened + [payment])
-  @first_words = proof_only(@first_words.with_entry(payment, (outcome, parts)))
-  _ = @by_payment.put(key_of(payment), Standing {
-    outcome,
-    held: parts.map(part => hold(payment, part)),
-    is_contested,
+  @at_verdict = proof_only(@at_verdict.with_entry(payment, standing))
+  _ = @by_payment.put(key_of(payment), Packed {
+    outcome: standing.outcome,
+    held: standing.confirmations.map(part => hold(payment, part)),
+    is_contested: standing.is_contested,
+    follow_ups_left: u8(standing.follow_ups_left),
     payment: proof_only(payment),
     parts: proof_only(parts),
   })
 }
 
-// The outcome and confirmations of a payment's latest follow-up, or else of its verdict. `book` is
-// the processor's.
-pub fn Standings.last_word(self, book: Book, payment: Record) -> Word {
+// Where a payment stands by its latest follow-up, or else its verdict. `book` is the processor's.
+pub fn Standings.get(self, book: Book, payment: Record) -> Standing {
   proved require @opened.has(payment) and payment.time >= @forgotten_before
   proved require every part, owner in @owners {
     owner != payment or part.time < payment.time or book.holds(part)
   }
 
-  claim @is_last_word(payment, result.0, result.1) and @are_owned_once(payment, result.1)
+  claim @is_last_word(payment, result.outcome, result.confirmations)
+  claim @are_owned_once(payment, result.confirmations)
+  claim result.follow_ups_left == @room_for(payment)
 
-  standing = @standing_of(payment)
-  (standing.outcome, standing.records_in(book))
+  standing = standing_of(@by_payment, payment)
+  Standing {
+    outcome: standing.outcome,
+    confirmations: standing.records_in(book),
+    is_contested: standing.is_contested,
+    follow_ups_left: standing.follow_ups_left,
+  }
 }
 
 pub fn Standings.follow_ups_left(self, payment: Record) -> Size {
   proved require @opened.has(payment) and payment.time >= @forgotten_before
   claim result == @room_for(payment)
 
-  @standing_of(payment).follow_ups_left
+  standing_of(@by_payment, payment).follow_ups_left
 }
 
-pub fn Standings.is_contested(self, payment: Record) -> Bool {
-  proved require @opened.has(payment) and payment.time >= @forgotten_before
+// This takes just the map, so that it can be called partway through a change.
+fn standing_of(by_payment: SortedMap<Key, Packed>, payment: Record) -> edit Packed {
+  require by_payment.get(key_of(payment)) is not none  // So the next line can't panic.
 
-  @standing_of(payment).is_contested
-}
-
-fn Standings.standing_of(self, payment: Record) -> read Standing {
-  from self
-
-  proved require @opened.has(payment) and payment.time >= @forgotten_before
-
-  prove @by_payment.get(key_of(payment)) is not none  // So the next line can't panic.
-  @by_payment.get(key_of(payment)) else panic("the payment has had its verdict")
+  by_payment.get(key_of(payment)) else panic("the payment has had its verdict")
 }
 
 // The time and id of the payment that now holds a confirmation.
@@ -290,20 +294,36 @@ pub fn Standings.add(edit self, book: Book, payment: Record, confirmation: Recor
   claim @has_recorded(old self, [], [result]) and @forgotten_before == old @forgotten_before
   claim @owners == (old @owners).with_entry(confirmation, payment)
 
-  _ = @holders.put(key_of(confirmation), key_of(payment))
-  prove @by_payment.get(key_of(payment)) is not none  // So the next line can't panic.
-  edit standing = @by_payment.get(key_of(payment)) else panic("the payment has had its verdict")
+  edit standing = standing_of(edit @by_payment, payment)
+  spec held = standing.parts
+  prove every part in held { @is_held(part) and @owners.get(part) == payment }
   var parts = standing.records_in(book) + [confirmation]
   parts.sort_by(key_of)
+  prove every part in parts { part == confirmation or held.has(part) }
   follow_up = standing.revise(payment, confirmation, parts)
+  _ = @holders.put(key_of(confirmation), key_of(payment))
   @owners = proof_only(@owners.with_entry(confirmation, payment))
   @follow_ups = proof_only(@follow_ups + [follow_up])
   @taken_back = proof_only(@taken_back + [none])
+
+  // This is the latest follow-up for its payment, and for no other.
+  prove latest_for(payment, @follow_ups) == follow_up
+  prove every other: Record {
+    other == payment or latest_for(other, @follow_ups) == latest_for(other, old @follow_ups)
+  }
 
   // The new entry in `holders` is for a confirmation that's held, and so is each of the others.
   prove @is_held(confirmation) and @owners.get(confirmation) == payment
   prove every part, owner in old @owners {
     @owners.get(part) == owner and @taken_back.has(part) == (old @taken_back).has(part)
+  }
+
+  // The payment owns its new list, and every other standing is as it was.
+  prove @are_owned_once(payment, follow_up.confirmations)
+  prove every part in follow_up.confirmations { not @taken_back.has(part) }
+  prove every item in @by_payment.entries() {
+    (item.value.payment == payment and item.value.parts == follow_up.confirmations)
+      or (old @by_payment).entries().has(item)
   }
 
   follow_up
@@ -324,6 +344,9 @@ pub fn Standings.take_back(
   claim @has_recorded(old self, [], [result]) and @forgotten_before == old @forgotten_before
   claim identical(@owners, old @owners)
 
+  edit standing = standing_of(edit @by_payment, payment)
+  parts = standing.records_in(book).filter(part => part != confirmation)
+  follow_up = standing.revise(payment, reversal, parts)
   _ = @holders.remove(key_of(confirmation))
 
   // Each entry that's left is for some other confirmation, which is still held.
@@ -331,10 +354,6 @@ pub fn Standings.take_back(
     item.key != key_of(confirmation) and (old @holders).entries().has(item)
   }
 
-  prove @by_payment.get(key_of(payment)) is not none  // So the next line can't panic.
-  edit standing = @by_payment.get(key_of(payment)) else panic("the payment has had its verdict")
-  parts = standing.records_in(book).filter(part => part != confirmation)
-  follow_up = standing.revise(payment, reversal, parts)
   @follow_ups = proof_only(@follow_ups + [follow_up])
   @taken_back = proof_only(@taken_back + [some(confirmation)])
   follow_up
@@ -350,7 +369,7 @@ pub fn Standings.forget_before(edit self, time: Moment) {
   while @holders.first() is some(oldest) and oldest.key.0 < time { _ = @holders.pop_first() }
 }
 
-fn Standing.records_in(self, book: Book) -> List<Record> {
+fn Packed.records_in(self, book: Book) -> List<Record> {
   proved require every part in @parts { part.time < @payment.time or book.holds(part) }
   claim result == @parts
 
@@ -361,7 +380,7 @@ fn Standing.records_in(self, book: Book) -> List<Record> {
 }
 
 // Judges the payment again, now that it holds these confirmations.
-fn Standing.revise(
+fn Packed.revise(
   edit self,
   payment: Record,
   cause: Record,

@@ -50,7 +50,8 @@ fn Desk.next_unconfirmed(edit self) -> Verdict? {
     payment = if has_candidates { none } else { @payments.release(id) }
     _ = @before_deadline.pop(is_earlier)
     if payment is some(unconfirmed) {
-      @standings.open(unconfirmed, :unconfirmed, [], is_contested: false)
+      standing = Standing { outcome: :unconfirmed, confirmations: [], is_contested: false }
+      @standings.open(unconfirmed, standing)
       return Verdict { outcome: :unconfirmed, payment }
     }
   }

@@ -47,31 +47,17 @@ pub fn Desk.lookup(self, id: Str) -> PaymentStatus? {
   PaymentStatus { payment, outcome, confirmations, is_provisional }
 }
 
-// Where a payment stands before any follow-ups that are still to come.
-data Start {
-  outcome: Outcome,
-  confirmations: List<Record>,
-  is_contested: Bool,
-  follow_ups_left: Size,
-}
-
-fn Desk.as_reported(self, payment: Record) -> Start {
+fn Desk.as_reported(self, payment: Record) -> Standing {
   proved require @payments.holds(payment) and @payments.released.has(payment)
   proved require @standings.opened == @payments.released
   claim @is_start(payment, result)
   claim @standings.is_last_word(payment, result.outcome, result.confirmations)
 
-  (outcome, confirmations) = @standings.last_word(@confirmations, payment)
-  Start {
-    outcome,
-    confirmations,
-    is_contested: @standings.is_contested(payment),
-    follow_ups_left: @standings.follow_ups_left(payment),
-  }
+  @standings.get(@confirmations, payment)
 }
 
 // Judges a waiting payment as `decide` would, but releases nothing.
-fn Desk.judge_so_far(self, payment: Record) -> Start {
+fn Desk.judge_so_far(self, payment: Record) -> Standing {
   proved require @payments.holds(payment) and not @payments.released.has(payment)
   proved require @standings.opened == @payments.released
   claim @is_start(payment, result)
@@ -112,13 +98,13 @@ fn Desk.judge_so_far(self, payment: Record) -> Start {
 
   outcome = judge(payment, confirmations, is_contested)
   prove @intake().is_right(Verdict { outcome, payment, confirmations, rival: findings.rival })
-  Start { outcome, confirmations, is_contested, follow_ups_left: max_follow_ups }
+  Standing { outcome, confirmations, is_contested }
 }
 
 // The records that would cause follow-ups for the payment, in turn, and no more than it may have.
 // A reversal that was an orphan before its confirmation came is among them, though it will cause
 // none, since that money has still been taken back.
-fn Desk.causes_to_come(self, payment: Record, start: Start) -> List<Record> {
+fn Desk.causes_to_come(self, payment: Record, start: Standing) -> List<Record> {
   proved require @payments.holds(payment) and @is_start(payment, start)
   claim every cause in result { @bears_on(payment, cause) }
   claim result.is_empty() == not @has_follow_up_to_come(payment)
@@ -312,7 +298,7 @@ spec fn Desk.are_all_causes(self, payment: Record, causes: [Record]) -> Bool {
     }
 }
 
-spec fn Desk.is_start(self, payment: Record, start: Start) -> Bool {
+spec fn Desk.is_start(self, payment: Record, start: Standing) -> Bool {
   start.follow_ups_left == @standings.room_for(payment)
     and (every part in start.confirmations {
       part.reverses is none and @confirmations.released.has(part) == @payments.released.has(payment)

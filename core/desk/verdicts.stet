@@ -55,8 +55,9 @@ fn Desk.decide(edit self, payment: Record) -> Verdict {
 
   outcome = judge(payment, confirmations, is_contested)
   prove @intake().is_right(Verdict { outcome, payment, confirmations, rival: findings.rival })
-  @standings.open(payment, outcome, confirmations, is_contested)
-  Verdict { outcome, payment, confirmations, rival: findings.rival }
+  standing = Standing { outcome, confirmations, is_contested }
+  @standings.open(payment, standing)
+  Verdict { outcome, payment, confirmations: take standing.confirmations, rival: findings.rival }
 }
 
 // A candidate that isn't waiting has gone to an earlier payment.
