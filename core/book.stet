@@ -277,31 +277,41 @@ pub fn Book.release(edit self, id: Str) -> Record? {
   claim if result is some(record) { record.id == id and (old self).holds(record) }
   claim every record in @taken { record.id != id or @released.has(record) }
 
-  edit entry = @entries.get(id) else return none
-  if entry.is_released { return none }
-  entry.is_released = true
-  record = copy entry.record
-  @released = proof_only(@released + [record])
-  _ = @waiting.remove((entry.queued_at, record.id))
-  _ = @remembered.put((entry.queued_at, record.id), ())
-  record
+  if @mark_released(id) { @record(id) } else { none }
 }
 
-// Gives out those of the records that are waiting.
-pub fn Book.release_all(edit self, ids: [Text]) -> List<Record> {
-  claim @has_same_intake_and_cutoffs(old self) and @released == old @released + result
-  claim every record in result {
-    ids.has(record.id) and (old self).holds(record) and not (old @released).has(record)
+// Returns false if the record isn't waiting.
+fn Book.mark_released(edit self, id: Str) -> Bool {
+  claim @has_same_intake_and_cutoffs(old self) and @has_same_records(old self)
+  claim if result {
+    @held(id) is some(record) and @released == old @released + [record]
+  } else {
+    @released == old @released
   }
 
-  claim every record in @taken { not ids.has(record.id) or @released.has(record) }
+  claim every record in @taken { record.id != id or @released.has(record) }
 
-  var records = List<Record>()
-  for id in ids {
-    if @release(id) is some(record) { records.push(record) }
+  edit entry = @entries.get(id) else return false
+  if entry.is_released { return false }
+  entry.is_released = true
+  @released = proof_only(@released + [entry.record])
+  _ = @waiting.remove((entry.queued_at, id))
+  _ = @remembered.put((entry.queued_at, id), ())
+  true
+}
+
+// Gives out these waiting records.
+pub fn Book.release_all(edit self, records: [Record]) {
+  proved require records.all_distinct(record => record)
+  proved require every record in records { @holds(record) and not @released.has(record) }
+  claim @has_same_intake_and_cutoffs(old self) and @released == old @released + records
+
+  for at, record in records {
+    invariant @has_same_intake_and_cutoffs(old self) and @has_same_records(old self)
+    invariant @released == old @released + records[..at]
+
+    _ = @mark_released(record.id)
   }
-
-  records
 }
 
 // Gives out the oldest waiting record, or returns none if there are no more.
@@ -516,6 +526,35 @@ pub fn Book.records(self, ids: Set<Text>) -> List<Record> {
   ids.keys().map(id => copy @record(id))
 }
 
+// Those of the records with these ids that are waiting, in the same order.
+pub fn Book.waiting_among(self, ids: [Text]) -> List<Record> {
+  proved require ids.all_distinct(id => id) and every id in ids { @held(id) is not none }
+  claim result.all_distinct(record => record)
+  claim every record: Record {
+    result.has(record) == (@holds(record) and ids.has(record.id) and not @released.has(record))
+  }
+
+  claim (result.size < ids.size)
+    == any record in @released { @holds(record) and ids.has(record.id) }
+
+  var records = List<Record>()
+  for at, id in ids {
+    invariant records.all_distinct(record => record) and records.size <= at
+    invariant every record: Record {
+      records.has(record)
+        == (@holds(record) and ids[..at].has(record.id) and not @released.has(record))
+    }
+
+    invariant (records.size < at)
+      == any record in @released { @holds(record) and ids[..at].has(record.id) }
+
+    entry = @entries[id]
+    if not entry.is_released { records.push(entry.record) }
+  }
+
+  records
+}
+
 pub fn Book.is_released(self, id: Str) -> Bool {
   proved require @held(id) is not none
   claim if @held(id) is some(record) { result == @released.has(record) }
@@ -532,8 +571,11 @@ pub fn Book.waiting_count(self) -> Size {
 // The records that a search found, oldest first, whether they're waiting or released.
 pub type Found<Label: Key + Ordered + Copy + Owned> { book: read Book, ids: Ids<Label> }
   claim every id in @ids.remaining() { @book.entries.has(id) }
+  claim @ids.remaining().all_distinct(id => id)
 
 pub spec fn Found.remaining(self) -> [Record] {
+  claim result.all_distinct(record => record.id)
+
   @ids.remaining().map(id => @book.entries[id].record)
 }
 

@@ -48,7 +48,7 @@ pub data Findings {
 // Goes by the reference, and falls back on amount, terminal and time only if that finds nothing.
 pub fn Search.find(self, payment: Record) -> Findings {
   proved require @can_judge(payment)
-  claim @are_candidates(payment, result.ids)
+  claim @are_candidates(payment, result.ids) and result.ids.all_distinct(id => id)
   claim @intake().is_right_rival(payment, result.rival)
 
   findings = @find_by_reference(payment)
@@ -158,6 +158,7 @@ fn Search.confirmations_to_try(self, payment: Record) -> Found<Text> {
 
 fn Search.find_by_reference(self, payment: Record) -> Findings {
   proved require @can_judge(payment)
+  claim result.ids.all_distinct(id => id)
   claim result.ids.is_empty() == not @intake().has_own_confirmation(payment)
   claim if not result.ids.is_empty() { @are_candidates(payment, result.ids) }
   claim if not result.ids.is_empty() { @intake().is_right_rival(payment, result.rival) }
@@ -170,6 +171,7 @@ fn Search.find_by_reference(self, payment: Record) -> Findings {
         and shares_reference(@settings, payment, other)
     }
 
+    invariant has_no_repeat(findings.ids, _rest.remaining())
     invariant findings.ids.is_empty() or @intake().has_own_confirmation(payment)
     invariant if @intake().has_own_confirmation(payment) {
       @is_found_so_far(payment, findings, _rest.remaining())
@@ -185,7 +187,7 @@ fn Search.find_by_reference(self, payment: Record) -> Findings {
 // A record that its reference pairs with something takes no part here, as a candidate or a rival.
 fn Search.find_by_likeness(self, payment: Record) -> Findings {
   proved require @can_judge(payment) and not @intake().has_own_confirmation(payment)
-  claim @are_candidates(payment, result.ids)
+  claim @are_candidates(payment, result.ids) and result.ids.all_distinct(id => id)
   claim @intake().is_right_rival(payment, result.rival)
 
   var findings = Findings { ids: [], rival: none }
@@ -196,6 +198,7 @@ fn Search.find_by_likeness(self, payment: Record) -> Findings {
         and looks_alike(@settings, payment, other)
     }
 
+    invariant has_no_repeat(findings.ids, _rest.remaining())
     invariant @is_found_so_far(payment, findings, _rest.remaining())
 
     if not @is_open_to(payment, confirmation) { continue }
@@ -219,6 +222,11 @@ spec fn Search.is_found_so_far(self, payment: Record, findings: Findings, rest: 
           and (findings.rival is not none or intake.is_only_for(payment, confirmation))
       }
     }
+}
+
+// True if no id has been found twice, or is still to come.
+spec fn has_no_repeat(ids: [Text], rest: [Record]) -> Bool {
+  ids.all_distinct(id => id) and every other in rest { not ids.has(other.id) }
 }
 
 fn Search.is_open_to(self, payment: Record, confirmation: Record) -> Bool {

@@ -5,11 +5,11 @@ part desk/progress, desk/intake, desk/pause, desk/alarms, desk/verdicts, desk/fo
 part desk/forgetting, desk/lookup
 
 import ./book { Book, long_ago, may_come_late }
-import ./candidates { Findings, Search }
+import ./candidates { Search }
 import ./record { Feed, Line, Record }
 import ./rules { Intake, reverses }
 import ./settings { Settings }
-import ./standings { Standing, Standings }
+import ./standings { Standing, Standings, max_follow_ups }
 import ./verdict {
   FollowUp, Outcome, PaymentStatus, Verdict, confirmations_in, is_borne_out, judge, payments_in,
   times_used,

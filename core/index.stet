@@ -15,6 +15,12 @@ pub spec fn Index.lists(self, label: Label?, record: Record) -> Bool {
   if label is some(known) { @keys.has((known, record.time.micros(), record.id)) } else { true }
 }
 
+pub spec fn Index.has_each_id_once(self) -> Bool {
+  every item in @items() {
+    every other in @items() { other.key.2 != item.key.2 or other.key == item.key }
+  }
+}
+
 pub fn Index.new() -> Index<Label> { Index { keys: SortedMap.new() } }
 
 pub fn Index.is_empty(self) -> Bool { @keys.is_empty() }
@@ -42,6 +48,8 @@ pub fn Index.find(self, label: Label?, first: Moment, last: Moment) -> Ids<Label
       result.remaining().has(item.key.2)
     }
   }
+
+  claim if @has_each_id_once() { result.remaining().all_distinct(id => id) }
 
   known = label else return Ids { keys: none }
   Ids {

@@ -15,7 +15,7 @@ pub fn Desk.lookup(self, id: Str) -> PaymentStatus? {
   }
 
   payment = try @payments.find(id)
-  start = if @payments.is_released(id) { @as_reported(payment) } else { @judge_so_far(payment) }
+  start = @standing_so_far(payment)
   causes = @causes_to_come(payment, start)
   confirmations = @after_follow_ups(start.confirmations, causes)
 
@@ -47,58 +47,26 @@ pub fn Desk.lookup(self, id: Str) -> PaymentStatus? {
   PaymentStatus { payment, outcome, confirmations, is_provisional }
 }
 
-fn Desk.as_reported(self, payment: Record) -> Standing {
-  proved require @payments.holds(payment) and @payments.released.has(payment)
-  proved require @standings.opened == @payments.released
+// Where a payment stands before any follow-ups that are still to come.
+fn Desk.standing_so_far(self, payment: Record) -> Standing {
+  proved require @payments.holds(payment) and @standings.opened == @payments.released
   claim @is_start(payment, result)
-  claim @standings.is_last_word(payment, result.outcome, result.confirmations)
-
-  @standings.get(@confirmations, payment)
-}
-
-// Judges a waiting payment as `decide` would, but releases nothing.
-fn Desk.judge_so_far(self, payment: Record) -> Standing {
-  proved require @payments.holds(payment) and not @payments.released.has(payment)
-  proved require @standings.opened == @payments.released
-  claim @is_start(payment, result)
-  claim any rival: Text? {
-    @intake().is_right(Verdict {
-      outcome: result.outcome,
-      payment,
-      confirmations: result.confirmations,
-      rival,
-    })
-  }
-
-  findings = @search().find(payment)
-  var confirmations = List<Record>()
-  for at, id in findings.ids {
-    invariant every part: Record {
-      confirmations.has(part)
-        == (@confirmations.holds(part)
-          and findings.ids[..at].has(part.id)
-          and not @confirmations.released.has(part))
+  claim if @payments.released.has(payment) {
+    @standings.is_last_word(payment, result.outcome, result.confirmations)
+  } else {
+    any rival: Text? {
+      @intake().is_right(Verdict {
+        outcome: result.outcome,
+        payment,
+        confirmations: result.confirmations,
+        rival,
+      })
     }
-
-    if not @confirmations.is_released(id) { confirmations.push(@confirmations.record(id)) }
   }
 
-  prove every part: Record {
-    confirmations.has(part)
-      == (@confirmations.taken.has(part)
-        and @intake().fits(payment, part)
-        and not @confirmations.released.has(part))
-  }
-
-  is_contested = @is_contested(findings)
-  prove is_contested
-    == (findings.rival is not none or any part in @confirmations.taken {
-      @intake().fits(payment, part) and not confirmations.has(part)
-    })
-
-  outcome = judge(payment, confirmations, is_contested)
-  prove @intake().is_right(Verdict { outcome, payment, confirmations, rival: findings.rival })
-  Standing { outcome, confirmations, is_contested }
+  if @payments.is_released(payment.id) { return @standings.get(@confirmations, payment) }
+  (standing, _) = @assess(payment)
+  standing
 }
 
 // The records that would cause follow-ups for the payment, in turn, and no more than it may have.
@@ -226,12 +194,7 @@ spec fn Desk.is_right_so_far(self, status: PaymentStatus) -> Bool {
   parts = status.confirmations
   is_too_soon = not @intake().has_candidates(payment) and not @is_past_deadline(payment.time)
 
-  (every part: Record {
-    parts.has(part)
-      == (@confirmations.taken.has(part)
-        and @intake().fits(payment, part)
-        and not @confirmations.released.has(part))
-  })
+  @are_waiting_candidates(payment, parts)
     and if is_too_soon {
       status.outcome is :undecided
     } else {
@@ -254,10 +217,6 @@ spec fn Desk.is_to_add(self, payment: Record, confirmation: Record) -> Bool {
   @is_waiting(confirmation)
     and @intake().follows_up(payment, confirmation)
     and not @starts_with(payment, confirmation)
-}
-
-spec fn Desk.is_waiting(self, record: Record) -> Bool {
-  @confirmations.taken.has(record) and not @confirmations.released.has(record)
 }
 
 pub spec fn Desk.has_come_for(self, payment: Record, confirmation: Record) -> Bool {

@@ -31,23 +31,28 @@ fn Desk.decide(edit self, payment: Record) -> Verdict {
   claim @intake().is_right(result) and @leaves_no_partner(result)
   claim @standings.has_recorded(old @standings, [result], [])
 
+  (standing, rival) = @assess(payment)
+  @confirmations.release_all(standing.confirmations)
+  @standings.open(payment, standing)
+  Verdict { outcome: standing.outcome, payment, confirmations: take standing.confirmations, rival }
+}
+
+// Works out the verdict that a payment would get now, and the id of any rival. It releases nothing.
+fn Desk.assess(self, payment: Record) -> (Standing, Text?) {
+  spec parts = result.0.confirmations
+
+  proved require @payments.holds(payment) and payment.time >= @payments.closed_before
+  claim @intake()
+    .is_right(Verdict { outcome: result.0.outcome, payment, confirmations: parts, rival: result.1 })
+  claim @are_waiting_candidates(payment, parts) and parts.all_distinct(part => part)
+  claim result.0.follow_ups_left == max_follow_ups
+
   findings = @search().find(payment)
-  is_contested = @is_contested(findings)
-  spec before = self
-  prove is_contested
-    == (findings.rival is not none or any part in @confirmations.taken {
-      @intake().fits(payment, part) and @confirmations.released.has(part)
-    })
+  confirmations = @confirmations.waiting_among(findings.ids)
+  prove @are_waiting_candidates(payment, confirmations)
 
-  confirmations = @confirmations.release_all(findings.ids)
-  prove @intake() == before.intake()
-  prove every part: Record {
-    confirmations.has(part)
-      == (@confirmations.taken.has(part)
-        and @intake().fits(payment, part)
-        and not before.confirmations.released.has(part))
-  }
-
+  // A candidate that isn't waiting has gone to an earlier payment.
+  is_contested = findings.rival is not none or confirmations.size < findings.ids.size
   prove is_contested
     == (findings.rival is not none or any part in @confirmations.taken {
       @intake().fits(payment, part) and not confirmations.has(part)
@@ -55,16 +60,18 @@ fn Desk.decide(edit self, payment: Record) -> Verdict {
 
   outcome = judge(payment, confirmations, is_contested)
   prove @intake().is_right(Verdict { outcome, payment, confirmations, rival: findings.rival })
-  standing = Standing { outcome, confirmations, is_contested }
-  @standings.open(payment, standing)
-  Verdict { outcome, payment, confirmations: take standing.confirmations, rival: findings.rival }
+  (Standing { outcome, confirmations, is_contested }, findings.rival)
 }
 
-// A candidate that isn't waiting has gone to an earlier payment.
-fn Desk.is_contested(self, findings: Findings) -> Bool {
-  proved require every id in findings.ids { @confirmations.held(id) is not none }
+// True if these are just the payment's candidates that no verdict has listed.
+spec fn Desk.are_waiting_candidates(self, payment: Record, parts: [Record]) -> Bool {
+  every part: Record {
+    parts.has(part) == (@is_waiting(part) and @intake().fits(payment, part))
+  }
+}
 
-  findings.rival is not none or findings.ids.any(id => @confirmations.is_released(id))
+spec fn Desk.is_waiting(self, record: Record) -> Bool {
+  @confirmations.taken.has(record) and not @confirmations.released.has(record)
 }
 
 // What has to be true of any verdict when it's given.
