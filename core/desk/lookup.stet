@@ -78,32 +78,80 @@ fn Desk.causes_to_come(self, payment: Record, start: Standing) -> List<Record> {
   claim result.is_empty() == not @has_follow_up_to_come(payment)
   claim if @has_room_for_all(payment) { @are_all_causes(payment, result) }
 
-  most = start.follow_ups_left
-  var ids = @search().late_confirmations(payment, most)
-  spec late = ids
-  prove every id in late {
+  var causes = @find_causes(payment, start)
+  causes.sort_by(record => @turn(record))
+  proof causes_fit(self, payment, causes)
+  causes.truncate(start.follow_ups_left)
+  causes
+}
+
+// If the payment has room for all that bear on it, then no list of those is too long.
+proof fn causes_fit(desk: Desk, payment: Record, causes: [Record]) {
+  spec all = desk.confirmations.taken.filter(record => desk.bears_on(payment, record))
+
+  require causes.all_distinct(cause => cause)
+  require every cause in causes {
+    desk.confirmations.taken.has(cause) and desk.bears_on(payment, cause)
+  }
+
+  claim not desk.has_room_for_all(payment) or causes.size <= desk.standings.room_for(payment)
+
+  pigeonhole(causes, cause => cause, all)
+}
+
+// Finds those records, in no order. It may stop once it has more than the payment has room for.
+fn Desk.find_causes(self, payment: Record, start: Standing) -> List<Record> {
+  proved require @payments.holds(payment) and @is_start(payment, start)
+  claim result.all_distinct(cause => cause)
+  claim every cause in result {
+    @confirmations.taken.has(cause) and @bears_on(payment, cause)
+  }
+
+  claim result.size > start.follow_ups_left or @are_all_causes(payment, result)
+  claim result.size > 0 or every record in @confirmations.taken { not @bears_on(payment, record) }
+
+  var ids = @ids_to_add(payment, start)
+  parts = start.confirmations + @confirmations.records(ids)
+  prove every part in start.confirmations { @starts_with(payment, part) }
+  prove every part in parts { @has_come_for(payment, part) and part.reverses is none }
+  prove ids.size > start.follow_ups_left
+    or every part: Record { not @has_come_for(payment, part) or parts.has(part) }
+  @add_reversals(edit ids, payment, parts)
+  causes = @confirmations.records(ids)
+  prove every part in parts {
+    not @is_reversed(payment, part) or any cause in causes { @takes_back(payment, cause, part) }
+  }
+
+  causes
+}
+
+// The ids of the confirmations that the payment would get by follow-ups, or of too many for it.
+fn Desk.ids_to_add(self, payment: Record, start: Standing) -> Set<Text> {
+  proved require @payments.holds(payment) and @is_start(payment, start)
+  claim every id in result {
     @confirmations.held(id) is some(record) and @is_to_add(payment, record)
   }
 
-  prove late.size > most or every record in @confirmations.taken {
-    not @is_to_add(payment, record) or late.has(record.id)
+  claim result.size > start.follow_ups_left or every record in @confirmations.taken {
+    not @is_to_add(payment, record) or result.has(record.id)
   }
 
-  parts = start.confirmations + @confirmations.records(ids)
-  prove every part in parts { @has_come_for(payment, part) and part.reverses is none }
+  @search().late_confirmations(payment, start.follow_ups_left)
+}
+
+// Adds the id of the reversal that would take each of these confirmations from the payment, if any.
+fn Desk.add_reversals(self, edit ids: Set<Text>, payment: Record, parts: [Record]) {
+  proved require every part in parts { @has_come_for(payment, part) and part.reverses is none }
+  proved require @all_bear_on(payment, ids)
+  claim @all_bear_on(payment, ids)
+  claim ids.size >= (old ids).size and every id in old ids { ids.has(id) }
+  claim every part in parts { @has_reversal_in(ids, payment, part) }
 
   last = payment.time + @settings.longest_delay()
   for at, part in parts {
-    invariant ids.size >= late.size and every id in late { ids.has(id) }
-    invariant every id in ids {
-      @confirmations.held(id) is some(record) and @bears_on(payment, record)
-    }
-
-    invariant every other in parts[..at] {
-      not @is_reversed(payment, other) or any record in @confirmations.taken {
-        ids.has(record.id) and @takes_back(payment, record, other)
-      }
-    }
+    invariant @all_bear_on(payment, ids)
+    invariant ids.size >= (old ids).size and every id in old ids { ids.has(id) }
+    invariant every other in parts[..at] { @has_reversal_in(ids, payment, other) }
 
     if @confirmations.first_reversal_of(part, last) is some(reversal) {
       prove @takes_back(payment, reversal, part) and @confirmations.taken.has(reversal)
@@ -111,35 +159,19 @@ fn Desk.causes_to_come(self, payment: Record, start: Standing) -> List<Record> {
       _ = ids.add(reversal.id)
     }
   }
+}
 
-  var causes = @confirmations.records(ids)
-  spec all = causes
-  prove every cause in all {
-    @confirmations.taken.has(cause) and @bears_on(payment, cause)
+spec fn Desk.all_bear_on(self, payment: Record, ids: Set<Text>) -> Bool {
+  every id in ids {
+    @confirmations.held(id) is some(record) and @bears_on(payment, record)
   }
+}
 
-  // So if there's room for all that bear on the payment, neither search nor list is cut short.
-  prove all.size <= @confirmations.taken.count(record => @bears_on(payment, record)) by {
-    pigeonhole(
-      all,
-      record => record,
-      @confirmations.taken.filter(record => @bears_on(payment, record)),
-    )
+// True if one of the ids is of a reversal that takes the confirmation back, or else none does.
+spec fn Desk.has_reversal_in(self, ids: Set<Text>, payment: Record, confirmation: Record) -> Bool {
+  not @is_reversed(payment, confirmation) or any record in @confirmations.taken {
+    ids.has(record.id) and @takes_back(payment, record, confirmation)
   }
-
-  prove late.size > most
-    or every part: Record { not @has_come_for(payment, part) or parts.has(part) }
-  prove every part in parts {
-    not @is_reversed(payment, part) or any cause in all { @takes_back(payment, cause, part) }
-  }
-
-  prove late.size > most or @are_all_causes(payment, all)
-  prove all.size > 0 or every record in @confirmations.taken { not @bears_on(payment, record) }
-
-  causes.sort_by(record => @turn(record))
-  prove causes.size == all.size and every record: Record { causes.has(record) == all.has(record) }
-  causes.truncate(most)
-  causes
 }
 
 // What a payment that holds these would hold after the follow-ups, by time and then id.
