@@ -1,12 +1,12 @@
-import ./core/samples { at, summary }
+import ./core/samples { at, reversal, sample, summary, text_of }
 
 const now = at(10_000)
 
 fn line(id: Str, seconds: Int, amount: Int = 1_000) -> Text {
-  "\{\"id\":\"{id}\",\"reference\":\"R\",\"amount\":{amount},\"time\":\"{at(seconds)}\"}\n"
+  text_of([:record(sample(id, seconds, amount, reference: "R"))])
 }
 
-fn heartbeat_line(seconds: Int) -> Text { "\{\"heartbeat\":\"{at(seconds)}\"}\n" }
+fn heartbeat_line(seconds: Int) -> Text { text_of([:heartbeat(at(seconds))]) }
 
 fn Report.problems(self) -> List<Problem> { @notices.map(notice => notice.problem) }
 
@@ -79,7 +79,7 @@ test "a line that's refused or repeated doesn't move its feed, however late it's
   chunk = each(
     line("a", 0),
     line("a", 5_000),
-    line("b", 5_000, -1),
+    line("b", 5_000).replace("1000", "-1"),
     line("b", 99_000),
     line("b".repeat(50), 5_000),
     line("b", 5_000).trim(),
@@ -89,9 +89,9 @@ test "a line that's refused or repeated doesn't move its feed, however late it's
 }
 
 test "a reversal shares the processor's ids, and moves its feed and waits as a confirmation does" {
-  reversal = "\{\"id\":\"r\",\"reverses\":\"c\",\"time\":\"{at(7)}\"}\n"
+  refund = text_of([:record(reversal("r", 7, "c"))])
   var matcher = Matcher.new(Settings {})
-  report = matcher.push(:processor, reversal + reversal + line("r", 7), now)
+  report = matcher.push(:processor, refund + refund + line("r", 7), now)
   expect report.problems() == [:conflict]
   expect report.notices[0].detail.contains("a reversal of c")
   expect matcher.status(:processor, at(7))
@@ -147,10 +147,10 @@ test "finishing hands back what's waiting, and calls nothing unconfirmed" {
 }
 
 test "a reversal that's late is taken in if it comes again, after a confirmation that isn't" {
-  reversal = "\{\"id\":\"r\",\"reverses\":\"c\",\"time\":\"{at(0)}\"}\n"
+  refund = text_of([:record(reversal("r", 0, "c"))])
   var matcher = Matcher.new(Settings {})
   for feed in Feed.all { _ = matcher.heartbeat(feed, at(540), now) }
-  chunk = reversal + reversal + line("c", 60) + reversal + reversal
+  chunk = refund + refund + line("c", 60) + refund + refund
   expect matcher.push(:processor, chunk, now).problems() == [:late, :late]
   expect matcher.finish().verdicts.map(summary) == ["undecided c", "undecided r"]
 }

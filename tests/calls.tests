@@ -1,40 +1,31 @@
-// Sends a matcher one line at a time, on the day that the tickets' cases are set.
+// Sends a matcher one line at a time, with times given as on a clock.
 
-import json
-import time
-import /core/record { Feed }
-import /core/samples { follow_up_summary, summary }
+import /core/record as records { Feed, Kobo, Record }
+import /core/samples { follow_up_summary, json_of, summary, time_of_day }
+import /core/settings { Settings }
 import /matcher { Matcher, Report }
 
-pub fn at(clock: Str) -> Moment {
-  time.parse("2025-03-03T{clock}Z") else panic("not a time of day")
-}
+pub const now = time_of_day("12:00:00")
 
-pub const now = at("12:00:00")
-
-pub fn heartbeat(dated: Moment) -> Text { json.object().put("heartbeat", dated).finish() }
+pub fn heartbeat(clock: Str) -> Text { json_of(:heartbeat(time_of_day(clock))) }
 
 pub fn record(
   id: Str,
   clock: Str,
-  amount: Int = 5_000,
-  reference: Str = "R1",
-  terminal: Str = "",
-  fee: Int = 0,
+  amount: Kobo = 5_000,
+  reference: Str? = "R1",
+  terminal: Str? = none,
+  fee: Kobo = 0,
 ) -> Text {
-  json.object()
-    .put("id", id)
-    .put("reference", reference)
-    .put("terminal", terminal)
-    .put("amount", amount)
-    .put("fee", fee)
-    .put("time", at(clock))
-    .finish()
+  json_of(:record(Record { id, reference, terminal, amount, fee, time: time_of_day(clock) }))
 }
 
 pub fn reversal(id: Str, reverses: Str, clock: Str) -> Text {
-  json.object().put("id", id).put("reverses", reverses).put("time", at(clock)).finish()
+  json_of(:record(Record { id, reverses, amount: 0, time: time_of_day(clock) }))
 }
+
+// The payment that most tests begin with.
+pub const p1 = record("p1", "09:00:00")
 
 // A report's verdicts, follow-ups, notices and pause, in that order.
 pub fn said(report: Report) -> List<Text> {
@@ -44,13 +35,25 @@ pub fn said(report: Report) -> List<Text> {
   words
 }
 
-pub fn send(edit matcher: Matcher, feed: Feed, line: Str, clock: Moment = now) -> List<Text> {
-  said(matcher.push(feed, "{line}\n", clock))
+pub fn send(edit matcher: Matcher, feed: Feed, line: Str, host_time: Moment = now) -> List<Text> {
+  said(matcher.push(feed, "{line}\n", host_time))
+}
+
+// A matcher that has been sent these lines. The ledger's go first, and must give nothing.
+pub fn matcher_with(
+  ledger: [Text],
+  processor: [Text] = [],
+  settings: Settings = Settings {},
+) -> Matcher {
+  var matcher = Matcher.new(settings)
+  for line in ledger { expect send(edit matcher, :ledger, line) == [] }
+  for line in processor { _ = send(edit matcher, :processor, line) }
+  matcher
 }
 
 // Sends a heartbeat from the ledger and then the processor, and returns what those calls say.
-pub fn both_at(edit matcher: Matcher, clock: Str) -> List<Text> {
-  Feed.all.flat_map(feed => send(edit matcher, feed, heartbeat(at(clock))))
+pub fn both_at(edit matcher: Matcher, clock: Str, host_time: Moment = now) -> List<Text> {
+  Feed.all.flat_map(feed => send(edit matcher, feed, heartbeat(clock), host_time))
 }
 
 // Writes an answer as "matched [c1], provisional".

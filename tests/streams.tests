@@ -1,9 +1,8 @@
 // Streams small, crowded worlds through the matcher, with every kind of stall, cut and repeat.
 
-import json
 import random { Rng }
 import /core/record { Feed, Line, Record }
-import /core/samples { at, follow_up_summary, reversal, sample, summary }
+import /core/samples { at, follow_up_summary, json_of, reversal, sample, summary, text_of }
 import /core/settings { Settings }
 import /core/verdict { FollowUp, Outcome, PaymentStatus, Verdict }
 import /matcher { Matcher, Notice, Report }
@@ -112,28 +111,6 @@ fn draw_feeds(edit rng: Rng, world: World, disorder: Duration) -> Feeds {
     draw_feed(edit rng, world.payments, disorder, world.settings.ledger_heartbeats_only),
     draw_feed(edit rng, world.confirmations, disorder, world.settings.processor_heartbeats_only),
   ]
-}
-
-fn text_of(lines: [Line]) -> Text {
-  lines
-    .map(line => match line {
-      :record(record) => line_of(record)
-      :heartbeat(time) => json.object().put("heartbeat", time).finish() + "\n"
-    })
-    .join("")
-}
-
-fn line_of(record: Record) -> Text {
-  json.object()
-      .put("id", record.id)
-      .put("reference", record.reference else "")
-      .put("terminal", record.terminal else "")
-      .put("reverses", record.reverses else "")
-      .put("amount", record.amount)
-      .put("fee", record.fee)
-      .put("time", record.time)
-      .finish()
-    + "\n"
 }
 
 // A call of `push`, and how many whole lines of each feed had been pushed by the end of it.
@@ -293,7 +270,7 @@ test "even if the feeds are wildly out of order, no record is lost or used twice
   used = records_in(run.verdicts, run.follow_ups)
   for record in world.payments + world.confirmations {
     uses = used.count(other => other.id == record.id)
-    is_late = run.notices.any(notice => notice.line == line_of(record).trim().bytes)
+    is_late = run.notices.any(notice => notice.line == json_of(:record(record)).bytes)
     expect uses == 1 or (uses == 0 and is_late)
   }
 }
@@ -355,7 +332,7 @@ test "wherever the host finishes, each record has one verdict or follow-up, or a
   expect used.all(record => read.payments.has(record) or read.confirmations.has(record))
   for record in read.payments + read.confirmations {
     uses = used.count(other => other == record)
-    is_late = run.notices.any(notice => notice.line == line_of(record).trim().bytes)
+    is_late = run.notices.any(notice => notice.line == json_of(:record(record)).bytes)
     expect uses == 1 or (uses == 0 and is_late)
   }
 }
@@ -376,7 +353,7 @@ fn check_late_lines(seed: Int, mode: Mode, is_stuck: Bool = false) -> Int {
     var late = List<List<u8>>()
     for line in chunk {
       if line is :record(record) and not before.take_in(edit promised, feed, record) {
-        late.push(copy line_of(record).trim().bytes)
+        late.push(copy json_of(:record(record)).bytes)
       } else {
         taken[Int(feed)].push(line)
       }
@@ -456,7 +433,7 @@ fn check_lookups(
 // A payment's id is remembered for as long as another use of it is a conflict. After that it's
 // late.
 fn is_remembered(edit matcher: Matcher, payment: Record) -> Bool {
-  report = matcher.push(:ledger, line_of(Record { ..payment, amount: 99 }), end)
+  report = matcher.push(:ledger, text_of([:record(Record { ..payment, amount: 99 })]), end)
   report.notices[0].problem is :conflict
 }
 
@@ -488,7 +465,7 @@ fn restart_point(matcher: Matcher, settings: Settings, read: Feeds, had: Run) ->
   used = records_in(had.verdicts, had.follow_ups)
   undecided = (world.payments + world.confirmations).filter(record => {
     not used.has(record)
-      and not had.notices.any(notice => notice.line == line_of(record).trim().bytes)
+      and not had.notices.any(notice => notice.line == json_of(:record(record)).bytes)
   })
 
   passed =
