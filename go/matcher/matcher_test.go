@@ -166,14 +166,6 @@ func TestReconnectingAndFinishing(t *testing.T) {
 	}
 }
 
-func TestANegativeCountIsNamed(t *testing.T) {
-	for name, settings := range map[string]Settings{"PauseAt": {PauseAt: -1}, "MaxLineBytes": {MaxLineBytes: -1}} {
-		m, err := New(settings)
-		expect(t, m, nil)
-		expect(t, fmt.Sprint(err), "matcher: "+name+" is negative")
-	}
-}
-
 // This goes through the fields, so it covers a setting that's added later.
 func TestEachNumberInTheSettingsIsAcceptedOrNamed(t *testing.T) {
 	for _, field := range reflect.VisibleFields(reflect.TypeOf(Settings{})) {
@@ -202,10 +194,6 @@ func TestEachNumberInTheSettingsIsAcceptedOrNamed(t *testing.T) {
 }
 
 func TestMistakesAreErrors(t *testing.T) {
-	if _, err := New(Settings{Window: -time.Second}); err == nil {
-		t.Error("a negative window was accepted")
-	}
-
 	m := open(t, DefaultSettings())
 	if _, err := m.Push("bank", nil); err == nil {
 		t.Error("an unknown feed was accepted")
