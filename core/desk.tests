@@ -241,7 +241,7 @@ test "a payment keeps a confirmation that's forgotten before it is, even if the 
   expect desk.last_reported(payment) == (:matched, parts)
 }
 
-test "it still has that confirmation after a follow-up" {
+test "a payment still keeps a forgotten confirmation after a follow-up" {
   payment = sample("p", 0, reference: "A")
   parts = [sample("c", -1, 600, reference: "A"), sample("d", 900, 400, reference: "A")]
   var desk = desk_with([payment], parts)

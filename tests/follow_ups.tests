@@ -25,7 +25,7 @@ test "a late confirmation clears the alarm, when it would have become an orphan"
   ])
 }
 
-test "so does one that's dated in time, but comes after the alarm" {
+test "a confirmation that's dated in time, but comes after the alarm, clears it" {
   var matcher = matcher_with([p1, last_heartbeat])
   check(edit matcher, [
     (heartbeat("09:06:00"), ["unconfirmed p1"]),
@@ -161,7 +161,7 @@ test "an early reversal is due with its confirmation, but is listed with its own
   expect report.follow_ups[0].cause.time == time_of_day("09:00:00")
 }
 
-test "one that's more than the tolerance early is an orphan" {
+test "a reversal that's more than the tolerance early is an orphan" {
   var matcher = matcher_with([p1, last_heartbeat])
   check(edit matcher, [
     (reversal("r1", "c1", "08:59:59.999"), []),
@@ -211,7 +211,7 @@ test "a reversal that's delivered late is followed up at once, and other lines a
   expect said(matcher.finish()) == []
 }
 
-test "it counts for as long as both the payment and the confirmation are remembered" {
+test "a late reversal counts for as long as both the payment and the confirmation are remembered" {
   (confirmed, reversed, clock, counts) = each(
     ("09:00:05", "09:01:00", "10:16:30", true),
     ("09:00:05", "09:01:00", "10:16:31", false),
@@ -230,7 +230,7 @@ test "it counts for as long as both the payment and the confirmation are remembe
   ])
 }
 
-test "it takes nothing from a new payment that has a forgotten one's id" {
+test "a late reversal takes nothing from a new payment that has a forgotten one's id" {
   var matcher = matcher_with([p1], [record("c1", "09:04:00")])
   _ = both_at(edit matcher, "10:17:00")
   expect send(edit matcher, :ledger, record("p1", "10:17:00", reference: "R2")) == []

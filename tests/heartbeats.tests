@@ -39,7 +39,7 @@ test "a misdated confirmation doesn't move a processor that's set to heartbeats 
   }
 }
 
-test "it still moves a processor that isn't, however the ledger is set" {
+test "a misdated confirmation moves a processor by default, however the ledger is set" {
   var matcher = Matcher.new(Settings { ledger_heartbeats_only: each(false, true) })
   send_two_payments(edit matcher)
   expect send(edit matcher, :processor, record("c1", "10:00:05"))
@@ -57,7 +57,7 @@ test "a misdated payment doesn't move a ledger that's set to heartbeats only" {
   expect said(matcher.finish()) == ["undecided p1"]
 }
 
-test "such a feed is paused by the time of its heartbeats" {
+test "a feed that's set to heartbeats only is paused by the time of its heartbeats" {
   var matcher = Matcher.new(Settings { processor_heartbeats_only: true, pause_at: 1 })
   expect send(edit matcher, :ledger, heartbeat("09:00:00")) == []
   expect send(edit matcher, :processor, record("c1", "10:00:05")) == []
@@ -76,7 +76,7 @@ test "the processor isn't paused while an alarm waits for it, however old the le
     == ["unconfirmed p2", "pause processor"]
 }
 
-test "such a feed's records are taken in, dropped or given notices like any other's" {
+test "with heartbeats only, records are taken in, dropped or given notices as usual" {
   var matcher =
     Matcher.new(Settings { ledger_heartbeats_only: true, processor_heartbeats_only: true })
   expect both_at(edit matcher, "09:30:00") == []

@@ -150,7 +150,7 @@ test "a late confirmation counts at once, unless it's then tied to a second paym
   }
 }
 
-test "it counts exactly when the payments on either side are too far off to be tied to it" {
+test "a late confirmation counts just when the payments on either side are too far off for it" {
   (other, is_tied) =
     each(("08:14:59.999", false), ("08:15:00", true), ("09:26:00", true), ("09:26:00.001", false))
   var matcher =

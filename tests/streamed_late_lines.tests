@@ -1,27 +1,24 @@
 // Checks which lines are late against the model, for feeds that are far out of order.
 
 import random
-import /core/record { Feed }
-import /core/samples { json_of, text_of }
-import /matcher { Matcher }
+import /core/samples { json_of }
+import ./driver { stream_world }
 import ./model { Progress, Story }
-import ./worlds { Feeds, Mode, draw_feeds, draw_stuck_world, draw_world, end }
+import ./worlds { Feeds, Mode, draw_world }
 
 // Pushes a few lines at a time, far out of order, and checks each call's notices, orphans and
 // follow-ups. Returns how many late reversals were taken in.
 fn check_late_lines(seed: Int, mode: Mode, is_stuck: Bool = false) -> Int {
   var rng = random.new(seed)
-  world = if is_stuck { draw_stuck_world(edit rng, mode) } else { draw_world(edit rng, mode) }
-  var left = draw_feeds(edit rng, world, 60s), taken: Feeds = [[], []]
-  var matcher = Matcher.new(world.settings), given = Story {}, late_reversals = 0
-  while left.any(lines => not lines.is_empty()) {
-    feed: Feed = if rng.below(2) == 0 { :ledger } else { :processor }
-    chunk = copy left[Int(feed)].first_items(1 + rng.below(4))
-    left[Int(feed)].remove_range(0, chunk.size)
+  world = draw_world(edit rng, mode, is_stuck)
+  run = stream_world(edit rng, world, 60s, :every_few_lines)
 
+  var taken: Feeds = [[], []], given = Story {}, late_reversals = 0
+  for call in run.calls {
+    (feed, report) = (call.feed, call.report)
     var before = Progress.of(world.settings, taken[0], taken[1]), promised = copy given
     var late = List<List<u8>>()
-    for line in chunk {
+    for line in call.lines {
       if line is :record(record) and not before.take_in(edit promised, feed, record) {
         late.push(copy json_of(:record(record)).bytes)
       } else {
@@ -30,7 +27,6 @@ fn check_late_lines(seed: Int, mode: Mode, is_stuck: Bool = false) -> Int {
     }
 
     late_reversals += promised.follow_ups.size - given.follow_ups.size
-    report = matcher.push(feed, text_of(chunk), end)
     expect report.notices.map(notice => notice.line) == late
     expect report.notices.all(notice => notice.problem is :late)
 
@@ -55,7 +51,7 @@ test "far out of order, what's late and what's followed up is the model's, at ea
   _ = check_late_lines(seed, each(Mode.all))
 }
 
-test "those feeds reach late reversals, with a stuck reference and without" {
+test "feeds that are far out of order reach late reversals, with a stuck reference and without" {
   set_time_limit(120s)
   (seeds, is_stuck) = each((3_000, false), (40, true))
   expect List.filled_by(seeds, seed => check_late_lines(seed, Mode.all[seed % 4], is_stuck)).sum()

@@ -1,12 +1,13 @@
 // Checks lookups against the model, after every line of a drawn world's feeds.
 
 import random
-import /core/record { Feed, Record }
+import /core/record { Record }
 import /core/samples { text_of }
 import /core/verdict { Outcome, PaymentStatus }
 import /matcher { Matcher }
+import ./driver { stream_and_watch }
 import ./model { Progress, Story }
-import ./worlds { Feeds, Mode, draw_feeds, draw_stuck_world, draw_world, end }
+import ./worlds { Feeds, Mode, draw_feeds, draw_world, end }
 
 // Pushes a line at a time, and looks up every record's id after each. Returns what was found.
 fn check_lookups(
@@ -16,17 +17,14 @@ fn check_lookups(
   is_stuck: Bool = false,
 ) -> List<PaymentStatus> {
   var rng = random.new(seed)
-  world = if is_stuck { draw_stuck_world(edit rng, mode) } else { draw_world(edit rng, mode) }
-  var left = draw_feeds(edit rng, world, if is_disordered { 60s } else { world.settings.lateness })
-  var matcher = Matcher.new(world.settings), taken: Feeds = [[], []]
+  world = draw_world(edit rng, mode, is_stuck)
+  feeds = draw_feeds(edit rng, world, if is_disordered { 60s } else { world.settings.lateness })
+  var watched = Matcher.new(world.settings), taken: Feeds = [[], []]
   var given = Story {}, found = List<PaymentStatus>()
-  ledger_share = 1 + rng.below(9)
-  while left.any(lines => not lines.is_empty()) {
-    feed: Feed = if rng.below(10) < ledger_share { :ledger } else { :processor }
-    if left[Int(feed)].is_empty() { continue }
-    line = left[Int(feed)].remove(0)
-    report = matcher.push(feed, text_of([line]), end)
-    if report.notices.is_empty() { taken[Int(feed)].push(line) }
+  _ = stream_and_watch(edit rng, edit watched, feeds, :every_line, (edit matcher, call) => {
+    [line] = call.lines else return
+    report = call.report
+    if report.notices.is_empty() { taken[Int(call.feed)].push(line) }
 
     progress = Progress.of(world.settings, taken[0], taken[1])
     for verdict in report.verdicts { given.add_verdict(progress.world, verdict) }
@@ -41,7 +39,7 @@ fn check_lookups(
 
       if status is some(known) { found.push(known) }
     }
-  }
+  })
 
   found
 }
@@ -57,12 +55,12 @@ test "after every line, each lookup is the model's, even out of order" (seed: In
   _ = check_lookups(seed, each(Mode.all), is_disordered: each(false, true))
 }
 
-test "so it is with a stuck reference, which reaches the limit on follow-ups" {
+test "each lookup is the model's with a stuck reference, which reaches the limit on follow-ups" {
   set_time_limit(120s)
   _ = check_lookups(each(0..8), :neither, is_disordered: each(false, true), is_stuck: true)
 }
 
-test "those lookups reach every outcome that they can, before a verdict and after it" {
+test "lookups in the drawn worlds reach every outcome that they can, before a verdict and after it" {
   set_time_limit(120s)
   found = List
     .filled_by(400, seed => seed)

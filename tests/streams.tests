@@ -7,11 +7,11 @@ import /core/verdict { Outcome, Verdict }
 import /matcher { Matcher }
 import ./driver { records_in, stream, stream_world, subject }
 import ./model { Progress, Story }
-import ./worlds { Mode, draw_feeds, draw_stuck_world, draw_world }
+import ./worlds { Mode, draw_feeds, draw_world }
 
 fn check_against_model(seed: Int, mode: Mode, is_stuck: Bool = false) -> Story {
   var rng = random.new(seed)
-  world = if is_stuck { draw_stuck_world(edit rng, mode) } else { draw_world(edit rng, mode) }
+  world = draw_world(edit rng, mode, is_stuck)
   run = stream_world(edit rng, world, world.settings.lateness)
 
   story = world.story()
@@ -34,7 +34,7 @@ test "the verdicts and follow-ups are the model's, however the feeds arrive" (se
   _ = check_against_model(seed, each(Mode.all))
 }
 
-test "so they are with a stuck reference, on both sides of the limit on follow-ups" {
+test "a stuck reference's reports are the model's, on both sides of the limit on follow-ups" {
   set_time_limit(120s)
   counts = List.filled_by(60, seed => {
     story = check_against_model(seed, Mode.all[seed % 4], is_stuck: true)

@@ -35,7 +35,7 @@ fn draw_reversals(edit rng: Rng, confirmations: [Record]) -> List<Record> {
 // Which feeds are set to heartbeats only.
 pub type Mode = neither | ledger | processor | both
 
-pub fn draw_world(edit rng: Rng, mode: Mode) -> World {
+pub fn draw_world(edit rng: Rng, mode: Mode, is_stuck: Bool = false) -> World {
   settings = Settings {
     window: rng.below(6) * 1s,
     tolerance: rng.below(4) * 1s,
@@ -49,17 +49,18 @@ pub fn draw_world(edit rng: Rng, mode: Mode) -> World {
   seconds = 5 + rng.below(50)
   payments = draw_records(edit rng, :ledger, seconds)
   confirmations = draw_records(edit rng, :processor, seconds)
-  World {
+  var world = World {
     settings,
     payments,
     confirmations: confirmations + draw_reversals(edit rng, confirmations),
   }
+
+  if is_stuck { add_stuck_payment(edit rng, edit world) }
+  world
 }
 
-// The same, with one more payment, which has about as many confirmations and reversals as it may
-// have follow-ups.
-pub fn draw_stuck_world(edit rng: Rng, mode: Mode) -> World {
-  var world = draw_world(edit rng, mode)
+// Adds a payment that has about as many confirmations and reversals as it may have follow-ups.
+fn add_stuck_payment(edit rng: Rng, edit world: World) {
   world.settings.memory = 100s
   world.payments.push(sample("stuck", 0, reference: "S"))
   for number in 0..70 + rng.below(40) {
@@ -71,8 +72,6 @@ pub fn draw_stuck_world(edit rng: Rng, mode: Mode) -> World {
       )
     }
   }
-
-  world
 }
 
 // Draws a feed that's out of order by up to `disorder`, repeats itself and ends with a heartbeat.
