@@ -16,8 +16,9 @@ type Entry {
 }
   claim @queued_at == @record.time or (may_be_redated(@record) and @queued_at > @record.time)
 
-// A record waits here until it's released in a verdict. It's then remembered for a while, and
-// finally forgotten. By then the book is closed to its time, so a repeat still can't get in.
+// A record waits here until it's released, in a verdict or as the cause of a follow-up. It's then
+// remembered for a while, and finally forgotten. By then the book is closed to its time, so a
+// repeat still can't get in.
 pub type Book {
   pub readonly tolerance: Span,  // How long before its confirmation a reversal may be dated.
   entries: Map<Text, Entry> = Map(),
@@ -378,7 +379,7 @@ pub fn Book.release_before(edit self, time: Moment) -> List<Record> {
   records
 }
 
-// From now on, a new record that's dated before `time` is late.
+// From now on, a new record that counts as dated before `time` is late.
 pub fn Book.close_before(edit self, time: Moment) {
   proved require @has_released_before(time)
   claim @taken == old @taken and @released == old @released

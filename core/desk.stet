@@ -1,5 +1,8 @@
 // Holds both feeds' records, and releases each in a verdict or a follow-up when the feeds have
 // moved far enough. Only the feeds' own times move it on, so a feed that stalls causes neither.
+//
+// This file has the state, its rules, and the order in which the desk settles. Each job is in a
+// part, with the spec functions that describe it.
 
 part desk/progress, desk/intake, desk/pause, desk/alarms, desk/verdicts, desk/follow_ups
 part desk/forgetting, desk/lookup

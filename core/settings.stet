@@ -7,13 +7,14 @@ pub type Span = Duration where it >= 0s
 pub data Settings {
   // A payment's deadline is this long after its time.
   window: Span = 5m,
-  // How far apart the two sides may date the same event.
+  // How far apart the two sides may date the same event, and how long before its confirmation a
+  // reversal may be dated.
   tolerance: Span = 1m,
   // How far out of order a feed may be. It has moved past a time once it's this far beyond it.
   lateness: Span = 30s,
   // How much longer than matching needs a record is remembered, so that its repeats go unreported,
   // and a confirmation that misses its deadline isn't taken for another payment's. A payment is
-  // followed up for this long after its deadline.
+  // followed up for this long after its deadline, and can be looked up while it's remembered.
   memory: Span = 1h,
   // A feed that's too far ahead is asked to pause once this many of its records are waiting.
   pause_at: Size = 10_000,

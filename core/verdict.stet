@@ -9,7 +9,7 @@ pub type Outcome =
   | wrong_terminal  // A disagreement: a confirmation names another terminal.
   | ambiguous
   | unconfirmed  // A payment that nothing confirms.
-  | orphan       // A confirmation that belongs to no payment.
+  | orphan       // A confirmation or a reversal that's no candidate, and causes no follow-up.
   | undecided    // It was still waiting when the host finished, or has nothing yet.
 
 pub data Verdict {

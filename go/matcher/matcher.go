@@ -30,12 +30,23 @@ var ErrClosed = errors.New("matcher: closed")
 
 // Settings are best started from DefaultSettings. None may be negative.
 type Settings struct {
-	Window       time.Duration // A payment's deadline is this long after its time.
-	Tolerance    time.Duration // How far apart the two sides may date the same event.
-	Lateness     time.Duration // How far out of order a feed may be.
-	Memory       time.Duration // How long a decided record's repeats and late confirmations are known.
-	PauseAt      int           // A feed that's far ahead is paused with this many records waiting.
-	MaxLineBytes int           // A longer line is skipped, with a notice.
+	// A payment's deadline is this long after its time.
+	Window time.Duration
+
+	// Tolerance is how far apart the two sides may date the same event, and how long before its
+	// confirmation a reversal may be dated.
+	Tolerance time.Duration
+
+	// Lateness is how far out of order a feed may be.
+	Lateness time.Duration
+
+	// Memory is how long after its deadline a payment is followed up, and keeps a late confirmation
+	// from settling another. It's also how much longer than matching needs a record is remembered,
+	// so that its repeats are dropped quietly, and Lookup finds a payment.
+	Memory time.Duration
+
+	PauseAt      int // A feed that's far ahead is paused with this many records waiting.
+	MaxLineBytes int // A longer line is skipped, with a notice.
 
 	// With one of these on, only a heartbeat moves that feed, so a misdated record can't. The feed
 	// then needs heartbeats even while it's busy.

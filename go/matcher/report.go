@@ -7,7 +7,7 @@ type Feed string
 
 const (
 	Ledger    Feed = "ledger"    // The startup's own log of payments.
-	Processor Feed = "processor" // The processor's confirmations.
+	Processor Feed = "processor" // The processor's confirmations and reversals.
 )
 
 // A Record is a payment, a confirmation or a reversal. Amounts are in kobo, and a missing label is "".
@@ -31,7 +31,7 @@ const (
 	WrongTerminal Outcome = "wrong_terminal" // A disagreement: the terminals differ.
 	Ambiguous     Outcome = "ambiguous"      // There are equally good candidates.
 	Unconfirmed   Outcome = "unconfirmed"    // A payment that nothing confirms.
-	Orphan        Outcome = "orphan"         // A confirmation that belongs to no payment.
+	Orphan        Outcome = "orphan"         // A confirmation or a reversal that's no candidate, and causes no FollowUp.
 	Undecided     Outcome = "undecided"      // It was still waiting at Finish, or has nothing yet.
 )
 
