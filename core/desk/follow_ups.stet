@@ -24,6 +24,11 @@ fn Desk.release_leftovers(edit self) -> Decisions {
   // Any late reversals are the oldest leftovers, so they're about to have what they were promised.
   @promised = Map()
   leftovers = @confirmations.release_before(@confirmations_due())
+
+  // No payment has had any of them, since they were waiting, and each one's wait is over.
+  prove every record in leftovers { not @standings.owners.has(record) }
+  prove every record in leftovers { @is_confirmation_wait_over(@confirmations.dated(record)) }
+  prove every record in leftovers { @is_left_over(record) }
   @decide_leftovers(leftovers.sorted_by(record => @turn(record)))
 }
 
@@ -65,8 +70,6 @@ fn Desk.decide_leftovers(edit self, leftovers: [Record]) -> Decisions {
     invariant @standings.has_recorded(old @standings, [], decisions.follow_ups)
     invariant @are_right_leftovers(decisions.verdicts, decisions.follow_ups)
 
-    // It's only in the list once, so no payment has had it yet.
-    prove not leftovers[..at].has(record)
     match @follow_up(record) {
       some(follow_up) => decisions.follow_ups.push(follow_up)
       none => decisions.verdicts.push(Verdict { outcome: :orphan, confirmations: [record] })

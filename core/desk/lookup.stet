@@ -24,12 +24,6 @@ pub fn Desk.lookup(self, id: Str) -> PaymentStatus? {
     @confirmations.taken.has(cause) and (cause.reverses is not none or @is_to_add(payment, cause))
   }
 
-  prove every cause in causes {
-    every part: Record {
-      not reverses(@settings.tolerance, cause, part) or @takes_back(payment, cause, part)
-    }
-  }
-
   prove every part: Record {
     @is_reversed(payment, part)
       or every cause in causes { not reverses(@settings.tolerance, cause, part) }
