@@ -296,8 +296,8 @@ fn Book.mark_released(edit self, id: Str) -> Bool {
   if entry.is_released { return false }
   entry.is_released = true
   @released = proof_only(@released + [entry.record])
-  _ = @waiting.remove((entry.queued_at, id))
-  _ = @remembered.put((entry.queued_at, id), ())
+  _ = @waiting.remove((entry.queued_at, entry.record.id))
+  _ = @remembered.put((entry.queued_at, entry.record.id), ())
   true
 }
 
@@ -340,8 +340,9 @@ pub fn Book.release_oldest(edit self, before: Moment) -> Record? {
   }
 
   loop {
-    (time, id) = copy (try @waiting.first()).key
-    if time >= before { return none }
+    oldest = try @waiting.first()
+    if oldest.key.0 >= before { return none }
+    id = copy oldest.key.1
     if not @postpone(id) { return @release(id) }
   }
 }
@@ -357,9 +358,10 @@ fn Book.postpone(edit self, id: Str) -> Bool {
       and @entries.get(id) is some(entry)
       and entry.queued_at >= @dated(entry.record))
 
-  time = @time_of(@record(id))
+  known = @entries[id]
+  time = @time_of(known.record)
+  if time <= known.queued_at { return false }
   edit entry = @entries[id]
-  if time <= entry.queued_at { return false }
   edit queue = if entry.is_released { @remembered } else { @waiting }
   _ = queue.remove((entry.queued_at, id))
   _ = queue.put((time, id), ())

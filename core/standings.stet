@@ -173,15 +173,19 @@ pub spec fn Standings.room_for(self, payment: Record) -> Int {
   max_follow_ups - count_for(payment, @follow_ups)
 }
 
+// True if the payment has had its verdict, and hasn't been forgotten.
+pub spec fn Standings.has_standing(self, payment: Record) -> Bool {
+  @opened.has(payment)
+    and payment.time >= @forgotten_before
+    and @by_payment.get(key_of(payment)) is not none
+}
+
 // True if the payment may have another follow-up, it still has its standing, and the book has each
 // confirmation that it has no copy of.
 pub spec fn Standings.can_revise(self, book: Book, payment: Record) -> Bool {
-  @opened.has(payment)
-    and @room_for(payment) > 0
-    and payment.time >= @forgotten_before
-    and every part, owner in @owners {
-      owner != payment or part.time < payment.time or book.holds(part)
-    }
+  @has_standing(payment) and @room_for(payment) > 0 and every part, owner in @owners {
+    owner != payment or part.time < payment.time or book.holds(part)
+  }
 }
 
 pub spec fn Standings.is_held(self, part: Record) -> Bool {
@@ -237,7 +241,7 @@ pub fn Standings.open(edit self, payment: Record, standing: Standing) {
 
 // Where a payment stands by its latest follow-up, or else its verdict. `book` is the processor's.
 pub fn Standings.get(self, book: Book, payment: Record) -> Standing {
-  proved require @opened.has(payment) and payment.time >= @forgotten_before
+  proved require @has_standing(payment)
   proved require every part, owner in @owners {
     owner != payment or part.time < payment.time or book.holds(part)
   }
@@ -256,16 +260,14 @@ pub fn Standings.get(self, book: Book, payment: Record) -> Standing {
 }
 
 pub fn Standings.follow_ups_left(self, payment: Record) -> Size {
-  proved require @opened.has(payment) and payment.time >= @forgotten_before
+  proved require @has_standing(payment)
   claim result == @room_for(payment)
 
   standing_of(@by_payment, payment).follow_ups_left
 }
 
-// This takes just the map, so that it can be called partway through a change.
+// Each caller requires `has_standing`, so this can't panic. A `require` here would search twice.
 fn standing_of(by_payment: SortedMap<Key, Packed>, payment: Record) -> edit Packed {
-  require by_payment.get(key_of(payment)) is not none  // So the next line can't panic.
-
   by_payment.get(key_of(payment)) else panic("the payment has had its verdict")
 }
 
@@ -300,6 +302,7 @@ pub fn Standings.add(edit self, book: Book, payment: Record, confirmation: Recor
   var parts = standing.records_in(book) + [confirmation]
   parts.sort_by(key_of)
   prove every part in parts { part == confirmation or held.has(part) }
+  prove every part in parts { parts.count_of(part) == 1 }
   follow_up = standing.revise(payment, confirmation, parts)
   _ = @holders.put(key_of(confirmation), key_of(payment))
   @owners = proof_only(@owners.with_entry(confirmation, payment))
