@@ -297,12 +297,15 @@ pub fn Standings.add(edit self, book: Book, payment: Record, confirmation: Recor
   claim @owners == (old @owners).with_entry(confirmation, payment)
 
   edit standing = standing_of(edit @by_payment, payment)
-  spec held = standing.parts
-  prove every part in held { @is_held(part) and @owners.get(part) == payment }
   var parts = standing.records_in(book) + [confirmation]
   parts.sort_by(key_of)
+
+  // That's what the payment held, and one more that nobody did.
+  spec held = standing.parts
+  prove every part in held { @is_held(part) and @owners.get(part) == payment }
   prove every part in parts { part == confirmation or held.has(part) }
   prove every part in parts { parts.count_of(part) == 1 }
+
   follow_up = standing.revise(payment, confirmation, parts)
   _ = @holders.put(key_of(confirmation), key_of(payment))
   @owners = proof_only(@owners.with_entry(confirmation, payment))
